@@ -1,0 +1,60 @@
+import test_tabs { css }
+import server/scenarios { anonymous, kill }
+import ./account { joined, signed_in }
+import ./main { play }
+import ./people { invited }
+
+with scenarios
+
+pub const storm_season: Details = Details { title: "Storm season" }
+
+test "a chair starts an assessment, and finds it in their list" with test_tabs {
+  play(() => {
+    tab = invited("chair", :chair).0.open_tab("/")
+    expect tab.is_visible("No assessments yet")
+    tab.click("New assessment")
+    tab.type("Title", "Storm season")
+    tab.type("Estimates needed for each failure", "1")
+    tab.click("Create draft")
+    expect tab.is_visible("Choose a number from 2 to 30.")
+    tab.type("Estimates needed for each failure", "4")
+    tab.click("Create draft")
+    expect tab.texts(css("h1")) == ["Storm season"]
+    tab.click("Assessments")
+    expect tab.texts(css(".assessments h3")) == ["Storm season"]
+  })
+}
+
+test "an engineer can't start an assessment" with test_tabs {
+  play(() => {
+    ann = joined("ann")
+    expect not ann.open_tab("/").is_visible("New assessment")
+    expect ann.send(Server.assessments.start(storm_season)) fails e
+      and e.message == "Only a chair can start an assessment."
+  })
+}
+
+test "a draft is seen by its chair and by admins, and by nobody else" {
+  play(() => {
+    id = invited("chair", :chair).0.send(Server.assessments.start(storm_season))
+    expect signed_in("admin").send(Server.assessments.overview(id)).may_chair
+    for stranger in [joined("ann"), invited("other", :chair).0] {
+      expect stranger.send(Server.assessments.list()).is_empty()
+      expect stranger.send(Server.assessments.overview(id)) fails e and e.kind is :not_found
+    }
+
+    expect anonymous().send(Server.assessments.list()) fails e and e.kind is :signed_out
+  })
+}
+
+test "an assessment is started once, even if it's sent again after a restart" {
+  play(() => {
+    chair = signed_in("admin")
+    same_call = chair.with_header("idempotency-key", "k1")
+    id = same_call.send(Server.assessments.start(storm_season))
+    kill()
+    scenarios.start([])
+    expect same_call.send(Server.assessments.start(storm_season)) == id
+    expect chair.send(Server.assessments.list()).size == 1
+  })
+}
