@@ -1,0 +1,68 @@
+// The chance of a failure, as an engineer writes it. It's read into a whole number, so that "1%",
+// "0.01" and "1 in 100" are exactly equal.
+
+const certain = 1_000_000_000_000_000
+const one_in_a_billion = 1_000_000
+
+// A share of `certain`. It's never 0, since one such estimate would claim that a part can't fail.
+pub type Chance = Int where one_in_a_billion <= it <= certain
+
+// A chance in its author's own words, which is how it's saved and edited.
+pub type WrittenChance = Text
+  where read(it) is not none,
+    "Write a chance such as 1 in 500, 0.2% or 0.002, from 1 in a billion to 100%."
+
+// Reads "1 in 500", "1/500", "1:500", "0.2%", "0.002" or "2e-3".
+pub fn read(text: Str) -> Chance? {
+  if text.size > 40 { return none }
+  fraction = try read_fraction(text.lower_ascii())
+  Chance.of(try (fraction * F64(certain)).round().to_int())
+}
+
+pub fn of(written: WrittenChance) -> Chance {
+  read(written) else panic("a WrittenChance can be read")
+}
+
+pub fn probability(chance: Chance) -> F64 { F64(chance) / F64(certain) }
+
+fn read_fraction(text: Str) -> F64? {
+  for separator in ["in", "/", ":"] {
+    if text.cut_text(separator) is (times, some(out_of)) {
+      return (try read_count(times.trim())) / (try read_count(out_of.trim()))
+    }
+  }
+
+  if text.trim().strip_suffix("%") is some(percent) {
+    return (try percent.trim().to_float()) / 100.0
+  }
+
+  text.trim().to_float()
+}
+
+// Much of Europe writes a thousand as 1.000, and one and a half as 1,5. Misreading either would be
+// wrong by orders of magnitude, so anything that could be taken both ways is refused.
+fn read_count(text: Str) -> F64? {
+  for (word, size) in [("thousand", 1e3), ("million", 1e6), ("billion", 1e9)] {
+    count = (text.strip_suffix(word) else continue).trim()
+    return if count == "a" { size } else { (try read_digits(count)) * size }
+  }
+
+  read_digits(text)
+}
+
+fn read_digits(text: Str) -> F64? {
+  (whole, decimals) = text.cut('.')
+  groups = whole.split(',').list()
+  is_ambiguous = decimals?.size == 3 or groups[1..].any(group => group.size != 3)
+  if is_ambiguous or text.starts_with("0,") or (decimals else "").has(',') { return none }
+  number = try text.replace(",", "").to_float()
+  if number > 0.0 { number } else { none }
+}
+
+// With an even number of chances, this is the average of the middle two.
+pub fn median(chances: [Chance]) -> Chance {
+  require not chances.is_empty()
+
+  in_order = chances.sorted()
+  (in_order[(in_order.size - 1) / 2] + in_order[in_order.size / 2]) / 2
+}
