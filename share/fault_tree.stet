@@ -1,0 +1,106 @@
+// A fault tree says how small failures combine to stop the barrier from closing.
+
+pub const max_failures = 10
+
+// Each failure has one slot, wherever it appears in the tree. People know it by its letter.
+pub type Slot = Int where 0 <= it < max_failures
+
+pub type Name = Text
+  where not it.is_blank() and it.char_count() <= 60, "Enter a name of up to 60 characters."
+
+pub type Note = Text where it.char_count() <= 1_000, "Keep this to 1,000 characters."
+
+pub data Wording { name: Name, note: Note = "" }
+pub data Failure { key slot: Slot, wording: Wording }
+
+pub table Condition | label: Str {
+  any_of            | "Any of"
+  all_of            | "All of"
+}
+
+pub data Heading { name: Name, condition: Condition = :any_of }
+pub data Gate { id: Int, heading: Heading, inputs: List<Node> = [] }
+
+// One appearance of a failure. Several leaves may have the same slot.
+pub data Leaf { id: Int, slot: Slot }
+
+pub type Node = gate(Gate) | leaf(Leaf)
+
+// An id is never used twice, so an edit from a screen that's out of date can't hit the wrong node.
+pub data FaultTree {
+  top: Gate = Gate { id: 0, heading: Heading { name: "The barrier fails to close" } },
+  failures: List<Failure> = [],
+  next_id: Int = 1,
+} where failures.size <= max_failures
+
+pub fn letter(slot: Slot) -> Str { "ABCDEFGHIJ"[slot..slot + 1] }
+
+// A set of failures that happen together, with a bit for each slot.
+pub data Combination { bits: u16 = 0 } where bits < 1 << max_failures
+
+pub fn Combination.has(self, slot: Slot) -> Bool { (@bits >> slot) & 1 == 1 }
+
+pub fn Combination.contains(self, other: Combination) -> Bool {
+  claim result == (every slot in 0..max_failures { not other.has(slot) or @has(slot) })
+
+  @bits & other.bits == other.bits
+}
+
+pub fn Combination.plus(self, slot: Slot) -> Combination {
+  Combination { bits: @bits | (u16(1) << slot) }
+}
+
+// Whether the gate's event happens when just these failures do.
+pub fn Gate.occurs(self, failed: Combination) -> Bool {
+  match @heading.condition {
+    :any_of => @inputs.any(input => input.occurs(failed))
+    :all_of => @inputs.all(input => input.occurs(failed))
+  }
+}
+
+fn Node.occurs(self, failed: Combination) -> Bool {
+  match self {
+    :gate(gate) => gate.occurs(failed)
+    :leaf(leaf) => failed.has(leaf.slot)
+  }
+}
+
+pub fn Node.id(self) -> Int {
+  match self {
+    :gate(gate) => gate.id
+    :leaf(leaf) => leaf.id
+  }
+}
+
+// This gate and all those below it, from the top down.
+pub fn Gate.gates(self) -> List<Gate> {
+  var found: List<Gate> = [self]
+  for input in @inputs {
+    if input is :gate(gate) { found.append(gate.gates()) }
+  }
+
+  found
+}
+
+pub fn Gate.own_leaves(self) -> List<Leaf> {
+  @inputs.filter_map(input => if input is :leaf(leaf) { some(copy leaf) } else { none })
+}
+
+pub fn Gate.leaves(self) -> List<Leaf> { @gates().flat_map(gate => gate.own_leaves()) }
+
+pub fn FaultTree.failure(self, slot: Slot) -> Failure? {
+  @failures.first_where(failure => failure.slot == slot)
+}
+
+pub fn FaultTree.name_of(self, slot: Slot) -> Text { @failure(slot)?.wording.name else "" }
+
+pub fn FaultTree.appearances(self, slot: Slot) -> Int {
+  @top.leaves().count(leaf => leaf.slot == slot)
+}
+
+pub fn FaultTree.empty_gates(self) -> List<Gate> {
+  @top.gates().filter(gate => gate.inputs.is_empty())
+}
+
+// A gate with nothing under it has no meaning, so such a tree can't be analyzed.
+pub fn FaultTree.is_finished(self) -> Bool { @empty_gates().is_empty() }

@@ -1,0 +1,47 @@
+// These build trees for other tests too. Their nodes' ids don't matter, and are all 0.
+
+pub const a: Node = leaf(0)
+pub const b: Node = leaf(1)
+pub const c: Node = leaf(2)
+pub const d: Node = leaf(3)
+
+pub fn leaf(slot: Slot) -> Node { :leaf(Leaf { id: 0, slot }) }
+pub fn any_of(inputs: List<Node>) -> Gate { gate_of(:any_of, inputs) }
+pub fn all_of(inputs: List<Node>) -> Gate { gate_of(:all_of, inputs) }
+
+fn gate_of(condition: Condition, inputs: List<Node>) -> Gate {
+  Gate { id: 0, heading: Heading { name: "A gate", condition }, inputs }
+}
+
+// Each step adds a failure, or puts the last two or three nodes under a gate.
+pub type Step = add(Slot) | join(condition: Condition, takes_three: Bool)
+
+// Returns a finished tree of any shape, in which failures often repeat.
+pub fn built_from(steps: [Step]) -> Gate {
+  var nodes: List<Node> = [a]
+  for step in steps {
+    match step {
+      :add(slot) => nodes.push(leaf(slot))
+      :join(condition, takes_three) => {
+        start = max(0, nodes.size - (if takes_three { 3 } else { 2 }))
+        joined = gate_of(condition, nodes[start..])
+        nodes.truncate(start)
+        nodes.push(:gate(joined))
+      }
+    }
+  }
+
+  any_of(nodes)
+}
+
+test "all-of needs every input, and any-of needs one" {
+  (just_a, both) = (Combination {}.plus(0), Combination {}.plus(0).plus(1))
+  expect all_of([a, b]).occurs(both) and not all_of([a, b]).occurs(just_a)
+  expect any_of([a, b]).occurs(just_a) and not any_of([b, c]).occurs(just_a)
+}
+
+test "a tree isn't finished while any gate is empty" {
+  expect not FaultTree {}.is_finished()
+  expect not FaultTree { top: any_of([a, :gate(all_of([]))]) }.is_finished()
+  expect FaultTree { top: any_of([a, :gate(all_of([b]))]) }.is_finished()
+}
