@@ -1,0 +1,83 @@
+// Turns a tree and its panel's estimates into the overall risk, and finds the disagreements that
+// move it most.
+import ../share/chance { Chance }
+import ../share/fault_tree { Combination, FaultTree, Slot, max_failures }
+import ./risk { Probabilities }
+
+// One engineer's estimate of one failure.
+pub data Vote { slot: Slot, chance: Chance }
+
+pub data Spread { lowest: Chance, median: Chance, highest: Chance }
+
+// The overall risk with one failure at its lowest estimate and then at its highest, while the
+// others stay at their medians.
+pub data Swing { key slot: Slot, low: F64, high: F64 }
+
+// `swings` has the largest first, and `gate_risks` is by the gate's id.
+pub data Answer {
+  risk: F64,
+  medians: Probabilities,
+  swings: List<Swing>,
+  gate_risks: Map<Int, F64>,
+}
+
+// Returns none if the failure has too few estimates.
+pub fn spread(votes: [Vote], slot: Slot, quorum: Int) -> Spread? {
+  require quorum >= 1
+  claim (result is none) == (votes.count(vote => vote.slot == slot) < quorum)
+
+  chances = votes.filter(vote => vote.slot == slot).map(vote => vote.chance)
+  if chances.size < quorum { return none }
+  Spread { lowest: try chances.min(), median: chance.median(chances), highest: try chances.max() }
+}
+
+pub fn answer(tree: FaultTree, votes: [Vote], quorum: Int) -> Answer? {
+  require quorum >= 1
+
+  // There's a final figure exactly when every failure has enough estimates.
+  claim (result is not none)
+    == (every failure in tree.failures { votes.count(vote => vote.slot == failure.slot) >= quorum })
+
+  var medians: Probabilities = [0.0; max_failures], spreads = List<(Slot, Spread)>()
+  for failure in tree.failures {
+    found = try spread(votes, failure.slot, quorum)
+    medians[failure.slot] = chance.probability(found.median)
+    spreads.push((failure.slot, found))
+  }
+
+  swings = spreads.map(((slot, found)) => swing(tree, medians, slot, found))
+  Answer {
+    risk: risk.of(tree.top, medians),
+    medians,
+    swings: swings.sorted_by(it => (it.low - it.high).ordered_bits()),
+    gate_risks: Map.of(tree.top.gates(), gate => (gate.id, risk.of(gate, medians))),
+  }
+}
+
+fn swing(tree: FaultTree, medians: Probabilities, slot: Slot, estimates: Spread) -> Swing {
+  var (at_lowest, at_highest) = (medians, medians)
+  at_lowest[slot] = chance.probability(estimates.lowest)
+  at_highest[slot] = chance.probability(estimates.highest)
+  Swing { slot, low: risk.of(tree.top, at_lowest), high: risk.of(tree.top, at_highest) }
+}
+
+// The chance that all of these failures happen, whatever the others do.
+pub fn Answer.chance_of(self, combination: Combination) -> F64 {
+  var product = 1.0
+  for slot in 0..max_failures {
+    if combination.has(slot) { product *= @medians[slot] }
+  }
+
+  product
+}
+
+// The overall risk from one engineer's estimates alone, or none if they left a failure out.
+pub fn own_risk(tree: FaultTree, own_votes: [Vote]) -> F64? {
+  var probabilities: Probabilities = [0.0; max_failures]
+  for failure in tree.failures {
+    vote = try own_votes.first_where(it => it.slot == failure.slot)
+    probabilities[failure.slot] = chance.probability(vote.chance)
+  }
+
+  risk.of(tree.top, probabilities)
+}

@@ -1,0 +1,46 @@
+import ../share/chance { Chance }
+import ../share/fault_tree { Step, a, all_of, any_of, b, built_from, c, leaf }
+
+// A is 10%, B is 20% and C is 50%.
+const simple: Probabilities = [0.1, 0.2, 0.5, 0.0, 0.0, 0.0, 0.0, 0.0, 0.0, 0.0]
+
+pub fn is_close(found: F64, expected: F64) -> Bool { (found - expected).abs() <= expected * 1e-12 }
+
+expect is_close(of(all_of([a, b]), simple), 0.02)
+expect is_close(of(any_of([a, b]), simple), 0.28)
+
+test "a failure that appears in several branches counts as one event" {
+  expect is_close(of(all_of([a, a]), simple), 0.1)
+  expect is_close(of(any_of([a, a]), simple), 0.1)
+
+  // It's 10% + 90% × 20% × 50%. Multiplying the branches would give 28% × 55%, which is 15.4%.
+  expect is_close(of(all_of([:gate(any_of([a, b])), :gate(any_of([a, c]))]), simple), 0.19)
+}
+
+test "the rarest failures keep their digits" {
+  all_ten = List.filled_by(max_failures, i => leaf(i))
+  expect is_close(of(all_of(all_ten), [1e-9; max_failures]), 1e-90)
+  expect is_close(of(any_of(all_ten), [1e-9; max_failures]), 1e-8 - 45e-18)
+}
+
+// The slow model goes through all 1,024 ways that a storm could go, and adds up the bad ones.
+fn by_listing_outcomes(top: Gate, probabilities: Probabilities) -> F64 {
+  var total = 0.0
+  for outcome in 0..1024 {
+    var weight = 1.0
+    for i, p in probabilities {
+      weight *= if outcome / 2.pow(i) % 2 == 1 { p } else { 1.0 - p }
+    }
+
+    if top.occurs(Combination { bits: u16(outcome) }) { total += weight }
+  }
+
+  total
+}
+
+test "it agrees with listing every outcome" (steps: List<Step>, chances: [Chance; max_failures]) {
+  var probabilities: Probabilities = [0.0; max_failures]
+  for i, drawn in chances { probabilities[i] = chance.probability(drawn) }
+  top = built_from(steps)
+  expect is_close(of(top, probabilities), by_listing_outcomes(top, probabilities))
+}
