@@ -2,6 +2,9 @@
 
 pub const max_failures = 10
 
+// This is far more than ten failures need. It keeps a tree quick to analyze and to draw.
+pub const max_gates = 20
+
 // Each failure has one slot, wherever it appears in the tree. People know it by its letter.
 pub type Slot = Int where 0 <= it < max_failures
 
@@ -94,6 +97,10 @@ pub fn FaultTree.failure(self, slot: Slot) -> Failure? {
 
 pub fn FaultTree.name_of(self, slot: Slot) -> Text { @failure(slot)?.wording.name else "" }
 
+pub fn FaultTree.parent_of(self, id: Int) -> Gate? {
+  @top.gates().first_where(gate => gate.inputs.any(input => input.id() == id))
+}
+
 pub fn FaultTree.appearances(self, slot: Slot) -> Int {
   @top.leaves().count(leaf => leaf.slot == slot)
 }
@@ -104,3 +111,9 @@ pub fn FaultTree.empty_gates(self) -> List<Gate> {
 
 // A gate with nothing under it has no meaning, so such a tree can't be analyzed.
 pub fn FaultTree.is_finished(self) -> Bool { @empty_gates().is_empty() }
+
+// Whether the list of failures has just those that are in the tree, each once.
+pub fn FaultTree.is_sound(self) -> Bool {
+  in_tree = Set.of(@top.leaves().map(leaf => leaf.slot))
+  in_tree.size == @failures.size and in_tree == Set.of(@failures.map(failure => failure.slot))
+}
