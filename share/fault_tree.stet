@@ -101,6 +101,11 @@ pub fn FaultTree.parent_of(self, id: Int) -> Gate? {
   @top.gates().first_where(gate => gate.inputs.any(input => input.id() == id))
 }
 
+// Returns none for the top gate, which isn't anything's input.
+pub fn FaultTree.node(self, id: Int) -> Node? {
+  (try @parent_of(id)).inputs.first_where(input => input.id() == id)
+}
+
 pub fn FaultTree.appearances(self, slot: Slot) -> Int {
   @top.leaves().count(leaf => leaf.slot == slot)
 }

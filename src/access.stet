@@ -26,6 +26,19 @@ pub fn check_may_start(tx: Tx) {
   }
 }
 
+// Returns an assessment for its chair to change.
+pub fn chaired(db: State, tx: Tx, id: Str) -> Assessment {
+  saved = db.assessments.get(id) else fail not_found()
+  if not saved.is_visible_to(tx.user_id, tx.role) { fail not_found() }
+  if not saved.is_chaired_by(tx.user_id, tx.role) {
+    fail calls.forbidden("Only this assessment's chair can do that.")
+  }
+
+  saved
+}
+
+pub fn draft(db: State, tx: Tx, id: Str) -> Assessment { chaired(db, tx, id) }
+
 fn not_found() -> calls.CallError {
   calls.not_found("There's no such assessment, or you aren't on its panel.")
 }

@@ -1,10 +1,13 @@
+import calls { Edit, Seen }
 import server/access_test { Customer }
-import server/scenarios { anonymous }
+import server/scenarios { TestClient, anonymous }
 import server/two_worlds
+import ../share/fault_tree { Heading, Wording, a }
 import ./account { joined, signed_in }
 import ./assessments { Details }
 import ./main { play }
 import ./people { invited }
+import ./trees { tree_of }
 
 // This fails if one chair's team can see or change what's another's. It finds each export by
 // itself. Chairs share the list of people, which is where they pick their panels from.
@@ -29,7 +32,13 @@ test "an engineer can't tell what someone's email address is" with scenarios {
       () => admin.post_call(Server.people.invite("Ann", "ann@example.com", :engineer)),
       () => admin.post_call(Server.people.invite("Ann", "amy@example.com", :engineer)),
     )
+    try_removing_a_node([bo, anonymous()], "none")
   })
+}
+
+// two_worlds can't make up a node, so the scenes make this call for it.
+fn try_removing_a_node(outsiders: [TestClient], id: Str) {
+  for outsider in outsiders { _ = outsider.post_call(Server.trees.remove(id, Seen.of(a))) }
 }
 
 // List what a lower role may use after `except`, so that a route that's added later is refused too.
@@ -39,7 +48,7 @@ const only_for_admins = """
   """
 
 const only_for_chairs = """
-  /_calls/people/* /_calls/assessments/* except /_calls/assessments/list
+  /_calls/people/* /_calls/trees/* /_calls/assessments/* except /_calls/assessments/list
   /_calls/assessments/overview
   """
 
@@ -50,7 +59,7 @@ fn set_up_team(name: Str) -> Customer {
   expect signed_out.post("/_calls/sign_out", "").status() == 204
   ((chair, _), (leaver, leaver_id)) =
     (invited("chair-{name}", :chair), invited("left-{name}", :chair))
-  _ = chair.send(Server.assessments.start(Details { title: "{name}'s barrier" }))
+  _ = draft_with_every_edit(chair, name)
   Customer {
     people: [copy chair, copy engineer],
     staff: [copy admin],  // An admin can stand in for any chair.
@@ -61,4 +70,20 @@ fn set_up_team(name: Str) -> Customer {
     ],
     leavers: [(leaver, admin.new_call(Server.people.set_disabled(leaver_id, true)))],
   }
+}
+
+// The test can't make up a node's id, so it copies these calls.
+fn draft_with_every_edit(chair: TestClient, name: Str) -> Text {
+  id = chair.send(Server.assessments.start(Details { title: "{name}'s barrier" }))
+  chair.send(Server.trees.use_example(id))
+  (heading, wording) = (Heading { name: "{name}'s drives" }, Wording { name: "{name}'s pump" })
+  gate_id = chair.send(Server.trees.add_gate(id, 0, heading))
+  leaf_id = chair.send(Server.trees.add_failure(id, gate_id, wording))
+  _ = chair.send(Server.trees.set_heading(id, gate_id, Edit.of(heading, heading)))
+  _ = chair.send(Server.trees.set_wording(id, 8, Edit.of(wording, wording)))
+  tree = tree_of(chair, id)
+  _ = chair.send(Server.trees.repeat_failure(id, gate_id, Seen.of(tree.failures[0])))
+  chair.send(Server.trees.move(id, leaf_id, 0, none))
+  chair.send(Server.trees.remove(id, Seen.of(tree.top.inputs[1])))
+  id
 }

@@ -1,5 +1,6 @@
 // Starting an assessment, and finding one.
 import server/backend { Tx, User }
+import ../share/fault_tree { FaultTree }
 import ./access
 import ./account
 import ./state { Assessment, State }
@@ -9,7 +10,7 @@ pub type Details = state.Details
 pub data Summary { key id: Text, title: Text, chair: Text }
 
 // What everyone who may see an assessment knows of it.
-pub data Overview { id: Text, details: Details, chair: Text, may_chair: Bool }
+pub data Overview { id: Text, details: Details, chair: Text, may_chair: Bool, tree: FaultTree }
 
 export query list(user: User, db: State) -> List<Summary> {
   access.assessments(db, user).map(((id, saved)) => Summary {
@@ -26,6 +27,7 @@ export query overview(user: User, db: State, id: Text) -> Overview {
     details: saved.details,
     chair: account.name_of(db, saved.chair_id),
     may_chair: access.may_chair(user, saved),
+    tree: saved.tree,
   }
 }
 

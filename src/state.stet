@@ -3,6 +3,7 @@
 import server/members
 import server/saved_state
 import server/store
+import ../share/fault_tree { FaultTree }
 import ./roles { Role }
 
 // A form shows the message that follows each `where`.
@@ -19,7 +20,7 @@ pub type Quorum = Int where 2 <= it <= 30, "Choose a number from 2 to 30."
 
 pub data Details { title: Title, briefing: Prose = "", quorum: Quorum = 3 }
 
-pub data Assessment { details: Details, chair_id: Text }
+pub data Assessment { details: Details, chair_id: Text, tree: FaultTree = FaultTree {} }
 
 // An admin can stand in for any chair, so that an assessment isn't stuck when its chair leaves.
 pub fn Assessment.is_chaired_by(self, user_id: Str, rank: Int) -> Bool {
@@ -74,5 +75,11 @@ pub State is saved_state.Stored {
     })
 
     tx.guard_rule("only its chair or an admin starts or changes an assessment", by_its_chair)
+  }
+
+  fn invariants(before: State, after: State, edit checks: saved_state.Checks) {
+    are_sound =
+      after.assessments.all_new_values(before.assessments, it => it.tree, tree => tree.is_sound())
+    checks.guard_rule("a tree lists each of its failures once, and no others", are_sound)
   }
 }

@@ -1,6 +1,8 @@
 // These tests break each rule in `State.rules` on purpose. The mutations never do, so nothing else
 // would notice if a rule were weakened or removed.
 
+import ../share/fault_tree { Failure, Wording, a, any_of }
+
 const details: Details = Details { title: "Storm season" }
 const chair_rank = Role.chair.rank()
 
@@ -19,6 +21,14 @@ test "only a chair can set someone else's name" {
   expect is_allowed("ann", current => current.names.put("ann", "Ann"))
   expect not is_allowed("bo", current => current.names.put("ann", "Ann"))
   expect is_allowed("bo", Role.chair.rank(), current => current.names.put("ann", "Ann"))
+}
+
+test "a tree lists each of its failures once, and no others" {
+  pump = Failure { slot: 0, wording: Wording { name: "Pump" } }
+  failures: List<Failure> = each([], [pump], [pump, pump], [Failure { ..pump, slot: 1 }])
+  changed = Assessment { details, chair_id: "cas", tree: FaultTree { top: any_of([a]), failures } }
+  expect is_allowed("cas", chair_rank, db => db.assessments.put("draft", changed))
+    == (failures == [pump])
 }
 
 test "only its chair or an admin starts or changes an assessment" {

@@ -107,9 +107,9 @@ fn take_out(edit tree: FaultTree, id: Int) -> Node {
     fail calls.invalid("The top of the tree has to stay where it is.")
   }
 
-  parent = tree.parent_of(id) else fail gone()
+  (some(parent), some(node)) = (tree.parent_of(id), tree.node(id)) else fail gone()
   _ = change_gate(edit tree.top, parent.id, found => found.inputs.retain(it => it.id() != id))
-  parent.inputs.first_where(it => it.id() == id) else panic("it's that node's parent")
+  node
 }
 
 // Returns false if there's no gate with this id.

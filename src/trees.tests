@@ -1,0 +1,82 @@
+import tasks
+import server/scenarios { TestClient, kill, start }
+import ../share/fault_tree { FaultTree, Name, max_gates }
+import ./account { signed_in }
+import ./assessments { storm_season }
+import ./main { play }
+
+with scenarios
+
+pub fn tree_of(person: TestClient, id: Str) -> FaultTree {
+  person.send(Server.assessments.overview(id)).tree
+}
+
+pub fn add_named(chair: TestClient, id: Str, parent_id: Int, name: Name) -> Int {
+  chair.send(Server.trees.add_failure(id, parent_id, Wording { name }))
+}
+
+fn new_draft() -> (TestClient, Text) {
+  chair = signed_in("admin")
+  (copy chair, chair.send(Server.assessments.start(storm_season)))
+}
+
+test "of twelve failures that are added at once, ten get in" {
+  play(() => {
+    simulate(only: [], () => {
+      (chair, id) = new_draft()
+      replies = tasks.map_index(12, i => {
+        chair.post_call(Server.trees.add_failure(id, 0, Wording { name: "Part {i}" }))
+      })
+
+      expect replies.count(reply => reply.status() == 200) == 10
+      expect tree_of(chair, id).top.inputs.size == 10
+    })
+  })
+}
+
+test "the deepest tree is saved, and is still there after a restart" {
+  play(() => {
+    (chair, id) = new_draft()
+    var parent_id = 0
+    for _ in 1..max_gates {
+      parent_id = chair.send(Server.trees.add_gate(id, parent_id, Heading { name: "Deeper" }))
+    }
+
+    expect chair.send(Server.trees.add_gate(id, 0, Heading { name: "More" })) fails e
+      and e.message == "A tree can have at most 20 conditions."
+    _ = add_named(chair, id, parent_id, "Pump")
+    saved = tree_of(chair, id)
+    kill()
+    start([])
+    expect tree_of(chair, id) == saved
+    chair.send(Server.trees.remove(id, Seen.of(saved.top.inputs[0])))
+    expect tree_of(chair, id).failures.is_empty()
+  })
+}
+
+test "a screen that's out of date can't remove what it hasn't shown" {
+  play(() => {
+    (chair, id) = new_draft()
+    gate_id = chair.send(Server.trees.add_gate(id, 0, Heading { name: "Drives" }))
+    while_empty = copy tree_of(chair, id).top.inputs[0]
+    _ = add_named(chair, id, gate_id, "Pump")
+    expect chair.send(Server.trees.remove(id, Seen.of(while_empty))) fails e
+      and e.code == "changed_elsewhere"
+    expect chair.send(Server.trees.use_example(id)) fails e
+      and e.message.contains("has been started")
+  })
+}
+
+test "a screen that's out of date can't reuse a letter that now means something else" {
+  play(() => {
+    (chair, id) = new_draft()
+    gate_id = chair.send(Server.trees.add_gate(id, 0, Heading { name: "Drives" }))
+    _ = add_named(chair, id, 0, "Pump")
+    earlier = tree_of(chair, id)
+    chair.send(Server.trees.remove(id, Seen.of(earlier.top.inputs[1])))
+    _ = add_named(chair, id, 0, "Power")
+    expect chair.send(
+      Server.trees.repeat_failure(id, gate_id, Seen.of(earlier.failures[0]))
+    ) fails e and e.code == "changed_elsewhere"
+  })
+}
