@@ -53,6 +53,10 @@ pub fn Combination.plus(self, slot: Slot) -> Combination {
   Combination { bits: @bits | (u16(1) << slot) }
 }
 
+pub fn Combination.toggled(self, slot: Slot) -> Combination {
+  Combination { bits: @bits ^ (u16(1) << slot) }
+}
+
 // Whether the gate's event happens when just these failures do.
 pub fn Gate.occurs(self, failed: Combination) -> Bool {
   match @heading.condition {

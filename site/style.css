@@ -3,6 +3,12 @@
 /* The build works out the page's colors from this one. `stet doc PAGE-PARTS.look` has the other settings, and the classes. */
 @palette { color: #14568c }
 
+:root {
+  --tint: color-mix(in oklab, var(--primary) 9%, var(--card));
+  --failing: light-dark(#c2410c, #fb923c);
+  --failing-tint: color-mix(in oklab, var(--failing) 13%, var(--card));
+}
+
 .sign-in { width: 100%; max-width: 24rem; margin-inline: auto }
 .signed-out { visibility: hidden }
 .sign-in-again { width: 26rem; border: 0; background: none; box-shadow: none }
@@ -14,3 +20,19 @@ fieldset[name=code] { display: contents }
 .account { --gap: 0.5rem; color: inherit; text-decoration: none }
 .hint { display: block; margin-top: 0.35rem; color: var(--muted-foreground) }
 form.details { max-width: 40rem }
+
+.letter {
+  display: inline-grid;
+  flex: none;
+  place-items: center;
+  width: 1.7em;
+  height: 1.7em;
+  border-radius: 50%;
+  background: var(--primary);
+  color: var(--primary-foreground);
+  font-size: 0.85em;
+  font-weight: 700;
+  line-height: 1;
+}
+
+.explorer-bar { min-height: 2rem }

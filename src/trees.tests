@@ -1,4 +1,5 @@
 import tasks
+import test_tabs { css }
 import server/scenarios { TestClient, kill, start }
 import ../share/fault_tree { FaultTree, Name, max_gates }
 import ./account { signed_in }
@@ -78,5 +79,26 @@ test "a screen that's out of date can't reuse a letter that now means something 
     expect chair.send(
       Server.trees.repeat_failure(id, gate_id, Seen.of(earlier.failures[0]))
     ) fails e and e.code == "changed_elsewhere"
+  })
+}
+
+test "the diagram shows the tree, and a repeated failure fails everywhere at once" with test_tabs {
+  play(() => {
+    (chair, id) = new_draft()
+    chair.send(Server.trees.use_example(id))
+    tab = chair.open_tab("/assessments/{id}")
+    expect tab.count(css(".leaf")) == 10 and tab.texts(css(".repeats")) == ["×3", "×3", "×3"]
+    expect tab.texts(css(".word")) == ["ALL", "ANY", "ALL", "ANY", "ANY", "ALL", "ANY"]
+
+    tab.click("Main pump seizes in the diagram")
+    expect tab.is_visible("With these failures, the barrier still closes.")
+    expect tab.texts(css(".gate.lit .name")) == ["Main drive fails"]
+    tab.click("Reserve pump seizes in the diagram")
+    expect tab.is_visible("With these failures, the barrier doesn't close.")
+
+    tab.click("Clear")
+    tab.click(css(".leaf:last-of-type button"))
+    expect tab.texts(css(".leaf.lit .name")) == List.filled(3, "Machine room floods")
+    expect tab.is_visible("With these failures, the barrier doesn't close.")
   })
 }
