@@ -5,6 +5,7 @@
 
 :root {
   --tint: color-mix(in oklab, var(--primary) 9%, var(--card));
+  --paper: color-mix(in oklab, var(--primary) 3%, var(--background));
   --failing: light-dark(#c2410c, #fb923c);
   --failing-tint: color-mix(in oklab, var(--failing) 13%, var(--card));
 }
@@ -36,3 +37,13 @@ form.details { max-width: 40rem }
 }
 
 .explorer-bar { min-height: 2rem }
+
+.editor { display: grid; grid-template-columns: repeat(auto-fit, minmax(min(22rem, 100%), 1fr)); gap: 1rem }
+.editor > .card { align-content: start; justify-content: start }
+.editor [role=tree] { max-height: 30rem }
+.editor [role=tree] :is(.badge, .letter) { margin-inline-end: 0.4rem }
+.reusable { --gap: 0.4rem }
+.reusable button { max-width: 100%; height: auto; white-space: normal; text-align: start }
+.part { --gap: 1rem }
+.diagram { border: 1px solid var(--border); border-radius: var(--radius); background: var(--paper) }
+.sense-check { --gap: 0.35rem; margin-top: auto; padding-top: 1rem; border-top: 1px solid var(--border) }

@@ -1,5 +1,5 @@
 import tasks
-import test_tabs { css }
+import test_tabs { BrowserTab, css }
 import server/scenarios { TestClient, kill, start }
 import ../share/fault_tree { FaultTree, Name, max_gates }
 import ./account { signed_in }
@@ -82,14 +82,25 @@ test "a screen that's out of date can't reuse a letter that now means something 
   })
 }
 
-test "the diagram shows the tree, and a repeated failure fails everywhere at once" with test_tabs {
+// ## Through the page
+
+test "the diagram shows each condition, and marks a repeated failure" with test_tabs {
+  play(() => {
+    (chair, id) = new_draft()
+    tab = chair.open_tab("/assessments/{id}")
+    tab.click("Use the example")
+    expect tab.count(css(".leaf")) == 10 and tab.texts(css(".repeats")) == ["×3", "×3", "×3"]
+    expect tab.texts(css(".word")) == ["ALL", "ANY", "ALL", "ANY", "ANY", "ALL", "ANY"]
+    expect tab.texts(css(".sense-check p"))
+      == ["Stops the barrier by itself: Machine room floods; Debris blocks the sill"]
+  })
+}
+
+test "a repeated failure that's tried out fails everywhere at once" with test_tabs {
   play(() => {
     (chair, id) = new_draft()
     chair.send(Server.trees.use_example(id))
-    tab = chair.open_tab("/assessments/{id}")
-    expect tab.count(css(".leaf")) == 10 and tab.texts(css(".repeats")) == ["×3", "×3", "×3"]
-    expect tab.texts(css(".word")) == ["ALL", "ANY", "ALL", "ANY", "ANY", "ALL", "ANY"]
-
+    tab = chair.open_tab("/assessments/{id}?tab=tree")
     tab.click("Main pump seizes in the diagram")
     expect tab.is_visible("With these failures, the barrier still closes.")
     expect tab.texts(css(".gate.lit .name")) == ["Main drive fails"]
@@ -100,5 +111,55 @@ test "the diagram shows the tree, and a repeated failure fails everywhere at onc
     tab.click(css(".leaf:last-of-type button"))
     expect tab.texts(css(".leaf.lit .name")) == List.filled(3, "Machine room floods")
     expect tab.is_visible("With these failures, the barrier doesn't close.")
+  })
+}
+
+fn add_by_form(tab: BrowserTab, name: Str) {
+  tab.click("Add a failure")
+  tab.type("What fails", name)
+  tab.click("Add failure")
+}
+
+fn outline(tab: BrowserTab) -> List<Text> { tab.texts(css("[role=treeitem]")) }
+
+test "a chair draws a tree, and is told to reuse a failure that they type again" with test_tabs {
+  play(() => {
+    (chair, id) = new_draft()
+    tab = chair.open_tab("/assessments/{id}")
+    add_by_form(tab, "Power")
+    tab.click("Add a condition")
+    tab.type("What goes wrong", "Drives")
+    tab.click(css("dialog label", text: "all of its causes happen"))
+    tab.click("Add condition")
+    add_by_form(tab, "Pump")
+    add_by_form(tab, "power")
+    expect tab.is_visible("That's already failure A. Reuse it, so that it counts as one event.")
+    tab.click("Reuse Power")
+    expect outline(tab)
+      == ["Any of The barrier fails to close", "A Power", "All of Drives", "B Pump", "A Power"]
+    expect tab.is_visible("2 of 10 failures")
+    expect tab.texts(css(".sense-check p"))
+      == ["Stops the barrier by itself: Power", "Makes no difference in this tree: Pump"]
+  })
+}
+
+test "a chair rewords, moves and removes the parts of a tree" with test_tabs {
+  play(() => {
+    (chair, id) = new_draft()
+    gate_id = chair.send(Server.trees.add_gate(id, 0, Heading { name: "Drives" }))
+    _ = add_named(chair, id, gate_id, "Pump")
+    tab = chair.open_tab("/assessments/{id}")
+    tab.click("all of its causes happen")
+    tab.click("Save changes")
+    tab.click("Pump in the diagram")
+    tab.type("Name", "Main pump")
+    tab.click("Save changes")
+    tab.press_in(css("[role=tree]"), "alt+shift+left")
+    expect tree_of(chair, id).top.inputs.size == 2
+
+    tab.click("Drives in the diagram")
+    tab.click("Remove")
+    tab.click("Remove it")
+    expect outline(tab) == ["All of The barrier fails to close", "A Main pump"]
   })
 }

@@ -1,9 +1,16 @@
-// One assessment.
+// One assessment, with a tab for each part of it.
+import widgets/tabs
 import ../../src/assessments
 import ./layout { Shell }
+import ./tree_editor { TreeEditor }
 import ./tree_explorer { TreeExplorer }
 
-view AssessmentScreen(id: Text) at "/assessments/{id}" in Shell {
+table Tab | label: Str {
+  draw    | "Draw the tree"
+  tree    | "Explore the tree"
+}
+
+view AssessmentScreen(id: Text, edit tab: Tab = :draw) at "/assessments/{id}" in Shell {
   live overview = await Server.assessments.overview(id)
 
   <title>{@overview.details.title}</title>
@@ -11,5 +18,13 @@ view AssessmentScreen(id: Text) at "/assessments/{id}" in Shell {
     <h1>{@overview.details.title}</h1>
     <p>"Chaired by {@overview.chair}"</p>
   </hgroup>
-  <TreeExplorer tree={@overview.tree}/>
+  <tabs.Tabs id="parts" aria-label="Parts" items={Tab.all} selected={@tab} on.select={@tab = value}>
+    view label(item) { {item.label} }
+  </tabs.Tabs>
+  <tabs.Panel id="parts" class="stack part">
+    match @tab {
+      :draw => <TreeEditor id={id} tree={@overview.tree}/>
+      :tree => <TreeExplorer tree={@overview.tree}/>
+    }
+  </tabs.Panel>
 }

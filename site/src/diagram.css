@@ -1,4 +1,5 @@
-svg { display: block; width: 100% }
+/* The space at the foot is for the zoom buttons. */
+svg { display: block; box-sizing: border-box; width: 100%; padding: 0.75rem 0 3rem }
 
 .wire { fill: none; stroke: var(--muted-foreground); stroke-width: 1.25; stroke-linejoin: round }
 .wire.lit, .lit .wire { stroke: var(--failing); stroke-width: 2.5 }
@@ -11,6 +12,7 @@ svg { display: block; width: 100% }
 .node {
   display: flex;
   align-items: center;
+  justify-content: start;
   gap: 7px;
   box-sizing: border-box;
   width: 100%;
