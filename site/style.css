@@ -38,8 +38,8 @@ form.details { max-width: 40rem }
 
 .explorer-bar { min-height: 2rem }
 
-.editor { display: grid; grid-template-columns: repeat(auto-fit, minmax(min(22rem, 100%), 1fr)); gap: 1rem }
-.editor > .card { align-content: start; justify-content: start }
+.pair { display: grid; grid-template-columns: repeat(auto-fit, minmax(min(22rem, 100%), 1fr)); gap: 1rem }
+.pair > .card { align-content: start; justify-content: start }
 .editor [role=tree] { max-height: 30rem }
 .editor [role=tree] :is(.badge, .letter) { margin-inline-end: 0.4rem }
 .reusable { --gap: 0.4rem }

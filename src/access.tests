@@ -2,12 +2,14 @@ import calls { Edit, Seen }
 import server/access_test { Customer }
 import server/scenarios { TestClient, anonymous }
 import server/two_worlds
+import ../share/details { Details }
 import ../share/fault_tree { Heading, Wording, a }
 import ./account { joined, signed_in }
-import ./assessments { Details }
+import ./assessments
 import ./main { play }
 import ./people { invited }
 import ./trees { tree_of }
+import ./panels
 
 // This fails if one chair's team can see or change what's another's. It finds each export by
 // itself. Chairs share the list of people, which is where they pick their panels from.
@@ -48,7 +50,8 @@ const only_for_admins = """
   """
 
 const only_for_chairs = """
-  /_calls/people/* /_calls/trees/* /_calls/assessments/* except /_calls/assessments/list
+  /_calls/people/* /_calls/trees/* /_calls/panels/*
+  /_calls/assessments/* except /_calls/assessments/list
   /_calls/assessments/overview
   """
 
@@ -59,7 +62,8 @@ fn set_up_team(name: Str) -> Customer {
   expect signed_out.post("/_calls/sign_out", "").status() == 204
   ((chair, _), (leaver, leaver_id)) =
     (invited("chair-{name}", :chair), invited("left-{name}", :chair))
-  _ = draft_with_every_edit(chair, name)
+  id = draft_with_every_edit(chair, name)
+  chair.send(Server.panels.add(id, leaver_id))
   Customer {
     people: [copy chair, copy engineer],
     staff: [copy admin],  // An admin can stand in for any chair.
@@ -74,7 +78,9 @@ fn set_up_team(name: Str) -> Customer {
 
 // The test can't make up a node's id, so it copies these calls.
 fn draft_with_every_edit(chair: TestClient, name: Str) -> Text {
-  id = chair.send(Server.assessments.start(Details { title: "{name}'s barrier" }))
+  terms = Details { title: "{name}'s barrier", quorum: 2, target: "1 in 100" }
+  id = chair.send(Server.assessments.start(terms))
+  _ = chair.send(Server.assessments.set_details(id, Edit.of(terms, terms)))
   chair.send(Server.trees.use_example(id))
   (heading, wording) = (Heading { name: "{name}'s drives" }, Wording { name: "{name}'s pump" })
   gate_id = chair.send(Server.trees.add_gate(id, 0, heading))

@@ -58,3 +58,21 @@ test "an assessment is started once, even if it's sent again after a restart" {
     expect chair.send(Server.assessments.list()).size == 1
   })
 }
+
+test "a chair changes a draft's details, and then deletes it" with test_tabs {
+  play(() => {
+    chair = signed_in("admin")
+    id = chair.send(Server.assessments.start(storm_season))
+    tab = chair.open_tab("/assessments/{id}?tab=setup")
+    tab.type("Target (optional)", "rarely")
+    tab.click("Save details")
+    expect tab.has_text(css("form"), "Write a chance such as 1 in 500")
+    tab.type("Target (optional)", "1 in 100")
+    tab.click("Save details")
+    expect chair.send(Server.assessments.overview(id)).details.target == "1 in 100"
+
+    tab.click("Delete draft")
+    tab.click("Delete")
+    expect tab.is_visible("No assessments yet")
+  })
+}

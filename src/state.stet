@@ -3,6 +3,7 @@
 import server/members
 import server/saved_state
 import server/store
+import ../share/details { Details }
 import ../share/fault_tree { FaultTree }
 import ./roles { Role }
 
@@ -10,17 +11,12 @@ import ./roles { Role }
 pub type UserName = Text
   where not it.is_blank() and it.char_count() <= 100, "Enter a name of up to 100 characters."
 
-pub type Title = Text
-  where not it.is_blank() and it.char_count() <= 100, "Enter a title of up to 100 characters."
-
-pub type Prose = Text where it.char_count() <= 2_000, "Keep this to 2,000 characters."
-
-// How many estimates each failure needs.
-pub type Quorum = Int where 2 <= it <= 30, "Choose a number from 2 to 30."
-
-pub data Details { title: Title, briefing: Prose = "", quorum: Quorum = 3 }
-
-pub data Assessment { details: Details, chair_id: Text, tree: FaultTree = FaultTree {} }
+pub data Assessment {
+  details: Details,
+  chair_id: Text,
+  tree: FaultTree = FaultTree {},
+  panel: List<Text> = [],  // The engineers' ids, in the order that they were added.
+}
 
 // An admin can stand in for any chair, so that an assessment isn't stuck when its chair leaves.
 pub fn Assessment.is_chaired_by(self, user_id: Str, rank: Int) -> Bool {

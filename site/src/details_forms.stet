@@ -1,7 +1,11 @@
 // The forms for an assessment's title and terms.
+import calls
 import editing { Draft }
 import router
-import ../../src/assessments { Details }
+import widgets/dialog
+import widgets/toasts
+import ../../share/details { Details }
+import ../../src/assessments { Overview }
 import ./layout { Field, Shell }
 
 view NewAssessmentScreen() at "/assessments/new" in Shell {
@@ -30,6 +34,37 @@ view NewAssessmentScreen() at "/assessments/new" in Shell {
   </form>
 }
 
+pub view DetailsEditor(overview: Overview) {
+  var draft = Draft.of(overview.details)
+  live decision = calls.deciding_on(overview)
+
+  action delete() {
+    skip if running
+
+    question = "Delete the draft “{overview.details.title}”?"
+    if not await dialog.confirm(question, accept: "Delete", is_destructive: true) { return }
+    await Server.assessments.delete(@decision.seen)
+    router.replace("/")
+  }
+
+  <form
+    class="card"
+    edits={edit @draft}
+    key={overview.id}
+    on.submit={
+      await Server.assessments.set_details(overview.id, form)
+      toasts.show("The details are saved.", kind: :success)
+    }
+  >
+    <h2>"Details"</h2>
+    <DetailsFields draft={edit @draft}/>
+    <footer>
+      <button type="button" class="ghost" on.click={delete()}>"Delete draft"</button>
+      <button>"Save details"</button>
+    </footer>
+  </form>
+}
+
 view DetailsFields(edit draft: Draft<Details>) {
   <Field label="Title" value={edit @draft.title} required autocomplete="off"/>
   <div>
@@ -42,5 +77,11 @@ view DetailsFields(edit draft: Draft<Details>) {
     inputmode="numeric"
     value={edit @draft.quorum}
     required
+  />
+  <Field
+    label="Target (optional)"
+    hint="The highest risk that you'd accept, such as 1 in 100. The results are judged against it."
+    value={edit @draft.target}
+    autocomplete="off"
   />
 }

@@ -19,7 +19,7 @@ pub view TreeEditor(id: Text, tree: FaultTree) {
       <button class="end" on.click={await Server.trees.use_example(id)}>"Use the example"</button>
     </div>
   }
-  <div class="editor">
+  <div class="pair editor">
     <Outline id={id} tree={tree} picked_id={@picked.id()} on.pick={@picked_id = value}/>
     <div class="card stack">
       match @picked {

@@ -1,0 +1,24 @@
+// Who is asked to estimate.
+import calls
+import server/backend { Tx }
+import ../share/details { max_panel }
+import ./access
+import ./state { State }
+
+export mutation add(edit db: State, edit tx: Tx, id: Text, engineer_id: Text) {
+  var saved = access.chaired(db, tx, id)
+  if not db.names.has(engineer_id) { fail calls.invalid("That person no longer has an account.") }
+  if saved.panel.has(engineer_id) { return }
+  if saved.panel.size >= max_panel {
+    fail calls.invalid("A panel can have at most {max_panel} engineers.")
+  }
+
+  saved.panel.push(engineer_id)
+  db.assessments.put(id, saved)
+}
+
+export mutation remove(edit db: State, edit tx: Tx, id: Text, engineer_id: Text) {
+  var saved = access.chaired(db, tx, id)
+  saved.panel.retain(other => other != engineer_id)
+  db.assessments.put(id, saved)
+}
