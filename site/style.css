@@ -47,3 +47,4 @@ form.details { max-width: 40rem }
 .part { --gap: 1rem }
 .diagram { border: 1px solid var(--border); border-radius: var(--radius); background: var(--paper) }
 .sense-check { --gap: 0.35rem; margin-top: auto; padding-top: 1rem; border-top: 1px solid var(--border) }
+.briefing { max-width: 70ch; white-space: pre-line; overflow-wrap: anywhere }

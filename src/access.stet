@@ -34,10 +34,21 @@ pub fn chaired(db: State, tx: Tx, id: Str) -> Assessment {
     fail calls.forbidden("Only this assessment's chair can do that.")
   }
 
+  if saved.stage is :closed {
+    fail calls.invalid("This assessment has closed, and that's final.")
+  }
+
   saved
 }
 
-pub fn draft(db: State, tx: Tx, id: Str) -> Assessment { chaired(db, tx, id) }
+pub fn draft(db: State, tx: Tx, id: Str) -> Assessment {
+  saved = chaired(db, tx, id)
+  if saved.stage is not :draft {
+    fail calls.invalid("This assessment has been opened, so its question can't be changed.")
+  }
+
+  saved
+}
 
 fn not_found() -> calls.CallError {
   calls.not_found("There's no such assessment, or you aren't on its panel.")

@@ -8,6 +8,7 @@ import ./account { joined, signed_in }
 import ./assessments
 import ./main { play }
 import ./people { invited }
+import ./stages
 import ./trees { tree_of }
 import ./panels
 
@@ -50,7 +51,7 @@ const only_for_admins = """
   """
 
 const only_for_chairs = """
-  /_calls/people/* /_calls/trees/* /_calls/panels/*
+  /_calls/people/* /_calls/trees/* /_calls/panels/* /_calls/stages/*
   /_calls/assessments/* except /_calls/assessments/list
   /_calls/assessments/overview
   """
@@ -58,12 +59,13 @@ const only_for_chairs = """
 // This is called for each of two teams, on one server. If the test can't make an export work, it
 // prints a line to add here, and a release waits for that.
 fn set_up_team(name: Str) -> Customer {
-  (engineer, signed_out, admin) = (joined(name), joined("old-{name}"), signed_in("admin"))
+  ((engineer, engineer_id), signed_out, admin) =
+    (invited(name), joined("old-{name}"), signed_in("admin"))
   expect signed_out.post("/_calls/sign_out", "").status() == 204
   ((chair, _), (leaver, leaver_id)) =
     (invited("chair-{name}", :chair), invited("left-{name}", :chair))
-  id = draft_with_every_edit(chair, name)
-  chair.send(Server.panels.add(id, leaver_id))
+  _ = draft_with_every_edit(chair, name)
+  _ = opened_for(chair, name, [engineer_id, leaver_id])
   Customer {
     people: [copy chair, copy engineer],
     staff: [copy admin],  // An admin can stand in for any chair.
@@ -91,5 +93,13 @@ fn draft_with_every_edit(chair: TestClient, name: Str) -> Text {
   _ = chair.send(Server.trees.repeat_failure(id, gate_id, Seen.of(tree.failures[0])))
   chair.send(Server.trees.move(id, leaf_id, 0, none))
   chair.send(Server.trees.remove(id, Seen.of(tree.top.inputs[1])))
+  id
+}
+
+fn opened_for(chair: TestClient, name: Str, engineer_ids: [Text]) -> Text {
+  id = chair.send(Server.assessments.start(Details { title: "{name}'s gates", quorum: 2 }))
+  _ = chair.send(Server.trees.add_failure(id, 0, Wording { name: "{name}'s hinge" }))
+  for engineer_id in engineer_ids { chair.send(Server.panels.add(id, engineer_id)) }
+  chair.send(Server.stages.open(Seen.of(chair.send(Server.assessments.overview(id)))))
   id
 }

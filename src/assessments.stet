@@ -7,6 +7,8 @@ import ./access
 import ./account
 import ./state { Assessment, State }
 
+pub type Stage = state.Stage
+
 pub data Summary { key id: Text, title: Text, chair: Text }
 
 pub data Engineer { key id: Text, name: Text }
@@ -16,9 +18,12 @@ pub data Overview {
   id: Text,
   details: Details,
   chair: Text,
+  stage: Stage,
+  since: Moment,
   tree: FaultTree,
   panel: List<Engineer>,
   may_chair: Bool,
+  to_do: List<Text>,  // What keeps a draft from opening, in sentences.
 }
 
 export query list(user: User, db: State) -> List<Summary> {
@@ -33,22 +38,35 @@ export query overview(user: User, db: State, id: Text) -> Overview {
   overview_of(db, user, id, access.assessment(db, user, id))
 }
 
-fn overview_of(db: State, user: User, id: Str, saved: Assessment) -> Overview {
+pub fn overview_of(db: State, user: User, id: Str, saved: Assessment) -> Overview {
   Overview {
     id,
     details: saved.details,
     chair: account.name_of(db, saved.chair_id),
+    stage: saved.stage,
+    since: saved.since,
     tree: saved.tree,
     panel: saved.panel.map(it => Engineer { id: it, name: account.name_of(db, it) }),
     may_chair: access.may_chair(user, saved),
+    to_do: to_do(saved),
   }
+}
+
+fn to_do(saved: Assessment) -> List<Text> {
+  var steps = saved.tree.empty_gates().map(gate => "Add a cause under “{gate.heading.name}”.")
+  missing = saved.details.quorum - saved.panel.size
+  if missing > 0 {
+    steps.push("Put {missing.with_noun("more engineer", "more engineers")} on the panel.")
+  }
+
+  steps
 }
 
 // Returns the new draft's id.
 export mutation start(edit db: State, edit tx: Tx, details: Details) -> Text {
   access.check_may_start(tx)
   id = tx.new_id()
-  db.assessments.insert(id, Assessment { details, chair_id: tx.user_id })
+  db.assessments.insert(id, Assessment { details, chair_id: tx.user_id, since: tx.now })
   id
 }
 

@@ -20,5 +20,9 @@ export mutation add(edit db: State, edit tx: Tx, id: Text, engineer_id: Text) {
 export mutation remove(edit db: State, edit tx: Tx, id: Text, engineer_id: Text) {
   var saved = access.chaired(db, tx, id)
   saved.panel.retain(other => other != engineer_id)
+  if saved.stage is :open and not saved.is_ready() {
+    fail calls.invalid("Too few would be left to give enough estimates. Add someone else first.")
+  }
+
   db.assessments.put(id, saved)
 }

@@ -11,9 +11,13 @@ import ./roles { Role }
 pub type UserName = Text
   where not it.is_blank() and it.char_count() <= 100, "Enter a name of up to 100 characters."
 
+pub type Stage = draft | open | closed
+
 pub data Assessment {
   details: Details,
   chair_id: Text,
+  stage: Stage = :draft,
+  since: Moment,  // When it reached that stage.
   tree: FaultTree = FaultTree {},
   panel: List<Text> = [],  // The engineers' ids, in the order that they were added.
 }
@@ -24,8 +28,10 @@ pub fn Assessment.is_chaired_by(self, user_id: Str, rank: Int) -> Bool {
 }
 
 pub fn Assessment.is_visible_to(self, user_id: Str, rank: Int) -> Bool {
-  @is_chaired_by(user_id, rank)
+  @is_chaired_by(user_id, rank) or (@stage is not :draft and @panel.has(user_id))
 }
+
+pub fn Assessment.is_ready(self) -> Bool { @tree.is_finished() and @panel.size >= @details.quorum }
 
 pub type State {
   // By user id. Show these to others, and not email addresses.
@@ -66,16 +72,57 @@ pub State is saved_state.Stored {
     )
 
     by_its_chair = assessments.all_changes(before.assessments, (_, was, now) => {
-      (was is none or (was is some(earlier) and earlier.is_chaired_by(tx.user_id, tx.role)))
-        and (now is none or (now is some(later) and later.is_chaired_by(tx.user_id, tx.role)))
+      is_theirs(was, tx.user_id, tx.role) and is_theirs(now, tx.user_id, tx.role)
     })
 
     tx.guard_rule("only its chair or an admin starts or changes an assessment", by_its_chair)
+
+    in_order = assessments.all_changes(before.assessments, (_, was, now) => {
+      may_follow(was?.stage, now?.stage)
+    })
+
+    tx.guard_rule("an assessment only moves forward, and only a draft is deleted", in_order)
+
+    stays_fixed = assessments.all_changes(before.assessments, (_, was, now) => {
+      keeps_what_is_fixed(was else return true, now else return true)
+    })
+
+    tx.guard_rule("the question is fixed at opening, and everything at closing", stays_fixed)
   }
 
   fn invariants(before: State, after: State, edit checks: saved_state.Checks) {
     are_sound =
       after.assessments.all_new_values(before.assessments, it => it.tree, tree => tree.is_sound())
     checks.guard_rule("a tree lists each of its failures once, and no others", are_sound)
+
+    are_ready = after.assessments.all_changes(before.assessments, (_, _, now) => {
+      saved = now else return true
+      saved.stage is :draft or saved.is_ready()
+    })
+
+    checks.guard_rule("all but a draft has a finished tree and a large enough panel", are_ready)
+  }
+}
+
+fn is_theirs(row: Assessment?, user_id: Str, rank: Int) -> Bool {
+  (row else return true).is_chaired_by(user_id, rank)
+}
+
+// A stage is none before an assessment is started, and after it's deleted.
+fn may_follow(from: Stage?, to: Stage?) -> Bool {
+  match (from, to) {
+    (none, some(:draft))
+      | (some(:draft), none)
+      | (some(:draft), some(:open))
+      | (some(:open), some(:closed)) => true
+    else => from == to
+  }
+}
+
+fn keeps_what_is_fixed(was: Assessment, now: Assessment) -> Bool {
+  match was.stage {
+    :draft => true
+    :open => now.details == was.details and now.tree == was.tree
+    :closed => now == was
   }
 }

@@ -1,48 +1,77 @@
 // These tests break each rule in `State.rules` on purpose. The mutations never do, so nothing else
 // would notice if a rule were weakened or removed.
+import ../share/fault_tree { Failure, Wording, a, all_of, any_of }
 
-import ../share/fault_tree { Failure, Wording, a, any_of }
-
-const terms: Details = Details { title: "Storm season" }
 const chair_rank = Role.chair.rank()
+const pump: Failure = Failure { slot: 0, wording: Wording { name: "Pump" } }
 
-// Returns whether the rules let `user_id` make this edit, starting from a State in which Cas has a
-// draft.
+// Cas chairs it, and Ann, Bo and Cy are on its panel.
+fn sample(stage: Stage) -> Assessment {
+  Assessment {
+    details: Details { title: "Storm season", quorum: 2 },
+    chair_id: "cas",
+    since: Moment.epoch(),
+    stage,
+    tree: FaultTree { top: any_of([a]), failures: [pump] },
+    panel: ["ann", "bo", "cy"],
+  }
+}
+
+// Returns whether the rules let `user_id` make this edit, starting from a State that has an
+// assessment at each stage, under that stage's name.
 fn is_allowed(user_id: Str, role: Int = 0, make_edit: fn(edit State)) -> Bool {
   var before = State {}
-  before.assessments.insert("draft", Assessment { details: terms, chair_id: "cas" })
+  for stage in Stage.all { before.assessments.insert(stage.name, sample(stage)) }
   var after = copy before, tx = saved_state.fake_tx(user_id, Moment.epoch(), role)
   make_edit(edit after)
   saved_state.run_rules(before, after, edit tx)
-  tx.broken_rule is none  // It's an Error, whose text() is the rule's message, or else its name.
+  tx.broken_rule is none
+}
+
+fn may_chair_change(stage: Stage, change: fn(edit Assessment)) -> Bool {
+  is_allowed("cas", chair_rank, db => { _ = db.assessments.update(stage.name, change) })
 }
 
 test "only a chair can set someone else's name" {
-  expect is_allowed("ann", current => current.names.put("ann", "Ann"))
-  expect not is_allowed("bo", current => current.names.put("ann", "Ann"))
-  expect is_allowed("bo", Role.chair.rank(), current => current.names.put("ann", "Ann"))
+  expect is_allowed("ann", db => db.names.put("ann", "Ann"))
+  expect not is_allowed("bo", db => db.names.put("ann", "Ann"))
+  expect is_allowed("bo", chair_rank, db => db.names.put("ann", "Ann"))
 }
 
 test "a tree lists each of its failures once, and no others" {
-  pump = Failure { slot: 0, wording: Wording { name: "Pump" } }
   failures: List<Failure> = each([], [pump], [pump, pump], [Failure { ..pump, slot: 1 }])
-  changed = Assessment {
-    details: terms,
-    chair_id: "cas",
-    tree: FaultTree { top: any_of([a]), failures },
-  }
-
-  expect is_allowed("cas", chair_rank, db => db.assessments.put("draft", changed))
-    == (failures == [pump])
+  expect may_chair_change(:draft, it => { it.tree.failures = failures }) == (failures == [pump])
 }
 
 test "only its chair or an admin starts or changes an assessment" {
-  by_cas = Assessment { details: terms, chair_id: "cas" }
-  expect is_allowed("cas", chair_rank, db => db.assessments.put("new", by_cas))
-  expect not is_allowed("cas", db => db.assessments.put("new", by_cas))
-  expect not is_allowed("bo", chair_rank, db => db.assessments.put("new", by_cas))
+  expect is_allowed("cas", chair_rank, db => db.assessments.put("new", sample(:draft)))
+  expect not is_allowed("cas", db => db.assessments.put("new", sample(:draft)))
+  expect not is_allowed("bo", chair_rank, db => db.assessments.put("new", sample(:draft)))
 
   expect is_allowed("cas", chair_rank, db => db.assessments.remove("draft"))
   expect is_allowed("bo", Role.admin.rank(), db => db.assessments.remove("draft"))
   expect not is_allowed("bo", chair_rank, db => db.assessments.remove("draft"))
+}
+
+test "an assessment goes from draft to open to closed, and only a draft is deleted" {
+  (from, to) = (each(Stage.all), each(Stage.all))
+  expect may_chair_change(from, it => { it.stage = to }) == (0 <= Int(to) - Int(from) <= 1)
+  expect is_allowed("cas", chair_rank, db => db.assessments.put("new", sample(to)))
+    == (to is :draft)
+  expect is_allowed("cas", chair_rank, db => db.assessments.remove(from.name)) == (from is :draft)
+}
+
+test "the question is fixed once it's open, and everything is once it's closed" {
+  stage = each(Stage.all)
+  expect may_chair_change(stage, it => { it.details.quorum = 3 }) == (stage is :draft)
+  expect may_chair_change(stage, it => { it.tree.top = all_of([a]) }) == (stage is :draft)
+  expect may_chair_change(stage, it => it.panel.push("di")) == (stage is not :closed)
+}
+
+test "an open assessment has a finished tree and a large enough panel" {
+  expect not may_chair_change(:open, it => it.panel.truncate(1))
+  expect not may_chair_change(:draft, it => {
+    it.tree = FaultTree {}
+    it.stage = :open
+  })
 }

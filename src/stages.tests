@@ -1,0 +1,122 @@
+import calls { Edit }
+import test_tabs { css }
+import server/scenarios { TestClient, becomes_true }
+import ../share/details { Details }
+import ../share/fault_tree { Heading }
+import ./account { joined }
+import ./main { play }
+import ./panels
+import ./people { invited }
+import ./trees { add_named, tree_of }
+
+with scenarios
+
+// `id` is their assessment's.
+pub data Team {
+  id: Text,
+  chair: TestClient,
+  ann: TestClient,
+  bo: TestClient,
+  cy: TestClient,
+  engineer_ids: List<Text>,
+}
+
+// In this draft, the barrier fails if both drives do. Power (A) stops either, and each has a pump
+// of its own (B and C). Each failure needs three estimates, from Ann, Bo and Cy.
+pub fn drafted() -> Team {
+  (chair, _) = invited("chair", :chair)
+  id = chair.send(Server.assessments.start(Details { title: "Storm season", target: "1 in 5" }))
+  top = tree_of(chair, id).top.heading
+  _ = chair.send(Server.trees.set_heading(id, 0, Edit.of(top, Heading {
+    ..top,
+    condition: :all_of,
+  })))
+
+  main_drive = chair.send(Server.trees.add_gate(id, 0, Heading { name: "Main drive" }))
+  _ = add_named(chair, id, main_drive, "Power")
+  _ = add_named(chair, id, main_drive, "Main pump")
+  reserve = chair.send(Server.trees.add_gate(id, 0, Heading { name: "Reserve drive" }))
+  _ = chair.send(Server.trees.repeat_failure(id, reserve, Seen.of(tree_of(chair, id).failures[0])))
+  _ = add_named(chair, id, reserve, "Reserve pump")
+
+  ((ann, ann_id), (bo, bo_id), (cy, cy_id)) = (invited("ann"), invited("bo"), invited("cy"))
+  engineer_ids: List<Text> = [ann_id, bo_id, cy_id]
+  for engineer_id in engineer_ids { chair.send(Server.panels.add(id, engineer_id)) }
+  Team { id, chair, ann, bo, cy, engineer_ids }
+}
+
+pub fn opened() -> Team {
+  team = drafted()
+  team.chair.send(Server.stages.open(team.seen()))
+  team
+}
+
+pub fn Team.seen(self) -> Seen<Overview> { Seen.of(@chair.send(Server.assessments.overview(@id))) }
+pub fn Team.address(self) -> Text { "/assessments/{@id}" }
+
+test "the panel sees an assessment once its chair opens it, and others never do" with test_tabs {
+  play(() => {
+    team = drafted()
+    (chair_tab, ann_tab) = (team.chair.open_tab(team.address()), team.ann.open_tab("/"))
+    expect team.ann.send(Server.assessments.overview(team.id)) fails e and e.kind is :not_found
+    expect ann_tab.is_visible("No assessments yet")
+
+    chair_tab.click("Open for estimates")
+    chair_tab.click("Open it")
+    expect becomes_true(15s, () => ann_tab.is_visible("Storm season"))
+    expect joined("mal").send(Server.assessments.overview(team.id)) fails e and e.kind is :not_found
+  })
+}
+
+test "a draft doesn't open with an empty condition or too small a panel" with test_tabs {
+  play(() => {
+    team = drafted()
+    reason = each("Add a cause under “Sensors”.", "Put 1 more engineer on the panel.")
+    if reason.contains("Sensors") {
+      _ = team.chair.send(Server.trees.add_gate(team.id, 0, Heading { name: "Sensors" }))
+    } else {
+      team.chair.send(Server.panels.remove(team.id, team.engineer_ids[0]))
+    }
+
+    tab = team.chair.open_tab("{team.address()}?tab=setup")
+    expect tab.is_disabled("Open for estimates")
+    expect tab.texts(css(".to-do")) == ["Before it can open: {reason}"]
+    expect team.chair.send(Server.stages.open(team.seen())) fails e and e.message.contains(reason)
+  })
+}
+
+test "a draft doesn't open if it has changed since the chair saw it" {
+  play(() => {
+    team = drafted()
+    earlier = team.seen()
+    _ = add_named(team.chair, team.id, 0, "Debris")
+    expect team.chair.send(Server.stages.open(earlier)) fails e and e.code == "changed_elsewhere"
+  })
+}
+
+test "once it's open, the question can't be changed or deleted" {
+  play(() => {
+    team = opened()
+    (chair, id, terms) = (team.chair, team.id, team.seen().value.details)
+    easier = Edit.of(terms, Details { ..terms, quorum: 2 })
+    for reply in [
+      chair.post_call(Server.assessments.set_details(id, easier)),
+      chair.post_call(Server.trees.move(id, 3, 0, none)),
+      chair.post_call(Server.assessments.delete(team.seen())),
+      chair.post_call(Server.stages.open(team.seen())),
+    ] {
+      expect reply.contains("This assessment has been opened")
+    }
+
+    expect chair.send(Server.panels.remove(id, team.engineer_ids[0])) fails e
+      and e.message.contains("Add someone else first")
+  })
+}
+
+test "an engineer on the panel can't do the chair's work" {
+  play(() => {
+    team = opened()
+    expect team.ann.send(Server.panels.remove(team.id, team.engineer_ids[1])) fails e
+      and e.message == "Only this assessment's chair can do that."
+  })
+}
