@@ -2,8 +2,11 @@
 // test the caller themselves.
 import calls
 import server/backend { Tx, User }
+import server/private_rows
+import ../share/estimate { Estimate }
+import ../share/fault_tree { Slot }
 import ./roles { Role }
-import ./state { Assessment, State }
+import ./state { Assessment, EstimateKey, State }
 
 // Returns the assessments that the user may see, newest first, with their ids.
 pub fn assessments(db: State, user: User) -> List<(Text, Assessment)> {
@@ -28,14 +31,13 @@ pub fn check_may_start(tx: Tx) {
 
 // Returns an assessment for its chair to change.
 pub fn chaired(db: State, tx: Tx, id: Str) -> Assessment {
-  saved = db.assessments.get(id) else fail not_found()
-  if not saved.is_visible_to(tx.user_id, tx.role) { fail not_found() }
+  saved = visible(db, tx, id)
   if not saved.is_chaired_by(tx.user_id, tx.role) {
     fail calls.forbidden("Only this assessment's chair can do that.")
   }
 
   if saved.stage is :closed {
-    fail calls.invalid("This assessment has closed, and that's final.")
+    fail calls.forbidden("This assessment has closed, and that's final.")
   }
 
   saved
@@ -44,9 +46,48 @@ pub fn chaired(db: State, tx: Tx, id: Str) -> Assessment {
 pub fn draft(db: State, tx: Tx, id: Str) -> Assessment {
   saved = chaired(db, tx, id)
   if saved.stage is not :draft {
-    fail calls.invalid("This assessment has been opened, so its question can't be changed.")
+    fail calls.forbidden("This assessment has been opened, so its question can't be changed.")
   }
 
+  saved
+}
+
+// Returns none if there's no such estimate, or if it's still sealed from this user.
+pub fn estimate(db: State, user: User, key: EstimateKey) -> Estimate? {
+  // Someone else's estimate is only given after closing, and only to the panel, the chair or an
+  // admin.
+  claim if result is not none and db.estimates.row(key)?.owner != user.id {
+    db.assessments.row(key.0) is some(its)
+      and its.stage is :closed
+      and (its.panel.has(user.id) or its.chair_id == user.id or user.role >= Role.admin.rank())
+  }
+
+  stored = try db.estimates.get(key)
+  saved = try db.assessments.get(key.0)
+  is_revealed = saved.stage is :closed and may_see(user, saved)
+  stored.read(private_rows.read_as(if is_revealed { stored.owner } else { user.id }))?.estimate
+}
+
+// Returns where the caller's own estimate of a failure goes, if they may change it now.
+pub fn key_to_estimate(db: State, tx: Tx, id: Str, slot: Slot) -> EstimateKey {
+  saved = visible(db, tx, id)
+  if not saved.panel.has(tx.user_id) { fail calls.forbidden("Only the panel can give estimates.") }
+  match saved.stage {
+    :draft => fail calls.forbidden("This assessment hasn't opened yet.")
+    :closed => fail calls.forbidden("This assessment has closed, so that estimate wasn't changed.")
+    :open => {}
+  }
+
+  if not saved.tree.failures.any(failure => failure.slot == slot) {
+    fail calls.invalid("That failure isn't in the tree.")
+  }
+
+  (id, tx.user_id, slot)
+}
+
+fn visible(db: State, tx: Tx, id: Str) -> Assessment {
+  saved = db.assessments.get(id) else fail not_found()
+  if not saved.is_visible_to(tx.user_id, tx.role) { fail not_found() }
   saved
 }
 

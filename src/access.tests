@@ -6,9 +6,10 @@ import ../share/details { Details }
 import ../share/fault_tree { Heading, Wording, a }
 import ./account { joined, signed_in }
 import ./assessments
+import ./estimates { first_estimate, give }
 import ./main { play }
 import ./people { invited }
-import ./stages
+import ./stages { opened }
 import ./trees { tree_of }
 import ./panels
 
@@ -35,13 +36,34 @@ test "an engineer can't tell what someone's email address is" with scenarios {
       () => admin.post_call(Server.people.invite("Ann", "ann@example.com", :engineer)),
       () => admin.post_call(Server.people.invite("Ann", "amy@example.com", :engineer)),
     )
-    try_removing_a_node([bo, anonymous()], "none")
+    try_the_other_writes([bo, anonymous()], "none")
   })
 }
 
-// two_worlds can't make up a node, so the scenes make this call for it.
-fn try_removing_a_node(outsiders: [TestClient], id: Str) {
-  for outsider in outsiders { _ = outsider.post_call(Server.trees.remove(id, Seen.of(a))) }
+test "until closing, nobody can tell what another engineer has estimated, or why" with scenarios {
+  set_time_limit(5m)
+  two_worlds.run(play, worlds => {
+    team = opened()
+    give(team.bo, team.id, ["1%", "2%", "3%"])
+    give(team.cy, team.id, ["4%", "5%", "6%"])
+    give(team.ann, team.id, ["7%", "8%"])
+    outsiders = [copy team.bo, copy team.chair, signed_in("admin"), anonymous()]
+    _ = worlds.secretly_either(
+      owner: team.ann,
+      outsiders: outsiders,
+      () => team.ann.post_call(first_estimate(team.id, 2, "1 in 1,000", "It's new.")),
+      () => team.ann.post_call(first_estimate(team.id, 2, "90%", "It's rusted through.")),
+    )
+    try_the_other_writes(outsiders, team.id)
+  })
+}
+
+// two_worlds can't make up a node or a chance, so the scenes make these calls for it.
+fn try_the_other_writes(outsiders: [TestClient], id: Str) {
+  for outsider in outsiders {
+    _ = outsider.post_call(Server.trees.remove(id, Seen.of(a)))
+    _ = outsider.post_call(first_estimate(id, 2, "90%"))
+  }
 }
 
 // List what a lower role may use after `except`, so that a route that's added later is refused too.
@@ -65,7 +87,10 @@ fn set_up_team(name: Str) -> Customer {
   ((chair, _), (leaver, leaver_id)) =
     (invited("chair-{name}", :chair), invited("left-{name}", :chair))
   _ = draft_with_every_edit(chair, name)
-  _ = opened_for(chair, name, [engineer_id, leaver_id])
+  id = opened_for(chair, name, [engineer_id, leaver_id])
+  estimate = engineer.send(first_estimate(id, 0, "1%", "{name}'s first thought"))
+  engineer.send(Server.estimates.withdraw(id, 0, Seen.of(estimate)))
+  _ = engineer.send(first_estimate(id, 0, "2%", "{name}'s second thought"))
   Customer {
     people: [copy chair, copy engineer],
     staff: [copy admin],  // An admin can stand in for any chair.

@@ -19,6 +19,10 @@ export mutation add(edit db: State, edit tx: Tx, id: Text, engineer_id: Text) {
 
 export mutation remove(edit db: State, edit tx: Tx, id: Text, engineer_id: Text) {
   var saved = access.chaired(db, tx, id)
+  if db.estimate_count(id, engineer_id) > 0 {
+    fail calls.invalid("They've given estimates, so they stay on the panel.")
+  }
+
   saved.panel.retain(other => other != engineer_id)
   if saved.stage is :open and not saved.is_ready() {
     fail calls.invalid("Too few would be left to give enough estimates. Add someone else first.")

@@ -4,6 +4,7 @@ import server/http
 import ./account
 import ./account_mail
 import ./assessments
+import ./estimates
 import ./panels
 import ./people
 import ./reset
@@ -22,6 +23,7 @@ pub fn config() -> http.Config {
 pub fn add(edit router: backend.Router) {
   account.add_routes(edit router)
   assessments.add_routes(edit router)
+  estimates.add_routes(edit router)
   panels.add_routes(edit router)
   people.add_routes(edit router)
   reset.add_routes(edit router)

@@ -1,9 +1,11 @@
 // What the server saves, and the rules that it follows. Rows are held in memory, and each change is
 // synced to a log on disk before the reply is sent.
 import server/members
+import server/private_rows { Private }
 import server/saved_state
 import server/store
 import ../share/details { Details }
+import ../share/estimate { Estimate }
 import ../share/fault_tree { FaultTree }
 import ./roles { Role }
 
@@ -33,13 +35,27 @@ pub fn Assessment.is_visible_to(self, user_id: Str, rank: Int) -> Bool {
 
 pub fn Assessment.is_ready(self) -> Bool { @tree.is_finished() and @panel.size >= @details.quorum }
 
+// The row around an estimate. A field that's added here isn't sent to the page.
+pub data Submission { estimate: Estimate }
+
+// The assessment's id, the engineer's id and the failure's slot. So an engineer has at most one
+// estimate of each failure.
+pub type EstimateKey = (Text, Text, Int)
+
 pub type State {
   // By user id. Show these to others, and not email addresses.
   pub names: store.Table<Text, UserName> = store.Table(),
   pub assessments: store.Table<Text, Assessment> = store.Table(),  // by id
+
+  // Each is owned by its engineer, and only `access.estimate` can look inside one.
+  pub estimates: store.Table<EstimateKey, Private<Submission>> = store.Table(),
 }
 
 pub State is store.Tables
+
+pub fn State.estimate_count(self, id: Str, engineer_id: Str) -> Int {
+  @estimates.count_under((id, engineer_id))
+}
 
 pub const database = saved_state.Database<State>.new()
 
@@ -63,7 +79,7 @@ pub State is saved_state.Stored {
   // nothing is saved. state.tests breaks each one on purpose.
   fn rules(before: State, after: State, edit tx: saved_state.Tx) {
     // A new table won't compile until it's listed here. Give it a rule, or write `name: _`.
-    State { names, assessments } = after
+    State { names, assessments, estimates } = after
 
     only_own_name = names.all_changes(before.names, (member_id, _, _) => member_id == tx.user_id)
     tx.guard_rule(
@@ -88,6 +104,28 @@ pub State is saved_state.Stored {
     })
 
     tx.guard_rule("the question is fixed at opening, and everything at closing", stays_fixed)
+
+    only_own = estimates.all_changes(before.estimates, ((_, engineer_id, _), _, now) => {
+      engineer_id == tx.user_id and (now is none or now?.owner == engineer_id)
+    })
+
+    tx.guard_rule("nobody gives, changes or removes an estimate for someone else", only_own)
+
+    were_asked = estimates.all_changes(before.estimates, ((id, engineer_id, slot), _, _) => {
+      assessments.get(id) is some(saved)
+        and saved.stage is :open
+        and saved.panel.has(engineer_id)
+        and saved.tree.failures.any(failure => failure.slot == slot)
+    })
+
+    tx.guard_rule("only an open assessment's panel estimates, and only its failures", were_asked)
+
+    none_dropped = assessments.all_changes(before.assessments, (id, was, now) => {
+      (some(earlier), some(later)) = (was, now) else return true
+      earlier.panel.all(it => later.panel.has(it) or after.estimate_count(id, it) == 0)
+    })
+
+    tx.guard_rule("an engineer who has estimated stays on the panel", none_dropped)
   }
 
   fn invariants(before: State, after: State, edit checks: saved_state.Checks) {

@@ -17,11 +17,17 @@ fn sample(stage: Stage) -> Assessment {
   }
 }
 
+fn estimate_by(owner: Str) -> Private<Submission> {
+  Private(owner, Submission { estimate: Estimate { chance: "1%" } })
+}
+
 // Returns whether the rules let `user_id` make this edit, starting from a State that has an
-// assessment at each stage, under that stage's name.
+// assessment at each stage, under that stage's name. Ann has estimated in the last two.
 fn is_allowed(user_id: Str, role: Int = 0, make_edit: fn(edit State)) -> Bool {
   var before = State {}
   for stage in Stage.all { before.assessments.insert(stage.name, sample(stage)) }
+  before.estimates.insert(("open", "ann", 0), estimate_by("ann"))
+  before.estimates.insert(("closed", "ann", 0), estimate_by("ann"))
   var after = copy before, tx = saved_state.fake_tx(user_id, Moment.epoch(), role)
   make_edit(edit after)
   saved_state.run_rules(before, after, edit tx)
@@ -74,4 +80,33 @@ test "an open assessment has a finished tree and a large enough panel" {
     it.tree = FaultTree {}
     it.stage = :open
   })
+}
+
+test "nobody gives, changes or removes an estimate for someone else" {
+  expect is_allowed("bo", db => db.estimates.put(("open", "bo", 0), estimate_by("bo")))
+  expect is_allowed("ann", db => db.estimates.remove(("open", "ann", 0)))
+
+  (engineer, owner) = each(("cy", "cy"), ("ann", "bo"), ("bo", "cy"))
+  expect not is_allowed("bo", db => db.estimates.put(("open", engineer, 0), estimate_by(owner)))
+  expect not is_allowed("cas", Role.admin.rank(), db => db.estimates.remove(("open", "ann", 0)))
+}
+
+test "only an open assessment's panel estimates, and only its failures" {
+  (id, engineer, slot) = each(
+    ("draft", "bo", 0),
+    ("closed", "bo", 0),
+    ("gone", "bo", 0),
+    ("open", "di", 0),
+    ("open", "bo", 1),
+  )
+  expect not is_allowed(
+    engineer,
+    db => db.estimates.put((id, engineer, slot), estimate_by(engineer)),
+  )
+  expect not is_allowed("ann", db => db.estimates.remove(("closed", "ann", 0)))
+}
+
+test "an engineer who has estimated stays on the panel" {
+  expect may_chair_change(:open, it => { it.panel = ["ann", "cy"] })
+  expect not may_chair_change(:open, it => { it.panel = ["bo", "cy"] })
 }

@@ -1,0 +1,112 @@
+import tasks
+import server/scenarios { TestClient, kill, start }
+import ../share/chance { WrittenChance }
+import ./account { joined, signed_in }
+import ./main { play }
+import ./panels
+import ./people { invited }
+import ./stages { drafted, opened }
+
+with scenarios
+
+pub fn first_estimate(
+  id: Str,
+  slot: Slot,
+  chance: WrittenChance,
+  reasoning: Str = "",
+) -> calls.ExportCall<Estimate?> {
+  Server.estimates.save(id, slot, Edit.of(none, some(Estimate { chance, reasoning })))
+}
+
+// Estimates the failures from A onward.
+pub fn give(engineer: TestClient, id: Str, chances: [WrittenChance]) {
+  for slot, chance in chances { _ = engineer.send(first_estimate(id, slot, chance)) }
+}
+
+fn sheet(engineer: TestClient, id: Str) -> List<Text> {
+  engineer.send(Server.estimates.mine(id)).map(row => Text(row.estimate?.chance else "-"))
+}
+
+fn counts(person: TestClient, id: Str) -> List<Int> {
+  person.send(Server.estimates.progress(id)).per_failure.map(it => it.count)
+}
+
+test "each engineer gets back their own estimates, and the chair gets none" {
+  play(() => {
+    team = opened()
+    give(team.ann, team.id, ["1%", "2%"])
+    give(team.bo, team.id, ["3%"])
+    expect sheet(team.ann, team.id) == ["1%", "2%", "-"]
+    expect sheet(team.bo, team.id) == ["3%", "-", "-"]
+    expect sheet(team.chair, team.id) == ["-", "-", "-"]
+    expect counts(team.chair, team.id) == [2, 1, 0]
+  })
+}
+
+test "only the panel can estimate, and only a failure in an open tree" {
+  play(() => {
+    team = drafted()
+    call = first_estimate(team.id, 0, "1%")
+    expect team.ann.send(call) fails e and e.kind is :not_found
+
+    team.chair.send(Server.stages.open(team.seen()))
+    expect joined("mal").send(call) fails e and e.kind is :not_found
+    for outsider in [copy team.chair, signed_in("admin")] {
+      expect outsider.send(call) fails e and e.message == "Only the panel can give estimates."
+    }
+
+    expect team.ann.send(first_estimate(team.id, 3, "1%")) fails e
+      and e.message == "That failure isn't in the tree."
+    expect counts(team.chair, team.id) == [0, 0, 0]
+  })
+}
+
+test "a screen that's out of date can't replace or withdraw a newer estimate" {
+  play(() => {
+    team = opened()
+    give(team.ann, team.id, ["1%"])
+    expect team.ann.send(first_estimate(team.id, 0, "2%")) fails e and e.code == "changed_elsewhere"
+    older = Seen.of(some(Estimate { chance: "5%" }))
+    expect team.ann.send(Server.estimates.withdraw(team.id, 0, older)) fails e
+      and e.code == "changed_elsewhere"
+    expect sheet(team.ann, team.id) == ["1%", "-", "-"]
+  })
+}
+
+test "an engineer who has estimated stays on the panel, and one who hasn't can be replaced" {
+  play(() => {
+    (team, (di, di_id)) = (opened(), invited("di"))
+    team.chair.send(Server.panels.add(team.id, di_id))
+    give(team.ann, team.id, ["1%"])
+    expect team.chair.send(Server.panels.remove(team.id, team.engineer_ids[0])) fails e
+      and e.message == "They've given estimates, so they stay on the panel."
+
+    team.chair.send(Server.panels.remove(team.id, team.engineer_ids[1]))
+    expect team.bo.send(first_estimate(team.id, 0, "1%")) fails e and e.kind is :not_found
+    give(di, team.id, ["2%"])
+    expect counts(team.chair, team.id) == [2, 0, 0]
+  })
+}
+
+test "estimates that are sent at the same time are all kept, through a restart too" {
+  play(() => {
+    simulate(only: [], () => {
+      team = opened()
+      engineers = [copy team.ann, copy team.bo, copy team.cy]
+      _ = tasks.map_index(9, i => engineers[i / 3].post_call(first_estimate(team.id, i % 3, "1%")))
+      kill()
+      start([])
+      expect counts(team.chair, team.id) == [3, 3, 3]
+    })
+  })
+}
+
+test "an estimate counts once, even if the server crashes or its disk fails" {
+  play(() => {
+    team = opened()
+    same_call = team.ann.with_header("idempotency-key", "first")
+    _ = simulate(() => same_call.post_call(first_estimate(team.id, 0, "1%")))
+    _ = same_call.send(first_estimate(team.id, 0, "1%"))
+    expect counts(team.chair, team.id) == [1, 0, 0]
+  })
+}
