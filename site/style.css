@@ -47,4 +47,49 @@ form.details { max-width: 40rem }
 .part { --gap: 1rem }
 .diagram { border: 1px solid var(--border); border-radius: var(--radius); background: var(--paper) }
 .sense-check { --gap: 0.35rem; margin-top: auto; padding-top: 1rem; border-top: 1px solid var(--border) }
-.briefing { max-width: 70ch; white-space: pre-line; overflow-wrap: anywhere }
+.prose { max-width: 70ch; white-space: pre-line; overflow-wrap: anywhere }
+
+h2:has(> .letter), h3:has(> .letter) { display: flex; align-items: center; gap: 0.5rem }
+
+.estimate { display: grid; gap: 1rem 2rem }
+.estimate > .stack { --gap: 0.5rem; align-content: start; justify-content: start }
+.estimate form { gap: 0.75rem }
+.estimate form > .row { min-height: 2rem }
+.estimate textarea { min-height: 2.25rem }
+.chance-entry { display: grid; gap: 0.5rem 1rem }
+.reading { position: relative; padding-top: 1.5rem }
+.reading output { position: absolute; top: 0; inset-inline: 0; font-weight: 600; text-align: center }
+
+@media (width >= 56rem) {
+  .estimate { grid-template-columns: 2fr 3fr }
+  .chance-entry { grid-template-columns: 12rem 1fr }
+}
+
+/* A ruler runs from left to right in any language, as its marks are placed by `left`. */
+.ruler {
+  position: relative;
+  height: 1rem;
+  margin: 0 2.25rem 1.25rem;
+  border-bottom: 1px solid var(--input);
+}
+
+.tick { position: absolute; bottom: -4px; height: 7px; border-left: 1px solid var(--input) }
+
+.tick small {
+  position: absolute;
+  top: 8px;
+  color: var(--muted-foreground);
+  font-size: 0.7rem;
+  white-space: nowrap;
+  translate: -50%;
+}
+
+.dot {
+  position: absolute;
+  bottom: -0.4rem;
+  width: 0.8rem;
+  height: 0.8rem;
+  border-radius: 50%;
+  background: var(--primary-text);
+  translate: -50%;
+}

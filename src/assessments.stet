@@ -23,6 +23,7 @@ pub data Overview {
   tree: FaultTree,
   panel: List<Engineer>,
   may_chair: Bool,
+  is_on_panel: Bool,
   to_do: List<Text>,  // What keeps a draft from opening, in sentences.
 }
 
@@ -48,6 +49,7 @@ pub fn overview_of(db: State, user: User, id: Str, saved: Assessment) -> Overvie
     tree: saved.tree,
     panel: saved.panel.map(it => Engineer { id: it, name: account.name_of(db, it) }),
     may_chair: access.may_chair(user, saved),
+    is_on_panel: saved.panel.has(user.id),
     to_do: to_do(saved),
   }
 }

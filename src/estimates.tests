@@ -1,5 +1,6 @@
 import tasks
-import server/scenarios { TestClient, kill, start }
+import test_tabs { css }
+import server/scenarios { TestClient, becomes_true, kill, start, wait }
 import ../share/chance { WrittenChance }
 import ./account { joined, signed_in }
 import ./main { play }
@@ -108,5 +109,70 @@ test "an estimate counts once, even if the server crashes or its disk fails" {
     _ = simulate(() => same_call.post_call(first_estimate(team.id, 0, "1%")))
     _ = same_call.send(first_estimate(team.id, 0, "1%"))
     expect counts(team.chair, team.id) == [1, 0, 0]
+  })
+}
+
+// ## Through the page
+
+test "an engineer gives an estimate, changes it and withdraws it" with test_tabs {
+  play(() => {
+    team = opened()
+    tab = team.ann.open_tab(team.address())
+    tab.type("Chance of Main pump", "0.2%")
+    expect tab.texts(css("output")) == ["1 in 500, or 0.2%"]
+    tab.type("Reasoning for Main pump", "It was rebuilt.")
+    tab.click("Save Main pump")
+    expect tab.is_visible("Saved") and tab.texts(css(".done")) == ["You've estimated 1 of 3."]
+
+    tab.type("Chance of Main pump", "1 in 1,000")
+    expect tab.is_visible("Changed, and not saved yet") and not tab.is_visible("Saved")
+    expect tab.attribute(css(".dot"), "style") == "left: 66.7%;"
+    tab.click("Save Main pump")
+    tab.reload()
+    expect tab.value("Reasoning for Main pump") == "It was rebuilt."
+    expect sheet(team.ann, team.id) == ["-", "1 in 1,000", "-"]
+
+    tab.click("Withdraw Main pump")
+    expect tab.value("Chance of Main pump") == "" and counts(team.chair, team.id) == [0, 0, 0]
+  })
+}
+
+test "what isn't a chance is explained, and isn't saved" with test_tabs {
+  play(() => {
+    team = opened()
+    tab = team.ann.open_tab(team.address())
+    (typed, message) =
+      each(("", "Enter a chance first."), ("5", "Write a chance"), ("0", "Write a chance"))
+    tab.type("Chance of Power", typed)
+    tab.click("Save Power")
+    expect tab.has_text(css("main"), message) and counts(team.chair, team.id) == [0, 0, 0]
+  })
+}
+
+test "an estimate is saved, whatever the network does" with test_tabs {
+  play(() => {
+    team = opened()
+    tab = team.ann.open_tab(team.address())
+    tab.type("Chance of Power", "1%")
+    tab.set_network(each(:lost_request(1), :lost_reply(1), :repeat(5s)))
+    tab.click("Save Power")
+    wait(45s)
+    expect tab.is_visible("Saved") and sheet(team.ann, team.id) == ["1%", "-", "-"]
+  })
+}
+
+test "the chair watches the counts go up, and is sent no estimate" with test_tabs {
+  play(() => {
+    team = opened()
+    tab = team.chair.open_tab(team.address())
+    give(team.ann, team.id, ["1 in 777", "2%", "3%"])
+    give(team.bo, team.id, ["1%", "2%"])
+    give(team.cy, team.id, ["1%"])
+    expect becomes_true(15s, () => tab.is_visible("Enough"))
+    expect tab.texts(css(".coverage .number")) == ["3 of 3", "2 of 3", "1 of 3"]
+    expect tab.texts(css(".coverage .badge")) == ["Enough", "Needs 1 more", "Needs 2 more"]
+    expect tab.texts(css(".panel .badge"))
+      == ["3 of 3 estimated", "2 of 3 estimated", "1 of 3 estimated"]
+    expect not tab.received_text().contains("1 in 777") and not tab.is_visible("Remove ann")
   })
 }

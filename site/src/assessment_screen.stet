@@ -3,7 +3,10 @@ import icons { Icon }
 import locale
 import widgets/tabs
 import ../../src/assessments { Overview }
+import ../../src/estimates
+import ./coverage { Coverage }
 import ./details_forms { DetailsEditor }
+import ./estimate_sheet { EstimateSheet }
 import ./layout { Shell }
 import ./panel { Panel }
 import ./stage_buttons { OpenButton, StageBadge }
@@ -13,6 +16,7 @@ import ./tree_explorer { TreeExplorer }
 table Tab  | label: Str {
   draw     | "Draw the tree"
   setup    | "Panel and details"
+  estimate | "My estimates"
   progress | "Progress"
   tree     | "Explore the tree"
 }
@@ -21,12 +25,15 @@ table Tab  | label: Str {
 fn tabs_for(overview: Overview) -> List<Tab> {
   match overview.stage {
     :draft => [:draw, :setup, :tree]
+    :open if overview.is_on_panel => [:estimate, :tree, :progress]
     :open | :closed => [:progress, :tree]
   }
 }
 
 view AssessmentScreen(id: Text, edit tab: Tab? = none) at "/assessments/{id}" in Shell {
   live overview = await Server.assessments.overview(id)
+  live sheet = await Server.estimates.mine(id)
+  live progress = await Server.estimates.progress(id)
   live offered = tabs_for(@overview)
   live shown = @offered.first_where(it => it == @tab) else @offered[0]
 
@@ -46,11 +53,17 @@ view AssessmentScreen(id: Text, edit tab: Tab? = none) at "/assessments/{id}" in
       :draw => <TreeEditor id={id} tree={@overview.tree}/>
       :setup => {
         <div class="pair">
-          <Panel overview={@overview}/>
+          <Panel overview={@overview} progress={@progress}/>
           <DetailsEditor overview={@overview}/>
         </div>
       }
-      :progress => <Panel overview={@overview}/>
+      :estimate => <EstimateSheet id={id} tree={@overview.tree} rows={@sheet}/>
+      :progress => {
+        <div class="pair">
+          <Coverage overview={@overview} progress={@progress}/>
+          <Panel overview={@overview} progress={@progress}/>
+        </div>
+      }
       :tree => <TreeExplorer tree={@overview.tree}/>
     }
   </tabs.Panel>
@@ -80,6 +93,6 @@ view Heading(overview: Overview) {
     </p>
   }
   if overview.stage is not :draft and not overview.details.briefing.is_blank() {
-    <p class="briefing">{overview.details.briefing}</p>
+    <p class="prose">{overview.details.briefing}</p>
   }
 }

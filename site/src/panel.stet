@@ -3,19 +3,26 @@ import avatar { Avatar }
 import text_search
 import widgets/combobox
 import ../../src/assessments { Overview }
+import ../../src/estimates { Progress }
 import ../../src/panels
 import ../../src/people { Person }
 
-pub view Panel(overview: Overview) {
+pub view Panel(overview: Overview, progress: Progress) {
+  total = overview.tree.failures.size
+
   <div class="card stack panel">
     <h2>"Panel"</h2>
     if overview.panel.is_empty() { <p class="muted">"Nobody is on the panel yet."</p> }
     <ul class="list">
       for engineer in overview.panel {
+        done = progress.per_engineer.get(engineer.id) else 0
         <li>
           <Avatar name={engineer.name}/>
           <div>{engineer.name}</div>
-          if overview.may_chair {
+          if overview.stage is not :draft {
+            <span class="badge" class.success={done == total}>"{done} of {total} estimated"</span>
+          }
+          if overview.may_chair and done == 0 {
             <button
               class="ghost small"
               aria-label="Remove {engineer.name}"

@@ -1,0 +1,108 @@
+// Where an engineer gives their own estimates.
+import calls
+import editing { Draft }
+import icons { Icon }
+import ../../share/chance
+import ../../share/fault_tree { FaultTree }
+import ../../share/figures
+import ../../src/estimates { SheetRow }
+import ./diagram { Letter }
+import ./ruler { Ruler }
+
+pub view EstimateSheet(id: Text, tree: FaultTree, rows: List<SheetRow>) {
+  live done = rows.count(row => row.estimate is not none)
+
+  <div class="alert primary">
+    <Icon name={icons.lock}/>
+    <p>
+      <strong class="done">"You've estimated {@done} of {rows.size}. "</strong>
+      "Nobody else can see your estimates, not even the chair. At closing the panel sees them, with your name."
+    </p>
+  </div>
+  for row in rows { <EstimateCard id={id} tree={tree} row={row}/> }
+}
+
+view EstimateCard(id: Text, tree: FaultTree, row: SheetRow) {
+  wording = row.failure.wording
+  causes = tree.top.gates().filter(gate => gate.own_leaves().any(leaf => leaf.slot == row.slot))
+
+  <article class="card estimate" aria-label={wording.name}>
+    <div class="stack">
+      <h2><Letter slot={row.slot}/> {wording.name}</h2>
+      if not wording.note.is_blank() { <p class="prose">{wording.note}</p> }
+      <small class="muted">"Under: {causes.map(gate => gate.heading.name).join(" · ")}"</small>
+    </div>
+    <EstimateForm id={id} row={row}/>
+  </article>
+}
+
+view EstimateForm(id: Text, row: SheetRow) {
+  var draft = Draft.of(row.estimate)
+  live decision = calls.deciding_on(row.estimate)
+  live is_saved = row.estimate is not none and @draft.value() == row.estimate
+  name = row.failure.wording.name
+
+  <form
+    edits={edit @draft}
+    key={row.slot}
+    on.submit={await Server.estimates.save(id, row.slot, form)}
+  >
+    <div class="chance-entry">
+      <div>
+        <label>
+          "Chance in one closure"
+          <input
+            aria-label="Chance of {name}"
+            placeholder="1 in N, or a percentage"
+            autocomplete="off"
+            value={edit @draft.chance}
+          />
+        </label>
+      </div>
+      <Reading typed={@draft.chance.text()}/>
+    </div>
+    <textarea
+      aria-label="Reasoning for {name}"
+      placeholder="Your reasoning (optional)"
+      value={edit @draft.reasoning}
+    ></textarea>
+    <div class="row">
+      if @is_saved {
+        <span class="status success">"Saved"</span>
+      } else {
+        <button class="primary" aria-label="Save {name}">"Save"</button>
+        if row.estimate is not none {
+          <span class="status warning">"Changed, and not saved yet"</span>
+        }
+      }
+      if row.estimate is not none {
+        <button
+          type="button"
+          class="ghost small end"
+          aria-label="Withdraw {name}"
+          on.click={
+            await Server.estimates.withdraw(id, row.slot, @decision.seen)
+            form.reset()
+          }
+        >
+          "Withdraw"
+        </button>
+      }
+    </div>
+  </form>
+}
+
+// Says the chance back in two other ways, so that a slipped zero gets noticed.
+view Reading(typed: Str) {
+  <div class="reading">
+    if chance.read(typed) is some(understood) {
+      probability = chance.probability(understood)
+      <output>"{figures.one_in(probability)}, or {figures.percent(probability)}"</output>
+      <Ruler decades={9}>
+        <span class="dot" style.left="{ruler.position(probability, 9)}%"></span>
+      </Ruler>
+    } else {
+      <Ruler decades={9}></Ruler>
+    }
+  </div>
+}

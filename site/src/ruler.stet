@@ -1,0 +1,28 @@
+// A scale of chances on which each step to the left is ten times rarer, since estimates of small
+// failures often differ by a factor of a hundred.
+import ../../share/figures
+
+// How far along a ruler a probability is, in percent. The ruler ends at certainty, and begins
+// `decades` powers of ten below that.
+pub fn position(probability: F64, decades: Int) -> F64 {
+  (100.0 * (1.0 + probability.log10() / F64(decades))).round_to(1)
+}
+
+// Its children are the marks on it.
+pub view Ruler(decades: Int, children: view()) {
+  step = if decades > 4 { 3 } else { 1 }
+
+  <div class="ruler">
+    for power in 0..=decades {
+      probability = F64.from_decimal(1, -power)
+      <span class="tick" style.left="{position(probability, decades)}%" aria-hidden="true">
+        if power % step == 0 {
+          <small>
+            if power == 0 { "Certain" } else { {figures.one_in(probability)} }
+          </small>
+        }
+      </span>
+    }
+    children()
+  </div>
+}
