@@ -43,6 +43,8 @@ pub data Combination { bits: u16 = 0 } where bits < 1 << max_failures
 
 pub fn Combination.has(self, slot: Slot) -> Bool { (@bits >> slot) & 1 == 1 }
 
+pub fn Combination.size(self) -> Int { @bits.count_ones() }
+
 pub fn Combination.contains(self, other: Combination) -> Bool {
   claim result == (every slot in 0..max_failures { not other.has(slot) or @has(slot) })
 

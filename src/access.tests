@@ -9,6 +9,7 @@ import ./assessments
 import ./estimates { first_estimate, give }
 import ./main { play }
 import ./people { invited }
+import ./results
 import ./stages { opened }
 import ./trees { tree_of }
 import ./panels
@@ -91,6 +92,10 @@ fn set_up_team(name: Str) -> Customer {
   estimate = engineer.send(first_estimate(id, 0, "1%", "{name}'s first thought"))
   engineer.send(Server.estimates.withdraw(id, 0, Seen.of(estimate)))
   _ = engineer.send(first_estimate(id, 0, "2%", "{name}'s second thought"))
+  closed_id = opened_for(chair, name, [engineer_id, leaver_id])
+  _ = engineer.send(first_estimate(closed_id, 0, "3%", "{name}'s last word"))
+  chair.send(Server.stages.close(closed_id, Seen.of([0])))
+  _ = chair.send(Server.results.of(closed_id))
   Customer {
     people: [copy chair, copy engineer],
     staff: [copy admin],  // An admin can stand in for any chair.

@@ -8,6 +8,7 @@ import ./estimates
 import ./panels
 import ./people
 import ./reset
+import ./results
 import ./stages
 import ./state { database }
 import ./trees
@@ -27,6 +28,7 @@ pub fn add(edit router: backend.Router) {
   panels.add_routes(edit router)
   people.add_routes(edit router)
   reset.add_routes(edit router)
+  results.add_routes(edit router)
   stages.add_routes(edit router)
   trees.add_routes(edit router)
   backend.add_sign_out(edit router, database)

@@ -1,8 +1,10 @@
 // An assessment's way from a draft to its results.
 import calls { Seen }
 import server/backend { Tx, User }
+import ../share/fault_tree { Slot }
 import ./access
 import ./assessments { Overview }
+import ./estimates
 import ./state { State }
 
 // This fixes the question for good, so it's refused unless that's just as the chair saw it.
@@ -18,4 +20,16 @@ export mutation open(user: User, edit db: State, edit tx: Tx, seen: Seen<Overvie
   draft.stage = :open
   draft.since = tx.now
   db.assessments.put(id, draft)
+}
+
+// `seen_short` has the failures that the chair knew to have too few estimates. So a withdrawal at
+// the last moment can't cost them the final figure without their knowing.
+export mutation close(edit db: State, edit tx: Tx, id: Text, seen_short: Seen<List<Slot>>) {
+  var saved = access.chaired(db, tx, id)
+  if saved.stage is :draft { fail calls.forbidden("This assessment hasn't opened yet.") }
+  seen_short.check_unchanged(estimates.progress_of(db, id, saved).short)
+
+  saved.stage = :closed
+  saved.since = tx.now
+  db.assessments.put(id, saved)
 }
