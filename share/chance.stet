@@ -25,6 +25,9 @@ pub fn of(written: WrittenChance) -> Chance {
 
 pub fn probability(chance: Chance) -> F64 { F64(chance) / F64(certain) }
 
+// Rounding mustn't make a risk of exactly 1 in 10 × 1 in 10 miss a target of 1 in 100.
+pub fn is_within(risk: F64, target: Chance) -> Bool { risk <= probability(target) * (1.0 + 1e-9) }
+
 fn read_fraction(text: Str) -> F64? {
   for separator in ["in", "/", ":"] {
     if text.cut_text(separator) is (times, some(out_of)) {

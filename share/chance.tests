@@ -33,3 +33,6 @@ test "at least half of the estimates are on each side of the median" (chances: L
   expect 2 * chances.count(it => it <= middle) >= chances.size
   expect 2 * chances.count(it => it >= middle) >= chances.size
 }
+
+expect is_within(0.1 * 0.1, of("1 in 100"))
+expect not is_within(0.010001, of("1 in 100"))

@@ -13,6 +13,16 @@ pub fn one_in(probability: F64) -> Text {
   }
 }
 
+// Gives "1 in 500 to 1 in 20", or just one of them if they'd read the same.
+pub fn range(low: F64, high: F64) -> Text {
+  if one_in(low) == one_in(high) { one_in(low) } else { "{one_in(low)} to {one_in(high)}" }
+}
+
+// Gives "53%" or "under 1%", for a part of a whole.
+pub fn share(part: F64) -> Text {
+  if part < 0.01 { "under 1%" } else { "{(part * 100.0).to_fixed(0)}%" }
+}
+
 // Gives "0.042%", or "4.2 × 10⁻⁹" where a percentage would have too many zeros to count.
 pub fn percent(probability: F64) -> Text {
   if probability <= 0.0 { return "0%" }

@@ -15,3 +15,8 @@ expect percent(4.2e-12) == "4.2 × 10⁻¹²"
 
 expect times(2.5) == "2.5×"
 expect times(1234.0) == "1,230×"
+
+expect range(0.002, 0.05) == "1 in 500 to 1 in 20"
+expect range(0.002, 0.0020001) == "1 in 500"
+expect share(0.526) == "53%"
+expect share(0.004) == "under 1%"

@@ -5,6 +5,7 @@
 
 :root {
   --tint: color-mix(in oklab, var(--primary) 9%, var(--card));
+  --sea: linear-gradient(115deg, #0b2f4f, #14568c);
   --paper: color-mix(in oklab, var(--primary) 3%, var(--background));
   --failing: light-dark(#c2410c, #fb923c);
   --failing-tint: color-mix(in oklab, var(--failing) 13%, var(--card));
@@ -93,3 +94,7 @@ h2:has(> .letter), h3:has(> .letter) { display: flex; align-items: center; gap: 
   background: var(--primary-text);
   translate: -50%;
 }
+
+.part > section { display: grid; grid-template-columns: minmax(0, 1fr); gap: 1rem; margin-top: 1.25rem }
+.members { display: flex; flex-wrap: wrap; align-items: center; gap: 0.25rem 0.6rem }
+.member { display: inline-flex; align-items: center; gap: 0.4rem }

@@ -9,7 +9,6 @@ import ./assessments
 import ./estimates { first_estimate, give }
 import ./main { play }
 import ./people { invited }
-import ./results
 import ./stages { opened }
 import ./trees { tree_of }
 import ./panels
@@ -87,15 +86,17 @@ fn set_up_team(name: Str) -> Customer {
   expect signed_out.post("/_calls/sign_out", "").status() == 204
   ((chair, _), (leaver, leaver_id)) =
     (invited("chair-{name}", :chair), invited("left-{name}", :chair))
+  panel: List<Text> = [engineer_id, leaver_id]
+
+  // The test looks for results in the first assessment, and has others try the last closing.
+  close_with_one_estimate(chair, engineer, name, opened_for(chair, name, panel))
   _ = draft_with_every_edit(chair, name)
-  id = opened_for(chair, name, [engineer_id, leaver_id])
+  id = opened_for(chair, name, panel)
   estimate = engineer.send(first_estimate(id, 0, "1%", "{name}'s first thought"))
   engineer.send(Server.estimates.withdraw(id, 0, Seen.of(estimate)))
   _ = engineer.send(first_estimate(id, 0, "2%", "{name}'s second thought"))
-  closed_id = opened_for(chair, name, [engineer_id, leaver_id])
-  _ = engineer.send(first_estimate(closed_id, 0, "3%", "{name}'s last word"))
-  chair.send(Server.stages.close(closed_id, Seen.of([0])))
-  _ = chair.send(Server.results.of(closed_id))
+  close_with_one_estimate(chair, engineer, name, opened_for(chair, name, panel))
+
   Customer {
     people: [copy chair, copy engineer],
     staff: [copy admin],  // An admin can stand in for any chair.
@@ -132,4 +133,9 @@ fn opened_for(chair: TestClient, name: Str, engineer_ids: [Text]) -> Text {
   for engineer_id in engineer_ids { chair.send(Server.panels.add(id, engineer_id)) }
   chair.send(Server.stages.open(Seen.of(chair.send(Server.assessments.overview(id)))))
   id
+}
+
+fn close_with_one_estimate(chair: TestClient, engineer: TestClient, name: Str, id: Str) {
+  _ = engineer.send(first_estimate(id, 0, "3%", "{name}'s last word"))
+  chair.send(Server.stages.close(id, Seen.of([0])))
 }

@@ -1,6 +1,7 @@
 import calls { Edit, Seen }
 import tasks
-import server/scenarios { TestClient, kill, start }
+import test_tabs { css }
+import server/scenarios { TestClient, becomes_true, kill, start, wait }
 import ../share/estimate { Estimate }
 import ./account { joined }
 import ./estimates { first_estimate, give }
@@ -108,5 +109,84 @@ test "an estimate that races the closing either counts or is refused" {
       expected = if replies[0].status() == 200 { 0.181 } else { 0.19 }
       expect is_close(results_for(team.bo, team.id).figures?.risk else 0.0, expected)
     })
+  })
+}
+
+// ## Through the page
+
+test "the chair closes, and the panel's screens turn to the results" with test_tabs {
+  play(() => {
+    team = fully_estimated()
+    (chair_tab, tab) = (team.chair.open_tab(team.address()), team.ann.open_tab(team.address()))
+    expect not tab.is_visible("Close and reveal")
+    chair_tab.click("Close and reveal")
+    chair_tab.click("Close it")
+    expect becomes_true(15s, () => tab.texts(css(".figure")) == ["1 in 5.26"])
+    expect tab.is_visible("19% in one closure, from the median estimates")
+
+    // Alone, Bo gets 4% + 96% × 20% × 55% = 14.56%, and Ann 10% + 90% × 80% × 40% = 38.8%.
+    expect tab.texts(css(".verdict dd")) == ["1 in 5 Met", "1 in 6.87 to 1 in 2.58"]
+  })
+}
+
+test "a risk that's over the target is marked" with test_tabs {
+  play(() => {
+    team = opened()
+    for engineer in [copy team.ann, copy team.bo, copy team.cy] {
+      give(engineer, team.id, ["20%", "10%", "10%"])
+    }
+
+    close(team)
+    tab = team.ann.open_tab(team.address())
+    expect tab.texts(css(".verdict dd")) == ["1 in 5 Not met", "1 in 4.81"]
+    expect tab.texts(css(".combinations tbody tr")) == [
+      "A Power Just 1 1 in 5 96% Show in tree",
+      "B Main pump and C Reserve pump 2 1 in 100 5% Show in tree",
+    ]
+  })
+}
+
+test "the tree shows each node's chance, and lights up a combination" with test_tabs {
+  play(() => {
+    team = fully_estimated()
+    close(team)
+    tab = team.bo.open_tab(team.address())
+    tab.click(css("tbody tr:last-child button"))
+    expect tab.texts(css(".leaf.lit .name")) == ["Main pump", "Reserve pump"]
+    expect tab.texts(css(".leaf .caption")) == ["1 in 10", "1 in 5", "1 in 10", "1 in 2"]
+
+    // The main drive is 28%, the reserve 55%, and the two together 19%.
+    expect tab.texts(css(".gate .caption")) == ["1 in 3.57", "1 in 1.82", "1 in 5.26"]
+  })
+}
+
+test "a chair who closes too early is warned, and gets no figure" with test_tabs {
+  play(() => {
+    team = one_estimate_short()
+    tab = team.chair.open_tab(team.address())
+    tab.click("Close and reveal")
+    expect tab.is_visible("Close without a final figure?")
+    expect tab.has_text(css("dialog"), "Too few so far: Reserve pump. Not finished: cy.")
+    tab.click("Close it")
+    expect tab.texts(css(".blocked li")) == ["Reserve pump: 2 of 3"]
+    expect not tab.has_text(css("main"), "1 in ") and tab.count(css(".combinations tbody tr")) == 2
+
+    tab.click("Explore the tree")
+    expect tab.texts(css(".leaf .caption")).last() == "Too few estimates"
+    expect tab.texts(css(".gate .caption")).all(it => it.is_empty())
+  })
+}
+
+test "an engineer whose estimate arrives after closing is told" with test_tabs {
+  play(() => {
+    team = one_estimate_short()
+    tab = team.cy.open_tab(team.address())
+    tab.type("Chance of Reserve pump", "50%")
+    tab.set_network(:late_request(5s))
+    tab.click("Save Reserve pump")
+    close(team)
+    expect becomes_true(20s, () => tab.has_text(css("body"), "so that estimate wasn't changed"))
+    wait(1m)
+    expect results_for(team.cy, team.id).figures is none
   })
 }

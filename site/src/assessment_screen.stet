@@ -2,14 +2,17 @@
 import icons { Icon }
 import locale
 import widgets/tabs
+import ../../share/fault_tree { Combination }
 import ../../src/assessments { Overview }
-import ../../src/estimates
+import ../../src/estimates { Progress }
+import ../../src/results
 import ./coverage { Coverage }
 import ./details_forms { DetailsEditor }
 import ./estimate_sheet { EstimateSheet }
 import ./layout { Shell }
 import ./panel { Panel }
-import ./stage_buttons { OpenButton, StageBadge }
+import ./results_tab { ResultsTab }
+import ./stage_buttons { CloseButton, OpenButton, StageBadge }
 import ./tree_editor { TreeEditor }
 import ./tree_explorer { TreeExplorer }
 
@@ -18,6 +21,7 @@ table Tab  | label: Str {
   setup    | "Panel and details"
   estimate | "My estimates"
   progress | "Progress"
+  results  | "Results"
   tree     | "Explore the tree"
 }
 
@@ -26,7 +30,8 @@ fn tabs_for(overview: Overview) -> List<Tab> {
   match overview.stage {
     :draft => [:draw, :setup, :tree]
     :open if overview.is_on_panel => [:estimate, :tree, :progress]
-    :open | :closed => [:progress, :tree]
+    :open => [:progress, :tree]
+    :closed => [:results, :tree]
   }
 }
 
@@ -34,11 +39,13 @@ view AssessmentScreen(id: Text, edit tab: Tab? = none) at "/assessments/{id}" in
   live overview = await Server.assessments.overview(id)
   live sheet = await Server.estimates.mine(id)
   live progress = await Server.estimates.progress(id)
+  live found = await Server.results.of(id)
+  var tried_out = Combination {}
   live offered = tabs_for(@overview)
   live shown = @offered.first_where(it => it == @tab) else @offered[0]
 
   <title>{@overview.details.title}</title>
-  <Heading overview={@overview}/>
+  <Heading overview={@overview} progress={@progress}/>
   <tabs.Tabs
     id="parts"
     aria-label="Parts"
@@ -64,12 +71,26 @@ view AssessmentScreen(id: Text, edit tab: Tab? = none) at "/assessments/{id}" in
           <Panel overview={@overview} progress={@progress}/>
         </div>
       }
-      :tree => <TreeExplorer tree={@overview.tree}/>
+      :results => if @found is some(found) {
+        <ResultsTab
+          overview={@overview}
+          results={found}
+          on.show={
+            @tried_out = value
+            @tab = :tree
+          }
+        />
+      }
+      :tree => <TreeExplorer
+        tree={@overview.tree}
+        captions={results_tab.captions(@overview.tree, @found)}
+        failed={edit @tried_out}
+      />
     }
   </tabs.Panel>
 }
 
-view Heading(overview: Overview) {
+view Heading(overview: Overview, progress: Progress) {
   verb = match overview.stage {
     :draft => "Started"
     :open => "Opened"
@@ -84,7 +105,13 @@ view Heading(overview: Overview) {
         "Chaired by {overview.chair} · {verb} {locale.moment_date(overview.since)}"
       </p>
     </hgroup>
-    if overview.may_chair and overview.stage is :draft { <OpenButton overview={overview}/> }
+    if overview.may_chair {
+      match overview.stage {
+        :draft => <OpenButton overview={overview}/>
+        :open => <CloseButton overview={overview} progress={progress}/>
+        :closed => {}
+      }
+    }
   </header>
   if not overview.to_do.is_empty() {
     <p class="alert to-do">

@@ -3,6 +3,7 @@ import calls
 import icons { Icon }
 import widgets/dialog
 import ../../src/assessments { Overview, Stage }
+import ../../src/estimates { Progress }
 import ../../src/stages
 
 pub view StageBadge(stage: Stage) {
@@ -30,4 +31,43 @@ pub view OpenButton(overview: Overview) {
     <Icon name={icons.send}/>
     "Open for estimates"
   </button>
+}
+
+pub view CloseButton(overview: Overview, progress: Progress) {
+  live decision = calls.deciding_on(progress.short)
+
+  action close() {
+    skip if running
+
+    is_blocked = not progress.short.is_empty()
+    question = if is_blocked { "Close without a final figure?" } else { "Close for good?" }
+    detail = closing_advice(overview, progress)
+    if await dialog.confirm(
+      question,
+      detail: detail,
+      accept: "Close it",
+      is_destructive: is_blocked,
+    ) {
+      await Server.stages.close(overview.id, @decision.seen)
+    }
+  }
+
+  <button class.primary={progress.short.is_empty()} on.click={close()}>
+    <Icon name={icons.gavel}/>
+    "Close and reveal"
+  </button>
+}
+
+fn closing_advice(overview: Overview, progress: Progress) -> Text {
+  total = overview.tree.failures.size
+  unfinished = overview.panel.filter(it => progress.per_engineer.get(it.id) != total)
+  short = progress.short.map(slot => overview.tree.name_of(slot))
+
+  var advice = "The panel will see each other's estimates, and none can be changed."
+  if not short.is_empty() { advice += " Too few so far: {short.join("; ")}." }
+  if not unfinished.is_empty() {
+    advice += " Not finished: {unfinished.map(it => it.name).join(", ")}."
+  }
+
+  advice
 }

@@ -2,8 +2,7 @@
 import ../../share/fault_tree { Combination, FaultTree }
 import ./diagram { Diagram }
 
-pub view TreeExplorer(tree: FaultTree, captions: Map<Int, Text> = Map()) {
-  var failed = Combination {}
+pub view TreeExplorer(tree: FaultTree, captions: Map<Int, Text>, edit failed: Combination) {
   live is_stopped = tree.top.occurs(@failed)
 
   fn toggle(node_id: Int) {

@@ -1,0 +1,60 @@
+// The top of the results: the overall risk, or why there's none.
+import icons { Icon }
+import ../../share/chance
+import ../../share/figures
+import ../../src/assessments { Overview }
+import ../../src/results { Figures, Results }
+
+pub view Verdict(overview: Overview, answer: Figures) {
+  own_risks = answer.own_figures.filter_map(it => it.risk)
+
+  <div class="verdict">
+    <div class="headline">
+      <h2>{overview.tree.top.heading.name}</h2>
+      <p class="figure">{figures.one_in(answer.risk)}</p>
+      <p class="in-full">
+        "{figures.percent(answer.risk)} in one closure, from the median estimates"
+      </p>
+    </div>
+    <dl>
+      if overview.details.target is some(written) {
+        target = chance.of(written)
+        <div>
+          <dt>"Target"</dt>
+          <dd>
+            {figures.one_in(chance.probability(target))}
+            if chance.is_within(answer.risk, target) {
+              <span class="badge success">"Met"</span>
+            } else {
+              <span class="badge danger">"Not met"</span>
+            }
+          </dd>
+        </div>
+      }
+      if own_risks.min_by(it => it.ordered_bits()) is some(lowest)
+          and own_risks.max_by(it => it.ordered_bits()) is some(highest) {
+        <div>
+          <dt>"From each engineer's estimates alone"</dt>
+          <dd>{figures.range(lowest, highest)}</dd>
+        </div>
+      }
+    </dl>
+  </div>
+}
+
+pub view Blocked(overview: Overview, results: Results) {
+  quorum = overview.details.quorum
+
+  <div class="alert warning blocked">
+    <Icon name={icons.triangle_alert}/>
+    <div class="stack">
+      <h2>"There's no final figure"</h2>
+      <p>"Each failure needed {quorum} estimates, and these got too few:"</p>
+      <ul>
+        for failure in results.failures if failure.spread is none {
+          <li>"{overview.tree.name_of(failure.slot)}: {failure.opinions.size} of {quorum}"</li>
+        }
+      </ul>
+    </div>
+  </div>
+}
