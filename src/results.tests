@@ -139,6 +139,8 @@ test "a risk that's over the target is marked" with test_tabs {
     close(team)
     tab = team.ann.open_tab(team.address())
     expect tab.texts(css(".verdict dd")) == ["1 in 5 Not met", "1 in 4.81"]
+    expect tab.texts(css(".still"))
+      == ["Agreed on, or with no effect: Power; Main pump; Reserve pump"]
     expect tab.texts(css(".combinations tbody tr")) == [
       "A Power Just 1 1 in 5 96% Show in tree",
       "B Main pump and C Reserve pump 2 1 in 100 5% Show in tree",
@@ -157,6 +159,47 @@ test "the tree shows each node's chance, and lights up a combination" with test_
 
     // The main drive is 28%, the reserve 55%, and the two together 19%.
     expect tab.texts(css(".gate .caption")) == ["1 in 3.57", "1 in 1.82", "1 in 5.26"]
+  })
+}
+
+test "the disagreements are ranked and drawn by how far they move the answer" with test_tabs {
+  play(() => {
+    team = fully_estimated()
+    close(team)
+    tab = team.bo.open_tab(team.address())
+    expect tab.texts(css("summary .name")) == ["Main pump", "Power", "Reserve pump"]
+
+    // By hand, those run from 14.5% to 46%, from 13.6% to 20.8%, and from 17.2% to 19.9%.
+    expect tab.texts(css(".outcome"))
+      == ["1 in 6.9 to 1 in 2.17", "1 in 7.35 to 1 in 4.81", "1 in 5.81 to 1 in 5.03"]
+    expect tab.texts(css("summary:has(.badge) .name")) == ["Main pump", "Power"]
+
+    // The scale ends at 46%, which puts the risk of 19% at 41.3 and the target of 20% at 43.5.
+    second = "details:nth-of-type(2)"
+    expect tab.attribute(css("{second} .safer"), "style") == "left: 29.6%; width: 11.7%;"
+    expect tab.attribute(css("{second} .riskier"), "style") == "left: 41.3%; width: 3.9%;"
+    expect tab.attribute(css("{second} .target"), "style") == "left: 43.5%;"
+
+    tab.click(css("{second} summary"))
+    expect tab.texts(css("{second} li"))
+      == ["1 in 25 bo", "1 in 10 ann", "1 in 8.33 cy The cable is old."]
+  })
+}
+
+test "every estimate is shown with its median, and each engineer's own answer" with test_tabs {
+  play(() => {
+    team = fully_estimated()
+    close(team)
+    tab = team.bo.open_tab("{team.address()}?tab=opinions")
+    expect tab.texts(css(".spread")) == [
+      "Median 1 in 10. The highest is 3× the lowest.",
+      "Median 1 in 5. The highest is 8× the lowest.",
+      "Median 1 in 2. The highest is 1.38× the lowest.",
+    ]
+    expect tab.attribute(css("article:first-of-type .middle"), "style") == "left: 83.3%;"
+    expect tab.attribute(css("article:first-of-type .dot[title=bo]"), "style") == "left: 76.7%;"
+    expect tab.texts(css(".own-figures tbody tr"))
+      == ["ann 1 in 2.58", "cy 1 in 6.1", "bo 1 in 6.87"]
   })
 }
 

@@ -10,6 +10,7 @@ import ./coverage { Coverage }
 import ./details_forms { DetailsEditor }
 import ./estimate_sheet { EstimateSheet }
 import ./layout { Shell }
+import ./opinions { AllEstimates }
 import ./panel { Panel }
 import ./results_tab { ResultsTab }
 import ./stage_buttons { CloseButton, OpenButton, StageBadge }
@@ -22,6 +23,7 @@ table Tab  | label: Str {
   estimate | "My estimates"
   progress | "Progress"
   results  | "Results"
+  opinions | "All estimates"
   tree     | "Explore the tree"
 }
 
@@ -31,7 +33,7 @@ fn tabs_for(overview: Overview) -> List<Tab> {
     :draft => [:draw, :setup, :tree]
     :open if overview.is_on_panel => [:estimate, :tree, :progress]
     :open => [:progress, :tree]
-    :closed => [:results, :tree]
+    :closed => [:results, :opinions, :tree]
   }
 }
 
@@ -81,6 +83,7 @@ view AssessmentScreen(id: Text, edit tab: Tab? = none) at "/assessments/{id}" in
           }
         />
       }
+      :opinions => if @found is some(found) { <AllEstimates overview={@overview} results={found}/> }
       :tree => <TreeExplorer
         tree={@overview.tree}
         captions={results_tab.captions(@overview.tree, @found)}

@@ -5,11 +5,13 @@ import ../../share/figures
 import ../../src/assessments { Overview }
 import ../../src/results { Results }
 import ./combination_table { CombinationTable }
+import ./disagreements { Disagreements }
 import ./verdict { Blocked, Verdict }
 
 pub view ResultsTab(overview: Overview, results: Results, on.show: Combination) {
   if results.figures is some(answer) {
     <Verdict overview={overview} answer={answer}/>
+    <Disagreements overview={overview} answer={answer} failures={results.failures}/>
   } else {
     <Blocked overview={overview} results={results}/>
   }

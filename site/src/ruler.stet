@@ -8,9 +8,14 @@ pub fn position(probability: F64, decades: Int) -> F64 {
   (100.0 * (1.0 + probability.log10() / F64(decades))).round_to(1)
 }
 
+// Most rulers then have the same scale, and can be compared at a glance.
+pub fn decades_to_show(lowest: F64) -> Int {
+  if lowest >= 1e-6 { 6 } else { 9 }
+}
+
 // Its children are the marks on it.
 pub view Ruler(decades: Int, children: view()) {
-  step = if decades > 4 { 3 } else { 1 }
+  step = decades / 3
 
   <div class="ruler">
     for power in 0..=decades {
