@@ -98,3 +98,4 @@ h2:has(> .letter), h3:has(> .letter) { display: flex; align-items: center; gap: 
 .part > section { display: grid; grid-template-columns: minmax(0, 1fr); gap: 1rem; margin-top: 1.25rem }
 .members { display: flex; flex-wrap: wrap; align-items: center; gap: 0.25rem 0.6rem }
 .member { display: inline-flex; align-items: center; gap: 0.4rem }
+.last-round { color: var(--primary-text) }

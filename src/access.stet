@@ -19,6 +19,11 @@ pub fn assessment(db: State, user: User, id: Str) -> Assessment {
   fail not_found()
 }
 
+// Returns the id only if it's of an assessment that the user may see.
+pub fn if_visible(db: State, user: User, id: Text?) -> Text? {
+  if may_see(user, try db.assessments.get(try id)) { id } else { none }
+}
+
 fn may_see(user: User, saved: Assessment) -> Bool { saved.is_visible_to(user.id, user.role) }
 
 pub fn may_chair(user: User, saved: Assessment) -> Bool { saved.is_chaired_by(user.id, user.role) }
@@ -29,13 +34,9 @@ pub fn check_may_start(tx: Tx) {
   }
 }
 
-// Returns an assessment for its chair to change.
-pub fn chaired(db: State, tx: Tx, id: Str) -> Assessment {
-  saved = visible(db, tx, id)
-  if not saved.is_chaired_by(tx.user_id, tx.role) {
-    fail calls.forbidden("Only this assessment's chair can do that.")
-  }
-
+// Returns a draft or an open assessment, for its chair to change.
+pub fn unclosed(db: State, tx: Tx, id: Str) -> Assessment {
+  saved = chaired(db, tx, id)
   if saved.stage is :closed {
     fail calls.forbidden("This assessment has closed, and that's final.")
   }
@@ -43,8 +44,14 @@ pub fn chaired(db: State, tx: Tx, id: Str) -> Assessment {
   saved
 }
 
-pub fn draft(db: State, tx: Tx, id: Str) -> Assessment {
+pub fn closed(db: State, tx: Tx, id: Str) -> Assessment {
   saved = chaired(db, tx, id)
+  if saved.stage is not :closed { fail calls.forbidden("Close this round first.") }
+  saved
+}
+
+pub fn draft(db: State, tx: Tx, id: Str) -> Assessment {
+  saved = unclosed(db, tx, id)
   if saved.stage is not :draft {
     fail calls.forbidden("This assessment has been opened, so its question can't be changed.")
   }
@@ -83,6 +90,15 @@ pub fn key_to_estimate(db: State, tx: Tx, id: Str, slot: Slot) -> EstimateKey {
   }
 
   (id, tx.user_id, slot)
+}
+
+fn chaired(db: State, tx: Tx, id: Str) -> Assessment {
+  saved = visible(db, tx, id)
+  if not saved.is_chaired_by(tx.user_id, tx.role) {
+    fail calls.forbidden("Only this assessment's chair can do that.")
+  }
+
+  saved
 }
 
 fn visible(db: State, tx: Tx, id: Str) -> Assessment {

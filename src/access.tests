@@ -9,6 +9,7 @@ import ./assessments
 import ./estimates { first_estimate, give }
 import ./main { play }
 import ./people { invited }
+import ./rounds
 import ./stages { opened }
 import ./trees { tree_of }
 import ./panels
@@ -73,7 +74,8 @@ const only_for_admins = """
   """
 
 const only_for_chairs = """
-  /_calls/people/* /_calls/trees/* /_calls/panels/* /_calls/stages/*
+  /_calls/people/* /_calls/trees/* /_calls/panels/* /_calls/stages/* /_calls/rounds/start_next
+ 
   /_calls/assessments/* except /_calls/assessments/list
   /_calls/assessments/overview
   """
@@ -88,14 +90,16 @@ fn set_up_team(name: Str) -> Customer {
     (invited("chair-{name}", :chair), invited("left-{name}", :chair))
   panel: List<Text> = [engineer_id, leaver_id]
 
-  // The test looks for results in the first assessment, and has others try the last closing.
-  close_with_one_estimate(chair, engineer, name, opened_for(chair, name, panel))
+  first_id = opened_for(chair, name, panel)
+  close_with_one_estimate(chair, engineer, name, first_id)
+  second_id = chair.send(Server.rounds.start_next(first_id))
+  chair.send(Server.stages.open(Seen.of(chair.send(Server.assessments.overview(second_id)))))
+  engineer.send(Server.rounds.keep_estimate(second_id, 0))
   _ = draft_with_every_edit(chair, name)
   id = opened_for(chair, name, panel)
   estimate = engineer.send(first_estimate(id, 0, "1%", "{name}'s first thought"))
   engineer.send(Server.estimates.withdraw(id, 0, Seen.of(estimate)))
   _ = engineer.send(first_estimate(id, 0, "2%", "{name}'s second thought"))
-  close_with_one_estimate(chair, engineer, name, opened_for(chair, name, panel))
 
   Customer {
     people: [copy chair, copy engineer],

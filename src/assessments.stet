@@ -20,6 +20,9 @@ pub data Overview {
   chair: Text,
   stage: Stage,
   since: Moment,
+  round: Int,
+  previous: Text?,  // The ids of the rounds on each side, if this person may see them.
+  next: Text?,
   tree: FaultTree,
   panel: List<Engineer>,
   may_chair: Bool,
@@ -46,6 +49,9 @@ pub fn overview_of(db: State, user: User, id: Str, saved: Assessment) -> Overvie
     chair: account.name_of(db, saved.chair_id),
     stage: saved.stage,
     since: saved.since,
+    round: saved.round,
+    previous: access.if_visible(db, user, saved.previous),
+    next: access.if_visible(db, user, db.round_after(id)),
     tree: saved.tree,
     panel: saved.panel.map(it => Engineer { id: it, name: account.name_of(db, it) }),
     may_chair: access.may_chair(user, saved),

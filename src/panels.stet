@@ -6,7 +6,7 @@ import ./access
 import ./state { State }
 
 export mutation add(edit db: State, edit tx: Tx, id: Text, engineer_id: Text) {
-  var saved = access.chaired(db, tx, id)
+  var saved = access.unclosed(db, tx, id)
   if not db.names.has(engineer_id) { fail calls.invalid("That person no longer has an account.") }
   if saved.panel.has(engineer_id) { return }
   if saved.panel.size >= max_panel {
@@ -18,7 +18,7 @@ export mutation add(edit db: State, edit tx: Tx, id: Text, engineer_id: Text) {
 }
 
 export mutation remove(edit db: State, edit tx: Tx, id: Text, engineer_id: Text) {
-  var saved = access.chaired(db, tx, id)
+  var saved = access.unclosed(db, tx, id)
   if db.estimate_count(id, engineer_id) > 0 {
     fail calls.invalid("They've given estimates, so they stay on the panel.")
   }

@@ -9,6 +9,7 @@ import ./panels
 import ./people
 import ./reset
 import ./results
+import ./rounds
 import ./stages
 import ./state { database }
 import ./trees
@@ -29,6 +30,7 @@ pub fn add(edit router: backend.Router) {
   people.add_routes(edit router)
   reset.add_routes(edit router)
   results.add_routes(edit router)
+  rounds.add_routes(edit router)
   stages.add_routes(edit router)
   trees.add_routes(edit router)
   backend.add_sign_out(edit router, database)

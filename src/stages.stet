@@ -25,7 +25,7 @@ export mutation open(user: User, edit db: State, edit tx: Tx, seen: Seen<Overvie
 // `seen_short` has the failures that the chair knew to have too few estimates. So a withdrawal at
 // the last moment can't cost them the final figure without their knowing.
 export mutation close(edit db: State, edit tx: Tx, id: Text, seen_short: Seen<List<Slot>>) {
-  var saved = access.chaired(db, tx, id)
+  var saved = access.unclosed(db, tx, id)
   if saved.stage is :draft { fail calls.forbidden("This assessment hasn't opened yet.") }
   seen_short.check_unchanged(estimates.progress_of(db, id, saved).short)
 

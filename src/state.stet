@@ -22,6 +22,16 @@ pub data Assessment {
   since: Moment,  // When it reached that stage.
   tree: FaultTree = FaultTree {},
   panel: List<Text> = [],  // The engineers' ids, in the order that they were added.
+  round: Int = 1,
+  previous: Text? = none,  // The id of the round before.
+}
+
+pub data AssessmentIndexes { previous: store.Index<Text> }
+
+pub AssessmentIndexes is store.Indexes<Text, Assessment> {
+  fn add_keys(edit self, _id: Text, saved: Assessment) {
+    if saved.previous is some(previous) { @previous.add_unique(previous) }
+  }
 }
 
 // An admin can stand in for any chair, so that an assessment isn't stuck when its chair leaves.
@@ -45,13 +55,15 @@ pub type EstimateKey = (Text, Text, Int)
 pub type State {
   // By user id. Show these to others, and not email addresses.
   pub names: store.Table<Text, UserName> = store.Table(),
-  pub assessments: store.Table<Text, Assessment> = store.Table(),  // by id
+  pub assessments: store.Table<Text, Assessment, store.InMemory, AssessmentIndexes> = store.Table(),
 
   // Each is owned by its engineer, and only `access.estimate` can look inside one.
   pub estimates: store.Table<EstimateKey, Private<Submission>> = store.Table(),
 }
 
 pub State is store.Tables
+
+pub fn State.round_after(self, id: Str) -> Text? { @assessments.find(it => it.previous, id)?.0 }
 
 pub fn State.estimate_count(self, id: Str, engineer_id: Str) -> Int {
   @estimates.count_under((id, engineer_id))

@@ -1,19 +1,18 @@
 // One assessment, with a tab for each part of it that this person has a use for at this stage.
-import icons { Icon }
-import locale
 import widgets/tabs
 import ../../share/fault_tree { Combination }
 import ../../src/assessments { Overview }
-import ../../src/estimates { Progress }
+import ../../src/estimates
 import ../../src/results
+import ../../src/rounds
 import ./coverage { Coverage }
 import ./details_forms { DetailsEditor }
 import ./estimate_sheet { EstimateSheet }
+import ./heading { Heading }
 import ./layout { Shell }
 import ./opinions { AllEstimates }
 import ./panel { Panel }
 import ./results_tab { ResultsTab }
-import ./stage_buttons { CloseButton, OpenButton, StageBadge }
 import ./tree_editor { TreeEditor }
 import ./tree_explorer { TreeExplorer }
 
@@ -42,6 +41,7 @@ view AssessmentScreen(id: Text, edit tab: Tab? = none) at "/assessments/{id}" in
   live sheet = await Server.estimates.mine(id)
   live progress = await Server.estimates.progress(id)
   live found = await Server.results.of(id)
+  live last_round = await Server.rounds.last(id)
   var tried_out = Combination {}
   live offered = tabs_for(@overview)
   live shown = @offered.first_where(it => it == @tab) else @offered[0]
@@ -66,7 +66,12 @@ view AssessmentScreen(id: Text, edit tab: Tab? = none) at "/assessments/{id}" in
           <DetailsEditor overview={@overview}/>
         </div>
       }
-      :estimate => <EstimateSheet id={id} tree={@overview.tree} rows={@sheet}/>
+      :estimate => <EstimateSheet
+        id={id}
+        tree={@overview.tree}
+        rows={@sheet}
+        last_round={@last_round}
+      />
       :progress => {
         <div class="pair">
           <Coverage overview={@overview} progress={@progress}/>
@@ -77,6 +82,7 @@ view AssessmentScreen(id: Text, edit tab: Tab? = none) at "/assessments/{id}" in
         <ResultsTab
           overview={@overview}
           results={found}
+          last_risk={@last_round?.risk}
           on.show={
             @tried_out = value
             @tab = :tree
@@ -91,38 +97,4 @@ view AssessmentScreen(id: Text, edit tab: Tab? = none) at "/assessments/{id}" in
       />
     }
   </tabs.Panel>
-}
-
-view Heading(overview: Overview, progress: Progress) {
-  verb = match overview.stage {
-    :draft => "Started"
-    :open => "Opened"
-    :closed => "Closed"
-  }
-
-  <header>
-    <hgroup>
-      <h1>{overview.details.title}</h1>
-      <p class="row">
-        <StageBadge stage={overview.stage}/>
-        "Chaired by {overview.chair} · {verb} {locale.moment_date(overview.since)}"
-      </p>
-    </hgroup>
-    if overview.may_chair {
-      match overview.stage {
-        :draft => <OpenButton overview={overview}/>
-        :open => <CloseButton overview={overview} progress={progress}/>
-        :closed => {}
-      }
-    }
-  </header>
-  if not overview.to_do.is_empty() {
-    <p class="alert to-do">
-      <Icon name={icons.list_todo}/>
-      <span>"Before it can open: {overview.to_do.join(" ")}"</span>
-    </p>
-  }
-  if overview.stage is not :draft and not overview.details.briefing.is_blank() {
-    <p class="prose">{overview.details.briefing}</p>
-  }
 }

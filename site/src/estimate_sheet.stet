@@ -6,10 +6,11 @@ import ../../share/chance
 import ../../share/fault_tree { FaultTree }
 import ../../share/figures
 import ../../src/estimates { SheetRow }
+import ../../src/rounds { EarlierFailure, LastRound }
 import ./diagram { Letter }
 import ./ruler { Ruler }
 
-pub view EstimateSheet(id: Text, tree: FaultTree, rows: List<SheetRow>) {
+pub view EstimateSheet(id: Text, tree: FaultTree, rows: List<SheetRow>, last_round: LastRound?) {
   live done = rows.count(row => row.estimate is not none)
 
   <div class="alert primary">
@@ -19,10 +20,13 @@ pub view EstimateSheet(id: Text, tree: FaultTree, rows: List<SheetRow>) {
       "Nobody else can see your estimates, not even the chair. At closing the panel sees them, with your name."
     </p>
   </div>
-  for row in rows { <EstimateCard id={id} tree={tree} row={row}/> }
+  for row in rows {
+    earlier = last_round?.failures.first_where(it => it.slot == row.slot)
+    <EstimateCard id={id} tree={tree} row={row} earlier={earlier}/>
+  }
 }
 
-view EstimateCard(id: Text, tree: FaultTree, row: SheetRow) {
+view EstimateCard(id: Text, tree: FaultTree, row: SheetRow, earlier: EarlierFailure?) {
   wording = row.failure.wording
   causes = tree.top.gates().filter(gate => gate.own_leaves().any(leaf => leaf.slot == row.slot))
 
@@ -31,9 +35,32 @@ view EstimateCard(id: Text, tree: FaultTree, row: SheetRow) {
       <h2><Letter slot={row.slot}/> {wording.name}</h2>
       if not wording.note.is_blank() { <p class="prose">{wording.note}</p> }
       <small class="muted">"Under: {causes.map(gate => gate.heading.name).join(" · ")}"</small>
+      if earlier is some(last) { <Reminder id={id} row={row} earlier={last}/> }
     </div>
     <EstimateForm id={id} row={row}/>
   </article>
+}
+
+view Reminder(id: Text, row: SheetRow, earlier: EarlierFailure) {
+  <p class="last-round">
+    if earlier.median is some(median) {
+      "Last round the median was {figures.one_in(chance.probability(median))}."
+    } else {
+      "Last round this got too few estimates."
+    }
+    if earlier.own is some(own) { " You said {own.chance}." }
+  </p>
+  if earlier.own is not none and row.estimate is none {
+    <div>
+      <button
+        class="small"
+        aria-label="Keep my estimate of {row.failure.wording.name}"
+        on.click={await Server.rounds.keep_estimate(id, row.slot)}
+      >
+        "Keep my estimate"
+      </button>
+    </div>
+  }
 }
 
 view EstimateForm(id: Text, row: SheetRow) {

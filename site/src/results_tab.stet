@@ -8,9 +8,9 @@ import ./combination_table { CombinationTable }
 import ./disagreements { Disagreements }
 import ./verdict { Blocked, Verdict }
 
-pub view ResultsTab(overview: Overview, results: Results, on.show: Combination) {
+pub view ResultsTab(overview: Overview, results: Results, last_risk: F64?, on.show: Combination) {
   if results.figures is some(answer) {
-    <Verdict overview={overview} answer={answer}/>
+    <Verdict overview={overview} answer={answer} last_risk={last_risk}/>
     <Disagreements overview={overview} answer={answer} failures={results.failures}/>
   } else {
     <Blocked overview={overview} results={results}/>

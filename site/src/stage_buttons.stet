@@ -1,9 +1,11 @@
 // What moves an assessment on to its next stage, and the badge that says where it is.
 import calls
 import icons { Icon }
+import router
 import widgets/dialog
 import ../../src/assessments { Overview, Stage }
 import ../../src/estimates { Progress }
+import ../../src/rounds
 import ../../src/stages
 
 pub view StageBadge(stage: Stage) {
@@ -70,4 +72,16 @@ fn closing_advice(overview: Overview, progress: Progress) -> Text {
   }
 
   advice
+}
+
+pub view NextRoundButton(overview: Overview) {
+  <button
+    on.click={
+      next_id = await Server.rounds.start_next(overview.id)
+      router.push("/assessments/{next_id}")
+    }
+  >
+    <Icon name={icons.repeat}/>
+    "Start round {overview.round + 1}"
+  </button>
 }

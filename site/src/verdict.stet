@@ -5,7 +5,7 @@ import ../../share/figures
 import ../../src/assessments { Overview }
 import ../../src/results { Figures, Results }
 
-pub view Verdict(overview: Overview, answer: Figures) {
+pub view Verdict(overview: Overview, answer: Figures, last_risk: F64?) {
   own_risks = answer.own_figures.filter_map(it => it.risk)
 
   <div class="verdict">
@@ -30,6 +30,9 @@ pub view Verdict(overview: Overview, answer: Figures) {
             }
           </dd>
         </div>
+      }
+      if last_risk is some(earlier) {
+        <div><dt>"Last round"</dt><dd>{figures.one_in(earlier)}</dd></div>
       }
       if own_risks.min_by(it => it.ordered_bits()) is some(lowest)
           and own_risks.max_by(it => it.ordered_bits()) is some(highest) {

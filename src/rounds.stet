@@ -1,0 +1,65 @@
+// Estimating again after the panel has talked. A new round is a new assessment, so the one before
+// it stays as it closed, and the new estimates are sealed like any others.
+import calls
+import server/backend { Tx, User }
+import server/private_rows { Private }
+import ../share/chance { Chance }
+import ../share/estimate { Estimate }
+import ../share/fault_tree { Slot }
+import ./access
+import ./results
+import ./state { Assessment, State, Submission }
+
+// Returns the id of a draft with the same tree, details and panel. If there's a next round already,
+// it returns that.
+export mutation start_next(edit db: State, edit tx: Tx, id: Text) -> Text {
+  closed = access.closed(db, tx, id)
+  if db.round_after(id) is some(existing) { return existing }
+
+  next_id = tx.new_id()
+  db.assessments.insert(next_id, Assessment {
+    ..closed,
+    stage: :draft,
+    since: tx.now,
+    round: closed.round + 1,
+    previous: id,
+  })
+
+  next_id
+}
+
+pub data EarlierFailure { key slot: Slot, median: Chance?, own: Estimate? }
+
+// `failures` leaves out any that have been reworded since, as those are different questions.
+pub data LastRound { risk: F64?, failures: List<EarlierFailure> }
+
+// Gives none in a first round, and to someone who had no part in the last one.
+export query last(user: User, db: State, id: Text) -> LastRound? {
+  current = access.assessment(db, user, id)
+  last_id = try access.if_visible(db, user, current.previous)
+  earlier = access.assessment(db, user, last_id)
+  found = try results.of(user, db, last_id)
+  unchanged =
+    found.failures.filter(it => earlier.tree.failure(it.slot) == current.tree.failure(it.slot))
+
+  LastRound {
+    risk: found.figures?.risk,
+    failures: unchanged.map(it => EarlierFailure {
+      slot: it.slot,
+      median: it.spread?.median,
+      own: access.estimate(db, user, (last_id, user.id, it.slot)),
+    }),
+  }
+}
+
+// Gives the same estimate as in the last round, unless the engineer has given one in this.
+export mutation keep_estimate(user: User, edit db: State, edit tx: Tx, id: Text, slot: Slot) {
+  key = access.key_to_estimate(db, tx, id, slot)
+  if db.estimates.has(key) {
+    fail calls.forbidden("You've already estimated that in this round.")
+  }
+
+  estimate = last(user, db, id)?.failures.first_where(it => it.slot == slot)?.own
+    else fail calls.not_found("You gave no estimate of that in the last round.")
+  db.estimates.put(key, Private(tx.user_id, Submission { estimate }))
+}

@@ -1,0 +1,99 @@
+import calls { Edit, Seen }
+import tasks
+import test_tabs { css }
+import server/scenarios
+import ../share/fault_tree { Wording }
+import ./estimates { give }
+import ./main { play }
+import ./panels
+import ./people { invited }
+import ./results { close, fully_estimated }
+import ./stages { Team, opened }
+import ./trees
+import ./assessments
+
+with scenarios
+
+// The team with the draft of their second round.
+fn second_round() -> Team {
+  first = fully_estimated()
+  close(first)
+  Team { ..first, id: first.chair.send(Server.rounds.start_next(first.id)) }
+}
+
+test "only the chair starts another round, only after closing, and only once" {
+  play(() => {
+    simulate(only: [], () => {
+      team = opened()
+      call = Server.rounds.start_next(team.id)
+      expect team.chair.send(call) fails e and e.message == "Close this round first."
+      close(team)
+      expect team.ann.send(call) fails e and e.kind is :forbidden
+      ids = tasks.map_index(3, _ => team.chair.send(call))
+      expect Set.of(ids).size == 1 and team.chair.send(Server.assessments.list()).size == 2
+      expect team.ann.send(Server.assessments.overview(team.id)).next is none
+    })
+  })
+}
+
+test "the last round isn't shown to a newcomer, or for a failure that's been reworded" {
+  play(() => {
+    (team, (di, di_id)) = (second_round(), invited("di"))
+    team.chair.send(Server.panels.add(team.id, di_id))
+    rewording = Edit.of(Wording { name: "Power" }, Wording { name: "Power, for over an hour" })
+    _ = team.chair.send(Server.trees.set_wording(team.id, 0, rewording))
+    team.chair.send(Server.stages.open(team.seen()))
+
+    expect di.send(Server.rounds.last(team.id)) is none
+    expect di.send(Server.assessments.overview(team.id)).previous is none
+    anns_view = team.ann.send(Server.rounds.last(team.id)) else panic("she took part")
+    expect anns_view.failures.map(it => it.slot) == [1, 2]
+    expect team.ann.send(Server.rounds.keep_estimate(team.id, 0)) fails e and e.kind is :not_found
+    expect di.send(Server.rounds.keep_estimate(team.id, 1)) fails e and e.kind is :not_found
+  })
+}
+
+test "another team's chair can't close a round, or look back from it" {
+  play(() => {
+    (team, (other, _)) = (second_round(), invited("other", :chair))
+    team.chair.send(Server.stages.open(team.seen()))
+    expect other.send(Server.rounds.last(team.id)) fails e and e.kind is :not_found
+    expect other.send(Server.stages.close(team.id, Seen.of([0, 1, 2]))) fails e
+      and e.kind is :not_found
+  })
+}
+
+test "keeping the last round's estimate doesn't replace a newer one" {
+  play(() => {
+    team = second_round()
+    team.chair.send(Server.stages.open(team.seen()))
+    give(team.ann, team.id, ["1%"])
+    expect team.ann.send(Server.rounds.keep_estimate(team.id, 0)) fails e
+      and e.message == "You've already estimated that in this round."
+  })
+}
+
+test "a second round starts empty, and is compared with the first" with test_tabs {
+  play(() => {
+    first = fully_estimated()
+    close(first)
+    chair_tab = first.chair.open_tab(first.address())
+    chair_tab.click("Start round 2")
+    chair_tab.click("Open for estimates")
+    chair_tab.click("Open it")
+    team = Team { ..first, id: first.ann.send(Server.assessments.list())[0].id }
+
+    tab = team.ann.open_tab(first.address())
+    tab.click("Round 2")
+    expect tab.texts(css(".done")) == ["You've estimated 0 of 3."]
+    expect tab.texts(css(".last-round"))[1] == "Last round the median was 1 in 5. You said 80%."
+    for name in ["Power", "Main pump", "Reserve pump"] { tab.click("Keep my estimate of {name}") }
+    give(team.bo, team.id, ["1%", "10%", "10%"])
+    give(team.cy, team.id, ["1%", "10%", "10%"])
+    close(team)
+
+    tab.reload()
+    expect tab.texts(css(".figure")) == ["1 in 50.3"]
+    expect tab.texts(css(".verdict dd")) == ["1 in 5 Met", "1 in 5.26", "1 in 50.3 to 1 in 2.58"]
+  })
+}
