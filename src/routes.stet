@@ -10,6 +10,7 @@ import ./people
 import ./reset
 import ./results
 import ./rounds
+import ./spreadsheet
 import ./stages
 import ./state { database }
 import ./trees
@@ -31,6 +32,7 @@ pub fn add(edit router: backend.Router) {
   reset.add_routes(edit router)
   results.add_routes(edit router)
   rounds.add_routes(edit router)
+  spreadsheet.add_routes(edit router)
   stages.add_routes(edit router)
   trees.add_routes(edit router)
   backend.add_sign_out(edit router, database)

@@ -1,14 +1,30 @@
 // What each engineer said of a failure, once that's been revealed.
+import browser
 import fields
+import icons { Icon }
 import extra/data_table
 import ../../share/chance
 import ../../share/figures
 import ../../src/assessments { Overview }
 import ../../src/results { FailureResult, OwnFigure, Results }
+import ../../src/spreadsheet
 import ./diagram { Letter }
 import ./ruler { Ruler }
 
 pub view AllEstimates(overview: Overview, results: Results) {
+  <div class="row">
+    <p class="muted">"Each dot is one engineer's estimate, and each tick is a factor of ten."</p>
+    <button
+      class="end"
+      on.click={
+        sheet = await Server.spreadsheet.estimates(overview.id)
+        Files.download(File([sheet], "estimates-round-{overview.round}.csv"))
+      }
+    >
+      <Icon name={icons.download}/>
+      "Download as CSV"
+    </button>
+  </div>
   for failure in results.failures {
     <article class="card stack">
       <h2><Letter slot={failure.slot}/> {overview.tree.name_of(failure.slot)}</h2>

@@ -1,0 +1,30 @@
+// A closed assessment's estimates, as a file for the team's records.
+import calls
+import csv
+import server/backend { User }
+import ../share/chance
+import ../share/fault_tree { letter }
+import ./access
+import ./results
+import ./state { State }
+
+export query estimates(user: User, db: State, id: Text) -> Text {
+  saved = access.assessment(db, user, id)
+  if saved.stage is not :closed {
+    fail calls.forbidden("The estimates are sealed until closing.")
+  }
+
+  var sheet = csv.Writer.for_people(',', [:words, :words, :words, :general, :words])
+  sheet.write_row(["Letter", "Failure", "Engineer", "Probability", "Reasoning"])
+  for opinion in results.opinions(db, user, id, saved) {
+    sheet.write_row([
+      letter(opinion.slot),
+      saved.tree.name_of(opinion.slot),
+      opinion.engineer,
+      chance.probability(opinion.chance).without_exponent(),
+      opinion.reasoning,
+    ])
+  }
+
+  "\u{feff}{sheet.take_text()}"  // Excel needs this mark to read the file as UTF-8.
+}
