@@ -31,6 +31,20 @@ pub fn spread(votes: [Vote], slot: Slot, quorum: Int) -> Spread? {
   Spread { lowest: try chances.min(), median: chance.median(chances), highest: try chances.max() }
 }
 
+// Each failure's median. Every overall figure starts from these.
+pub fn medians_of(tree: FaultTree, votes: [Vote], quorum: Int) -> Probabilities? {
+  require quorum >= 1
+  claim (result is not none)
+    == (every failure in tree.failures { votes.count(vote => vote.slot == failure.slot) >= quorum })
+
+  var medians: Probabilities = [0.0; max_failures]
+  for failure in tree.failures {
+    medians[failure.slot] = chance.probability((try spread(votes, failure.slot, quorum)).median)
+  }
+
+  medians
+}
+
 pub fn answer(tree: FaultTree, votes: [Vote], quorum: Int) -> Answer? {
   require quorum >= 1
 
@@ -38,14 +52,11 @@ pub fn answer(tree: FaultTree, votes: [Vote], quorum: Int) -> Answer? {
   claim (result is not none)
     == (every failure in tree.failures { votes.count(vote => vote.slot == failure.slot) >= quorum })
 
-  var medians: Probabilities = [0.0; max_failures], spreads = List<(Slot, Spread)>()
-  for failure in tree.failures {
-    found = try spread(votes, failure.slot, quorum)
-    medians[failure.slot] = chance.probability(found.median)
-    spreads.push((failure.slot, found))
-  }
+  medians = try medians_of(tree, votes, quorum)
+  swings = tree.failures.filter_map(failure => {
+    spread(votes, failure.slot, quorum).map(found => swing(tree, medians, failure.slot, found))
+  })
 
-  swings = spreads.map(((slot, found)) => swing(tree, medians, slot, found))
   Answer {
     risk: risk.of(tree.top, medians),
     medians,

@@ -5,11 +5,24 @@ import ../share/details { Details }
 import ../share/fault_tree { FaultTree }
 import ./access
 import ./account
+import ./results
 import ./state { Assessment, State }
 
 pub type Stage = state.Stage
 
-pub data Summary { key id: Text, title: Text, chair: Text }
+pub data Summary {
+  key id: Text,
+  title: Text,
+  chair: Text,
+  stage: Stage,
+  since: Moment,
+  round: Int,
+  failure_count: Int,
+  panel_size: Int,
+  estimate_count: Int,
+  left_for_me: Int?,  // This is none for someone who isn't on the panel.
+  risk: F64?,
+}
 
 pub data Engineer { key id: Text, name: Text }
 
@@ -31,11 +44,24 @@ pub data Overview {
 }
 
 export query list(user: User, db: State) -> List<Summary> {
-  access.assessments(db, user).map(((id, saved)) => Summary {
+  access.assessments(db, user).map(((id, saved)) => summary_of(db, user, id, saved))
+}
+
+fn summary_of(db: State, user: User, id: Str, saved: Assessment) -> Summary {
+  left = saved.tree.failures.size - db.estimate_count(id, user.id)
+  Summary {
     id,
     title: saved.details.title,
     chair: account.name_of(db, saved.chair_id),
-  })
+    stage: saved.stage,
+    since: saved.since,
+    round: saved.round,
+    failure_count: saved.tree.failures.size,
+    panel_size: saved.panel.size,
+    estimate_count: db.estimates.count_under(id),
+    left_for_me: if saved.panel.has(user.id) { left } else { none },
+    risk: results.final_figure(db, user, id, saved),
+  }
 }
 
 export query overview(user: User, db: State, id: Text) -> Overview {

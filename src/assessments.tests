@@ -1,8 +1,11 @@
 import test_tabs { css }
-import server/scenarios { anonymous, kill }
+import server/scenarios { TestClient, anonymous, kill }
 import ./account { joined, signed_in }
+import ./estimates { first_estimate }
 import ./main { play }
 import ./people { invited }
+import ./results { close, one_estimate_short }
+import ./rounds
 
 with scenarios
 
@@ -74,5 +77,24 @@ test "a chair changes a draft's details, and then deletes it" with test_tabs {
     tab.click("Delete draft")
     tab.click("Delete")
     expect tab.is_visible("No assessments yet")
+  })
+}
+
+fn standings(person: TestClient) -> List<Text> { person.open_tab("/").texts(css(".standing")) }
+
+test "the list says where each assessment stands" with test_tabs {
+  play(() => {
+    team = one_estimate_short()
+    expect standings(team.ann) == ["You're done 8 of 9 estimates are in"]
+    expect standings(team.cy) == ["1 left for you 8 of 9 estimates are in"]
+    expect standings(team.chair) == ["8 of 9 estimates are in"]
+
+    is_complete = each(true, false)
+    if is_complete { _ = team.cy.send(first_estimate(team.id, 2, "50%")) }
+    close(team)
+    _ = team.chair.send(Server.rounds.start_next(team.id))
+    outcome = if is_complete { "1 in 5.26" } else { "No final figure" }
+    expect standings(team.chair) == ["3 failures, 3 engineers", outcome]
+    expect standings(team.ann) == [outcome]
   })
 }

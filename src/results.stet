@@ -6,6 +6,7 @@ import ../share/fault_tree { Combination, FaultTree, Slot }
 import ./access
 import ./account
 import ./analysis { Answer, Vote }
+import ./risk
 import ./state { Assessment, State }
 
 pub type Spread = analysis.Spread
@@ -57,6 +58,13 @@ export query of(user: User, db: State, id: Text) -> Results? {
       own_figures: own_figures(db, saved, given),
     }),
   }
+}
+
+// Just the overall risk, for a list of many assessments.
+pub fn final_figure(db: State, user: User, id: Str, saved: Assessment) -> F64? {
+  if saved.stage is not :closed { return none }
+  given = votes(opinions(db, user, id, saved))
+  risk.of(saved.tree.top, try analysis.medians_of(saved.tree, given, saved.details.quorum))
 }
 
 // All the estimates that the user may see.

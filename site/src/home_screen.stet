@@ -1,7 +1,9 @@
 // The first screen, which lists the assessments that this person may see.
 import icons { Icon }
+import locale
+import ../../share/figures
 import ../../src/account
-import ../../src/assessments { Summary }
+import ../../src/assessments { Stage, Summary }
 import ./layout { Shell }
 
 view HomeScreen() at "/" in Shell {
@@ -30,14 +32,55 @@ view HomeScreen() at "/" in Shell {
       }
     </div>
   }
-  <ul class="assessments">
-    for summary in @summaries { <AssessmentCard summary={summary}/> }
-  </ul>
+  <Group heading="Open for estimates" stage={:open} summaries={@summaries}/>
+  <Group heading="Drafts" stage={:draft} summaries={@summaries}/>
+  <Group heading="Closed" stage={:closed} summaries={@summaries}/>
+}
+
+view Group(heading: Str, stage: Stage, summaries: List<Summary>) {
+  live listed = summaries.filter(it => it.stage == stage)
+
+  if not @listed.is_empty() {
+    <div class="stack">
+      <h2>{heading}</h2>
+      <ul class="assessments">
+        for summary in @listed { <AssessmentCard summary={summary}/> }
+      </ul>
+    </div>
+  }
 }
 
 view AssessmentCard(summary: Summary) {
   <li class="card">
     <h3><a href="/assessments/{summary.id}">{summary.title}</a></h3>
-    <p class="muted">"Chaired by {summary.chair}"</p>
+    <small class="muted">
+      "Round {summary.round} · {summary.chair} · {locale.moment_date(summary.since)}"
+    </small>
+    <div class="standing"><Standing summary={summary}/></div>
   </li>
+}
+
+view Standing(summary: Summary) {
+  asked = summary.failure_count * summary.panel_size
+
+  match summary.stage {
+    :draft => {
+      failures = summary.failure_count.with_noun("failure", "failures")
+      <p>"{failures}, {summary.panel_size.with_noun("engineer", "engineers")}"</p>
+    }
+    :open => {
+      if summary.left_for_me == 0 {
+        <p><span class="badge success">"You're done"</span></p>
+      } else if summary.left_for_me is some(left) {
+        <p><span class="badge warning">"{left} left for you"</span></p>
+      }
+      <progress aria-label="Estimates given" value={summary.estimate_count} max={asked}></progress>
+      <small class="muted">"{summary.estimate_count} of {asked} estimates are in"</small>
+    }
+    :closed => if summary.risk is some(risk) {
+      <p class="risk">{figures.one_in(risk)}</p>
+    } else {
+      <p><span class="badge warning">"No final figure"</span></p>
+    }
+  }
 }
