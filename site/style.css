@@ -54,7 +54,7 @@ h2:has(> .letter), h3:has(> .letter) { display: flex; align-items: center; gap: 
 
 .estimate { display: grid; gap: 1rem 2rem }
 .estimate > .stack { --gap: 0.5rem; align-content: start; justify-content: start }
-.estimate form { gap: 0.75rem }
+.estimate form { gap: 0.75rem; max-width: none }
 .estimate form > .row { min-height: 2rem }
 .estimate textarea { min-height: 2.25rem }
 .chance-entry { display: grid; gap: 0.5rem 1rem }
@@ -85,6 +85,8 @@ h2:has(> .letter), h3:has(> .letter) { display: flex; align-items: center; gap: 
   translate: -50%;
 }
 
+.reading .dot { bottom: 0; border-radius: 0; clip-path: polygon(0 0, 100% 0, 50% 100%) }
+
 .dot {
   position: absolute;
   bottom: -0.4rem;
@@ -99,3 +101,8 @@ h2:has(> .letter), h3:has(> .letter) { display: flex; align-items: center; gap: 
 .members { display: flex; flex-wrap: wrap; align-items: center; gap: 0.25rem 0.6rem }
 .member { display: inline-flex; align-items: center; gap: 0.4rem }
 .last-round { color: var(--primary-text) }
+
+.panel li, .coverage li { align-items: center; gap: 0.75rem }
+.coverage .badge { justify-content: center; min-width: 6.25rem }
+.to-do { max-width: none }
+.people { --column-width: 20rem; align-items: start }

@@ -9,7 +9,7 @@ pub fn add_to(edit tree: FaultTree) {
   tree.top.heading.condition = :any_of
 
   no_order = gate(edit tree, top, :all_of, "No order to close is given")
-  failure(edit tree, no_order, "Forecast misses the surge", "It stays under the closing level.")
+  failure(edit tree, no_order, "Forecast misses the surge", "It predicts too low a tide.")
   failure(edit tree, no_order, "Duty officer doesn't step in", "No manual order is given in time.")
 
   no_power = gate(edit tree, top, :all_of, "The gates have no power")

@@ -94,14 +94,14 @@ view EstimateForm(id: Text, row: SheetRow) {
       value={edit @draft.reasoning}
     ></textarea>
     <div class="row">
-      if @is_saved {
-        <span class="status success">"Saved"</span>
-      } else {
-        <button class="primary" aria-label="Save {name}">"Save"</button>
-        if row.estimate is not none {
+      <button class.primary={not @is_saved} aria-label="Save {name}">"Save"</button>
+      <span role="status">
+        if @is_saved {
+          <span class="status success">"Saved"</span>
+        } else if row.estimate is not none {
           <span class="status warning">"Changed, and not saved yet"</span>
         }
-      }
+      </span>
       if row.estimate is not none {
         <button
           type="button"

@@ -41,7 +41,7 @@ view Group(heading: Str, stage: Stage, summaries: List<Summary>) {
   live listed = summaries.filter(it => it.stage == stage)
 
   if not @listed.is_empty() {
-    <div class="stack">
+    <div class="stack group">
       <h2>{heading}</h2>
       <ul class="assessments">
         for summary in @listed { <AssessmentCard summary={summary}/> }
@@ -52,10 +52,12 @@ view Group(heading: Str, stage: Stage, summaries: List<Summary>) {
 
 view AssessmentCard(summary: Summary) {
   <li class="card">
-    <h3><a href="/assessments/{summary.id}">{summary.title}</a></h3>
-    <small class="muted">
-      "Round {summary.round} · {summary.chair} · {locale.moment_date(summary.since)}"
-    </small>
+    <div>
+      <h3><a href="/assessments/{summary.id}">{summary.title}</a></h3>
+      <small class="muted">
+        "Round {summary.round} · {summary.chair} · {locale.moment_date(summary.since)}"
+      </small>
+    </div>
     <div class="standing"><Standing summary={summary}/></div>
   </li>
 }

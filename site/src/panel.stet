@@ -19,9 +19,6 @@ pub view Panel(overview: Overview, progress: Progress) {
         <li>
           <Avatar name={engineer.name}/>
           <div>{engineer.name}</div>
-          if overview.stage is not :draft {
-            <span class="badge" class.success={done == total}>"{done} of {total} estimated"</span>
-          }
           if overview.may_chair and done == 0 {
             <button
               class="ghost small"
@@ -31,10 +28,13 @@ pub view Panel(overview: Overview, progress: Progress) {
               "Remove"
             </button>
           }
+          if overview.stage is not :draft {
+            <span class="badge" class.success={done == total}>"{done} of {total} estimated"</span>
+          }
         </li>
       }
     </ul>
-    if overview.may_chair { <EngineerPicker overview={overview}/> }
+    if overview.may_chair { <div><EngineerPicker overview={overview}/></div> }
   </div>
 }
 
@@ -68,7 +68,7 @@ view EngineerPicker(overview: Overview) {
       <span>"{person.name} " <small class="muted">{person.email}</small></span>
     }
   </combobox.Combobox>
-  <small class="muted">
+  <small class="hint">
     "Add yourself if you'll estimate too. Someone who has no account can be "
     <a href="/people">"invited"</a>
     "."

@@ -10,33 +10,38 @@ view PeopleScreen() at "/people" in Shell {
   live is_admin = await Server.account.is_admin()
 
   <title>"People"</title>
-  <h1>"People"</h1>
-  <ul class="list">
-    for person in @everyone { <PersonRow person={person} is_admin={@is_admin}/> }
-  </ul>
-  <h2>"Invite someone"</h2>
-  <form
-    class="card details"
-    on.submit={
-      await Server.people.invite(form)
-      form.reset()
-    }
-  >
-    <Field label="Their name" name="name" required autocomplete="off"/>
-    <Field label="Their email" name="email" type="email" required autocomplete="off"/>
-    <label>
-      "Their role"
-      <select name="role">
-        for role in Role.all.filter(it => @is_admin or it is :engineer) key role {
-          <option value={role}>{role.name}</option>
-        }
-      </select>
-    </label>
-    if @is_admin {
-      <p class="muted">"An admin can demote or disable any other admin, including you."</p>
-    }
-    <button class="primary">"Invite"</button>
-  </form>
+  <hgroup>
+    <h1>"People"</h1>
+    <p>"Chairs start assessments and pick their panels. Admins give out roles."</p>
+  </hgroup>
+  <div class="columns people">
+    <ul class="list wide">
+      for person in @everyone { <PersonRow person={person} is_admin={@is_admin}/> }
+    </ul>
+    <form
+      class="card"
+      on.submit={
+        await Server.people.invite(form)
+        form.reset()
+      }
+    >
+      <h2>"Invite someone"</h2>
+      <Field label="Their name" name="name" required autocomplete="off"/>
+      <Field label="Their email" name="email" type="email" required autocomplete="off"/>
+      <label>
+        "Their role"
+        <select name="role">
+          for role in Role.all.filter(it => @is_admin or it is :engineer) key role {
+            <option value={role}>{role.name}</option>
+          }
+        </select>
+      </label>
+      if @is_admin {
+        <p class="muted">"An admin can demote or disable any other admin, including you."</p>
+      }
+      <button class="primary">"Invite"</button>
+    </form>
+  </div>
 }
 
 view PersonRow(person: Person, is_admin: Bool) {

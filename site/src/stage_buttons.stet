@@ -22,7 +22,8 @@ pub view OpenButton(overview: Overview) {
   action open() {
     skip if running
 
-    detail = "The tree and the details can't be changed after this. You can still add to the panel."
+    needs = "Each failure will need {overview.details.quorum} estimates."
+    detail = "{needs} The tree and the details are then fixed, though the panel can still grow."
     question = "Ask {overview.panel.size} engineers for their estimates?"
     if await dialog.confirm(question, detail: detail, accept: "Open it") {
       await Server.stages.open(@decision.seen)

@@ -12,7 +12,7 @@
 }
 
 .headline h2 { font-size: 1.05rem; font-weight: 500 }
-.figure { font-size: clamp(2.25rem, 7vw, 3.75rem); font-weight: 700; letter-spacing: -0.03em; line-height: 1.15 }
+.figure { margin: 0; font-size: clamp(2.25rem, 7vw, 3.75rem); font-weight: 700; letter-spacing: -0.03em; line-height: 1.15 }
 .in-full, dt { color: #cfe3f5 }
 
 dl { display: grid; grid-template-columns: auto; gap: 0.9rem; margin: 0 }

@@ -37,7 +37,7 @@ pub view Verdict(overview: Overview, answer: Figures, last_risk: F64?) {
       if own_risks.min_by(it => it.ordered_bits()) is some(lowest)
           and own_risks.max_by(it => it.ordered_bits()) is some(highest) {
         <div>
-          <dt>"From each engineer's estimates alone"</dt>
+          <dt>"Own answers of the {own_risks.size} who estimated everything"</dt>
           <dd>{figures.range(lowest, highest)}</dd>
         </div>
       }
@@ -58,6 +58,7 @@ pub view Blocked(overview: Overview, results: Results) {
           <li>"{overview.tree.name_of(failure.slot)}: {failure.opinions.size} of {quorum}"</li>
         }
       </ul>
+      <p>"The chair can start another round to fill the gaps."</p>
     </div>
   </div>
 }
