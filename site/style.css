@@ -46,6 +46,7 @@ form.details { max-width: 40rem }
 .reusable { --gap: 0.4rem }
 .reusable button { max-width: 100%; height: auto; white-space: normal; text-align: start }
 .part { --gap: 1rem }
+.part > [hidden] { display: none }
 .diagram { border: 1px solid var(--border); border-radius: var(--radius); background: var(--paper) }
 .sense-check { --gap: 0.35rem; margin-top: auto; padding-top: 1rem; border-top: 1px solid var(--border) }
 .prose { max-width: 70ch; white-space: pre-line; overflow-wrap: anywhere }

@@ -8,7 +8,10 @@ import ./state { database, State }
 
 pub type UserName = state.UserName
 
-pub fn name_of(db: State, user_id: Str) -> Text { db.names.get(user_id) else "" }
+// Withdrawing an invitation is the only way that a name goes.
+pub fn name_of(db: State, user_id: Str) -> Text {
+  db.names.get(user_id) else "(invitation withdrawn)"
+}
 
 export query my_name(user: User, db: State) -> Text { name_of(db, user.id) }
 

@@ -137,6 +137,20 @@ test "an engineer gives an estimate, changes it and withdraws it" with test_tabs
   })
 }
 
+test "what's typed is still there after a look at the tree" with test_tabs {
+  play(() => {
+    team = opened()
+    tab = team.ann.open_tab(team.address())
+    tab.type("Chance of Power", "1 in 40")
+    tab.type("Reasoning for Power", "The cable is old.")
+    tab.click("Explore the tree")
+    tab.click("My estimates")
+    expect tab.value("Reasoning for Power") == "The cable is old."
+    tab.click("Save Power")
+    expect sheet(team.ann, team.id) == ["1 in 40", "-", "-"]
+  })
+}
+
 test "what isn't a chance is explained, and isn't saved" with test_tabs {
   play(() => {
     team = opened()

@@ -37,6 +37,18 @@ test "someone who is added twice is on the panel once, and a made-up person is r
   })
 }
 
+test "someone whose invitation is withdrawn is marked on the panel" {
+  play(() => {
+    chair = signed_in("admin")
+    id = chair.send(Server.assessments.start(storm_season))
+    chair.send(Server.people.invite("Ann", "ann@example.com", :engineer))
+    ann_id = copy chair.send(Server.people.list())[1].id
+    chair.send(Server.panels.add(id, ann_id))
+    chair.send(Server.people.withdraw(ann_id))
+    expect names_on_panel(chair, id) == ["(invitation withdrawn)"]
+  })
+}
+
 test "a panel is full at thirty" {
   play(() => {
     chair = signed_in("admin")

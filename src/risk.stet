@@ -13,8 +13,12 @@ pub fn of(gate: Gate, probabilities: Probabilities) -> F64 {
 
 // Of the failures before `next`, just those in `failed` have happened.
 fn given(gate: Gate, probabilities: Probabilities, failed: Combination, next: Int) -> F64 {
+  claim terminates
+
   if gate.occurs(failed) { return 1.0 }  // No further failure can put that right.
   slot = Slot.of(next) else return 0.0
+
+  // allow(deep-input): It goes one level deeper for each of the ten slots.
   if_it_holds = given(gate, probabilities, failed, slot + 1)
   if probabilities[slot] == 0.0 { return if_it_holds }
   if_it_fails = given(gate, probabilities, failed.plus(slot), slot + 1)

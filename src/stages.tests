@@ -3,7 +3,7 @@ import test_tabs { css }
 import server/scenarios { TestClient, becomes_true }
 import ../share/details { Details }
 import ../share/fault_tree { Heading }
-import ./account { joined }
+import ./account { joined, signed_in }
 import ./main { play }
 import ./panels
 import ./people { invited }
@@ -80,6 +80,7 @@ test "a draft doesn't open with an empty condition or too small a panel" with te
 
     tab = team.chair.open_tab("{team.address()}?tab=setup")
     expect tab.is_disabled("Open for estimates")
+    expect tab.is_visible("Explore the tree") != reason.contains("Sensors")
     expect tab.texts(css(".to-do")) == ["Before it can open: {reason}"]
     expect team.chair.send(Server.stages.open(team.seen())) fails e and e.message.contains(reason)
   })
@@ -118,5 +119,17 @@ test "an engineer on the panel can't do the chair's work" {
     team = opened()
     expect team.ann.send(Server.panels.remove(team.id, team.engineer_ids[1])) fails e
       and e.message == "Only this assessment's chair can do that."
+  })
+}
+
+test "an admin takes over from a chair who has been demoted" {
+  play(() => {
+    (team, admin) = (opened(), signed_in("admin"))
+    chair = admin.send(Server.people.list()).first_where(it => it.name == "chair") else never
+    admin.send(Server.people.set_role(chair.id, :engineer))
+    closing = Server.stages.close(team.id, Seen.of([0, 1, 2]))
+    expect team.chair.send(closing) fails e and e.kind is :not_found
+    admin.send(closing)
+    expect team.ann.send(Server.assessments.overview(team.id)).stage is :closed
   })
 }

@@ -120,6 +120,7 @@ fn change_gate(edit current: Gate, id: Int, change: fn(edit Gate)) -> Bool {
   }
 
   for edit input in current.inputs {
+    // allow(may-not-terminate): Each call goes one level down, in a tree of at most 20 gates.
     if edit input is :gate(inner) and change_gate(edit inner, id, change) { return true }
   }
 

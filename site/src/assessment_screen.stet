@@ -29,7 +29,8 @@ table Tab  | label: Str {
 // The first is the one that the screen starts at.
 fn tabs_for(overview: Overview) -> List<Tab> {
   match overview.stage {
-    :draft => [:draw, :setup, :tree]
+    :draft if overview.tree.is_finished() => [:draw, :setup, :tree]
+    :draft => [:draw, :setup]
     :open if overview.is_on_panel => [:estimate, :tree, :progress]
     :open => [:progress, :tree]
     :closed => [:results, :opinions, :tree]
@@ -58,20 +59,21 @@ view AssessmentScreen(id: Text, edit tab: Tab? = none) at "/assessments/{id}" in
     view label(item) { {item.label} }
   </tabs.Tabs>
   <tabs.Panel id="parts" class="stack part">
+    // The forms stay drawn behind the other tabs, so that they keep what has been typed.
+    if @offered.has(:setup) {
+      <div class="pair" hidden={@shown != :setup}>
+        <Panel overview={@overview} progress={@progress}/>
+        <DetailsEditor overview={@overview}/>
+      </div>
+    }
+    if @offered.has(:estimate) {
+      <div class="stack part" hidden={@shown != :estimate}>
+        <EstimateSheet id={id} tree={@overview.tree} rows={@sheet} last_round={@last_round}/>
+      </div>
+    }
     match @shown {
       :draw => <TreeEditor id={id} tree={@overview.tree}/>
-      :setup => {
-        <div class="pair">
-          <Panel overview={@overview} progress={@progress}/>
-          <DetailsEditor overview={@overview}/>
-        </div>
-      }
-      :estimate => <EstimateSheet
-        id={id}
-        tree={@overview.tree}
-        rows={@sheet}
-        last_round={@last_round}
-      />
+      :setup | :estimate => {}
       :progress => {
         <div class="pair">
           <Coverage overview={@overview} progress={@progress}/>

@@ -1,5 +1,5 @@
 /* The space at the foot is for the zoom buttons. */
-svg { display: block; box-sizing: border-box; width: 100%; padding: 0.75rem 0 3rem }
+svg { display: block; box-sizing: border-box; width: 100%; padding: 0.75rem 1rem 3rem; overflow: visible }
 
 .wire { fill: none; stroke: var(--muted-foreground); stroke-width: 1.25; stroke-linejoin: round }
 .wire.lit, .lit .wire { stroke: var(--failing); stroke-width: 2.5 }

@@ -1,10 +1,10 @@
 // The forms that add, edit and remove the parts of a tree.
-import calls { Seen }
+import calls
 import editing { Draft }
 import icons { Icon }
 import widgets/dialog
 import ../../share/fault_tree {
-  Condition, FaultTree, Gate, Heading, Leaf, Node, Wording, letter, max_failures,
+  Condition, Failure, FaultTree, Gate, Heading, Leaf, Node, Wording, letter, max_failures,
 }
 import ../../src/trees
 import ./diagram { Letter }
@@ -151,21 +151,27 @@ view NewFailureDialog(id: Text, tree: FaultTree, parent: Gate, on.close) {
       <h3>"Reuse a failure from another branch"</h3>
       <div class="row reusable">
         for failure in @reusable {
-          <button
-            class="small"
-            aria-label="Reuse {failure.wording.name}"
-            on.click={
-              _ = await Server.trees.repeat_failure(id, parent.id, Seen.of(failure))
-              await on.close()
-            }
-          >
-            <Letter slot={failure.slot}/>
-            {failure.wording.name}
-          </button>
+          <ReuseButton id={id} parent_id={parent.id} failure={failure} on.done={on.close()}/>
         }
       </div>
     }
   </dialog.Dialog>
+}
+
+view ReuseButton(id: Text, parent_id: Int, failure: Failure, on.done) {
+  live decision = calls.deciding_on(failure)
+
+  <button
+    class="small"
+    aria-label="Reuse {failure.wording.name}"
+    on.click={
+      _ = await Server.trees.repeat_failure(id, parent_id, @decision.seen)
+      await on.done()
+    }
+  >
+    <Letter slot={failure.slot}/>
+    {failure.wording.name}
+  </button>
 }
 
 view HeadingFields(label: Str, edit draft: Draft<Heading>) {

@@ -11,7 +11,7 @@ import ./node_forms { FailureForm, GateForm }
 
 pub view TreeEditor(id: Text, tree: FaultTree) {
   var picked_id = tree.top.id
-  live picked = tree.node(@picked_id) else Node.gate(tree.top)
+  live picked = node_or_top(tree, @picked_id)
 
   if tree.top.inputs.is_empty() {
     <div class="alert primary row">
@@ -62,7 +62,7 @@ view Outline(id: Text, tree: FaultTree, picked_id: Int, on.pick: Int) {
     </div>
     <movable.Movable tree={@outline} label="Outline" on.move={move(value)}>
       view text(row) {
-        match tree.node(row.id.to_int() else 0) else Node.gate(tree.top) {
+        match node_or_top(tree, row.id.to_int() else tree.top.id) {
           :gate(gate) => <span class="badge">{gate.heading.condition.label}</span>
           :leaf(leaf) => <Letter slot={leaf.slot}/>
         }
@@ -72,6 +72,8 @@ view Outline(id: Text, tree: FaultTree, picked_id: Int, on.pick: Int) {
     <small class="muted">"To move a row, drag it, or press Alt, Shift and an arrow."</small>
   </div>
 }
+
+fn node_or_top(tree: FaultTree, id: Int) -> Node { tree.node(id) else Node.gate(tree.top) }
 
 fn outline_item(tree: FaultTree, gate: Gate) -> outlines.Item {
   outlines.Item {
