@@ -66,6 +66,10 @@ fn read_digits(text: Str) -> F64? {
 pub fn median(chances: [Chance]) -> Chance {
   require not chances.is_empty()
 
+  // At least half of the estimates are on each side of it, so no minority can drag it away.
+  claim 2 * chances.count(it => it <= result) >= chances.size
+  claim 2 * chances.count(it => it >= result) >= chances.size
+
   in_order = chances.sorted()
   (in_order[(in_order.size - 1) / 2] + in_order[in_order.size / 2]) / 2
 }

@@ -15,6 +15,13 @@ pub fn assessments(db: State, user: User) -> List<(Text, Assessment)> {
 
 // A stranger gets the same answer whether or not the assessment exists.
 pub fn assessment(db: State, user: User, id: Str) -> Assessment {
+  claim if succeeds {
+    db.assessments.row(id) is some(its)
+      and (user.role >= Role.admin.rank()
+        or its.chair_id == user.id
+        or (its.panel.has(user.id) and its.stage is not :draft))
+  }
+
   if db.assessments.get(id) is some(saved) and may_see(user, saved) { return saved }
   fail not_found()
 }

@@ -39,6 +39,11 @@ pub data Results {
 
 // Gives none until the assessment has closed.
 export query of(user: User, db: State, id: Text) -> Results? {
+  // What's sent has a final figure exactly when every failure in it has a median.
+  claim if succeeds and result is some(sent) {
+    (sent.figures is not none) == (every failure in sent.failures { failure.spread is not none })
+  }
+
   saved = access.assessment(db, user, id)
   if saved.stage is not :closed { return none }
 

@@ -14,6 +14,7 @@ pub fn of(gate: Gate, probabilities: Probabilities) -> F64 {
 // Of the failures before `next`, just those in `failed` have happened.
 fn given(gate: Gate, probabilities: Probabilities, failed: Combination, next: Int) -> F64 {
   claim terminates
+  decreases max(0, max_failures - next)
 
   if gate.occurs(failed) { return 1.0 }  // No further failure can put that right.
   slot = Slot.of(next) else return 0.0

@@ -36,6 +36,10 @@ pub AssessmentIndexes is store.Indexes<Text, Assessment> {
 
 // An admin can stand in for any chair, so that an assessment isn't stuck when its chair leaves.
 pub fn Assessment.is_chaired_by(self, user_id: Str, rank: Int) -> Bool {
+  // The rules and the mutations both ask this, so only these claims would notice a slip in it.
+  claim if rank < Role.chair.rank() { not result }
+  claim if result and user_id != @chair_id { rank >= Role.admin.rank() }
+
   rank >= Role.admin.rank() or (rank >= Role.chair.rank() and user_id == @chair_id)
 }
 
@@ -103,25 +107,33 @@ pub State is saved_state.Stored {
       is_theirs(was, tx.user_id, tx.role) and is_theirs(now, tx.user_id, tx.role)
     })
 
-    tx.guard_rule("only its chair or an admin starts or changes an assessment", by_its_chair)
+    kept_by_its_chair =
+      tx.keeps_rule("only its chair or an admin starts or changes an assessment", by_its_chair)
+    proved require kept_by_its_chair
 
     in_order = assessments.all_changes(before.assessments, (_, was, now) => {
       may_follow(was?.stage, now?.stage)
     })
 
-    tx.guard_rule("an assessment only moves forward, and only a draft is deleted", in_order)
+    kept_in_order =
+      tx.keeps_rule("an assessment only moves forward, and only a draft is deleted", in_order)
+    proved require kept_in_order
 
     stays_fixed = assessments.all_changes(before.assessments, (_, was, now) => {
       keeps_what_is_fixed(was else return true, now else return true)
     })
 
-    tx.guard_rule("the question is fixed at opening, and everything at closing", stays_fixed)
+    kept_stays_fixed =
+      tx.keeps_rule("the question is fixed at opening, and everything at closing", stays_fixed)
+    proved require kept_stays_fixed
 
     only_own = estimates.all_changes(before.estimates, ((_, engineer_id, _), _, now) => {
       engineer_id == tx.user_id and (now is none or now?.owner == engineer_id)
     })
 
-    tx.guard_rule("nobody gives, changes or removes an estimate for someone else", only_own)
+    kept_only_own =
+      tx.keeps_rule("nobody gives, changes or removes an estimate for someone else", only_own)
+    proved require kept_only_own
 
     were_asked = estimates.all_changes(before.estimates, ((id, engineer_id, slot), _, _) => {
       assessments.get(id) is some(saved)
@@ -130,14 +142,18 @@ pub State is saved_state.Stored {
         and saved.tree.failures.any(failure => failure.slot == slot)
     })
 
-    tx.guard_rule("only an open assessment's panel estimates, and only its failures", were_asked)
+    kept_were_asked =
+      tx.keeps_rule("only an open assessment's panel estimates, and only its failures", were_asked)
+    proved require kept_were_asked
 
     none_dropped = assessments.all_changes(before.assessments, (id, was, now) => {
       (some(earlier), some(later)) = (was, now) else return true
       earlier.panel.all(it => later.panel.has(it) or after.estimate_count(id, it) == 0)
     })
 
-    tx.guard_rule("an engineer who has estimated stays on the panel", none_dropped)
+    kept_none_dropped =
+      tx.keeps_rule("an engineer who has estimated stays on the panel", none_dropped)
+    proved require kept_none_dropped
   }
 
   fn invariants(before: State, after: State, edit checks: saved_state.Checks) {
