@@ -56,7 +56,8 @@ fn read_count(text: Str) -> F64? {
 fn read_digits(text: Str) -> F64? {
   (whole, decimals) = text.cut('.')
   groups = whole.split(',').list()
-  is_ambiguous = decimals?.size == 3 or groups[1..].any(group => group.size != 3)
+  looks_grouped = decimals is some(digits) and digits.size == 3 and digits.to_int() is not none
+  is_ambiguous = looks_grouped or groups[1..].any(group => group.size != 3)
   if is_ambiguous or text.starts_with("0,") or (decimals else "").has(',') { return none }
   number = try text.replace(",", "").to_float()
   if number > 0.0 { number } else { none }

@@ -5,6 +5,7 @@ test "each way of writing a chance means exactly the same" {
 }
 
 expect read("1 in 2.5 million") == read("1 in 2,500,000")
+expect read("1 in 2.5e4") == read("1 in 25,000")
 expect read("1 in a billion") == one_in_a_billion
 expect read("100%") == certain
 expect probability(of("1 in 4")) == 0.25
