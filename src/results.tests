@@ -3,12 +3,14 @@ import tasks
 import test_tabs { css }
 import server/scenarios { TestClient, becomes_true, kill, start, wait }
 import ../share/estimate { Estimate }
+import ../share/fault_tree { Heading }
 import ./account { joined }
 import ./estimates { first_estimate, give }
 import ./main { play }
 import ./panels
 import ./risk { is_close }
-import ./stages { Team, opened }
+import ./stages { Team, drafted, opened }
+import ./trees { add_named, tree_of }
 
 with scenarios
 
@@ -125,6 +127,7 @@ test "the chair closes, and the panel's screens turn to the results" with test_t
     expect tab.is_visible("19% in one closure, from the median estimates")
 
     // Alone, Bo gets 4% + 96% × 20% × 55% = 14.56%, and Ann 10% + 90% × 80% × 40% = 38.8%.
+    expect tab.is_visible("Own answers of the 3 who estimated everything")
     expect tab.texts(css(".verdict dd")) == ["1 in 5 Met", "1 in 6.87 to 1 in 2.58"]
   })
 }
@@ -200,6 +203,38 @@ test "every estimate is shown with its median, and each engineer's own answer" w
     expect tab.attribute(css("article:first-of-type .dot[title=bo]"), "style") == "left: 76.7%;"
     expect tab.texts(css(".own-figures tbody tr"))
       == ["ann 1 in 2.58", "cy 1 in 6.1", "bo 1 in 6.87"]
+  })
+}
+
+// Five pairs of pumps, where losing one of each pair stops the barrier.
+fn five_pairs() -> Team {
+  team = drafted()
+  (chair, id) = (team.chair, team.id)
+  for input in tree_of(chair, id).top.inputs { chair.send(Server.trees.remove(id, Seen.of(input))) }
+  for pair in 1..=5 {
+    gate_id = chair.send(Server.trees.add_gate(id, 0, Heading { name: "Pair {pair}" }))
+    for pump in 1..=2 { _ = add_named(chair, id, gate_id, "Pump {pair}.{pump}") }
+  }
+
+  chair.send(Server.stages.open(team.seen()))
+  team
+}
+
+test "ten failures can have more combinations than fit a page, likeliest first" with test_tabs {
+  play(() => {
+    team = five_pairs()
+    for engineer in [copy team.ann, copy team.bo, copy team.cy] {
+      give(engineer, team.id, List.filled_by(10, slot => if slot % 2 == 0 { "10%" } else { "50%" }))
+    }
+
+    close(team)
+    tab = team.ann.open_tab(team.address())
+    expect tab.texts(css(".figure")) == ["1 in 19.9"]  // That's 55% to the fifth power.
+    expect tab.texts(css("tbody tr:first-child .letter")) == ["B", "D", "F", "H", "J"]
+    expect tab.count(css("tbody tr")) == 25
+    tab.click("Next page")
+    expect tab.count(css("tbody tr")) == 7
+    expect tab.texts(css("tbody tr:last-child .letter")) == ["A", "C", "E", "G", "I"]
   })
 }
 
