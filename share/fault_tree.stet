@@ -102,6 +102,7 @@ pub fn FaultTree.failure(self, slot: Slot) -> Failure? {
 }
 
 pub fn FaultTree.name_of(self, slot: Slot) -> Text { @failure(slot)?.wording.name else "" }
+pub fn FaultTree.note_of(self, slot: Slot) -> Text { @failure(slot)?.wording.note else "" }
 
 pub fn FaultTree.parent_of(self, id: Int) -> Gate? {
   @top.gates().first_where(gate => gate.inputs.any(input => input.id() == id))

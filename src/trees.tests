@@ -1,6 +1,6 @@
 import tasks
 import test_tabs { BrowserTab, css }
-import server/scenarios { TestClient, kill, start }
+import server/scenarios { TestClient, kill, start, wait }
 import ../share/fault_tree { FaultTree, Name, max_gates }
 import ./account { signed_in }
 import ./assessments { storm_season }
@@ -93,6 +93,9 @@ test "the diagram shows each condition, and marks a repeated failure" with test_
     expect tab.texts(css(".word")) == ["ALL", "ANY", "ALL", "ANY", "ANY", "ALL", "ANY"]
     expect tab.texts(css(".sense-check p"))
       == ["Stops the barrier by itself: Machine room floods; Debris blocks the sill"]
+    tab.hover("Grid power is lost in the diagram")
+    wait(1s)
+    expect tab.is_visible("Grid power is lost. Both feeds are down during the closure.")
   })
 }
 

@@ -66,7 +66,12 @@ view GateBox(placed: PlacedGate, caption: Str, on.pick) {
   heading = placed.gate.heading
 
   <foreignObject x={placed.x} y={placed.y} width={gate_width} height={gate_height}>
-    <button class="plain node" aria-label="{heading.name} in the diagram" on.click={on.pick()}>
+    <button
+      class="plain node"
+      aria-label="{heading.name} in the diagram"
+      data-tip={heading.name}
+      on.click={on.pick()}
+    >
       <span class="name">{heading.name}</span>
     </button>
   </foreignObject>
@@ -94,6 +99,7 @@ view LeafBox(tree: FaultTree, placed: PlacedLeaf, caption: Str, on.pick) {
     <button
       class="plain node"
       aria-label="{tree.name_of(slot)} in the diagram"
+      data-tip="{tree.name_of(slot)}. {tree.note_of(slot)}"
       on.click={on.pick()}
     >
       <span class="stack">

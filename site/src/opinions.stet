@@ -28,6 +28,8 @@ pub view AllEstimates(overview: Overview, results: Results) {
   for failure in results.failures {
     <article class="card stack">
       <h2><Letter slot={failure.slot}/> {overview.tree.name_of(failure.slot)}</h2>
+      note = overview.tree.note_of(failure.slot)
+      if not note.is_blank() { <p class="prose muted">{note}</p> }
       <Opinions failure={failure}/>
     </article>
   }
