@@ -38,3 +38,19 @@ The answer:
 13. If any failure has too few estimates, there's no final figure.
 
 ## Other rules that a user would notice
+- A chance is for one closure. It runs from 1 in a billion to 100%, so 0 is refused. It can be written as 1 in 500, 1/500, 1:500, 0.2%, 0.002 or 2e-3.
+- A number that reads differently from one country to another, such as 1 in 1.000 or 0,2%, is refused.
+- Two failures in a tree can't have the same name, whatever their case. The chair reuses the first instead.
+- A failure can be under a condition only once, and it leaves the tree with its last appearance. Its letter is then free for the next new one.
+- A tree has at most 20 conditions, counting the top one. A panel has at most 30 engineers.
+- While an assessment is open, the chair can add to the panel, and can remove someone who has no estimates if enough are left.
+- While it's open, the chair and the panel see how many estimates each failure has, and how many each engineer has given.
+- An engineer may skip a failure. The median is of those who didn't.
+- Too few estimates block the figure even for a failure that makes no difference to the tree. The combinations and the estimates are still shown then, but no chance that's combined from them.
+- Combinations are listed with the fewest failures first, and then the likeliest first.
+- A risk that equals the target meets it. A disagreement "decides the target" if its lowest estimate meets it and its highest doesn't.
+- Figures are shown to three significant digits, and the target is judged before that rounding.
+- A closed assessment can have one next round. That starts as a draft with the same tree, details and panel, and no estimates.
+- In a later round, an engineer who was on the last panel sees its median and their own estimate for each failure that's worded the same, and can give that estimate again with one press.
+- The estimates of someone whose account is disabled still count.
+- A chair who is made an engineer loses their assessments, apart from those whose panel they're on. An admin can carry on with them.
