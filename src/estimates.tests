@@ -118,6 +118,9 @@ test "an engineer gives an estimate, changes it and withdraws it" with test_tabs
   play(() => {
     team = opened()
     tab = team.ann.open_tab(team.address())
+    expect tab.texts(css(".estimate > .stack small"))
+      == ["Under: Main drive · Reserve drive", "Under: Main drive", "Under: Reserve drive"]
+
     tab.type("Chance of Main pump", "0.2%")
     expect tab.texts(css("output")) == ["1 in 500, or 0.2%"]
     tab.type("Reasoning for Main pump", "It was rebuilt.")
@@ -178,15 +181,16 @@ test "an estimate is saved, whatever the network does" with test_tabs {
 test "the chair watches the counts go up, and is sent no estimate" with test_tabs {
   play(() => {
     team = opened()
+    team.chair.send(Server.panels.add(team.id, invited("di").1))
     tab = team.chair.open_tab(team.address())
     give(team.ann, team.id, ["1 in 777", "2%", "3%"])
     give(team.bo, team.id, ["1%", "2%"])
     give(team.cy, team.id, ["1%"])
     expect becomes_true(15s, () => tab.is_visible("Enough"))
-    expect tab.texts(css(".coverage .number")) == ["3 of 3", "2 of 3", "1 of 3"]
+    expect tab.texts(css(".coverage .number")) == ["3 of 4", "2 of 4", "1 of 4"]
     expect tab.texts(css(".coverage .badge")) == ["Enough", "Needs 1 more", "Needs 2 more"]
     expect tab.texts(css(".panel .badge"))
-      == ["3 of 3 estimated", "2 of 3 estimated", "1 of 3 estimated"]
+      == ["3 of 3 estimated", "2 of 3 estimated", "1 of 3 estimated", "0 of 3 estimated"]
     expect not tab.received_text().contains("1 in 777") and not tab.is_visible("Remove ann")
   })
 }

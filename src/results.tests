@@ -206,6 +206,20 @@ test "every estimate is shown with its median, and each engineer's own answer" w
   })
 }
 
+test "a single failure is listed first, and no disagreement decides a hopeless target"
+    with test_tabs {
+  play(() => {
+    team = opened()
+    give(team.ann, team.id, ["1%", "50%", "50%"])
+    give(team.bo, team.id, ["2%", "50%", "50%"])
+    give(team.cy, team.id, ["3%", "50%", "50%"])
+    close(team)
+    tab = team.ann.open_tab(team.address())
+    expect tab.texts(css(".combinations .letter")) == ["A", "B", "C"]
+    expect tab.texts(css("summary .name")) == ["Power"] and tab.count(css("summary .badge")) == 0
+  })
+}
+
 // Five pairs of pumps, where losing one of each pair stops the barrier.
 fn five_pairs() -> Team {
   team = drafted()
