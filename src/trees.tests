@@ -88,6 +88,7 @@ test "the diagram shows each condition, and marks a repeated failure" with test_
   play(() => {
     (chair, id) = new_draft()
     tab = chair.open_tab("/assessments/{id}")
+    tab.resize(1280, 1800)  // A scroll down to the diagram would hide its tooltip.
     tab.click("Use the example")
     expect tab.count(css(".leaf")) == 10 and tab.texts(css(".repeats")) == ["×3", "×3", "×3"]
     expect tab.texts(css(".word")) == ["ALL", "ANY", "ALL", "ANY", "ANY", "ALL", "ANY"]
