@@ -8,19 +8,34 @@ import ../share/fault_tree { Slot }
 import ./roles { Role }
 import ./state { Assessment, EstimateKey, State }
 
+// Who may see an assessment, as NOTES.md has it. This is for the claims, and is kept apart from
+// `may_see` so that one slip can't change both.
+pub spec fn is_in_audience(user: User, its: Assessment) -> Bool {
+  is_admin = user.role >= Role.admin.rank()
+  is_still_its_chair = its.chair_id == user.id and user.role >= Role.chair.rank()
+  is_admin or is_still_its_chair or (its.panel.has(user.id) and its.stage is not :draft)
+}
+
+// What's saved under a key, whoever is asking. Only claims can call this.
+pub spec fn saved_estimate(db: State, key: EstimateKey) -> Estimate? {
+  stored = try db.estimates.row(key)
+  stored.read(private_rows.read_as(stored.owner))?.estimate
+}
+
 // Returns the assessments that the user may see, newest first, with their ids.
 pub fn assessments(db: State, user: User) -> List<(Text, Assessment)> {
+  claim every (id, its) in result { db.assessments.row(id) == its and is_in_audience(user, its) }
+  claim every id: Text {
+    if db.assessments.row(id) is some(its) and is_in_audience(user, its) { result.has((id, its)) }
+  }
+
   db.assessments.all().reversed().to_list().filter(((_, saved)) => may_see(user, saved))
 }
 
 // A stranger gets the same answer whether or not the assessment exists.
 pub fn assessment(db: State, user: User, id: Str) -> Assessment {
-  claim if succeeds {
-    db.assessments.row(id) is some(its)
-      and (user.role >= Role.admin.rank()
-        or its.chair_id == user.id
-        or (its.panel.has(user.id) and its.stage is not :draft))
-  }
+  claim succeeds == (db.assessments.row(id) is some(its) and is_in_audience(user, its))
+  claim if succeeds { db.assessments.row(id) == result }
 
   if db.assessments.get(id) is some(saved) and may_see(user, saved) { return saved }
   fail not_found()
@@ -28,6 +43,10 @@ pub fn assessment(db: State, user: User, id: Str) -> Assessment {
 
 // Returns the id only if it's of an assessment that the user may see.
 pub fn if_visible(db: State, user: User, id: Text?) -> Text? {
+  spec is_seen =
+    id is some(it) and db.assessments.row(it) is some(its) and is_in_audience(user, its)
+  claim result == if is_seen { id } else { none }
+
   if may_see(user, try db.assessments.get(try id)) { id } else { none }
 }
 
@@ -68,12 +87,19 @@ pub fn draft(db: State, tx: Tx, id: Str) -> Assessment {
 
 // Returns none if there's no such estimate, or if it's still sealed from this user.
 pub fn estimate(db: State, user: User, key: EstimateKey) -> Estimate? {
-  // Someone else's estimate is only given after closing, and only to the panel, the chair or an
-  // admin.
+  // Someone else's estimate is only given after closing, and only to the panel, an admin, or its
+  // chair while they still have that role.
   claim if result is not none and db.estimates.row(key)?.owner != user.id {
-    db.assessments.row(key.0) is some(its)
-      and its.stage is :closed
-      and (its.panel.has(user.id) or its.chair_id == user.id or user.role >= Role.admin.rank())
+    db.assessments.row(key.0) is some(its) and its.stage is :closed and is_in_audience(user, its)
+  }
+
+  // Its author always gets it, and so do all of those after closing, just as it was saved.
+  claim result is none or result == saved_estimate(db, key)
+  claim if db.assessments.row(key.0) is some(its) {
+    is_own = db.estimates.row(key)?.owner == user.id
+    if is_own or (its.stage is :closed and is_in_audience(user, its)) {
+      result == saved_estimate(db, key) and (result is none) == (db.estimates.row(key) is none)
+    }
   }
 
   stored = try db.estimates.get(key)
@@ -84,6 +110,14 @@ pub fn estimate(db: State, user: User, key: EstimateKey) -> Estimate? {
 
 // Returns where the caller's own estimate of a failure goes, if they may change it now.
 pub fn key_to_estimate(db: State, tx: Tx, id: Str, slot: Slot) -> EstimateKey {
+  // The store's rules would be kept by refusing everyone, so this says who is let through.
+  claim succeeds
+    == (db.assessments.row(id) is some(its)
+      and its.stage is :open
+      and its.panel.has(tx.user_id)
+      and any failure in its.tree.failures { failure.slot == slot })
+  claim if succeeds { result == (id, tx.user_id, slot) }
+
   saved = visible(db, tx, id)
   if not saved.panel.has(tx.user_id) { fail calls.forbidden("Only the panel can give estimates.") }
   match saved.stage {

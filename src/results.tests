@@ -4,13 +4,16 @@ import test_tabs { css }
 import server/scenarios { TestClient, becomes_true, kill, start, wait }
 import ../share/estimate { Estimate }
 import ../share/fault_tree { Heading }
-import ./account { joined }
+import ./account { joined, signed_in }
 import ./estimates { first_estimate, give }
 import ./main { play }
 import ./panels
+import ./people { id_of }
+import ./spreadsheet
 import ./risk { is_close }
 import ./stages { Team, drafted, opened }
 import ./trees { add_named, tree_of }
+import ./assessments
 
 with scenarios
 
@@ -56,6 +59,44 @@ test "there are no results until the chair closes, and then only for the team" {
     expect results.failures[0].opinions.map(it => it.engineer) == ["bo", "ann", "cy"]
     expect results == results_for(team.chair, team.id)
     expect joined("mal").send(Server.results.of(team.id)) fails e and e.kind is :not_found
+  })
+}
+
+test "a chair who is made an engineer loses the results, unless they're on the panel" {
+  play(() => {
+    (team, admin, is_on_panel) = (fully_estimated(), signed_in("admin"), each(false, true))
+    chair_id = id_of(admin, "chair")
+    if is_on_panel { team.chair.send(Server.panels.add(team.id, chair_id)) }
+    close(team)
+    admin.send(Server.people.set_role(chair_id, :engineer))
+
+    expect team.chair.send(Server.assessments.list()).size == if is_on_panel { 1 } else { 0 }
+    for reply in [
+      team.chair.post_call(Server.results.of(team.id)),
+      team.chair.post_call(Server.spreadsheet.estimates(team.id)),
+    ] {
+      expect reply.status() == if is_on_panel { 200 } else { 404 }
+      expect reply.contains("The cable is old.") == is_on_panel
+    }
+  })
+}
+
+test "a disabled engineer's estimates still count" {
+  play(() => {
+    (team, is_before_closing) = (fully_estimated(), each(true, false))
+    disabling = Server.people.set_disabled(team.engineer_ids[2], true)
+    if is_before_closing { team.chair.send(disabling) }
+    expect team.chair.send(Server.estimates.progress(team.id)).short.is_empty()
+    close(team)
+    if not is_before_closing { team.chair.send(disabling) }
+    expect team.cy.send(Server.results.of(team.id)) fails e and e.kind is :signed_out
+
+    // Without Cy, every failure would have too few.
+    results = results_for(team.ann, team.id)
+    expect results.failures[2].opinions.map(it => it.engineer) == ["ann", "cy", "bo"]
+    expect is_close(results.figures?.risk else 0.0, 0.19)
+    expect is_close(team.ann.send(Server.assessments.list())[0].risk else 0.0, 0.19)
+    expect team.ann.send(Server.spreadsheet.estimates(team.id)).contains("The cable is old.")
   })
 }
 

@@ -39,6 +39,8 @@ pub fn Assessment.is_chaired_by(self, user_id: Str, rank: Int) -> Bool {
   // The rules and the mutations both ask this, so only these claims would notice a slip in it.
   claim if rank < Role.chair.rank() { not result }
   claim if result and user_id != @chair_id { rank >= Role.admin.rank() }
+  claim if rank >= Role.admin.rank() { result }
+  claim if rank >= Role.chair.rank() and user_id == @chair_id { result }
 
   rank >= Role.admin.rank() or (rank >= Role.chair.rank() and user_id == @chair_id)
 }
