@@ -129,6 +129,16 @@ pub State is saved_state.Stored {
       tx.keeps_rule("the question is fixed at opening, and everything at closing", stays_fixed)
     proved require kept_stays_fixed
 
+    are_linked = assessments.all_changes(before.assessments, (_, was, now) => {
+      saved = now else return true
+      is_unmoved = was is some(it) and it.previous == saved.previous and it.round == saved.round
+      is_unmoved or before.has_place_for(saved)
+    })
+
+    kept_are_linked =
+      tx.keeps_rule("a later round follows a closed one, and has the next number", are_linked)
+    proved require kept_are_linked
+
     only_own = estimates.all_changes(before.estimates, ((_, engineer_id, _), _, now) => {
       engineer_id == tx.user_id and (now is none or now?.owner == engineer_id)
     })
@@ -169,11 +179,27 @@ pub State is saved_state.Stored {
     })
 
     checks.guard_rule("all but a draft has a finished tree and a large enough panel", are_ready)
+
+    // Otherwise one engineer's estimates would count twice, in the median and toward the quorum.
+    are_distinct = after.assessments.all_new_values(
+      before.assessments,
+      it => it.panel,
+      panel => Set.of(panel).size == panel.size,
+    )
+
+    checks.guard_rule("nobody is on a panel twice", are_distinct)
   }
 }
 
 fn is_theirs(row: Assessment?, user_id: Str, rank: Int) -> Bool {
   (row else return true).is_chaired_by(user_id, rank)
+}
+
+fn State.has_place_for(self, saved: Assessment) -> Bool {
+  previous_id = saved.previous else return saved.round == 1
+  @assessments.get(previous_id) is some(previous)
+    and previous.stage is :closed
+    and saved.round - 1 == previous.round
 }
 
 // A stage is none before an assessment is started, and after it's deleted.
@@ -190,7 +216,10 @@ fn may_follow(from: Stage?, to: Stage?) -> Bool {
 fn keeps_what_is_fixed(was: Assessment, now: Assessment) -> Bool {
   match was.stage {
     :draft => true
-    :open => now.details == was.details and now.tree == was.tree
+
+    // This lists what may change, so that a field that's added later is fixed too.
+    :open => Assessment { ..now, panel: was.panel, stage: was.stage, since: was.since } == was
+      and (now.stage != was.stage or now.since == was.since)
     :closed => now == was
   }
 }

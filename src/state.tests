@@ -74,6 +74,32 @@ test "the question is fixed once it's open, and everything is once it's closed" 
   expect may_chair_change(stage, it => it.panel.push("di")) == (stage is not :closed)
 }
 
+test "an open assessment keeps its chair, its place among the rounds and its date" {
+  (stage, change) = (each(Stage.all), each("chair", "round", "date"))
+  is_changed = is_allowed("admin", Role.admin.rank(), db => {
+    _ = db.assessments.update(stage.name, it => match change {
+      "chair" => it.chair_id = "bo"
+      "round" => (it.round, it.previous) = (2, "closed")
+      else => it.since += 1h
+    })
+  })
+
+  expect is_changed == (stage is :draft)
+}
+
+test "a later round follows a closed one, and has the next number" {
+  previous: Text? = each(none, "draft", "open", "closed", "gone")
+  round = each(1, 2, 3)
+  is_in_place = (previous, round) == (none, 1) or (previous == "closed" and round == 2)
+  next = Assessment { ..sample(:draft), previous, round }
+  expect is_allowed("cas", chair_rank, db => db.assessments.put(each("new", "draft"), next))
+    == is_in_place
+}
+
+test "nobody is on a panel twice" {
+  expect not may_chair_change(each(:draft, :open), it => it.panel.push("ann"))
+}
+
 test "an open assessment has a finished tree and a large enough panel" {
   expect not may_chair_change(:open, it => it.panel.truncate(1))
   expect not may_chair_change(:draft, it => {
