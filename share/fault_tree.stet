@@ -52,6 +52,8 @@ pub fn Combination.contains(self, other: Combination) -> Bool {
 }
 
 pub fn Combination.plus(self, slot: Slot) -> Combination {
+  claim every other in 0..max_failures { result.has(other) == (other == slot or @has(other)) }
+
   Combination { bits: @bits | (u16(1) << slot) }
 }
 
@@ -59,8 +61,38 @@ pub fn Combination.toggled(self, slot: Slot) -> Combination {
   Combination { bits: @bits ^ (u16(1) << slot) }
 }
 
+// What a tree means, for the claims. It's kept apart from `occurs`, so that one slip can't change
+// both. A leaf is judged by its slot alone, so all appearances of a failure are one event.
+pub spec fn happens(gate: Gate, failed: Combination) -> Bool {
+  happening = gate.inputs.count(input => node_happens(input, failed))
+  if gate.heading.condition is :all_of { happening == gate.inputs.size } else { happening >= 1 }
+}
+
+spec fn node_happens(node: Node, failed: Combination) -> Bool {
+  match node {
+    :gate(gate) => happens(gate, failed)
+    :leaf(leaf) => failed.has(leaf.slot)
+  }
+}
+
+// Further failures never put the barrier right.
+pub proof fn more_failures_never_help(gate: Gate, fewer: Combination, more: Combination) {
+  require more.contains(fewer), happens(gate, fewer)
+  claim happens(gate, more)
+
+  prove every input in gate.inputs {
+    if node_happens(input, fewer) { node_happens(input, more) }
+  } by {
+    if input is :gate(inner) and happens(inner, fewer) {
+      more_failures_never_help(inner, fewer, more)
+    }
+  }
+}
+
 // Whether the gate's event happens when just these failures do.
 pub fn Gate.occurs(self, failed: Combination) -> Bool {
+  claim result == happens(self, failed)
+
   match @heading.condition {
     :any_of => @inputs.any(input => input.occurs(failed))
     :all_of => @inputs.all(input => input.occurs(failed))
@@ -68,6 +100,8 @@ pub fn Gate.occurs(self, failed: Combination) -> Bool {
 }
 
 fn Node.occurs(self, failed: Combination) -> Bool {
+  claim result == node_happens(self, failed)
+
   match self {
     :gate(gate) => gate.occurs(failed)
     :leaf(leaf) => failed.has(leaf.slot)

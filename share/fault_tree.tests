@@ -34,6 +34,32 @@ pub fn built_from(steps: [Step]) -> Gate {
   any_of(nodes)
 }
 
+// A slow model of `occurs` that shares none of its code. `has_failed` is by slot.
+pub fn is_stopped_by(gate: Gate, has_failed: [Bool]) -> Bool {
+  var holding = 0
+  for input in gate.inputs {
+    is_down = match input {
+      :gate(inner) => is_stopped_by(inner, has_failed)
+      :leaf(leaf) => has_failed[leaf.slot]
+    }
+
+    if not is_down { holding += 1 }
+  }
+
+  if gate.heading.condition is :all_of { holding == 0 } else { holding < gate.inputs.size }
+}
+
+test "a tree agrees with its slow model" (steps: List<Step>, has_failed: [Bool; max_failures]) {
+  var failed = Combination {}
+  for slot, is_in in has_failed {
+    if is_in { failed = failed.plus(slot) }
+  }
+
+  top = built_from(steps)
+  expect top.occurs(failed) == is_stopped_by(top, has_failed)
+  expect failed.size() == has_failed.count(it => it)
+}
+
 test "all-of needs every input, and any-of needs one" {
   (just_a, both) = (Combination {}.plus(0), Combination {}.plus(0).plus(1))
   expect all_of([a, b]).occurs(both) and not all_of([a, b]).occurs(just_a)

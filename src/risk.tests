@@ -1,5 +1,5 @@
 import ../share/chance { Chance }
-import ../share/fault_tree { Step, a, all_of, any_of, b, built_from, c, leaf }
+import ../share/fault_tree { Step, a, all_of, any_of, b, built_from, c, is_stopped_by, leaf }
 
 // A is 10%, B is 20% and C is 50%.
 const simple: Probabilities = [0.1, 0.2, 0.5, 0.0, 0.0, 0.0, 0.0, 0.0, 0.0, 0.0]
@@ -24,15 +24,16 @@ test "the rarest failures keep their digits" {
 }
 
 // The slow model goes through all 1,024 ways that a storm could go, and adds up the bad ones.
-fn by_listing_outcomes(top: Gate, probabilities: Probabilities) -> F64 {
+pub fn by_listing_outcomes(top: Gate, probabilities: [F64]) -> F64 {
   var total = 0.0
   for outcome in 0..1024 {
+    has_failed = List.filled_by(10, i => outcome / 2.pow(i) % 2 == 1)
     var weight = 1.0
     for i, p in probabilities {
-      weight *= if outcome / 2.pow(i) % 2 == 1 { p } else { 1.0 - p }
+      weight *= if has_failed[i] { p } else { 1.0 - p }
     }
 
-    if top.occurs(Combination { bits: u16(outcome) }) { total += weight }
+    if is_stopped_by(top, has_failed) { total += weight }
   }
 
   total
