@@ -23,7 +23,11 @@ pub fn of(written: WrittenChance) -> Chance {
   read(written) else panic("a WrittenChance can be read")
 }
 
-pub fn probability(chance: Chance) -> F64 { F64(chance) / F64(certain) }
+pub fn probability(chance: Chance) -> F64 {
+  claim 0.0 < result <= 1.0
+
+  F64(chance) / F64(certain)
+}
 
 // Rounding mustn't make a risk of exactly 1 in 10 × 1 in 10 miss a target of 1 in 100.
 pub fn is_within(risk: F64, target: Chance) -> Bool { risk <= probability(target) * (1.0 + 1e-9) }

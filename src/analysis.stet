@@ -36,6 +36,7 @@ pub fn medians_of(tree: FaultTree, votes: [Vote], quorum: Int) -> Probabilities?
   require quorum >= 1
   claim (result is not none)
     == (every failure in tree.failures { votes.count(vote => vote.slot == failure.slot) >= quorum })
+  claim if result is some(medians) { risk.are_probabilities(medians) }
 
   var medians: Probabilities = [0.0; max_failures]
   for failure in tree.failures {
@@ -66,6 +67,8 @@ pub fn answer(tree: FaultTree, votes: [Vote], quorum: Int) -> Answer? {
 }
 
 fn swing(tree: FaultTree, medians: Probabilities, slot: Slot, estimates: Spread) -> Swing {
+  proved require risk.are_probabilities(medians)
+
   var (at_lowest, at_highest) = (medians, medians)
   at_lowest[slot] = chance.probability(estimates.lowest)
   at_highest[slot] = chance.probability(estimates.highest)

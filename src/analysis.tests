@@ -41,6 +41,13 @@ test "a disagreement about a failure that can't matter moves nothing" {
   expect swings[2].slot == 1 and swings[2].low == swings[2].high
 }
 
+test "a disagreement moves nothing if a certain failure stands in for it" {
+  tree = tree_of(all_of([:gate(any_of([a, b])), c]))
+  votes = votes_for(0, ["100%", "100%"]) + votes_for(1, ["1%", "10%"]) + votes_for(2, ["1%", "1%"])
+  swings = answer(tree, votes, 2)?.swings else panic("blocked")
+  expect swings.all(it => it.low == 0.01 and it.high == 0.01)
+}
+
 test "one missing estimate blocks the answer" {
   var votes = sample_votes()
   _ = votes.remove(each(0..9))

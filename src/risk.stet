@@ -1,29 +1,81 @@
 // The probability of a gate's event, given the probabilities of the independent failures below it.
-import ../share/fault_tree { Combination, Gate, Slot, max_failures }
+part proofs/risk
+
+import ../share/fault_tree { Combination, Gate, Slot, happens, max_failures }
 
 // Each failure's probability, by its slot.
 pub type Probabilities = [F64; max_failures]
+
+pub spec fn are_probabilities(probabilities: Probabilities) -> Bool {
+  every probability in probabilities { 0.0 <= probability <= 1.0 }
+}
+
+// The textbook's answer, for the claims. It weighs every outcome of the failures from `next` on,
+// and takes none of the code's shortcuts.
+pub spec fn textbook(
+  gate: Gate,
+  probabilities: Probabilities,
+  failed: Combination,
+  next: Int,
+) -> F64 {
+  require 0 <= next <= max_failures
+  decreases max_failures - next
+
+  if next == max_failures {
+    return if happens(gate, failed) { 1.0 } else { 0.0 }
+  }
+
+  (1.0 - probabilities[next]) * textbook(gate, probabilities, failed, next + 1)
+    + probabilities[next] * textbook(gate, probabilities, failed.plus(next), next + 1)
+}
+
+// Whether they agree to twelve digits. For a risk below 1e-17, this says less than that.
+pub spec fn is_near(found: F64, expected: F64) -> Bool {
+  found <= expected * (1.0 + 1e-12) + 1e-29 and expected <= found * (1.0 + 1e-12) + 1e-29
+}
 
 // Multiplying up the tree, gate by gate, would count a failure again in each branch that has it. So
 // this takes the failures one at a time instead, and weighs what follows if each happens against
 // what follows if it doesn't. Nothing is left out as too rare, so only rounding makes it inexact.
 pub fn of(gate: Gate, probabilities: Probabilities) -> F64 {
+  proved require are_probabilities(probabilities)
+  claim 0.0 <= result <= 1.0
+  claim is_near(result, textbook(gate, probabilities, Combination {}, 0))
+
   given(gate, probabilities, Combination {}, 0)
 }
 
 // Of the failures before `next`, just those in `failed` have happened.
 fn given(gate: Gate, probabilities: Probabilities, failed: Combination, next: Int) -> F64 {
+  proved require are_probabilities(probabilities), 0 <= next <= max_failures
+  claim 0.0 <= result <= 1.0
+  claim is_within(result, textbook(gate, probabilities, failed, next), slack_from(next))
   claim terminates
   decreases max(0, max_failures - next)
 
-  if gate.occurs(failed) { return 1.0 }  // No further failure can put that right.
+  if gate.occurs(failed) {
+    proof stays_stopped(gate, probabilities, failed, next)
+    return 1.0  // No further failure can put that right.
+  }
+
   slot = Slot.of(next) else return 0.0
 
   // allow(deep-input): It goes one level deeper for each of the ten slots.
   if_it_holds = given(gate, probabilities, failed, slot + 1)
-  if probabilities[slot] == 0.0 { return if_it_holds }
-  if_it_fails = given(gate, probabilities, failed.plus(slot), slot + 1)
+  if probabilities[slot] == 0.0 {
+    proof may_skip(gate, probabilities, failed, slot, if_it_holds)
+    return if_it_holds
+  }
 
-  // Written this way, a failure that makes no difference doesn't even change the rounding.
-  if_it_holds + probabilities[slot] * (if_it_fails - if_it_holds)
+  if_it_fails = given(gate, probabilities, failed.plus(slot), slot + 1)
+  proof may_weigh(gate, probabilities, failed, slot, if_it_holds, if_it_fails)
+  weigh(probabilities[slot], if_it_holds, if_it_fails)
+}
+
+// Written this way, a failure that makes no difference doesn't even change the rounding, and nor
+// does one that's hidden behind a certain one. The `min` only bounds the rounding, as the claims on
+// `of` show.
+fn weigh(probability: F64, if_it_holds: F64, if_it_fails: F64) -> F64 {
+  if if_it_holds == if_it_fails { return if_it_holds }
+  min((1.0 - probability) * if_it_holds + probability * if_it_fails, 1.0)
 }

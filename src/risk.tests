@@ -39,9 +39,28 @@ pub fn by_listing_outcomes(top: Gate, probabilities: [F64]) -> F64 {
   total
 }
 
-test "it agrees with listing every outcome" (steps: List<Step>, chances: [Chance; max_failures]) {
+fn probabilities_of(chances: [Chance; max_failures]) -> Probabilities {
   var probabilities: Probabilities = [0.0; max_failures]
   for i, drawn in chances { probabilities[i] = chance.probability(drawn) }
-  top = built_from(steps)
+  probabilities
+}
+
+test "it agrees with listing every outcome" (steps: List<Step>, chances: [Chance; max_failures]) {
+  (top, probabilities) = (built_from(steps), probabilities_of(chances))
   expect is_close(of(top, probabilities), by_listing_outcomes(top, probabilities))
+}
+
+// The page can't write a risk of 0 as "1 in" anything.
+test "the risk is never 0, and a likelier failure never lowers it" (
+  steps: List<Step>,
+  chances: [Chance; max_failures],
+  slot: Slot,
+  other: Chance,
+) {
+  var worse = copy chances
+  worse[slot] = max(chances[slot], other)
+  top = built_from(steps)
+  (before, after) = (of(top, probabilities_of(chances)), of(top, probabilities_of(worse)))
+  expect before > 0.0
+  expect before <= after or is_close(after, before)
 }
