@@ -67,9 +67,19 @@ fn read_digits(text: Str) -> F64? {
   if number > 0.0 { number } else { none }
 }
 
+// The median, for the claims: the middle chance, or the average of the middle two.
+pub spec fn middle_of(chances: [Chance]) -> Chance {
+  require not chances.is_empty()
+
+  (in_order, half) = (chances.sorted(), chances.size / 2)
+  if chances.size % 2 == 1 { in_order[half] } else { (in_order[half - 1] + in_order[half]) / 2 }
+}
+
 // With an even number of chances, this is the average of the middle two.
 pub fn median(chances: [Chance]) -> Chance {
   require not chances.is_empty()
+
+  claim result == middle_of(chances)
 
   // At least half of the estimates are on each side of it, so no minority can drag it away.
   claim 2 * chances.count(it => it <= result) >= chances.size

@@ -21,10 +21,36 @@ pub data Answer {
   gate_risks: Map<Int, F64>,
 }
 
+pub spec fn chances_of(votes: [Vote], slot: Int) -> [Chance] {
+  votes.filter(vote => vote.slot == slot).map(vote => vote.chance)
+}
+
+// Whether these are the lowest, the median and the highest of the chances.
+pub spec fn Spread.describes(self, chances: [Chance]) -> Bool {
+  chances.has(@lowest)
+    and chances.has(@highest)
+    and chances.all(it => @lowest <= it <= @highest)
+    and @median == chance.middle_of(chances)
+}
+
+// Whether each failure has the median of its own votes, and a slot with no failure has 0.
+pub spec fn are_medians(medians: Probabilities, tree: FaultTree, votes: [Vote]) -> Bool {
+  every slot in 0..max_failures {
+    chances = chances_of(votes, slot)
+    if tree.failures.any(failure => failure.slot == slot) {
+      not chances.is_empty()
+        and identical(medians[slot], chance.probability(chance.middle_of(chances)))
+    } else {
+      identical(medians[slot], 0.0)
+    }
+  }
+}
+
 // Returns none if the failure has too few estimates.
 pub fn spread(votes: [Vote], slot: Slot, quorum: Int) -> Spread? {
   require quorum >= 1
   claim (result is none) == (votes.count(vote => vote.slot == slot) < quorum)
+  claim if result is some(found) { found.describes(chances_of(votes, slot)) }
 
   chances = votes.filter(vote => vote.slot == slot).map(vote => vote.chance)
   if chances.size < quorum { return none }
@@ -36,7 +62,9 @@ pub fn medians_of(tree: FaultTree, votes: [Vote], quorum: Int) -> Probabilities?
   require quorum >= 1
   claim (result is not none)
     == (every failure in tree.failures { votes.count(vote => vote.slot == failure.slot) >= quorum })
-  claim if result is some(medians) { risk.are_probabilities(medians) }
+  claim if result is some(medians) {
+    risk.are_probabilities(medians) and are_medians(medians, tree, votes)
+  }
 
   var medians: Probabilities = [0.0; max_failures]
   for failure in tree.failures {
@@ -52,6 +80,11 @@ pub fn answer(tree: FaultTree, votes: [Vote], quorum: Int) -> Answer? {
   // There's a final figure exactly when every failure has enough estimates.
   claim (result is not none)
     == (every failure in tree.failures { votes.count(vote => vote.slot == failure.slot) >= quorum })
+
+  // It comes from each failure's own median.
+  claim if result is some(found) {
+    are_medians(found.medians, tree, votes) and risk.is_risk_of(found.risk, tree.top, found.medians)
+  }
 
   medians = try medians_of(tree, votes, quorum)
   swings = tree.failures.filter_map(failure => {

@@ -12,12 +12,7 @@ pub spec fn are_probabilities(probabilities: Probabilities) -> Bool {
 
 // The textbook's answer, for the claims. It weighs every outcome of the failures from `next` on,
 // and takes none of the code's shortcuts.
-pub spec fn textbook(
-  gate: Gate,
-  probabilities: Probabilities,
-  failed: Combination,
-  next: Int,
-) -> F64 {
+spec fn textbook(gate: Gate, probabilities: Probabilities, failed: Combination, next: Int) -> F64 {
   require 0 <= next <= max_failures
   decreases max_failures - next
 
@@ -29,9 +24,15 @@ pub spec fn textbook(
     + probabilities[next] * textbook(gate, probabilities, failed.plus(next), next + 1)
 }
 
-// Whether they agree to twelve digits. For a risk below 1e-17, this says less than that.
-pub spec fn is_near(found: F64, expected: F64) -> Bool {
-  found <= expected * (1.0 + 1e-12) + 1e-29 and expected <= found * (1.0 + 1e-12) + 1e-29
+// Whether it's from 0 to 1, and is the textbook's answer to twelve digits. For a risk below 1e-17,
+// this asks for fewer digits.
+pub spec fn is_risk_of(found: F64, gate: Gate, probabilities: Probabilities) -> Bool {
+  opaque
+
+  expected = textbook(gate, probabilities, Combination {}, 0)
+  0.0 <= found <= 1.0
+    and found <= expected * (1.0 + 1e-12) + 1e-29
+    and expected <= found * (1.0 + 1e-12) + 1e-29
 }
 
 // Multiplying up the tree, gate by gate, would count a failure again in each branch that has it. So
@@ -40,7 +41,7 @@ pub spec fn is_near(found: F64, expected: F64) -> Bool {
 pub fn of(gate: Gate, probabilities: Probabilities) -> F64 {
   proved require are_probabilities(probabilities)
   claim 0.0 <= result <= 1.0
-  claim is_near(result, textbook(gate, probabilities, Combination {}, 0))
+  claim is_risk_of(result, gate, probabilities)
 
   given(gate, probabilities, Combination {}, 0)
 }
