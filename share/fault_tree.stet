@@ -158,8 +158,16 @@ pub fn FaultTree.empty_gates(self) -> List<Gate> {
 // A gate with nothing under it has no meaning, so such a tree can't be analyzed.
 pub fn FaultTree.is_finished(self) -> Bool { @empty_gates().is_empty() }
 
+pub spec fn FaultTree.lists_each_once(self) -> Bool {
+  every i, one in @failures {
+    every j, other in @failures { i == j or one.slot != other.slot }
+  }
+}
+
 // Whether the list of failures has just those that are in the tree, each once.
 pub fn FaultTree.is_sound(self) -> Bool {
+  claim if result { @lists_each_once() }
+
   in_tree = Set.of(@top.leaves().map(leaf => leaf.slot))
   in_tree.size == @failures.size and in_tree == Set.of(@failures.map(failure => failure.slot))
 }

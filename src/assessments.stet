@@ -5,6 +5,7 @@ import ../share/details { Details }
 import ../share/fault_tree { FaultTree }
 import ./access
 import ./account
+import ./called_for { is_final_figure }
 import ./results
 import ./state { Assessment, State }
 
@@ -44,10 +45,23 @@ pub data Overview {
 }
 
 export query list(user: User, db: State) -> List<Summary> {
+  // The list shows the figure that the results do, and none before closing.
+  claim succeeds and every it in result {
+    db.assessments.row(it.id) is some(its)
+      and access.is_in_audience(user, its)
+      and if its.stage is :closed {
+        is_final_figure(it.risk, db, it.id, its)
+      } else {
+        it.risk is none
+      }
+  }
+
   access.assessments(db, user).map(((id, saved)) => summary_of(db, user, id, saved))
 }
 
 fn summary_of(db: State, user: User, id: Str, saved: Assessment) -> Summary {
+  proved require db.assessments.row(id) == saved, access.is_in_audience(user, saved)
+
   left = saved.tree.failures.size - db.estimate_count(id, user.id)
   Summary {
     id,

@@ -6,8 +6,9 @@ import ../share/fault_tree { Combination, FaultTree, Slot }
 import ./access
 import ./account
 import ./analysis { Answer, Vote }
+import ./called_for { is_final_figure, is_revealed, saved_chance, saved_chances }
 import ./risk
-import ./state { Assessment, State }
+import ./state { Assessment, EstimateKey, State }
 
 pub type Spread = analysis.Spread
 pub type Swing = analysis.Swing
@@ -37,11 +38,39 @@ pub data Results {
   figures: Figures?,
 }
 
+spec fn Opinion.is_saved(self, db: State, id: Str) -> Bool {
+  key: EstimateKey = (id, @engineer_id, @slot)
+  saved_chance(db, key) == @chance and access.saved_estimate(db, key)?.reasoning == @reasoning
+}
+
 // Gives none until the assessment has closed.
 export query of(user: User, db: State, id: Text) -> Results? {
   // What's sent has a final figure exactly when every failure in it has a median.
   claim if succeeds and result is some(sent) {
     (sent.figures is not none) == (every failure in sent.failures { failure.spread is not none })
+  }
+
+  // All who may see a closed assessment get its results, and nobody gets them sooner.
+  claim (succeeds and result is not none)
+    == (db.assessments.row(id) is some(its) and is_revealed(db, user, id, its))
+
+  claim if succeeds and result is some(sent) and db.assessments.row(id) is some(its) {
+    is_final_figure(sent.figures?.risk, db, id, its)
+  }
+
+  // Each failure is shown with the lowest, the median and the highest of its own estimates.
+  claim if succeeds and result is some(sent) and db.assessments.row(id) is some(its) {
+    sent.failures.map(it => it.slot) == its.tree.failures.map(it => it.slot)
+      and every failure in sent.failures {
+        if its.tree.lists_each_once() and failure.spread is some(spread) {
+          spread.describes(saved_chances(db, id, its, failure.slot))
+        }
+      }
+  }
+
+  // The combinations that are sent are those that the search finds, each once.
+  claim if succeeds and result is some(sent) and db.assessments.row(id) is some(its) {
+    is_permutation(sent.combinations.map(it => it.combination), combinations.smallest(its.tree.top))
   }
 
   saved = access.assessment(db, user, id)
@@ -67,25 +96,77 @@ export query of(user: User, db: State, id: Text) -> Results? {
 
 // Just the overall risk, for a list of many assessments.
 pub fn final_figure(db: State, user: User, id: Str, saved: Assessment) -> F64? {
+  proved require db.assessments.row(id) == saved, access.is_in_audience(user, saved)
+  claim if saved.stage is :closed { is_final_figure(result, db, id, saved) } else { result is none }
+
   if saved.stage is not :closed { return none }
   given = votes(opinions(db, user, id, saved))
   risk.of(saved.tree.top, try analysis.medians_of(saved.tree, given, saved.details.quorum))
 }
 
-// All the estimates that the user may see.
+// All of a closed assessment's estimates, a failure at a time.
 pub fn opinions(db: State, user: User, id: Str, saved: Assessment) -> List<Opinion> {
-  var found = List<Opinion>()
-  for failure in saved.tree.failures {
-    for engineer_id in saved.panel {
-      estimate = access.estimate(db, user, (id, engineer_id, failure.slot)) else continue
-      found.push(Opinion {
-        engineer_id,
-        engineer: account.name_of(db, engineer_id),
-        slot: failure.slot,
-        chance: chance.of(estimate.chance),
-        reasoning: estimate.reasoning,
-      })
+  proved require is_revealed(db, user, id, saved)
+
+  // Each saved estimate is gathered exactly once, under its author's name, and nothing else is.
+  claim every it in result { it.is_saved(db, id) }
+  claim if saved.tree.lists_each_once() {
+    every failure in saved.tree.failures {
+      every engineer_id in saved.panel {
+        if db.estimates.row((id, engineer_id, failure.slot)) is not none {
+          result.count(it => it.slot == failure.slot and it.engineer_id == engineer_id)
+            == saved.panel.count(it => it == engineer_id)
+        }
+      }
     }
+  }
+
+  // Each failure gets just the chances that were saved for it.
+  claim if saved.tree.lists_each_once() {
+    every failure in saved.tree.failures {
+      analysis.chances_of(votes(result), failure.slot) == saved_chances(db, id, saved, failure.slot)
+    }
+  }
+
+  var found = List<Opinion>()
+  for at, failure in saved.tree.failures {
+    invariant every it in found {
+      any done in saved.tree.failures[..at] { done.slot == it.slot }
+    }
+
+    invariant if saved.tree.lists_each_once() {
+      every done in saved.tree.failures[..at] {
+        analysis.chances_of(votes(found), done.slot) == saved_chances(db, id, saved, done.slot)
+      }
+    }
+
+    found.append(opinions_on(db, user, id, saved, failure.slot))
+  }
+
+  found
+}
+
+fn opinions_on(db: State, user: User, id: Str, saved: Assessment, slot: Slot) -> List<Opinion> {
+  proved require is_revealed(db, user, id, saved)
+  claim result.map(it => it.chance) == saved_chances(db, id, saved, slot)
+  claim every it in result { it.slot == slot and it.is_saved(db, id) }
+  claim every engineer_id in saved.panel {
+    if db.estimates.row((id, engineer_id, slot)) is not none {
+      result.count(it => it.engineer_id == engineer_id)
+        == saved.panel.count(it => it == engineer_id)
+    }
+  }
+
+  var found = List<Opinion>()
+  for engineer_id in saved.panel {
+    estimate = access.estimate(db, user, (id, engineer_id, slot)) else continue
+    found.push(Opinion {
+      engineer_id,
+      engineer: account.name_of(db, engineer_id),
+      slot,
+      chance: chance.of(estimate.chance),
+      reasoning: estimate.reasoning,
+    })
   }
 
   found
@@ -97,6 +178,13 @@ fn votes(given: [Opinion]) -> List<Vote> {
 
 // Those with the fewest failures come first, and of those, the likeliest.
 fn listed_combinations(tree: FaultTree, answer: Answer?) -> List<ListedCombination> {
+  claim is_permutation(result.map(it => it.combination), combinations.smallest(tree.top))
+  claim every i in 1..result.size {
+    result[i - 1].combination.size() <= result[i].combination.size()
+  }
+
+  claim every it in result { (it.chance is none) == (answer is none) }
+
   listed = combinations.smallest(tree.top).map(combination => ListedCombination {
     combination,
     chance: answer.map(found => found.chance_of(combination)),

@@ -1,0 +1,48 @@
+// What the saved estimates call for. Only claims use this, so keep it apart from the code that
+// gathers them, or one slip would change both.
+import server/backend { User }
+import ../share/chance { Chance }
+import ../share/fault_tree { max_failures }
+import ./access
+import ./risk { Probabilities }
+import ./state { Assessment, EstimateKey, State }
+
+// The chances that the panel saved for a failure, read straight from the store.
+pub spec fn saved_chances(db: State, id: Str, saved: Assessment, slot: Int) -> [Chance] {
+  saved.panel.filter_map(engineer_id => saved_chance(db, (id, engineer_id, slot)))
+}
+
+pub spec fn saved_chance(db: State, key: EstimateKey) -> Chance? {
+  chance.read((try access.saved_estimate(db, key)).chance)
+}
+
+// The median of a failure's saved chances, or 0 for a slot that has no failure.
+spec fn saved_median(db: State, id: Str, saved: Assessment, slot: Int) -> F64 {
+  chances = saved_chances(db, id, saved, slot)
+  is_in_tree = saved.tree.failures.any(failure => failure.slot == slot)
+  if is_in_tree and not chances.is_empty() {
+    chance.probability(chance.middle_of(chances))
+  } else {
+    0.0
+  }
+}
+
+// Whether this is the figure that the saved estimates call for: none if any failure has too few,
+// and otherwise the risk from their medians. It's for a tree that the store's rules would accept.
+pub spec fn is_final_figure(figure: F64?, db: State, id: Str, saved: Assessment) -> Bool {
+  has_enough = every failure in saved.tree.failures {
+    saved_chances(db, id, saved, failure.slot).size >= saved.details.quorum
+  }
+
+  if not saved.tree.lists_each_once() { return true }
+  found = figure else return not has_enough
+  has_enough and any medians: Probabilities {
+    risk.is_risk_of(found, saved.tree.top, medians)
+      and every slot in 0..max_failures { medians[slot] == saved_median(db, id, saved, slot) }
+  }
+}
+
+// Whether this is the closed assessment that's saved under `id`, and the user may see it.
+pub spec fn is_revealed(db: State, user: User, id: Str, saved: Assessment) -> Bool {
+  db.assessments.row(id) == saved and saved.stage is :closed and access.is_in_audience(user, saved)
+}
