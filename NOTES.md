@@ -48,6 +48,7 @@ The answer:
 - An engineer may skip a failure. The median is of those who didn't.
 - Too few estimates block the figure even for a failure that makes no difference to the tree. The combinations and the estimates are still shown then, but no chance that's combined from them.
 - Combinations are listed with the fewest failures first, and then the likeliest first.
+- Disagreements that move the answer equally are listed by letter. Two count as equal if they differ only from about the risk's thirteenth digit on, and one that can't move its sixteenth is shown as having no effect.
 - A risk that equals the target meets it. A disagreement "decides the target" if its lowest estimate meets it and its highest doesn't.
 - Figures are shown to three significant digits, and the target is judged before that rounding.
 - A closed assessment can have one next round. That starts as a draft with the same tree, details and panel, and no estimates.

@@ -1,5 +1,7 @@
 // Turns a tree and its panel's estimates into the overall risk, and finds the disagreements that
 // move it most.
+part proofs/analysis
+
 import ../share/chance { Chance }
 import ../share/fault_tree { Combination, FaultTree, Slot, max_failures }
 import ./risk { Probabilities }
@@ -12,6 +14,11 @@ pub data Spread { lowest: Chance, median: Chance, highest: Chance }
 // The overall risk with one failure at its lowest estimate and then at its highest, while the
 // others stay at their medians.
 pub data Swing { key slot: Slot, low: F64, high: F64 }
+
+// Rounding can make one of two equal swings the larger, though by far less than this allows for.
+fn Swing.is_larger_than(self, other: Swing) -> Bool {
+  @high - @low > other.high - other.low + 1e-13 * other.high
+}
 
 // `swings` has the largest first, and `gate_risks` is by the gate's id.
 pub data Answer {
@@ -44,6 +51,26 @@ pub spec fn are_medians(medians: Probabilities, tree: FaultTree, votes: [Vote]) 
       identical(medians[slot], 0.0)
     }
   }
+}
+
+// Whether these are the risks with this failure at its lowest chance and at its highest.
+spec fn Swing.spans(self, tree: FaultTree, medians: Probabilities, chances: [Chance]) -> Bool {
+  (some(lowest), some(highest)) = (chances.min(), chances.max()) else return false
+  var (at_lowest, at_highest) = (medians, medians)
+  at_lowest[@slot] = chance.probability(lowest)
+  at_highest[@slot] = chance.probability(highest)
+  risk.is_risk_of(@low, tree.top, at_lowest) and risk.is_risk_of(@high, tree.top, at_highest)
+}
+
+// No swing is larger than one that's listed before it, beyond rounding.
+pub spec fn is_largest_first(swings: [Swing]) -> Bool {
+  every i, first in swings {
+    every j, later in swings { j <= i or later.may_follow(first) }
+  }
+}
+
+spec fn Swing.may_follow(self, first: Swing) -> Bool {
+  @high - @low <= first.high - first.low + 1e-13 * first.high
 }
 
 // Returns none if the failure has too few estimates.
@@ -86,15 +113,26 @@ pub fn answer(tree: FaultTree, votes: [Vote], quorum: Int) -> Answer? {
     are_medians(found.medians, tree, votes) and risk.is_risk_of(found.risk, tree.top, found.medians)
   }
 
+  // Each failure has one swing, from its lowest estimate to its highest, and the largest is first.
+  claim if result is some(found) {
+    is_permutation(found.swings.map(it => it.slot), tree.failures.map(it => it.slot))
+      and is_largest_first(found.swings)
+  }
+
+  claim if result is some(found) {
+    every it in found.swings { it.spans(tree, found.medians, chances_of(votes, it.slot)) }
+  }
+
   medians = try medians_of(tree, votes, quorum)
-  swings = tree.failures.filter_map(failure => {
-    spread(votes, failure.slot, quorum).map(found => swing(tree, medians, failure.slot, found))
+  swings = tree.failures.map(failure => {
+    estimates = spread(votes, failure.slot, quorum) else panic("it has a median")
+    swing(tree, medians, failure.slot, estimates)
   })
 
   Answer {
     risk: risk.of(tree.top, medians),
     medians,
-    swings: swings.sorted_by(it => (it.low - it.high).ordered_bits()),
+    swings: ranked(swings),
     gate_risks: Map.of(tree.top.gates(), gate => (gate.id, risk.of(gate, medians))),
   }
 }
@@ -106,6 +144,24 @@ fn swing(tree: FaultTree, medians: Probabilities, slot: Slot, estimates: Spread)
   at_lowest[slot] = chance.probability(estimates.lowest)
   at_highest[slot] = chance.probability(estimates.highest)
   Swing { slot, low: risk.of(tree.top, at_lowest), high: risk.of(tree.top, at_highest) }
+}
+
+// Those that are equal stay in the order of their letters. A sort would leave that to the rounding.
+fn ranked(swings: [Swing]) -> List<Swing> {
+  proved require every it in swings { it.is_in_range() }
+  claim is_permutation(result, swings) and is_largest_first(result)
+
+  var in_order = List<Swing>()
+  for at, next in swings {
+    invariant is_permutation(in_order, swings[..at]) and is_largest_first(in_order)
+    invariant every it in in_order { it.is_in_range() }
+
+    position = in_order.find_where(other => next.is_larger_than(other)) else in_order.size
+    proof keeps_order(in_order, position, next)
+    in_order.insert(position, next)
+  }
+
+  in_order
 }
 
 // The chance that all of these failures happen, whatever the others do.
@@ -120,6 +176,10 @@ pub fn Answer.chance_of(self, combination: Combination) -> F64 {
 
 // The overall risk from one engineer's estimates alone, or none if they left a failure out.
 pub fn own_risk(tree: FaultTree, own_votes: [Vote]) -> F64? {
+  claim (result is not none) == (every failure in tree.failures {
+    any vote in own_votes { vote.slot == failure.slot }
+  })
+
   var probabilities: Probabilities = [0.0; max_failures]
   for failure in tree.failures {
     vote = try own_votes.first_where(it => it.slot == failure.slot)

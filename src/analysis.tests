@@ -1,9 +1,12 @@
 import ../share/chance { WrittenChance }
-import ../share/fault_tree { Failure, Gate, Wording, a, all_of, any_of, b, c }
+import ../share/fault_tree {
+  Failure, Gate, Node, Step, Wording, a, all_of, any_of, b, built_from, c, is_stopped_by, leaf,
+}
 import ./risk { is_close }
 
 fn tree_of(top: Gate) -> FaultTree {
-  failures = List.filled_by(3, i => Failure { slot: i, wording: Wording { name: "A failure" } })
+  slots = Set.of(top.leaves().map(it => it.slot)).keys().sorted()
+  failures = slots.map(slot => Failure { slot, wording: Wording { name: "A failure" } })
   FaultTree { top, failures }
 }
 
@@ -46,6 +49,88 @@ test "a disagreement moves nothing if a certain failure stands in for it" {
   votes = votes_for(0, ["100%", "100%"]) + votes_for(1, ["1%", "10%"]) + votes_for(2, ["1%", "1%"])
   swings = answer(tree, votes, 2)?.swings else panic("blocked")
   expect swings.all(it => it.low == 0.01 and it.high == 0.01)
+}
+
+test "disagreements that move the answer equally are listed by letter" {
+  pumps = List.filled_by(each(3, 10), slot => leaf(slot))
+  tree = tree_of(if each(true, false) { any_of(pumps) } else { all_of(pumps) })
+  votes = tree.failures.flat_map(it => votes_for(it.slot, ["0.1%", "1%", "2%"]))
+  swings = answer(tree, votes, 3)?.swings else panic("blocked")
+  expect swings.map(it => it.slot) == tree.failures.map(it => it.slot)
+}
+
+test "a disagreement that's only just larger still comes first" {
+  votes = votes_for(0, ["1%", "2%", "3%"]) + votes_for(1, ["1%", "2%", "3.00000001%"])
+  swings = answer(tree_of(any_of([a, b])), votes, 3)?.swings else panic("blocked")
+  expect swings.map(it => it.slot) == [1, 0]
+}
+
+test "a disagreement between rare chances is ranked beside a likely failure" {
+  tree = tree_of(any_of([a, b, c]))
+  votes =
+    votes_for(0, ["50%", "50%"]) + votes_for(1, ["1e-9", "2e-9"]) + votes_for(2, ["1e-9", "3e-9"])
+  expect answer(tree, votes, 2)?.swings.map(it => it.slot) == some([2, 1, 0])
+}
+
+// Chances in whole tenths often tie, and let the model work in whole numbers, with no rounding.
+type Tenths = Int where 1 <= it <= 10
+
+// The risk in parts of ten to the tenth power, by listing every outcome.
+fn exact_risk(top: Gate, tenths: [Int]) -> Int {
+  var total = 0
+  for outcome in 0..1024 {
+    has_failed = List.filled_by(10, i => outcome / 2.pow(i) % 2 == 1)
+    var weight = 1
+    for i, part in tenths {
+      weight *= if has_failed[i] { part } else { 10 - part }
+    }
+
+    if weight > 0 and is_stopped_by(top, has_failed) { total += weight }
+  }
+
+  total
+}
+
+fn expect_exact_ranking(top: Gate, estimates: [[Tenths; 3]]) {
+  tree = tree_of(top)
+  in_order = estimates.map(three => three.sorted())
+  medians = in_order.map(three => Int(three[1]))
+  votes = tree.failures.flat_map(failure => {
+    votes_for(failure.slot, estimates[failure.slot].map(tenths => "{tenths} in 10"))
+  })
+
+  expected = tree.failures
+    .map(failure => {
+      var (low, high) = (copy medians, copy medians)
+      low[failure.slot] = in_order[failure.slot][0]
+      high[failure.slot] = in_order[failure.slot][2]
+      (failure.slot, exact_risk(top, low), exact_risk(top, high))
+    })
+    .sorted_by(((slot, low, high)) => (low - high, slot))
+
+  found = answer(tree, votes, 3) else panic("blocked")
+  expect is_close(found.risk, F64(exact_risk(top, medians)) / 1e10)
+  expect found.swings.map(it => it.slot) == expected.map(it => it.0)
+  for i, (_, low, high) in expected {
+    swing = found.swings[i]
+    expect is_close(swing.low, F64(low) / 1e10) and is_close(swing.high, F64(high) / 1e10)
+    expect (swing.high > swing.low) == (high > low)  // The page draws a bar for just these.
+  }
+}
+
+test "the ranking agrees with exact arithmetic" (steps: List<Step>, estimates: [[Tenths; 3]; 10]) {
+  set_time_limit(2m)
+  expect_exact_ranking(built_from(steps), estimates)
+}
+
+test "so does that of ten failures, which share two sets of estimates" (
+  one: [Tenths; 3],
+  other: [Tenths; 3],
+) {
+  set_time_limit(2m)
+  pairs = List.filled_by(5, i => Node.gate(any_of([leaf(2 * i), leaf(2 * i + 1)])))
+  top = any_of([:gate(all_of(pairs)), :gate(all_of([a, leaf(9)]))])
+  expect_exact_ranking(top, List.filled_by(10, slot => if slot % 3 == 0 { one } else { other }))
 }
 
 test "one missing estimate blocks the answer" {

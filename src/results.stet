@@ -58,6 +58,8 @@ export query of(user: User, db: State, id: Text) -> Results? {
     is_final_figure(sent.figures?.risk, db, id, its)
   }
 
+  claim if succeeds and result?.figures is some(sent) { analysis.is_largest_first(sent.swings) }
+
   // Each failure is shown with the lowest, the median and the highest of its own estimates.
   claim if succeeds and result is some(sent) and db.assessments.row(id) is some(its) {
     sent.failures.map(it => it.slot) == its.tree.failures.map(it => it.slot)
