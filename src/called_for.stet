@@ -2,17 +2,35 @@
 // gathers them, or one slip would change both.
 import server/backend { User }
 import ../share/chance { Chance }
-import ../share/fault_tree { max_failures }
+import ../share/fault_tree { Slot, max_failures }
 import ./access
+import ./account
+import ./results { Opinion }
 import ./risk { Probabilities }
 import ./state { Assessment, EstimateKey, State }
+
+// Each failure's estimates in turn, with one from each engineer on the panel who saved one.
+pub spec fn saved_opinions(db: State, id: Str, saved: Assessment) -> [Opinion] {
+  saved.tree.failures.flat_map(it => saved_opinions_on(db, id, saved, it.slot))
+}
+
+pub spec fn saved_opinions_on(db: State, id: Str, saved: Assessment, slot: Slot) -> [Opinion] {
+  saved.panel.filter_map(engineer_id => saved_opinion(db, id, engineer_id, slot))
+}
+
+pub spec fn saved_opinion(db: State, id: Str, engineer_id: Str, slot: Slot) -> Opinion? {
+  estimate = try access.saved_estimate(db, (id, engineer_id, slot))
+  given = try chance.read(estimate.chance)
+  engineer = account.name_of(db, engineer_id)
+  Opinion { engineer_id, engineer, slot, chance: given, reasoning: estimate.reasoning }
+}
 
 // The chances that the panel saved for a failure, read straight from the store.
 pub spec fn saved_chances(db: State, id: Str, saved: Assessment, slot: Int) -> [Chance] {
   saved.panel.filter_map(engineer_id => saved_chance(db, (id, engineer_id, slot)))
 }
 
-pub spec fn saved_chance(db: State, key: EstimateKey) -> Chance? {
+spec fn saved_chance(db: State, key: EstimateKey) -> Chance? {
   chance.read((try access.saved_estimate(db, key)).chance)
 }
 

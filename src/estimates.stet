@@ -63,9 +63,10 @@ pub fn progress_of(db: State, id: Str, saved: Assessment) -> Progress {
     count: saved.panel.count(engineer_id => db.estimates.has((id, engineer_id, failure.slot))),
   })
 
+  per_engineer = saved.panel.map(it => (it, db.estimate_count(id, it)))
   Progress {
     per_failure,
-    per_engineer: Map.of(saved.panel, it => (it, db.estimate_count(id, it))),
+    per_engineer: Map.of(per_engineer, it => it),
     short: per_failure.filter(it => it.count < saved.details.quorum).map(it => it.slot),
   }
 }

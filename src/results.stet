@@ -6,9 +6,11 @@ import ../share/fault_tree { Combination, FaultTree, Slot }
 import ./access
 import ./account
 import ./analysis { Answer, Vote }
-import ./called_for { is_final_figure, is_revealed, saved_chance, saved_chances }
+import ./called_for {
+  is_final_figure, is_revealed, saved_chances, saved_opinions, saved_opinions_on,
+}
 import ./risk
-import ./state { Assessment, EstimateKey, State }
+import ./state { Assessment, State }
 
 pub type Spread = analysis.Spread
 pub type Swing = analysis.Swing
@@ -36,11 +38,6 @@ pub data Results {
   failures: List<FailureResult>,
   combinations: List<ListedCombination>,
   figures: Figures?,
-}
-
-spec fn Opinion.is_saved(self, db: State, id: Str) -> Bool {
-  key: EstimateKey = (id, @engineer_id, @slot)
-  saved_chance(db, key) == @chance and access.saved_estimate(db, key)?.reasoning == @reasoning
 }
 
 // Gives none until the assessment has closed.
@@ -111,19 +108,9 @@ pub fn opinions(db: State, user: User, id: Str, saved: Assessment) -> List<Opini
   proved require is_revealed(db, user, id, saved)
 
   // Each saved estimate is gathered exactly once, under its author's name, and nothing else is.
-  claim every it in result { it.is_saved(db, id) }
-  claim if saved.tree.lists_each_once() {
-    every failure in saved.tree.failures {
-      every engineer_id in saved.panel {
-        if db.estimates.row((id, engineer_id, failure.slot)) is not none {
-          result.count(it => it.slot == failure.slot and it.engineer_id == engineer_id)
-            == saved.panel.count(it => it == engineer_id)
-        }
-      }
-    }
-  }
+  claim identical(result, saved_opinions(db, id, saved))
 
-  // Each failure gets just the chances that were saved for it.
+  // So each failure gets just the chances that were saved for it.
   claim if saved.tree.lists_each_once() {
     every failure in saved.tree.failures {
       analysis.chances_of(votes(result), failure.slot) == saved_chances(db, id, saved, failure.slot)
@@ -132,32 +119,38 @@ pub fn opinions(db: State, user: User, id: Str, saved: Assessment) -> List<Opini
 
   var found = List<Opinion>()
   for at, failure in saved.tree.failures {
-    invariant every it in found {
-      any done in saved.tree.failures[..at] { done.slot == it.slot }
-    }
+    spec done = saved.tree.failures[..at]
 
-    invariant if saved.tree.lists_each_once() {
-      every done in saved.tree.failures[..at] {
-        analysis.chances_of(votes(found), done.slot) == saved_chances(db, id, saved, done.slot)
+    invariant identical(found, done.flat_map(it => saved_opinions_on(db, id, saved, it.slot)))
+    invariant every slot: Slot {
+      if saved.tree.lists_each_once() {
+        analysis.chances_of(votes(found), slot)
+          == if done.any(it => it.slot == slot) { saved_chances(db, id, saved, slot) } else { [] }
       }
     }
 
-    found.append(opinions_on(db, user, id, saved, failure.slot))
+    more = opinions_on(db, user, id, saved, failure.slot)
+    proof joins(found, more, failure.slot)
+    found.append(more)
   }
 
   found
 }
 
+proof fn joins(found: [Opinion], more: [Opinion], slot: Slot) {
+  require every it in more { it.slot == slot }
+  claim every other: Slot {
+    analysis.chances_of((found + more).map(it => Vote { slot: it.slot, chance: it.chance }), other)
+      == analysis.chances_of(found.map(it => Vote { slot: it.slot, chance: it.chance }), other)
+        + if other == slot { more.map(it => it.chance) } else { [] }
+  }
+}
+
 fn opinions_on(db: State, user: User, id: Str, saved: Assessment, slot: Slot) -> List<Opinion> {
   proved require is_revealed(db, user, id, saved)
+  claim identical(result, saved_opinions_on(db, id, saved, slot))
   claim result.map(it => it.chance) == saved_chances(db, id, saved, slot)
-  claim every it in result { it.slot == slot and it.is_saved(db, id) }
-  claim every engineer_id in saved.panel {
-    if db.estimates.row((id, engineer_id, slot)) is not none {
-      result.count(it => it.engineer_id == engineer_id)
-        == saved.panel.count(it => it == engineer_id)
-    }
-  }
+  claim every it in result { it.slot == slot }
 
   var found = List<Opinion>()
   for engineer_id in saved.panel {

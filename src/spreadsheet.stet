@@ -3,9 +3,9 @@ import calls
 import csv
 import server/backend { User }
 import ../share/chance
-import ../share/fault_tree { letter }
+import ../share/fault_tree { FaultTree, letter }
 import ./access
-import ./results
+import ./results { Opinion }
 import ./state { State }
 
 export query estimates(user: User, db: State, id: Text) -> Text {
@@ -14,12 +14,16 @@ export query estimates(user: User, db: State, id: Text) -> Text {
     fail calls.forbidden("The estimates are sealed until closing.")
   }
 
+  sheet_of(saved.tree, results.opinions(db, user, id, saved))
+}
+
+fn sheet_of(tree: FaultTree, opinions: [Opinion]) -> Text {
   var sheet = csv.Writer.for_people(',', [:words, :words, :words, :general, :words])
   sheet.write_row(["Letter", "Failure", "Engineer", "Probability", "Reasoning"])
-  for opinion in results.opinions(db, user, id, saved) {
+  for opinion in opinions {
     sheet.write_row([
       letter(opinion.slot),
-      saved.tree.name_of(opinion.slot),
+      tree.name_of(opinion.slot),
       opinion.engineer,
       chance.probability(opinion.chance).without_exponent(),
       opinion.reasoning,
