@@ -3,14 +3,16 @@ import server/access_test { Customer }
 import server/scenarios { TestClient, anonymous }
 import server/two_worlds
 import ../share/details { Details }
+import ../share/estimate { Estimate }
 import ../share/fault_tree { Heading, Wording, a }
 import ./account { joined, signed_in }
 import ./assessments
 import ./estimates { first_estimate, give }
 import ./main { play }
 import ./people { invited }
-import ./rounds
-import ./stages { opened }
+import ./results { close, fully_estimated }
+import ./rounds { second_round }
+import ./stages { Team, opened }
 import ./trees { tree_of }
 import ./panels
 
@@ -48,7 +50,7 @@ test "until closing, nobody can tell what another engineer has estimated, or why
     give(team.bo, team.id, ["1%", "2%", "3%"])
     give(team.cy, team.id, ["4%", "5%", "6%"])
     give(team.ann, team.id, ["7%", "8%"])
-    outsiders = [copy team.bo, copy team.chair, signed_in("admin"), anonymous()]
+    outsiders = outsiders_of(team)
     _ = worlds.secretly_either(
       owner: team.ann,
       outsiders: outsiders,
@@ -57,6 +59,92 @@ test "until closing, nobody can tell what another engineer has estimated, or why
     )
     try_the_other_writes(outsiders, team.id)
   })
+}
+
+test "nor whether they have changed their mind" with scenarios {
+  set_time_limit(5m)
+  two_worlds.run(play, worlds => {
+    team = fully_estimated()
+    outsiders = outsiders_of(team)
+    _ = worlds.secretly_either(
+      owner: team.ann,
+      outsiders: outsiders,
+      () => team.ann.post_call(changed_estimate(team, Estimate { chance: "40%" })),
+      () => team.ann.post_call(changed_estimate(team, Estimate {
+        chance: "90%",
+        reasoning: "Rust.",
+      })),
+    )
+    try_the_other_writes(outsiders, team.id)
+  })
+}
+
+// Everyone knows Ann's estimate from the first round, so to learn that she kept it is to learn it.
+test "nor, in a later round, whether they have kept their last estimate" with scenarios {
+  set_time_limit(5m)
+  two_worlds.run(play, worlds => {
+    team = second_round()
+    team.chair.send(Server.stages.open(team.seen()))
+    give(team.cy, team.id, ["4%", "5%", "6%"])
+    outsiders = outsiders_of(team)
+    _ = worlds.secretly_either(
+      owner: team.ann,
+      outsiders: outsiders,
+      () => team.ann.post_call(Server.rounds.keep_estimate(team.id, 2)),
+      () => team.ann.post_call(first_estimate(team.id, 2, "90%", "It's rusted through.")),
+    )
+    for outsider in outsiders {
+      _ = outsider.post_call(Server.rounds.last(team.id))
+      _ = outsider.post_call(Server.rounds.keep_estimate(team.id, 2))
+    }
+
+    try_the_other_writes(outsiders, team.id)
+  })
+}
+
+test "an estimate that was changed or withdrawn stays secret after closing" with scenarios {
+  set_time_limit(5m)
+  is_withdrawn = each(true, false)
+  two_worlds.run(play, worlds => {
+    team = fully_estimated()
+    outsiders = outsiders_of(team)
+    _ = worlds.secretly_either(
+      owner: team.ann,
+      outsiders: outsiders,
+      () => team.ann.post_call(changed_estimate(team, Estimate {
+        chance: "1%",
+        reasoning: "New.",
+      })),
+      () => team.ann.post_call(changed_estimate(team, Estimate {
+        chance: "90%",
+        reasoning: "Rust.",
+      })),
+    )
+    if is_withdrawn {
+      team.ann.send(Server.estimates.withdraw(team.id, 2, Seen.of(anns_last_estimate(team))))
+    } else {
+      _ = team.ann.send(changed_estimate(team, Estimate { chance: "45%" }))
+    }
+
+    for outsider in outsiders { _ = outsider.post_call(Server.estimates.progress(team.id)) }
+    close(team)
+    next = Team { ..team, id: team.chair.send(Server.rounds.start_next(team.id)) }
+    next.chair.send(Server.stages.open(next.seen()))
+    try_the_other_writes(outsiders, next.id)
+  })
+}
+
+fn outsiders_of(team: Team) -> List<TestClient> {
+  [copy team.bo, copy team.chair, signed_in("admin"), anonymous()]
+}
+
+// Her estimate of the last failure.
+fn anns_last_estimate(team: Team) -> Estimate? {
+  copy team.ann.send(Server.estimates.mine(team.id))[2].estimate
+}
+
+fn changed_estimate(team: Team, estimate: Estimate) -> calls.ExportCall<Estimate?> {
+  Server.estimates.save(team.id, 2, Edit.of(anns_last_estimate(team), some(estimate)))
 }
 
 // two_worlds can't make up a node or a chance, so the scenes make these calls for it.

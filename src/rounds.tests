@@ -15,7 +15,7 @@ import ./assessments
 with scenarios
 
 // The team with the draft of their second round.
-fn second_round() -> Team {
+pub fn second_round() -> Team {
   first = fully_estimated()
   close(first)
   Team { ..first, id: first.chair.send(Server.rounds.start_next(first.id)) }
