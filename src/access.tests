@@ -172,22 +172,28 @@ const only_for_chairs = """
 // prints a line to add here, and a release waits for that.
 fn set_up_team(name: Str) -> Customer {
   ((engineer, engineer_id), signed_out, admin) =
-    (invited(name), joined("old-{name}"), signed_in("admin"))
+    (invited("engineer-{name}"), joined("old-{name}"), signed_in("admin"))
   expect signed_out.post("/_calls/sign_out", "").status() == 204
-  ((chair, _), (leaver, leaver_id)) =
+  ((chair, chair_id), (leaver, leaver_id)) =
     (invited("chair-{name}", :chair), invited("left-{name}", :chair))
   panel: List<Text> = [engineer_id, leaver_id]
 
-  first_id = opened_for(chair, name, panel)
-  close_with_one_estimate(chair, engineer, name, first_id)
-  second_id = chair.send(Server.rounds.start_next(first_id))
-  chair.send(Server.stages.open(Seen.of(chair.send(Server.assessments.overview(second_id)))))
-  engineer.send(Server.rounds.keep_estimate(second_id, 0))
-  _ = draft_with_every_edit(chair, name)
   id = opened_for(chair, name, panel)
   estimate = engineer.send(first_estimate(id, 0, "1%", "{name}'s first thought"))
   engineer.send(Server.estimates.withdraw(id, 0, Seen.of(estimate)))
   _ = engineer.send(first_estimate(id, 0, "2%", "{name}'s second thought"))
+
+  // A round only closes once, so the test has the others try that first. It leaves out anyone whom
+  // a later call names, so neither the engineer nor the leaver is on this panel.
+  first_id = opened_for(chair, name, [chair_id, invited("partner-{name}").1])
+  _ = chair.send(first_estimate(first_id, 0, "3%", "{name}'s last word"))
+  chair.send(Server.stages.close(first_id, Seen.of([0])))
+  second_id = chair.send(Server.rounds.start_next(first_id))
+  chair.send(Server.stages.open(Seen.of(chair.send(Server.assessments.overview(second_id)))))
+  chair.send(Server.rounds.keep_estimate(second_id, 0))
+  _ = chair.send(Server.rounds.last(second_id))
+
+  _ = draft_with_every_edit(chair, name)
 
   Customer {
     people: [copy chair, copy engineer],
@@ -225,9 +231,4 @@ fn opened_for(chair: TestClient, name: Str, engineer_ids: [Text]) -> Text {
   for engineer_id in engineer_ids { chair.send(Server.panels.add(id, engineer_id)) }
   chair.send(Server.stages.open(Seen.of(chair.send(Server.assessments.overview(id)))))
   id
-}
-
-fn close_with_one_estimate(chair: TestClient, engineer: TestClient, name: Str, id: Str) {
-  _ = engineer.send(first_estimate(id, 0, "3%", "{name}'s last word"))
-  chair.send(Server.stages.close(id, Seen.of([0])))
 }
