@@ -39,15 +39,21 @@ export query last(user: User, db: State, id: Text) -> LastRound? {
   last_id = try access.if_visible(db, user, current.previous)
   earlier = access.assessment(db, user, last_id)
   found = try results.of(user, db, last_id)
-  unchanged =
-    found.failures.filter(it => earlier.tree.failure(it.slot) == current.tree.failure(it.slot))
+
+  // A failure is known by its wording, since one that's removed and added again may change letter.
+  slots = current.tree.failures.filter_map(failure => {
+    (
+      failure.slot,
+      (try earlier.tree.failures.first_where(it => it.wording == failure.wording)).slot,
+    )
+  })
 
   LastRound {
     risk: found.figures?.risk,
-    failures: unchanged.map(it => EarlierFailure {
-      slot: it.slot,
-      median: it.spread?.median,
-      own: access.estimate(db, user, (last_id, user.id, it.slot)),
+    failures: slots.map(((slot, last_slot)) => EarlierFailure {
+      slot,
+      median: found.failures.first_where(it => it.slot == last_slot)?.spread?.median,
+      own: access.estimate(db, user, (last_id, user.id, last_slot)),
     }),
   }
 }

@@ -9,7 +9,7 @@ import ./panels
 import ./people { invited }
 import ./results { close, fully_estimated }
 import ./stages { Team, opened }
-import ./trees
+import ./trees { add_named, tree_of }
 import ./assessments
 
 with scenarios
@@ -50,6 +50,25 @@ test "the last round isn't shown to a newcomer, or for a failure that's been rew
     expect anns_view.failures.map(it => it.slot) == [1, 2]
     expect team.ann.send(Server.rounds.keep_estimate(team.id, 0)) fails e and e.kind is :not_found
     expect di.send(Server.rounds.keep_estimate(team.id, 1)) fails e and e.kind is :not_found
+  })
+}
+
+test "a failure that's worded the same is recognized under a new letter" {
+  play(() => {
+    team = second_round()
+    (chair, id) = (team.chair, team.id)
+    drives = copy tree_of(chair, id).top.inputs
+    for drive in drives { chair.send(Server.trees.remove(id, Seen.of(drive))) }
+    for name in ["Reserve pump", "Debris", "Power"] { _ = add_named(chair, id, 0, name) }
+    chair.send(Server.stages.open(team.seen()))
+
+    anns_view = team.ann.send(Server.rounds.last(id)) else panic("she took part")
+    expect anns_view.failures == [
+      EarlierFailure { slot: 0, median: chance.of("50%"), own: Estimate { chance: "40%" } },
+      EarlierFailure { slot: 2, median: chance.of("10%"), own: Estimate { chance: "10%" } },
+    ]
+    team.ann.send(Server.rounds.keep_estimate(id, 0))
+    expect team.ann.send(Server.estimates.mine(id))[0].estimate?.chance == "40%"
   })
 }
 
