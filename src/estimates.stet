@@ -5,6 +5,7 @@ import server/private_rows { Private }
 import ../share/estimate { Estimate }
 import ../share/fault_tree { Failure, Slot }
 import ./access
+import ./called_for { saved_chances }
 import ./state { Assessment, State, Submission }
 
 pub data SheetRow { key slot: Slot, failure: Failure, estimate: Estimate? }
@@ -26,6 +27,13 @@ export mutation save(
   slot: Slot,
   change: Edit<Estimate?>,
 ) -> Estimate? {
+  // What the engineer is told was saved is what's saved, and no other estimate changes.
+  claim if succeeds {
+    result is not none
+      and access.saved_estimate(db, (id, tx.user_id, slot)) == result
+      and db.estimates.differs_only_at(old db.estimates, (id, tx.user_id, slot))
+  }
+
   key = access.key_to_estimate(db, tx, id, slot)
   typed = change.over(access.estimate(db, user, key))
     else fail calls.invalid("Enter a chance first.", field: "chance")
@@ -58,10 +66,18 @@ export query progress(user: User, db: State, id: Text) -> Progress {
 }
 
 pub fn progress_of(db: State, id: Str, saved: Assessment) -> Progress {
+  // The chair is warned of just those failures that would block the final figure.
+  claim every failure in saved.tree.failures {
+    result.short.has(failure.slot)
+      == (saved_chances(db, id, saved, failure.slot).size < saved.details.quorum)
+  }
+
   per_failure = saved.tree.failures.map(failure => Tally {
     slot: failure.slot,
     count: saved.panel.count(engineer_id => db.estimates.has((id, engineer_id, failure.slot))),
   })
+
+  prove every it in per_failure { it.count == saved_chances(db, id, saved, it.slot).size }
 
   per_engineer = saved.panel.map(it => (it, db.estimate_count(id, it)))
   Progress {

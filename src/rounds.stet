@@ -33,8 +33,27 @@ pub data EarlierFailure { key slot: Slot, median: Chance?, own: Estimate? }
 // `failures` leaves out any that have been reworded since, as those are different questions.
 pub data LastRound { risk: F64?, failures: List<EarlierFailure> }
 
+// Whether this is the user's own estimate, from the round before, of a failure that's worded alike.
+spec fn gave_last_time(db: State, user: User, id: Str, slot: Slot, estimate: Estimate) -> Bool {
+  current = db.assessments.row(id) else return false
+  last_id = current.previous else return false
+  earlier = db.assessments.row(last_id) else return false
+  any now in current.tree.failures {
+    now.slot == slot and any was in earlier.tree.failures {
+      was.wording == now.wording
+        and access.saved_estimate(db, (last_id, user.id, was.slot)) == estimate
+    }
+  }
+}
+
 // Gives none in a first round, and to someone who had no part in the last one.
 export query last(user: User, db: State, id: Text) -> LastRound? {
+  claim if succeeds and result is some(sent) {
+    every it in sent.failures {
+      if it.own is some(own) { gave_last_time(db, user, id, it.slot, own) }
+    }
+  }
+
   current = access.assessment(db, user, id)
   last_id = try access.if_visible(db, user, current.previous)
   earlier = access.assessment(db, user, last_id)
@@ -60,6 +79,11 @@ export query last(user: User, db: State, id: Text) -> LastRound? {
 
 // Gives the same estimate as in the last round, unless the engineer has given one in this.
 export mutation keep_estimate(user: User, edit db: State, edit tx: Tx, id: Text, slot: Slot) {
+  claim if succeeds {
+    access.saved_estimate(db, (id, tx.user_id, slot)) is some(kept)
+      and gave_last_time(old db, user, id, slot, kept)
+  }
+
   key = access.key_to_estimate(db, tx, id, slot)
   if db.estimates.has(key) {
     fail calls.forbidden("You've already estimated that in this round.")

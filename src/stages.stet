@@ -9,6 +9,13 @@ import ./state { State }
 
 // This fixes the question for good, so it's refused unless that's just as the chair saw it.
 export mutation open(user: User, edit db: State, edit tx: Tx, seen: Seen<Overview>) {
+  claim if succeeds {
+    db.assessments.row(seen.value.id) is some(its)
+      and its.stage is :open
+      and its.tree.is_finished()
+      and its.panel.size >= its.details.quorum
+  }
+
   id = seen.value.id
   var draft = access.draft(db, tx, id)
   current = assessments.overview_of(db, user, id, draft)
