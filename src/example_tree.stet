@@ -5,6 +5,10 @@ import ./tree_edits
 
 // The tree has to be empty.
 pub fn add_to(edit tree: FaultTree) {
+  // No id is handed out again. Having a claim also saves the store's proofs from following each of
+  // these edits, which is more than they can manage.
+  claim tree.next_id >= old tree.next_id
+
   top = tree.top.id
   tree.top.heading.condition = :any_of
 
