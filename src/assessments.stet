@@ -45,6 +45,8 @@ pub data Overview {
 }
 
 export query list(user: User, db: State) -> List<Summary> {
+  claim succeeds and result.map(it => it.id) == access.assessments(db, user).map(it => it.0)
+
   // The list shows the figure that the results do, and none before closing.
   claim succeeds and every it in result {
     db.assessments.row(it.id) is some(its)

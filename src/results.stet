@@ -40,6 +40,12 @@ pub data Results {
   figures: Figures?,
 }
 
+spec fn is_fewest_first(listed: [ListedCombination]) -> Bool {
+  every i in 1..listed.size {
+    listed[i - 1].combination.size() <= listed[i].combination.size()
+  }
+}
+
 // Gives none until the assessment has closed.
 export query of(user: User, db: State, id: Text) -> Results? {
   // What's sent has a final figure exactly when every failure in it has a median.
@@ -55,7 +61,11 @@ export query of(user: User, db: State, id: Text) -> Results? {
     is_final_figure(sent.figures?.risk, db, id, its)
   }
 
-  claim if succeeds and result?.figures is some(sent) { analysis.is_largest_first(sent.swings) }
+  // Each failure has one disagreement, and the largest is first.
+  claim if succeeds and result?.figures is some(sent) and db.assessments.row(id) is some(its) {
+    is_permutation(sent.swings.map(it => it.slot), its.tree.failures.map(it => it.slot))
+      and analysis.is_largest_first(sent.swings)
+  }
 
   // Each failure is shown with the lowest, the median and the highest of its own estimates.
   claim if succeeds and result is some(sent) and db.assessments.row(id) is some(its) {
@@ -67,9 +77,10 @@ export query of(user: User, db: State, id: Text) -> Results? {
       }
   }
 
-  // The combinations that are sent are those that the search finds, each once.
+  // The combinations that are sent are those that the search finds, each once and shortest first.
   claim if succeeds and result is some(sent) and db.assessments.row(id) is some(its) {
     is_permutation(sent.combinations.map(it => it.combination), combinations.smallest(its.tree.top))
+      and is_fewest_first(sent.combinations)
   }
 
   saved = access.assessment(db, user, id)
@@ -174,10 +185,7 @@ fn votes(given: [Opinion]) -> List<Vote> {
 // Those with the fewest failures come first, and of those, the likeliest.
 fn listed_combinations(tree: FaultTree, answer: Answer?) -> List<ListedCombination> {
   claim is_permutation(result.map(it => it.combination), combinations.smallest(tree.top))
-  claim every i in 1..result.size {
-    result[i - 1].combination.size() <= result[i].combination.size()
-  }
-
+  claim is_fewest_first(result)
   claim every it in result { (it.chance is none) == (answer is none) }
 
   listed = combinations.smallest(tree.top).map(combination => ListedCombination {
