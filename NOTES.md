@@ -20,14 +20,14 @@ Estimates:
 1. Nobody sees anyone else's estimate or reasoning until closing, not even the chair or an admin.
 2. Nobody gives, changes or removes an estimate for someone else.
 3. An estimate comes from someone on the panel, for a failure in the tree, while the assessment is open. Each engineer has at most one for each failure.
-4. An engineer who has given an estimate can't be taken off the panel.
+4. An engineer who has given an estimate can't be taken off the panel, and nobody is on a panel twice.
 
 Assessments:
 
 5. Only a chair starts an assessment, and only its chair or an admin changes it.
 6. An assessment opens only with a finished tree, and a panel that's large enough to give every failure enough estimates.
-7. Once it's open, the question is fixed: the tree, the wording, the target and the number of estimates needed.
-8. Closing is final. A closed assessment never changes, and only a draft can be deleted.
+7. Once it's open, the question is fixed: the tree, the wording, the target and the number of estimates needed. So are its chair, its round's number and the round before it.
+8. Closing is final. A closed assessment never changes, and only a draft can be deleted. A later round follows a closed one, and has the next number.
 
 The answer:
 
@@ -52,6 +52,6 @@ The answer:
 - A risk that equals the target meets it. A disagreement "decides the target" if its lowest estimate meets it and its highest doesn't.
 - Figures are shown to three significant digits, and the target is judged before that rounding.
 - A closed assessment can have one next round. That starts as a draft with the same tree, details and panel, and no estimates.
-- In a later round, an engineer who was on the last panel sees its median and their own estimate for each failure that's worded the same, and can give that estimate again with one press.
+- In a later round, an engineer who was on the last panel sees its median and their own estimate for each failure that's worded the same, whatever its letter now, and can give that estimate again with one press.
 - The estimates of someone whose account is disabled still count.
 - A chair who is made an engineer loses their assessments, apart from those whose panel they're on. An admin can carry on with them.

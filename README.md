@@ -18,26 +18,51 @@ Anyone can join as an engineer, but sees nothing until a chair puts them on a pa
     stet accept                      # records the stored types, after they change
 
 ## What's proved
-- **Estimates are sealed.** One function alone can read a saved estimate. It gives someone else's only after closing, and only to the panel, the chair or an admin. That nothing else gives one away, such as a count or a refusal, is only tested. Whoever can read the server's disk can read them all.
+The proofs are of the server's functions, for calls that return. They trust Stet's store, and its sign-in to say who is calling. None reaches the page.
+
+Who sees what:
+- **An assessment is given to just those who may see it:** an admin, its chair while they still have that role, and its panel once it has opened. That's proved of the list, of the results, and of the functions that fetch one for a query. That every other call keeps to it is only tested.
+- **One function alone can read a saved estimate.** It gives an engineer their own, and everyone's to just those people once the assessment has closed.
+- **No query gives away a sealed estimate.** Swapping one for any other changes nobody else's reply or refusal, for each query that's listed in src/secrecy.stet. The list of people isn't among them, and a new query has to be added. Who has estimated what is no secret, and whoever can read the server's disk can read everything. Timing is neither proved nor tested.
+
+What can change:
 - **No call to the server can** give, change or remove an estimate for someone else, or for anything but a failure in an open assessment whose panel the engineer is on. Nor can it take an engineer who has estimated off the panel.
-- **No call can** start or change an assessment but its chair's or an admin's, change its tree or details once it's open, change it at all once it's closed, move it back a stage, or delete any but a draft.
-- **The search for combinations** finds only ones that stop the barrier, none that contains another, and misses none. Working out whether a given set of failures stops the barrier is only tested, and so is putting the list in order and on the screen.
-- **The analysis gives a figure exactly when every failure has enough estimates.** Gathering the estimates for it is only tested.
-- **A median** has at least half of the estimates on each side of it. That it's the average of the middle two is only tested.
+- **No call can** start or change an assessment but its chair's or an admin's, move it back a stage, or delete any but a draft. Once it's open, only its panel can change, until it closes, and after that nothing can. A later round follows a closed one, and has the next number.
+- **An engineer on an open panel passes the check on who may estimate,** and a save that succeeds stores what it replies with. Keeping last round's estimate stores their own, of a failure that's worded the same. That valid calls then go through is only tested.
+
+The answer:
+- **A tree is worked out as its conditions say,** with every appearance of a failure as one event.
+- **The combinations that are sent** each stop the barrier and have no failure to spare. None contains another, none is missing, and those with the fewest failures come first.
+- **Each of the panel's saved estimates is gathered once,** under its author's name, and nothing else is. A failure's lowest, median and highest come from just its own. A median is the middle one or the average of the middle two, and has at least half of them on each side.
+- **There's a figure exactly when every failure has enough estimates,** and the server names just the failures that would block it.
+- **The figure is from 0 to 1, and is the risk from the saved medians,** both in the results and in the list. It agrees to twelve digits with weighing all 1,024 outcomes in floating point. For a risk below 10⁻¹⁷ the proof gives fewer digits, and the rest are only tested.
+- **The analysis has one disagreement for each failure,** which runs from the risk at its lowest estimate to the risk at its highest. All are sent, with the largest first, to within rounding.
+
+What's proved of each failure's estimates and of the figure rests on the first two checks below.
+
+## What's checked on every save
+These aren't proved. A change that breaks one saves nothing, and a server won't start on older rows that do.
+- A tree lists each of its failures once and no others, and has at most ten.
+- Nobody is on a panel twice.
+- Only a finished tree with a large enough panel can be open.
+
+That only a chair sets someone else's name is checked on every save too.
 
 ## What's only tested
-- The overall risk, with a repeated failure counted once. It's compared with answers worked out by hand, and on generated trees with a slow model that lists all 1,024 outcomes.
-- The ranking of disagreements, the target, and reading and writing chances.
-- That strangers and other teams can't see an assessment, through any call.
+- Reading a written chance and turning it into a probability, which the claims share with the code. Also writing figures, and judging the target.
+- That the risk is never 0, that a likelier failure never lowers it, and that equal disagreements are listed by letter. The risk and the ranking are compared on generated trees with slow models that share none of their code, one of which has no rounding.
+- The chances of the combinations and their order within a size, each condition's chance, each engineer's own answer, listing the estimates under their failures, last round's medians, and the CSV.
+- That no mutation's reply gives away a sealed estimate. The tests play a scene twice, changing only a first, changed, kept or withdrawn estimate, and compare all that the others are sent.
+- That strangers and other teams can't see an assessment, through any call, and that a disabled engineer's estimates still count.
+- Editing a tree, and whether one is finished.
 - The page. Its tests read back the figures, lists and drawings, and go through stale screens, lost replies, races and restarts.
-
-A few rules are checked on every save, and not proved: a tree has at most ten failures and lists each once, and only a finished tree with a large enough panel can be open.
 
 The app takes the chair's word that the failures are independent. A cause that several share has to be entered as a failure of its own, as the flooded machine room is in the example.
 
 ## Finding your way
 - share/ has what both sides use: chances, the fault tree and its combinations.
 - src/ is the server. state.stet has the saved data and its rules, access.stet says who may do what, and risk.stet and analysis.stet have the arithmetic. The files that routes.stet lists export what the page calls.
+- src/called_for.stet says what the results should be, for the claims. src/secrecy.stet and src/proofs/ are only proofs.
 - site/ is the page, which starts in site/src/app.stet.
 
 The page uses Stet's look, tree_view, zoomable, data_table, combobox, tabs, dialog, toasts, tooltips, avatar and icons. It leaves out these parts that might have fit:
