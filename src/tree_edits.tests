@@ -40,6 +40,13 @@ test "one failure can't be entered as two" {
   set_wording(edit tree, 1, named(name))
 }
 
+test "a stray space doesn't make it another failure" {
+  var tree = sample()
+  _ = add_failure(edit tree, 0, named("Main pump"))
+  expect add_failure(edit tree, 2, named("Main  pump")) fails e
+    and e.message.contains("already failure C")
+}
+
 test "a node moves to the place that was asked for" {
   var tree = sample()
   move(edit tree, 3, 0, 2)
