@@ -47,6 +47,62 @@ test "a stray space doesn't make it another failure" {
     and e.message.contains("already failure C")
 }
 
+// Ways to type or paste a name that still reads the same on the page.
+table Disguise    | plain: Str | typed: Str {
+  capital         | "p"        | "P"
+  second_space    | " "        | "  "
+  tab             | " "        | "\t"
+  no_break_space  | " "        | "\u{a0}"
+  thin_space      | " "        | "\u{2009}"
+  zero_width      | "u"        | "u\u{200b}"
+  soft_hyphen     | "l"        | "l\u{ad}"
+  direction_mark  | "t"        | "t\u{200e}"
+  ligature        | "fi"       | "\u{fb01}"
+  separate_accent | "\u{e9}"   | "e\u{301}"
+  curly_quote     | "'"        | "\u{2019}"
+}
+
+const plain_names: List<Text> = [
+  "pump 1 won't fill",
+  "pump 2 won't fill",
+  "pump 1 2 won't fill",
+  "pump 12 won't fill",
+  "d\u{e9}bris in filter",
+]
+
+type NameNumber = Int where 0 <= it < 5
+
+fn disguised(number: NameNumber, disguises: [Disguise]) -> Wording {
+  var name = copy plain_names[number]
+  for it in Set.of(disguises) { name = name.replace(it.plain, it.typed) }
+  named(name)
+}
+
+test "a name is taken exactly when another failure's reads the same" (
+  first: NameNumber,
+  second: NameNumber,
+  first_typing: List<Disguise>,
+  second_typing: List<Disguise>,
+  is_renamed: Bool,
+) {
+  var tree = sample()
+  _ = add_failure(edit tree, 0, disguised(first, first_typing))
+  wording = disguised(second, second_typing)
+  is_taken = {
+    if is_renamed {
+      set_wording(edit tree, 1, wording)
+    } else {
+      _ = add_failure(edit tree, 2, wording)
+    }
+
+    false
+  } catch e {
+    e.message.contains("already failure C")
+  }
+
+  expect is_taken == (first == second)
+}
+
 test "a node moves to the place that was asked for" {
   var tree = sample()
   move(edit tree, 3, 0, 2)
