@@ -40,7 +40,7 @@ The answer:
 ## Other rules that a user would notice
 - A chance is for one closure. It runs from 1 in a billion to 100%, so 0 is refused. It can be written as 1 in 500, 1/500, 1:500, 0.2%, 0.002 or 2e-3.
 - A number that reads differently from one country to another, such as 1 in 1.000 or 0,2%, is refused.
-- Two failures in a tree can't have the same name, whatever their case. The chair reuses the first instead.
+- Two failures in a tree can't have names that read the same, whatever their case, spacing, invisible characters or style of apostrophe. The chair reuses the first instead.
 - A failure can be under a condition only once, and it leaves the tree with its last appearance. Its letter is then free for the next new one.
 - A tree has at most 20 conditions, counting the top one. A panel has at most 30 engineers.
 - While an assessment is open, the chair can add to the panel, and can remove someone who has no estimates if enough are left.

@@ -83,13 +83,24 @@ fn free_slot(tree: FaultTree) -> Slot? {
 // condition would look far safer than it is.
 fn check_name_is_free(tree: FaultTree, slot: Slot, name: Str) {
   for other in tree.failures {
-    if other.slot != slot and unicode.name_key(other.wording.name) == unicode.name_key(name) {
+    if other.slot != slot and as_read(other.wording.name) == as_read(name) {
       fail calls.invalid(
         "That's already failure {letter(other.slot)}. Reuse it, so that it counts as one event.",
         field: "name",
       )
     }
   }
+}
+
+// A name without what a reader wouldn't notice: its case, its spacing, characters that don't show,
+// and the ligatures and curly apostrophes that come with pasted text.
+fn as_read(name: Str) -> Text {
+  var shown = ""
+  for character in name.chars {
+    if not unicode.is_default_ignorable(character) { shown.push_char(character) }
+  }
+
+  unicode.name_key(unicode.words(unicode.nfkc(shown)).join(" ").replace("’", "'"))
 }
 
 fn insert(edit tree: FaultTree, node: Node, parent_id: Int, before_id: Int?) {
