@@ -166,6 +166,17 @@ test "what isn't a chance is explained, and isn't saved" with test_tabs {
   })
 }
 
+test "a decimal comma isn't taken for a thousands mark" with test_tabs {
+  play(() => {
+    team = opened()
+    tab = team.ann.open_tab(team.address())
+    tab.type("Chance of Power", "1 in 3333,333")
+    tab.click("Save Power")
+    expect counts(team.chair, team.id) == [0, 0, 0] and tab.count(css("output")) == 0
+    expect tab.has_text(css("main"), "Use a point for decimals")
+  })
+}
+
 test "an estimate is saved, whatever the network does" with test_tabs {
   play(() => {
     team = opened()
