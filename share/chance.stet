@@ -19,6 +19,9 @@ pub fn read(text: Str) -> Chance? {
   Chance.of(try (fraction * F64(certain)).round().to_int())
 }
 
+// Reads a chance that someone is entering now.
+pub fn read_typed(text: Str) -> Chance? { read(text) }
+
 pub fn of(written: WrittenChance) -> Chance {
   read(written) else panic("a WrittenChance can be read")
 }

@@ -20,7 +20,33 @@ test "a number that's written differently in other countries isn't guessed at" {
   expect read(each("1 in 1.000", "1 in 10.000", "1 in 2,5", "0,002", "0,2%", "0,002 in 5")) is none
 }
 
-test "no text makes the reader panic" (text: Text) { _ = read(text) }
+type DigitCount = Int where 1 <= it <= 8
+
+// Those digits with a comma before each one at these positions.
+fn with_commas_at(digits: Str, positions: [Int]) -> Text {
+  var written = ""
+  for i in 0..digits.size {
+    if positions.has(i) { written += "," }
+    written += digits[i..i + 1]
+  }
+
+  written
+}
+
+test "a comma is accepted only where it marks thousands" (
+  size: DigitCount,
+  places: Set<DigitCount>,
+) {
+  digits = each("12345678", "90000000", "00500123")[..size]
+  positions = places.keys().filter(it => it <= size).map(it => size - it)
+  (before, after) = each(("1 in ", ""), ("1/", ".5"), ("", " in a billion"))
+  thousands = [size - 6, size - 3].filter(it => it > 0)
+  is_clear = positions.is_empty() or (positions.sorted() == thousands and digits[0] != '0')
+  expect read_typed("{before}{with_commas_at(digits, positions)}{after}")
+    == if is_clear { read("{before}{digits}{after}") } else { none }
+}
+
+test "no text makes the reader panic" (text: Text) { _ = read_typed(text) }
 
 fn median_of(written: [WrittenChance]) -> Chance { median(written.map(it => of(it))) }
 

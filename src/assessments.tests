@@ -80,6 +80,16 @@ test "a chair changes a draft's details, and then deletes it" with test_tabs {
   })
 }
 
+test "a target is refused if its comma could be a decimal point" {
+  play(() => {
+    (chair, unclear) = (signed_in("admin"), Details { ..storm_season, target: "1 in 3333,333" })
+    id = chair.send(Server.assessments.start(storm_season))
+    expect chair.send(Server.assessments.start(unclear)) fails e and e.field == "target"
+    expect chair.send(Server.assessments.set_details(id, Edit.of(storm_season, unclear))) fails e
+      and e.field == "target"
+  })
+}
+
 fn standings(person: TestClient) -> List<Text> { person.open_tab("/").texts(css(".standing")) }
 
 test "the list says where each assessment stands" with test_tabs {
