@@ -39,7 +39,7 @@ The answer:
 
 ## Other rules that a user would notice
 - A chance is for one closure. It runs from 1 in a billion to 100%, so 0 is refused. It can be written as 1 in 500, 1/500, 1:500, 0.2%, 0.002 or 2e-3.
-- A number that reads differently from one country to another, such as 1 in 1.000 or 0,2%, is refused.
+- A comma always marks thousands, and a point decimals. A number that looks meant the other way, such as 1 in 1.000, 0,2% or 1 in 3333,333, is refused. One that's already saved keeps its value, but can't be kept for another round.
 - Two failures in a tree can't have names that read the same, whatever their case, spacing, invisible characters or style of apostrophe. The chair reuses the first instead.
 - A failure can be under a condition only once, and it leaves the tree with its last appearance. Its letter is then free for the next new one.
 - A tree has at most 20 conditions, counting the top one. A panel has at most 30 engineers.

@@ -1,5 +1,6 @@
 // The chance of a failure, as an engineer writes it. It's read into a whole number, so that "1%",
 // "0.01" and "1 in 100" are exactly equal.
+import calls
 
 const certain = 1_000_000_000_000_000
 const one_in_a_billion = 1_000_000
@@ -19,8 +20,30 @@ pub fn read(text: Str) -> Chance? {
   Chance.of(try (fraction * F64(certain)).round().to_int())
 }
 
-// Reads a chance that someone is entering now.
-pub fn read_typed(text: Str) -> Chance? { read(text) }
+// Reads a chance that someone is entering now. This also refuses a comma that can't be marking
+// thousands, as in "1 in 3333,333". `read` has to go on accepting whatever may have been saved.
+pub fn read_typed(text: Str) -> Chance? {
+  var numbers = ""
+  for it in text.chars {
+    numbers.push_char(if it.is_digit() or it == ',' { it } else { ' ' })
+  }
+
+  if numbers.words().all(number => has_clear_commas(number)) { read(text) } else { none }
+}
+
+fn has_clear_commas(number: Str) -> Bool {
+  not number.has(',') or number.replace(",", "").to_int()?.with_commas() == number
+}
+
+// Call this before saving a chance. `field` is where the form shows the refusal.
+pub fn check_is_clear(written: Str, field: Str) {
+  if read_typed(written) is none {
+    fail calls.invalid(
+      "“{written}” could be misread. Use a point for decimals, and commas only for thousands.",
+      field: field,
+    )
+  }
+}
 
 pub fn of(written: WrittenChance) -> Chance {
   read(written) else panic("a WrittenChance can be read")

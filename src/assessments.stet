@@ -1,6 +1,7 @@
 // Finding assessments, and what a chair does to one as a whole.
 import calls { Edit, Seen }
 import server/backend { Tx, User }
+import ../share/chance
 import ../share/details { Details }
 import ../share/fault_tree { FaultTree }
 import ./access
@@ -115,6 +116,7 @@ fn to_do(saved: Assessment) -> List<Text> {
 // Returns the new draft's id.
 export mutation start(edit db: State, edit tx: Tx, details: Details) -> Text {
   access.check_may_start(tx)
+  check_target(details)
   id = tx.new_id()
   db.assessments.insert(id, Assessment { details, chair_id: tx.user_id, since: tx.now })
   id
@@ -128,8 +130,13 @@ export mutation set_details(
 ) -> Details {
   var draft = access.draft(db, tx, id)
   draft.details = change.over(draft.details)
+  check_target(draft.details)
   db.assessments.put(id, draft)
   draft.details
+}
+
+fn check_target(details: Details) {
+  if details.target is some(written) { chance.check_is_clear(written, "target") }
 }
 
 export mutation delete(user: User, edit db: State, edit tx: Tx, seen: Seen<Overview>) {

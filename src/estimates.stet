@@ -2,6 +2,7 @@
 import calls { Edit, Seen }
 import server/backend { Tx, User }
 import server/private_rows { Private }
+import ../share/chance
 import ../share/estimate { Estimate }
 import ../share/fault_tree { Failure, Slot }
 import ./access
@@ -37,6 +38,7 @@ export mutation save(
   key = access.key_to_estimate(db, tx, id, slot)
   typed = change.over(access.estimate(db, user, key))
     else fail calls.invalid("Enter a chance first.", field: "chance")
+  chance.check_is_clear(typed.chance, "chance")
   db.estimates.put(key, Private(tx.user_id, Submission { estimate: typed }))
   typed
 }

@@ -91,5 +91,6 @@ export mutation keep_estimate(user: User, edit db: State, edit tx: Tx, id: Text,
 
   estimate = last(user, db, id)?.failures.first_where(it => it.slot == slot)?.own
     else fail calls.not_found("You gave no estimate of that in the last round.")
+  chance.check_is_clear(estimate.chance, "chance")
   db.estimates.put(key, Private(tx.user_id, Submission { estimate }))
 }

@@ -122,7 +122,7 @@ view EstimateForm(id: Text, row: SheetRow) {
 // Says the chance back in two other ways, so that a slipped zero gets noticed.
 view Reading(typed: Str) {
   <div class="reading">
-    if chance.read(typed) is some(understood) {
+    if chance.read_typed(typed) is some(understood) {
       probability = chance.probability(understood)
       <output>"{figures.one_in(probability)}, or {figures.percent(probability)}"</output>
       <Ruler decades={9}>
