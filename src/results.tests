@@ -2,6 +2,7 @@ import calls { Edit, Seen }
 import tasks
 import test_tabs { css }
 import server/scenarios { TestClient, becomes_true, kill, start, wait }
+import ../share/details { Details }
 import ../share/estimate { Estimate }
 import ../share/fault_tree { Heading }
 import ./account { joined, signed_in }
@@ -189,6 +190,28 @@ test "a risk that's over the target is marked" with test_tabs {
       "A Power Just 1 1 in 5 96% Show in tree",
       "B Main pump and C Reserve pump 2 1 in 100 5% Show in tree",
     ]
+  })
+}
+
+test "a small risk that equals the target meets it" with test_tabs {
+  play(() => {
+    team = drafted()
+    terms = team.seen().value.details
+    strict = Details { ..terms, target: "1 in 30 million" }
+    _ = team.chair.send(Server.assessments.set_details(team.id, Edit.of(terms, strict)))
+    for power in tree_of(team.chair, team.id).top.leaves().filter(it => it.slot == 0) {
+      team.chair.send(Server.trees.remove(team.id, Seen.of(:leaf(power))))
+    }
+
+    team.chair.send(Server.stages.open(team.seen()))
+    for engineer in [copy team.ann, copy team.bo, copy team.cy] {
+      _ = engineer.send(first_estimate(team.id, 1, "1 in 3,000"))
+      _ = engineer.send(first_estimate(team.id, 2, "1 in 10,000"))
+    }
+
+    close(team)
+    tab = team.ann.open_tab(team.address())
+    expect tab.texts(css(".verdict dd")) == ["1 in 30 million Met", "1 in 30 million"]
   })
 }
 
