@@ -2,7 +2,7 @@ import ../share/chance { WrittenChance }
 import ../share/fault_tree {
   Failure, Gate, Node, Step, Wording, a, all_of, any_of, b, built_from, c, is_stopped_by, leaf,
 }
-import ./risk { is_close }
+import ./risk { by_listing_outcomes, is_close }
 
 fn tree_of(top: Gate) -> FaultTree {
   slots = Set.of(top.leaves().map(it => it.slot)).keys().sorted()
@@ -131,6 +131,30 @@ test "so does that of ten failures, which share two sets of estimates" (
   pairs = List.filled_by(5, i => Node.gate(any_of([leaf(2 * i), leaf(2 * i + 1)])))
   top = any_of([:gate(all_of(pairs)), :gate(all_of([a, leaf(9)]))])
   expect_exact_ranking(top, List.filled_by(10, slot => if slot % 3 == 0 { one } else { other }))
+}
+
+type Digit = Int where 1 <= it <= 9
+
+// The chances are such as 1 in 3 and 1 in 70 million, which no number of decimals gives exactly.
+test "a target is met by a risk that equals it, and missed by one that's just over" (
+  steps: List<Step>,
+  estimates: [[Digit; 2]; 10],
+) {
+  set_time_limit(2m)
+  (tree, scale) = (tree_of(built_from(steps)), each(1, 10_000, 100_000_000))
+  votes = tree.failures.flat_map(failure => {
+    votes_for(failure.slot, estimates[failure.slot].map(it => "1 in {it * scale}"))
+  })
+
+  found = answer(tree, votes, 2) else panic("blocked")
+  medians = estimates.map(two => 0.5 / F64(two[0] * scale) + 0.5 / F64(two[1] * scale))
+  exact = by_listing_outcomes(tree.top, medians)
+
+  // There's no target below 1 in a billion.
+  if chance.read("{exact}") is some(equal) { expect chance.is_within(found.risk, equal) }
+  if chance.read("{exact * 0.9999}") is some(lower) {
+    expect not chance.is_within(found.risk, lower)
+  }
 }
 
 test "one missing estimate blocks the answer" {
