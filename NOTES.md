@@ -49,7 +49,7 @@ The answer:
 - Too few estimates block the figure even for a failure that makes no difference to the tree. The combinations and the estimates are still shown then, but no chance that's combined from them.
 - Combinations are listed with the fewest failures first, and then the likeliest first.
 - Disagreements that move the answer equally are listed by letter. Two count as equal if they differ only from about the risk's thirteenth digit on, and one that can't move its sixteenth is shown as having no effect.
-- A risk that equals the target meets it. A disagreement "decides the target" if its lowest estimate meets it and its highest doesn't.
+- A risk that equals the target meets it, and so does one that's over by no more than rounding: a billionth of the target, plus about 10⁻¹⁴. A disagreement "decides the target" if its lowest estimate meets it and its highest doesn't.
 - Figures are shown to three significant digits, and the target is judged before that rounding.
 - A closed assessment can have one next round. That starts as a draft with the same tree, details and panel, and no estimates.
 - In a later round, an engineer who was on the last panel sees its median and their own estimate for each failure that's worded the same, whatever its letter now, and can give that estimate again with one press.

@@ -1,6 +1,7 @@
 // The chance of a failure, as an engineer writes it. It's read into a whole number, so that "1%",
 // "0.01" and "1 in 100" are exactly equal.
 import calls
+import ./fault_tree { max_failures }
 
 const certain = 1_000_000_000_000_000
 const one_in_a_billion = 1_000_000
@@ -55,8 +56,16 @@ pub fn probability(chance: Chance) -> F64 {
   F64(chance) / F64(certain)
 }
 
-// Rounding mustn't make a risk of exactly 1 in 10 × 1 in 10 miss a target of 1 in 100.
-pub fn is_within(risk: F64, target: Chance) -> Bool { risk <= probability(target) * (1.0 + 1e-9) }
+// Rounding mustn't make a risk miss a target that it equals. Besides that of floating point, the
+// target and each median may be off by one part of `certain`, and so move the verdict by as much.
+pub fn is_within(risk: F64, target: Chance) -> Bool {
+  claim if risk <= probability(target) { result }
+
+  // The allowance never passes a risk that's over by a ten-thousandth of the target.
+  claim if result { risk < probability(target) * 1.0001 }
+
+  risk <= probability(target) * (1.0 + 1e-9) + F64(max_failures + 1) / F64(certain)
+}
 
 fn read_fraction(text: Str) -> F64? {
   for separator in ["in", "/", ":"] {
