@@ -72,6 +72,18 @@ test "a failure that's worded the same is recognized under a new letter" {
   })
 }
 
+test "a round doesn't open while it counts on an engineer who has left" {
+  play(() => {
+    team = second_round()
+    team.chair.send(Server.people.set_disabled(team.engineer_ids[0], true))
+    expect team.chair.send(Server.stages.open(team.seen())) fails e
+      and e.message == "It can't open yet. Too few of the panel can still sign in. Replace ann."
+
+    team.chair.send(Server.panels.add(team.id, invited("di").1))
+    team.chair.send(Server.stages.open(team.seen()))
+  })
+}
+
 test "another team's chair can't close a round, or look back from it" {
   play(() => {
     (team, (other, _)) = (second_round(), invited("other", :chair))
