@@ -3,7 +3,9 @@ import server/scenarios { TestClient }
 import ./account { joined, signed_in }
 import ./assessments { storm_season }
 import ./main { play }
-import ./people { invited }
+import ./estimates { give }
+import ./people { id_of, invited }
+import ./stages { Team, drafted, opened }
 
 with scenarios
 
@@ -61,5 +63,64 @@ test "a panel is full at thirty" {
     for person in everyone[1..] { chair.send(Server.panels.add(id, person.id)) }
     expect chair.send(Server.panels.add(id, everyone[0].id)) fails e
       and e.message == "A panel can have at most 30 engineers."
+  })
+}
+
+// What has become of an engineer since they were put on a panel, and whether they could give all
+// three estimates.
+table Standing           | counts: Bool {
+  active                 | true
+  invited                | true
+  invitation_withdrawn   | false
+  disabled               | false
+  disabled_partway       | false
+  disabled_when_finished | true
+}
+
+// Adds Di as a fourth engineer, and returns her id.
+fn add_di(team: Team, standing: Standing) -> Text {
+  if standing is :invited | :invitation_withdrawn {
+    team.chair.send(Server.people.invite("di", "di@example.com", :engineer))
+    di_id = id_of(team.chair, "di")
+    team.chair.send(Server.panels.add(team.id, di_id))
+    if standing is :invitation_withdrawn { team.chair.send(Server.people.withdraw(di_id)) }
+    return di_id
+  }
+
+  (di, di_id) = invited("di")
+  team.chair.send(Server.panels.add(team.id, di_id))
+  if standing is :disabled_partway { give(di, team.id, ["1%", "2%"]) }
+  if standing is :disabled_when_finished { give(di, team.id, ["1%", "2%", "3%"]) }
+  if standing is not :active { team.chair.send(Server.people.set_disabled(di_id, true)) }
+  di_id
+}
+
+test "a draft opens exactly when enough of its panel can estimate" {
+  play(() => {
+    team = drafted()
+    standing: Standing = each(:active, :invited, :invitation_withdrawn, :disabled)
+    _ = add_di(team, standing)
+    team.chair.send(Server.panels.remove(team.id, team.engineer_ids[0]))
+    expect team.chair.post_call(Server.stages.open(team.seen())).status()
+      == if standing.counts { 200 } else { 400 }
+  })
+}
+
+test "an engineer is let go from an open panel exactly when the rest can give enough" {
+  play(() => {
+    (team, standing) = (opened(), each(Standing.all))
+    _ = add_di(team, standing)
+    expect team.chair.post_call(Server.panels.remove(team.id, team.engineer_ids[0])).status()
+      == if standing.counts { 200 } else { 400 }
+  })
+}
+
+test "someone who has left can be taken off a panel that's already short" {
+  play(() => {
+    team = opened()
+    di_id = add_di(team, each(:disabled, :invitation_withdrawn))
+    team.chair.send(Server.people.set_disabled(team.engineer_ids[0], true))
+    team.chair.send(Server.panels.remove(team.id, di_id))
+    expect names_on_panel(team.chair, team.id) == ["ann", "bo", "cy"]
   })
 }
