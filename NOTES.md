@@ -25,7 +25,7 @@ Estimates:
 Assessments:
 
 5. Only a chair starts an assessment, and only its chair or an admin changes it.
-6. An assessment opens only with a finished tree, and a panel that's large enough to give every failure enough estimates.
+6. An assessment opens only with a finished tree, and a panel that's large enough to give every failure enough estimates. Someone whose account is disabled, or whose invitation was withdrawn, doesn't count toward that.
 7. Once it's open, the question is fixed: the tree, the wording, the target and the number of estimates needed. So are its chair, its round's number and the round before it.
 8. Closing is final. A closed assessment never changes, and only a draft can be deleted. A later round follows a closed one, and has the next number.
 
@@ -43,7 +43,7 @@ The answer:
 - Two failures in a tree can't have names that read the same, whatever their case, spacing, invisible characters or style of apostrophe. The chair reuses the first instead.
 - A failure can be under a condition only once, and it leaves the tree with its last appearance. Its letter is then free for the next new one.
 - A tree has at most 20 conditions, counting the top one. A panel has at most 30 engineers.
-- While an assessment is open, the chair can add to the panel, and can remove someone who has no estimates if enough are left.
+- While an assessment is open, the chair can add to the panel, and can remove someone who has no estimates if enough are left who can give them. Someone who has left can be removed as long as the panel stays as large as the number needed.
 - While it's open, the chair and the panel see how many estimates each failure has, and how many each engineer has given.
 - An engineer may skip a failure. The median is of those who didn't.
 - Too few estimates block the figure even for a failure that makes no difference to the tree. The combinations and the estimates are still shown then, but no chance that's combined from them.

@@ -5,6 +5,7 @@ import ../share/fault_tree { Slot }
 import ./access
 import ./assessments { Overview }
 import ./estimates
+import ./panels
 import ./state { State }
 
 // This fixes the question for good, so it's refused unless that's just as the chair saw it.
@@ -22,6 +23,11 @@ export mutation open(user: User, edit db: State, edit tx: Tx, seen: Seen<Overvie
   seen.check_unchanged(current)
   if not draft.is_ready() {
     fail calls.invalid("It can't open yet. {current.to_do.join(" ")}")
+  }
+
+  if not panels.can_give_enough(db, tx, id, draft) {
+    gone = current.panel.filter(it => panels.has_left(tx, it.id)).map(it => it.name).join(", ")
+    fail calls.invalid("It can't open yet. Too few of the panel can still sign in. Replace {gone}.")
   }
 
   draft.stage = :open
