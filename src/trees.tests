@@ -167,3 +167,17 @@ test "a chair rewords, moves and removes the parts of a tree" with test_tabs {
     expect outline(tab) == ["All of The barrier fails to close", "A Main pump"]
   })
 }
+
+test "a change of condition isn't lost by a look at another part of the tree" with test_tabs {
+  play(() => {
+    (chair, id) = new_draft()
+    _ = add_named(chair, id, 0, "Pump")
+    tab = chair.open_tab("/assessments/{id}")
+    tab.click("all of its causes happen")
+    tab.click("Pump in the diagram")
+    tab.click("The barrier fails to close in the diagram")
+    expect tab.is_checked("all of its causes happen")
+    tab.click("Save changes")
+    expect tree_of(chair, id).top.heading.condition is :all_of
+  })
+}
