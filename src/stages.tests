@@ -1,5 +1,5 @@
 import calls { Edit }
-import test_tabs { css }
+import test_tabs { BrowserTab, css }
 import server/scenarios { TestClient, becomes_true }
 import ../share/details { Details }
 import ../share/fault_tree { Heading }
@@ -131,5 +131,48 @@ test "an admin takes over from a chair who has been demoted" {
     expect team.chair.send(closing) fails e and e.kind is :not_found
     admin.send(closing)
     expect team.ann.send(Server.assessments.overview(team.id)).stage is :closed
+  })
+}
+
+// Each form that edits a draft, with the clicks that bring it up, one of its fields and its button.
+table DraftForm | tab: Str            | node: Str                   | field: Str                     | save: Str {
+  condition     | "Draw the tree"     | "Main drive in the diagram" | "Name"                         | "Save changes"
+  failure       | "Draw the tree"     | "Main pump in the diagram"  | "What counts as this failure"  | "Save changes"
+  details       | "Panel and details" | ""                          | "What engineers should assume" | "Save details"
+}
+
+fn DraftForm.show(self, tab: BrowserTab) {
+  tab.click(@tab)
+  if not @node.is_empty() { tab.click(@node) }
+}
+
+test "a chair's unsaved change is kept wherever they go, and opening asks about it" with test_tabs {
+  set_time_limit(5m)
+  play(() => {
+    (team, form) = (drafted(), each(DraftForm.all))
+    tab = team.chair.open_tab(team.address())
+    form.show(tab)
+    tab.type(form.field, "In a winter storm")
+    match each("node", "tab", "screen") {
+      "node" => {
+        tab.click("Draw the tree")
+        tab.click("Reserve pump in the diagram")
+      }
+      "tab" => tab.click("Explore the tree")
+      else => {
+        tab.click("Assessments")
+        tab.click("Storm season")
+      }
+    }
+
+    tab.click("Open for estimates")
+    expect tab.is_visible("Open without your unsaved changes?")
+    tab.click("Cancel")
+
+    form.show(tab)
+    expect tab.value(form.field) == "In a winter storm"
+    tab.click(form.save)
+    tab.click("Open for estimates")
+    expect tab.is_visible("Ask 3 engineers for their estimates?")
   })
 }
