@@ -43,6 +43,7 @@ The answer:
 - Two failures in a tree can't have names that read the same, whatever their case, spacing, invisible characters or style of apostrophe. The chair reuses the first instead.
 - A failure can be under a condition only once, and it leaves the tree with its last appearance. Its letter is then free for the next new one.
 - A tree has at most 20 conditions, counting the top one. A panel has at most 30 engineers.
+- A chair's unsaved change to a draft's tree or details stays on their device, for their account, until they save or discard it. Opening on that device asks about it first, and uses only what's saved.
 - While an assessment is open, the chair can add to the panel, and can remove someone who has no estimates if enough are left who can give them. Someone who has left can be removed as long as the panel stays as large as the number needed.
 - While it's open, the chair and the panel see how many estimates each failure has, and how many each engineer has given.
 - An engineer may skip a failure. The median is of those who didn't.

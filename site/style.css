@@ -22,6 +22,7 @@ fieldset[name=code] { display: contents }
 .account { --gap: 0.5rem; color: inherit; text-decoration: none }
 .hint { display: block; margin-top: 0.35rem; color: var(--muted-foreground) }
 form.details { max-width: 40rem }
+.unsaved:has(button, a) { padding: 1rem; border: 1px solid var(--border); border-radius: var(--radius) }
 
 .letter {
   display: inline-grid;

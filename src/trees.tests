@@ -175,9 +175,10 @@ test "a change of condition isn't lost by a look at another part of the tree" wi
     tab = chair.open_tab("/assessments/{id}")
     tab.click("all of its causes happen")
     tab.click("Pump in the diagram")
+    expect outline(tab) == ["Any of The barrier fails to close Not saved", "A Pump"]
     tab.click("The barrier fails to close in the diagram")
     expect tab.is_checked("all of its causes happen")
     tab.click("Save changes")
-    expect tree_of(chair, id).top.heading.condition is :all_of
+    expect tree_of(chair, id).top.heading.condition is :all_of and not tab.is_visible("Not saved")
   })
 }

@@ -1,5 +1,6 @@
 // The forms for an assessment's title and terms.
 import calls
+import drafts
 import editing { Draft }
 import router
 import widgets/dialog
@@ -58,6 +59,7 @@ pub view DetailsEditor(overview: Overview) {
   >
     <h2>"Details"</h2>
     <DetailsFields draft={edit @draft}/>
+    <drafts.Autosave name="details"/>
     <footer>
       <button type="button" class="ghost" on.click={delete()}>"Delete draft"</button>
       <button>"Save details"</button>

@@ -1,5 +1,6 @@
 // What the screens share.
 import avatar { Avatar }
+import drafts
 import icons { Icon }
 import router
 import widgets/dialog
@@ -57,7 +58,12 @@ pub view Shell(children: view()) in Layout {
         <button class="ghost" on.click={Server.sign_out("/")}>"Sign out"</button>
       </div>
     </header>
-    <main class="flow">children()</main>
+    <main class="flow">
+      children()
+
+      // This comes last, so that the screen doesn't jump when a form with a change in it goes.
+      <div class="unsaved"><drafts.UnsavedDrafts/></div>
+    </main>
   </div>
 }
 

@@ -1,5 +1,6 @@
 // The forms that add, edit and remove the parts of a tree.
 import calls
+import drafts
 import editing { Draft }
 import icons { Icon }
 import widgets/dialog
@@ -11,6 +12,9 @@ import ./diagram { Letter }
 import ./layout { Field }
 
 type Adding = nothing | failure | condition
+
+// What a node's unsaved change is kept under. A letter would be no good, since those are reused.
+pub fn draft_name(node_id: Int) -> Text { "node {node_id}" }
 
 // `on.pick` is given a condition that has been added, since it needs filling in next.
 pub view GateForm(id: Text, tree: FaultTree, gate: Gate, on.pick: Int) {
@@ -30,6 +34,7 @@ pub view GateForm(id: Text, tree: FaultTree, gate: Gate, on.pick: Int) {
     on.submit={await Server.trees.set_heading(id, gate.id, form)}
   >
     <HeadingFields label="Name" draft={edit @draft}/>
+    <drafts.Autosave name={draft_name(gate.id)}/>
     if @draft.value() != gate.heading { <footer><button>"Save changes"</button></footer> }
   </form>
   <h3>"What can cause it?"</h3>
@@ -67,6 +72,7 @@ pub view FailureForm(id: Text, tree: FaultTree, leaf: Leaf) {
     on.submit={await Server.trees.set_wording(id, leaf.slot, form)}
   >
     <WordingFields label="Name" draft={edit @draft}/>
+    <drafts.Autosave name={draft_name(leaf.id)}/>
     if @draft.value() != @wording { <footer><button>"Save changes"</button></footer> }
   </form>
 }

@@ -1,5 +1,6 @@
 // What moves an assessment on to its next stage, and the badge that says where it is.
 import calls
+import drafts
 import icons { Icon }
 import router
 import widgets/dialog
@@ -24,8 +25,14 @@ pub view OpenButton(overview: Overview) {
 
     needs = "Each failure will need {overview.details.quorum} estimates."
     detail = "{needs} The tree and the details are then fixed, though the panel can still grow."
-    question = "Ask {overview.panel.size} engineers for their estimates?"
-    if await dialog.confirm(question, detail: detail, accept: "Open it") {
+    has_unsaved = drafts.all.any(it => it.path == "/assessments/{overview.id}")
+    question = if has_unsaved {
+      "Open without your unsaved changes?"
+    } else {
+      "Ask {overview.panel.size} engineers for their estimates?"
+    }
+
+    if await dialog.confirm(question, detail: detail, accept: "Open it", is_destructive: has_unsaved) {
       await Server.stages.open(@decision.seen)
     }
   }

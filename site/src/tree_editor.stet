@@ -1,5 +1,6 @@
 // Where a chair draws a draft's tree: an outline to pick from, a form for what's picked, and the
 // picture.
+import drafts
 import extra/tree_view
 import extra/tree_view/movable
 import extra/viewers/trees as outlines
@@ -7,7 +8,7 @@ import ../../share/combinations
 import ../../share/fault_tree { Combination, Failure, FaultTree, Gate, Node }
 import ../../src/trees
 import ./diagram { Diagram, Letter }
-import ./node_forms { FailureForm, GateForm }
+import ./node_forms { FailureForm, GateForm, draft_name }
 
 pub view TreeEditor(id: Text, tree: FaultTree) {
   var picked_id = tree.top.id
@@ -62,11 +63,13 @@ view Outline(id: Text, tree: FaultTree, picked_id: Int, on.pick: Int) {
     </div>
     <movable.Movable tree={@outline} label="Outline" on.move={move(value)}>
       view text(row) {
-        match node_or_top(tree, row.id.to_int() else tree.top.id) {
+        node = node_or_top(tree, row.id.to_int() else tree.top.id)
+        match node {
           :gate(gate) => <span class="badge">{gate.heading.condition.label}</span>
           :leaf(leaf) => <Letter slot={leaf.slot}/>
         }
         <tree_view.Label row={row}/>
+        if drafts.exists(draft_name(node.id())) { <span class="badge warning">"Not saved"</span> }
       }
     </movable.Movable>
     <small class="muted">"To move a row, drag it, or press Alt, Shift and an arrow."</small>
