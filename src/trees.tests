@@ -118,6 +118,22 @@ test "a repeated failure that's tried out fails everywhere at once" with test_ta
   })
 }
 
+test "a new failure isn't taken for one that was tried out under its letter" with test_tabs {
+  play(() => {
+    (chair, id) = new_draft()
+    for name in ["Power", "Pump"] { _ = add_named(chair, id, 0, name) }
+    tab = chair.open_tab("/assessments/{id}?tab=tree")
+    tab.click("Pump in the diagram")
+    tab.click("Draw the tree")
+    tab.click("Pump in the diagram")
+    tab.click("Remove")
+    tab.click("Remove it")
+    add_by_form(tab, "Debris")
+    tab.click("Explore the tree")
+    expect tab.texts(css(".leaf.lit .name")).is_empty()
+  })
+}
+
 fn add_by_form(tab: BrowserTab, name: Str) {
   tab.click("Add a failure")
   tab.type("What fails", name)
