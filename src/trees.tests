@@ -134,6 +134,31 @@ test "a new failure isn't taken for one that was tried out under its letter" wit
   })
 }
 
+test "what's tried out lasts for as long as the tree has the same failures" with test_tabs {
+  set_time_limit(2m)
+  play(() => {
+    (chair, id) = new_draft()
+    for name in ["Power", "Pump"] { _ = add_named(chair, id, 0, name) }
+    tab = chair.open_tab("/assessments/{id}?tab=tree")
+    tab.click("Pump in the diagram")
+
+    // These come from another screen.
+    (tree, change) = (tree_of(chair, id), each("condition", "removal", "replacement"))
+    if change == "condition" {
+      all_of = Heading { ..tree.top.heading, condition: :all_of }
+      _ = chair.send(Server.trees.set_heading(id, 0, Edit.of(tree.top.heading, all_of)))
+    } else {
+      chair.send(Server.trees.remove(id, Seen.of(tree.top.inputs[1])))
+      if change == "replacement" { _ = add_named(chair, id, 0, "Debris") }
+    }
+
+    wait(15s)
+    is_kept = change == "condition"
+    expect tab.count(css(".leaf.lit")) == if is_kept { 1 } else { 0 }
+    expect tab.has_text(css(".explorer-bar"), "With these failures") == is_kept
+  })
+}
+
 fn add_by_form(tab: BrowserTab, name: Str) {
   tab.click("Add a failure")
   tab.type("What fails", name)
