@@ -47,6 +47,13 @@ view AssessmentScreen(id: Text, edit tab: Tab? = none) at "/assessments/{id}" in
   live offered = tabs_for(@overview)
   live shown = @offered.first_where(it => it == @tab) else @offered[0]
 
+  // What's tried out goes by letter, and a draft's letters can come to mean other failures.
+  task forget_tried_out {
+    restart on @overview.tree.failures
+
+    @tried_out = Combination {}
+  }
+
   <title>{@overview.details.title}</title>
   <Heading overview={@overview} progress={@progress}/>
   <tabs.Tabs
