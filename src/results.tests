@@ -174,6 +174,20 @@ test "the chair closes, and the panel's screens turn to the results" with test_t
   })
 }
 
+test "an engineer is told beforehand that admins will see their estimates" with test_tabs {
+  play(() => {
+    team = fully_estimated()
+    promise = team.cy.open_tab(team.address())
+        .texts(css(".alert"))
+        .join(" ")
+        .cut_text("At closing").1
+      else ""
+    close(team)
+    expect signed_in("admin").post_call(Server.results.of(team.id)).contains("The cable is old.")
+    expect promise.contains("admin")
+  })
+}
+
 test "a risk that's over the target is marked" with test_tabs {
   play(() => {
     team = opened()
