@@ -9,7 +9,7 @@ import ./account { joined, signed_in }
 import ./estimates { first_estimate, give }
 import ./main { play }
 import ./panels
-import ./people { id_of }
+import ./people { id_of, invited }
 import ./spreadsheet
 import ./risk { is_close }
 import ./stages { Team, drafted, opened }
@@ -174,17 +174,22 @@ test "the chair closes, and the panel's screens turn to the results" with test_t
   })
 }
 
-test "an engineer is told beforehand that admins will see their estimates" with test_tabs {
+test "an engineer is told beforehand just who will see their estimates" with test_tabs {
   play(() => {
     team = fully_estimated()
-    promise = team.cy.open_tab(team.address())
-        .texts(css(".alert"))
-        .join(" ")
-        .cut_text("At closing").1
-      else ""
+    notice = team.cy.open_tab(team.address()).texts(css(".alert")).join(" ")
+    (_, promise) = notice.cut_text("At closing")
     close(team)
-    expect signed_in("admin").post_call(Server.results.of(team.id)).contains("The cable is old.")
-    expect promise.contains("admin")
+    for (reader, known_as) in [
+      (copy team.ann, "panel"),
+      (copy team.chair, "the chair"),
+      (signed_in("admin"), "admins"),
+      (invited("other", :chair).0, "chairs"),
+      (joined("mal"), "engineers"),
+    ] {
+      sees_them = reader.post_call(Server.results.of(team.id)).contains("The cable is old.")
+      expect promise?.contains(known_as) == sees_them
+    }
   })
 }
 
