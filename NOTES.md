@@ -5,7 +5,7 @@
 - **May the chair close while a failure has too few?** We say yes, after a warning, so that an absent engineer can't hold a round open for ever. The estimates are then revealed, but there's no final figure. The way to get one is another round.
 - **What's the median of an even number of estimates?** We take the plain average of the middle two. Some teams take their geometric mean, which is never higher, so ours is the cautious choice.
 - **What does "move the answer most" measure?** We put one failure at its lowest estimate and then at its highest, hold the others at their medians, and rank by the difference in the overall risk.
-- **Are estimates anonymous after closing?** No. The panel sees who gave each one, and why, since that's what they need to talk it through. Engineers are told so before they estimate.
+- **Are estimates anonymous after closing?** No. The panel sees who gave each one, and why, since that's what they need to talk it through. So do the chair and every admin. Engineers are told so before they estimate.
 
 ## Rules that must always hold
 An *assessment* is one round of estimates on one fault tree. It's a draft, then open, then closed.

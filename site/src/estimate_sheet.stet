@@ -17,7 +17,7 @@ pub view EstimateSheet(id: Text, tree: FaultTree, rows: List<SheetRow>, last_rou
     <Icon name={icons.lock}/>
     <p>
       <strong class="done">"You've estimated {@done} of {rows.size}. "</strong>
-      "Nobody else can see your estimates, not even the chair. At closing the panel sees them, with your name."
+      "Nobody else can see your estimates, not even the chair. At closing the panel, the chair and the admins see them, with your name."
     </p>
   </div>
   for row in rows {
