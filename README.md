@@ -22,8 +22,8 @@ The proofs are of the server's functions, for calls that return. They trust Stet
 
 Who sees what:
 - **An assessment is given to just those who may see it:** an admin, its chair while they still have that role, and its panel once it has opened. That's proved of the list, of the results, and of the functions that fetch one for a query. That every other call keeps to it is only tested.
-- **One function alone can read a saved estimate.** It gives an engineer their own, and everyone's to just those people once the assessment has closed.
-- **No query gives away a sealed estimate.** Swapping one for any other changes nobody else's reply or refusal, for each query that's listed in src/secrecy.stet. The list of people isn't among them, and a new query has to be added. Who has estimated what is no secret, and whoever can read the server's disk can read everything. Timing is neither proved nor tested.
+- **One function alone can read a saved estimate,** and no index can hold one. It gives an engineer their own, and everyone's to just those people once the assessment has closed. Other code could still compare a saved estimate with a guess, which the next proof rules out for queries.
+- **No query gives away a sealed estimate.** Swapping one for any other changes nobody else's reply or refusal, for each query that's listed in src/secrecy.stet. The list of people and the two queries for one's own role aren't among them, and test/secrecy.sh fails if any other is missing. Who has estimated what is no secret, and whoever can read the server's disk can read everything. Timing is neither proved nor tested.
 
 What can change:
 - **No call to the server can** give, change or remove an estimate for someone else, or for anything but a failure in an open assessment whose panel the engineer is on. Nor can it take an engineer who has estimated off the panel.

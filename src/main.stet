@@ -22,6 +22,9 @@ import ./state { database }
 // for.
 claim never uses private_rows.read_as except [access.estimate]
 
+// An index would show any query what's in the rows.
+claim never uses private_rows.Private.read_for_index
+
 fn main() {
   system.private_file_modes()  // so that this machine's other users can't read what it saves
   host = settings.host("HOST") else "127.0.0.1"

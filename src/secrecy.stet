@@ -1,6 +1,6 @@
 // Proves that no query gives away a sealed estimate. Each `hidden_from` function makes a query,
 // swaps an estimate that's sealed from the user for another, and claims that the query then ends
-// just as it did. Add one for each new query that takes the State. Nothing calls this code.
+// just as it did. test/secrecy.sh asks for one for each new query. Nothing calls this code.
 import server/backend { User }
 import server/private_rows { Private }
 import ../share/fault_tree { Slot }
