@@ -6,6 +6,9 @@
 - **What's the median of an even number of estimates?** We take the plain average of the middle two. Some teams take their geometric mean, which is never higher, so ours is the cautious choice.
 - **What does "move the answer most" measure?** We put one failure at its lowest estimate and then at its highest, hold the others at their medians, and rank by the difference in the overall risk.
 - **Are estimates anonymous after closing?** No. The panel sees who gave each one, and why, since that's what they need to talk it through. So do the chair and every admin. Engineers are told so before they estimate.
+- **Does a new briefing make it a new question?** We go by a failure's own wording alone. So if round 2 assumes a worse storm, engineers can still keep last round's estimate with one press, and the results show last round's risk even if the tree has changed. The alternative is to hide both when the briefing or the tree differs.
+- **How far is a chair trusted?** Fully. Any chair can disable any engineer or withdraw their invitation, even on another chair's panel, which can cost that round its figure. A chair can also add anyone to an open panel, even a second address of their own, who then counts toward the median and sees every estimate at closing. The alternatives are to leave accounts to admins, and to fix the panel at opening.
+- **Does anyone on the team write decimal commas?** We read 1 in 1,500 and 1 in 333,333 as English does, which is a thousand times safer than such a person would mean. The form says the chance back as a percentage. The alternative is to refuse every comma.
 
 ## Rules that must always hold
 An *assessment* is one round of estimates on one fault tree. It's a draft, then open, then closed.

@@ -49,15 +49,16 @@ These aren't proved. A change that breaks one saves nothing, and a server won't 
 That only a chair sets someone else's name is checked on every save too.
 
 ## What's only tested
-- Reading a written chance and turning it into a probability, which the claims share with the code. Also writing figures, and judging the target.
+- Reading a written chance and turning it into a probability, which the claims share with the code. Also writing figures, and judging the target, though its allowance for rounding is proved to be under a ten-thousandth of the target.
 - That the risk is never 0, that a likelier failure never lowers it, and that equal disagreements are listed by letter. The risk and the ranking are compared on generated trees with slow models that share none of their code, one of which has no rounding.
 - The chances of the combinations and their order within a size, each condition's chance, each engineer's own answer, listing the estimates under their failures, last round's medians, and the CSV.
 - That no mutation's reply gives away a sealed estimate. The tests play a scene twice, changing only a first, changed, kept or withdrawn estimate, and compare all that the others are sent.
 - That strangers and other teams can't see an assessment, through any call, and that a disabled engineer's estimates still count.
-- Editing a tree, and whether one is finished.
-- The page. Its tests read back the figures, lists and drawings, and go through stale screens, lost replies, races and restarts.
+- Editing a tree, whether one is finished, and whether two failures' names read the same.
+- That enough of a panel can still sign in, when it opens and when someone is taken off it. The proofs and the check above count only its size.
+- The page. Its tests read back the figures, lists and drawings, and go through unsaved changes, stale screens, lost replies, races and restarts.
 
-The app takes the chair's word that the failures are independent. A cause that several share has to be entered as a failure of its own, as the flooded machine room is in the example.
+The app takes the chair's word that the failures are independent. A cause that several share has to be entered as a failure of its own, as the flooded machine room is in the example. Nor can it tell that two differently worded failures are the same one.
 
 ## Finding your way
 - share/ has what both sides use: chances, the fault tree and its combinations.
