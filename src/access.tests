@@ -176,7 +176,7 @@ fn set_up_team(name: Str) -> Customer {
   expect signed_out.post("/_calls/sign_out", "").status() == 204
   ((chair, chair_id), (leaver, leaver_id)) =
     (invited("chair-{name}", :chair), invited("left-{name}", :chair))
-  panel: List<Text> = [engineer_id, leaver_id]
+  panel: List<Text> = [engineer_id, leaver_id, chair_id]  // It's large enough without the leaver.
 
   id = opened_for(chair, name, panel)
   estimate = engineer.send(first_estimate(id, 0, "1%", "{name}'s first thought"))

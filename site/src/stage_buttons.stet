@@ -32,7 +32,12 @@ pub view OpenButton(overview: Overview) {
       "Ask {overview.panel.size} engineers for their estimates?"
     }
 
-    if await dialog.confirm(question, detail: detail, accept: "Open it", is_destructive: has_unsaved) {
+    if await dialog.confirm(
+      question,
+      detail: detail,
+      accept: "Open it",
+      is_destructive: has_unsaved,
+    ) {
       await Server.stages.open(@decision.seen)
     }
   }
