@@ -156,10 +156,7 @@ fn try_the_other_writes(outsiders: [TestClient], id: Str) {
 }
 
 // List what a lower role may use after `except`, so that a route that's added later is refused too.
-const only_for_admins = """
-  /_calls/people/* except /_calls/people/list /_calls/people/invite /_calls/people/withdraw
-  /_calls/people/set_disabled
-  """
+const only_for_admins = "/_calls/people/* except /_calls/people/list /_calls/people/invite"
 
 const only_for_chairs = """
   /_calls/people/* /_calls/trees/* /_calls/panels/* /_calls/stages/* /_calls/rounds/start_next

@@ -10,6 +10,7 @@ import server/compression
 import server/config
 import server/earlier_pages
 import server/http
+import server/members
 import server/private_rows
 import server/saved_state
 import ./access
@@ -24,6 +25,12 @@ claim never uses private_rows.read_as except [access.estimate]
 
 // An index would show any query what's in the rows.
 claim never uses private_rows.Private.read_for_index
+
+// Only these two can shut an account, reopen it or delete it, and each claims that it's for admins.
+claim never uses members.disable except [people.set_disabled]
+claim never uses members.enable except [people.set_disabled]
+claim never uses members.withdraw_invitation except [people.withdraw]
+claim never uses members.remove_account except [people.withdraw]
 
 fn main() {
   system.private_file_modes()  // so that this machine's other users can't read what it saves

@@ -99,11 +99,12 @@ pub State is saved_state.Stored {
     // A new table won't compile until it's listed here. Give it a rule, or write `name: _`.
     State { names, assessments, estimates } = after
 
-    only_own_name = names.all_changes(before.names, (member_id, _, _) => member_id == tx.user_id)
-    tx.guard_rule(
-      "only a chair can set someone else's name",
-      only_own_name or tx.role >= Role.chair.rank(),
-    )
+    may_name = names.all_changes(before.names, (member_id, was, _) => {
+      member_id == tx.user_id
+        or tx.role >= (if was is none { Role.chair } else { Role.admin }).rank()
+    })
+
+    tx.guard_rule("only a chair names someone else, and only an admin changes that", may_name)
 
     by_its_chair = assessments.all_changes(before.assessments, (_, was, now) => {
       is_theirs(was, tx.user_id, tx.role) and is_theirs(now, tx.user_id, tx.role)

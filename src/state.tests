@@ -22,9 +22,11 @@ fn estimate_by(owner: Str) -> Private<Submission> {
 }
 
 // Returns whether the rules let `user_id` make this edit, starting from a State that has an
-// assessment at each stage, under that stage's name. Ann has estimated in the last two.
+// assessment at each stage, under that stage's name. Ann has estimated in the last two, and only Cy
+// has a name.
 fn is_allowed(user_id: Str, role: Int = 0, make_edit: fn(edit State)) -> Bool {
   var before = State {}
+  before.names.insert("cy", "Cy")
   for stage in Stage.all { before.assessments.insert(stage.name, sample(stage)) }
   before.estimates.insert(("open", "ann", 0), estimate_by("ann"))
   before.estimates.insert(("closed", "ann", 0), estimate_by("ann"))
@@ -38,10 +40,14 @@ fn may_chair_change(stage: Stage, change: fn(edit Assessment)) -> Bool {
   is_allowed("cas", chair_rank, db => { _ = db.assessments.update(stage.name, change) })
 }
 
-test "only a chair can set someone else's name" {
+test "only a chair names someone else, and only an admin changes that" {
   expect is_allowed("ann", db => db.names.put("ann", "Ann"))
   expect not is_allowed("bo", db => db.names.put("ann", "Ann"))
   expect is_allowed("bo", chair_rank, db => db.names.put("ann", "Ann"))
+
+  role = each(Role.all)
+  expect is_allowed("bo", role.rank(), db => db.names.put("cy", "Di")) == (role is :admin)
+  expect is_allowed("bo", role.rank(), db => db.names.remove("cy")) == (role is :admin)
 }
 
 test "a tree lists each of its failures once, and no others" {
