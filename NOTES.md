@@ -8,8 +8,8 @@ An *assessment* is one round of estimates on one fault tree. It's a draft, then 
 
 Who may see and do what:
 - An **engineer** sees an assessment only if they're on its panel, and only once it has opened. They give, change and withdraw their own estimates while it's open.
-- A **chair** starts assessments. In their own, they draw the tree, pick the panel, open and close. They estimate only if they put themselves on the panel.
-- An **admin** gives out roles, and can stand in for the chair of any assessment.
+- A **chair** starts assessments. In their own, they draw the tree, pick the panel, open and close. They estimate only if they put themselves on the panel. They also see People, and invite engineers.
+- An **admin** gives out roles, and can stand in for the chair of any assessment. Nobody but an admin can disable or enable someone else's account, or delete an invitation.
 - Anyone else can't see an assessment at all.
 
 Estimates:
@@ -54,5 +54,7 @@ The answer:
 - Figures are shown to three significant digits, and the target is judged before that rounding.
 - A closed assessment can have one next round. That starts as a draft with the same tree, details and panel, and no estimates.
 - In a later round, an engineer who was on the last panel sees its median and their own estimate for each failure that's worded the same, whatever its letter now, and can give that estimate again with one press.
+- When a chair invites someone again, a new link is sent and the name stays as it was. An admin's invitation sets the name.
+- People marks who is invited and who is disabled.
 - The estimates of someone whose account is disabled still count.
 - A chair who is made an engineer loses their assessments, apart from those whose panel they're on. An admin can carry on with them.

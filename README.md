@@ -11,7 +11,7 @@ It's written in Stet, and its tests and `stet run --watch` need Node 22.15 or la
 
 Open http://127.0.0.1:8081, sign in, and press New assessment. An empty draft offers an example tree. Invite engineers under People. `stet run` prints the mail that it would send them.
 
-Anyone can join as an engineer, but sees nothing until a chair puts them on a panel. To go by invitation only, see share/joining.stet. Chairs can invite engineers and disable them. Admins give roles, and can demote or disable each other. Nobody is in charge of a server that has never been given `ADMIN_EMAIL`.
+Anyone can join as an engineer, but sees nothing until a chair puts them on a panel. To go by invitation only, see share/joining.stet. Chairs can invite engineers. Admins give roles, disable and enable accounts, and delete invitations, and can demote or disable each other. Nobody is in charge of a server that has never been given `ADMIN_EMAIL`.
 
     stet prove --thorough            # proves the claims
     stet test --thorough --scripts   # runs the tests, some of them in Chromium
@@ -28,6 +28,7 @@ Who sees what:
 What can change:
 - **No call to the server can** give, change or remove an estimate for someone else, or for anything but a failure in an open assessment whose panel the engineer is on. Nor can it take an engineer who has estimated off the panel.
 - **No call can** start or change an assessment but its chair's or an admin's, move it back a stage, or delete any but a draft. Once it's open, only its panel can change, until it closes, and after that nothing can. A later round follows a closed one, and has the next number.
+- **Only an admin's call can** disable or enable an account, or delete an invitation. That an admin's then works is only tested.
 - **An engineer on an open panel passes the check on who may estimate,** and a save that succeeds stores what it replies with. Keeping last round's estimate stores their own, of a failure that's worded the same. That valid calls then go through is only tested.
 
 The answer:
@@ -46,7 +47,7 @@ These aren't proved. A change that breaks one saves nothing, and a server won't 
 - Nobody is on a panel twice.
 - Only a finished tree with a large enough panel can be open.
 
-That only a chair sets someone else's name is checked on every save too.
+That only a chair or an admin names someone else, and only an admin changes or removes that name, is checked on every save too.
 
 ## What's only tested
 - Reading a written chance and turning it into a probability, which the claims share with the code. Also writing figures, and judging the target, though its allowance for rounding is proved to be under a ten-thousandth of the target.

@@ -83,7 +83,7 @@ fn add_di(team: Team, standing: Standing) -> Text {
     team.chair.send(Server.people.invite("di", "di@example.com", :engineer))
     di_id = id_of(team.chair, "di")
     team.chair.send(Server.panels.add(team.id, di_id))
-    if standing is :invitation_withdrawn { team.chair.send(Server.people.withdraw(di_id)) }
+    if standing is :invitation_withdrawn { signed_in("admin").send(Server.people.withdraw(di_id)) }
     return di_id
   }
 
@@ -91,7 +91,10 @@ fn add_di(team: Team, standing: Standing) -> Text {
   team.chair.send(Server.panels.add(team.id, di_id))
   if standing is :disabled_partway { give(di, team.id, ["1%", "2%"]) }
   if standing is :disabled_when_finished { give(di, team.id, ["1%", "2%", "3%"]) }
-  if standing is not :active { team.chair.send(Server.people.set_disabled(di_id, true)) }
+  if standing is not :active {
+    signed_in("admin").send(Server.people.set_disabled(di_id, true))
+  }
+
   di_id
 }
 
@@ -119,7 +122,7 @@ test "someone who has left can be taken off a panel that's already short" {
   play(() => {
     team = opened()
     di_id = add_di(team, each(:disabled, :invitation_withdrawn))
-    team.chair.send(Server.people.set_disabled(team.engineer_ids[0], true))
+    signed_in("admin").send(Server.people.set_disabled(team.engineer_ids[0], true))
     team.chair.send(Server.panels.remove(team.id, di_id))
     expect names_on_panel(team.chair, team.id) == ["ann", "bo", "cy"]
   })

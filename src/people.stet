@@ -1,6 +1,6 @@
-// What chairs and admins do to other people's accounts. Each can change those of a lower rank, and
-// admins can also demote or disable each other. Nobody can change their own, so an admin is always
-// left.
+// What chairs and admins do to other people's accounts. Chairs see the list and invite engineers.
+// The rest is for admins, who can also demote or disable each other. Nobody can change their own
+// account, so an admin is always left.
 //
 // Nothing here sets a password or an address, since whoever can do that can sign in as anyone, and
 // read what's private to them. People choose their own passwords, by a link that's mailed to them.
@@ -44,8 +44,7 @@ export query list(staff: Staff) -> List<Person> {
     role: roles.with_rank(member.role),
     is_invited: member.invited,
     is_disabled: member.disabled,
-    may_change: member.role < staff.role
-      or (member.role == staff.role and staff.role >= Role.admin.rank() and member.id != staff.id),
+    may_change: staff.role >= Role.admin.rank() and member.id != staff.id,
   })
 }
 
@@ -64,7 +63,11 @@ Invitation is backend.Change {
     if @role is not :engineer { roles.check_at_least(staff.role, :admin) }
     member = password_reset.invite(edit tx, @email, members.as_staff(staff), database)
     members.set_role(edit tx, member.id, @role.rank(), members.as_staff(staff), database)
-    db.names.put(member.id, @name)
+
+    // They may be on another chair's panel already, so only an admin can rename them.
+    if not db.names.has(member.id) or staff.role >= Role.admin.rank() {
+      db.names.put(member.id, @name)
+    }
   }
 }
 
@@ -72,6 +75,7 @@ Invitation is backend.Change {
 export mutation withdraw(staff: Staff, edit db: State, edit tx: Tx, id: Text) {
   claim if succeeds { staff.role >= Role.admin.rank() }
 
+  roles.check_at_least(staff.role, :admin)
   members.withdraw_invitation(edit tx, id, members.as_staff(staff), database)
   db.names.remove(id)
 }
@@ -91,6 +95,7 @@ export mutation set_disabled(
 ) {
   claim if succeeds { staff.role >= Role.admin.rank() }
 
+  roles.check_at_least(staff.role, :admin)
   if is_disabled {
     members.disable(edit tx, id, members.as_staff(staff), database)
   } else {

@@ -125,3 +125,35 @@ test "a chair's People screen has the invitation form, and no other button"
       == ["Disable", "Disable", "Enable", "Disable", "Delete"]
   })
 }
+
+test "an admin who invites someone again can correct their name" with scenarios {
+  play(() => {
+    admin = signed_in("admin")
+    for name in ["Dy", "Di"] {
+      admin.send(Server.people.invite(name, "di@example.com", :engineer))
+    }
+
+    expect admin.send(Server.people.list()).map(it => it.name) == ["Admin", "Di"]
+  })
+}
+
+test "however a chair invites someone again, their account stays as it was" with scenarios {
+  play(() => {
+    (admin, (chair, _)) = (signed_in("admin"), invited("chair", :chair))
+    (role, has_accepted) = (each(Role.all), each(false, true))
+    if has_accepted {
+      _ = invited("di", role)
+    } else {
+      admin.send(Server.people.invite("di", "di@example.com", role))
+    }
+
+    if each(false, true) {
+      admin.send(Server.people.set_disabled(id_of(admin, "di"), true))
+    }
+
+    before = admin.send(Server.people.list())
+    address = each("di@example.com", "DI@Example.com")
+    _ = chair.post_call(Server.people.invite("Someone else", address, :engineer))
+    expect admin.send(Server.people.list()) == before
+  })
+}

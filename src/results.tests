@@ -86,10 +86,10 @@ test "a disabled engineer's estimates still count" {
   play(() => {
     (team, is_before_closing) = (fully_estimated(), each(true, false))
     disabling = Server.people.set_disabled(team.engineer_ids[2], true)
-    if is_before_closing { team.chair.send(disabling) }
+    if is_before_closing { signed_in("admin").send(disabling) }
     expect team.chair.send(Server.estimates.progress(team.id)).short.is_empty()
     close(team)
-    if not is_before_closing { team.chair.send(disabling) }
+    if not is_before_closing { signed_in("admin").send(disabling) }
     expect team.cy.send(Server.results.of(team.id)) fails e and e.kind is :signed_out
 
     // Without Cy, every failure would have too few.

@@ -3,6 +3,7 @@ import tasks
 import test_tabs { css }
 import server/scenarios
 import ../share/fault_tree { Wording }
+import ./account { signed_in }
 import ./estimates { give }
 import ./main { play }
 import ./panels
@@ -75,7 +76,7 @@ test "a failure that's worded the same is recognized under a new letter" {
 test "a round doesn't open while it counts on an engineer who has left" {
   play(() => {
     team = second_round()
-    team.chair.send(Server.people.set_disabled(team.engineer_ids[0], true))
+    signed_in("admin").send(Server.people.set_disabled(team.engineer_ids[0], true))
     expect team.chair.send(Server.stages.open(team.seen())) fails e
       and e.message == "It can't open yet. Too few of the panel can still sign in. Replace ann."
 

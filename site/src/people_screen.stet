@@ -12,11 +12,11 @@ view PeopleScreen() at "/people" in Shell {
   <title>"People"</title>
   <hgroup>
     <h1>"People"</h1>
-    <p>"Chairs start assessments and pick their panels. Admins give out roles."</p>
+    <p>"Chairs start assessments and pick their panels. Admins look after accounts and roles."</p>
   </hgroup>
   <div class="columns people">
     <ul class="list wide">
-      for person in @everyone { <PersonRow person={person} is_admin={@is_admin}/> }
+      for person in @everyone { <PersonRow person={person}/> }
     </ul>
     <form
       class="card"
@@ -44,17 +44,18 @@ view PeopleScreen() at "/people" in Shell {
   </div>
 }
 
-view PersonRow(person: Person, is_admin: Bool) {
+view PersonRow(person: Person) {
   <li tabindex="-1">
     <div>
       "{person.name} ({person.email})"
       <small>
         {person.role.name}
         if person.is_invited { ", invited" }
+        if person.is_disabled { ", disabled" }
       </small>
     </div>
     if person.may_change {
-      for role in Role.all.filter(it => is_admin and it != person.role) key role {
+      for role in Role.all.filter(it => it != person.role) key role {
         <button
           aria-label="Make {person.email} {role.name}"
           on.click={await Server.people.set_role(person.id, role)}
