@@ -1,8 +1,9 @@
 import calls { Edit, Seen }
 import tasks
 import test_tabs { css }
-import server/scenarios
-import ../share/fault_tree { Wording }
+import server/scenarios { TestClient }
+import ../share/details { Details }
+import ../share/fault_tree { Heading, Wording }
 import ./account { signed_in }
 import ./estimates { give }
 import ./main { play }
@@ -127,5 +128,105 @@ test "a second round starts empty, and is compared with the first" with test_tab
     tab.reload()
     expect tab.texts(css(".figure")) == ["1 in 50.3"]
     expect tab.texts(css(".verdict dd")) == ["1 in 5 Met", "1 in 5.26", "1 in 50.3 to 1 in 2.58"]
+  })
+}
+
+// ## When the question changes
+
+// The team with the draft of a second round on any of Pump and Gate. The first was for a 3 m surge,
+// and closed at 1% + 99% × 0.5%, which is 1 in 66.9.
+pub fn after_the_surge() -> Team {
+  (chair, _) = invited("chair", :chair)
+  id = chair.send(Server.assessments.start(Details { title: "Surge", briefing: "A 3 m surge" }))
+  for name in ["Pump", "Gate"] { _ = add_named(chair, id, 0, name) }
+  ((ann, ann_id), (bo, bo_id), (cy, cy_id)) = (invited("ann"), invited("bo"), invited("cy"))
+  first = Team { id, chair, ann, bo, cy, engineer_ids: [ann_id, bo_id, cy_id] }
+  for engineer_id in first.engineer_ids { chair.send(Server.panels.add(id, engineer_id)) }
+  chair.send(Server.stages.open(first.seen()))
+  for engineer in engineers_of(first) { give(engineer, id, ["1 in 100", "1 in 200"]) }
+  close(first)
+  Team { ..first, id: chair.send(Server.rounds.start_next(id)) }
+}
+
+fn engineers_of(team: Team) -> List<TestClient> { [copy team.ann, copy team.bo, copy team.cy] }
+
+fn change_details(team: Team, change: fn(edit Details)) {
+  before = team.seen().value.details
+  var after = copy before
+  change(edit after)
+  _ = team.chair.send(Server.assessments.set_details(team.id, Edit.of(before, after)))
+}
+
+fn change_top(team: Team, change: fn(edit Heading)) {
+  before = tree_of(team.chair, team.id).top.heading
+  var after = copy before
+  change(edit after)
+  _ = team.chair.send(Server.trees.set_heading(team.id, 0, Edit.of(before, after)))
+}
+
+fn keep_everything(team: Team) {
+  for engineer in engineers_of(team) {
+    tab = engineer.open_tab(team.address())
+    expect not tab.screen().contains("briefing has changed")
+    for name in ["Pump", "Gate"] { tab.click("Keep my estimate of {name}") }
+  }
+}
+
+test "an estimate for one storm can't be kept for another" with test_tabs {
+  play(() => {
+    team = after_the_surge()
+    change_details(team, it => { it.briefing = "A 5 m surge" })
+    team.chair.send(Server.stages.open(team.seen()))
+
+    tab = team.ann.open_tab(team.address())
+    expect not tab.screen().contains("Keep my estimate")
+    expect tab.texts(css(".last-round"))[0]
+      == "Last round the median was 1 in 100. You said 1 in 100. The briefing has changed since then."
+    expect team.ann.send(Server.rounds.keep_estimate(team.id, 0)) fails e and e.kind is :forbidden
+    expect team.ann.send(Server.estimates.mine(team.id)).all(row => row.estimate is none)
+
+    for engineer in engineers_of(team) { give(engineer, team.id, ["1 in 100", "1 in 20"]) }
+    close(team)
+    tab.reload()
+    expect tab.texts(css(".figure")) == ["1 in 16.8"]
+    expect tab.texts(css(".verdict dt"))[0] == "Last round, on a different question"
+    expect tab.texts(css(".verdict dd"))[0] == "1 in 66.9"
+  })
+}
+
+test "estimates can be kept for another tree, whose risk answers a different question"
+    with test_tabs {
+  play(() => {
+    team = after_the_surge()
+    change_top(team, it => { it.condition = :all_of })
+    team.chair.send(Server.stages.open(team.seen()))
+    keep_everything(team)
+    close(team)
+
+    tab = team.ann.open_tab(team.address())
+    expect tab.texts(css(".figure")) == ["1 in 20,000"]
+    expect tab.texts(css(".verdict dt"))[0] == "Last round, on a different question"
+    expect tab.texts(css(".verdict dd"))[0] == "1 in 66.9"
+  })
+}
+
+test "a new title, target or panel, or a briefing that's put back, is the same question"
+    with test_tabs {
+  play(() => {
+    team = after_the_surge()
+    change_details(team, it => {
+      (it.title, it.target, it.briefing) = ("Second look", "1 in 50", "A 5 m surge")
+    })
+
+    change_details(team, it => { it.briefing = "A 3 m surge" })
+    team.chair.send(Server.panels.add(team.id, invited("di").1))
+    team.chair.send(Server.stages.open(team.seen()))
+    keep_everything(team)
+    close(team)
+
+    tab = team.ann.open_tab(team.address())
+    expect tab.texts(css(".figure")) == ["1 in 66.9"]
+    expect tab.texts(css(".verdict dt"))[..2] == ["Target", "Last round"]
+    expect tab.texts(css(".verdict dd"))[..2] == ["1 in 50 Met", "1 in 66.9"]
   })
 }
