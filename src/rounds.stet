@@ -46,6 +46,13 @@ spec fn gave_last_time(db: State, user: User, id: Str, slot: Slot, estimate: Est
   }
 }
 
+spec fn is_briefed_as_before(db: State, id: Str) -> Bool {
+  current = db.assessments.row(id) else return false
+  last_id = current.previous else return false
+  earlier = db.assessments.row(last_id) else return false
+  current.details.briefing == earlier.details.briefing
+}
+
 // Gives none in a first round, and to someone who had no part in the last one.
 export query last(user: User, db: State, id: Text) -> LastRound? {
   claim if succeeds and result is some(sent) {
@@ -82,6 +89,7 @@ export mutation keep_estimate(user: User, edit db: State, edit tx: Tx, id: Text,
   claim if succeeds {
     access.saved_estimate(db, (id, tx.user_id, slot)) is some(kept)
       and gave_last_time(old db, user, id, slot, kept)
+      and is_briefed_as_before(old db, id)
   }
 
   key = access.key_to_estimate(db, tx, id, slot)

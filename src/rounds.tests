@@ -5,7 +5,7 @@ import server/scenarios { TestClient }
 import ../share/details { Details }
 import ../share/fault_tree { Heading, Wording }
 import ./account { signed_in }
-import ./estimates { give }
+import ./estimates { first_estimate, give }
 import ./main { play }
 import ./panels
 import ./people { invited }
@@ -228,5 +228,103 @@ test "a new title, target or panel, or a briefing that's put back, is the same q
     expect tab.texts(css(".figure")) == ["1 in 66.9"]
     expect tab.texts(css(".verdict dt"))[..2] == ["Target", "Last round"]
     expect tab.texts(css(".verdict dd"))[..2] == ["1 in 50 Met", "1 in 66.9"]
+  })
+}
+
+// What a chair may do to a second round's draft, whether Pump's estimate can then be kept, and
+// whether the round still asks the same question.
+table Revision           | may_keep: Bool | is_same: Bool {
+  title                  | true           | true
+  target                 | true           | true
+  number_needed          | true           | true
+  panel                  | true           | true
+  briefing_spaced        | false          | false
+  briefing_in_capitals   | false          | false
+  briefing_cleared       | false          | false
+  top_renamed            | true           | false
+  pump_reworded          | false          | false
+  gate_reworded          | true           | false
+  failure_added          | true           | false
+  failure_removed        | true           | false
+  failures_reordered     | true           | false
+  failures_relettered    | true           | false
+  condition_added        | true           | false
+  failure_added_and_gone | true           | true
+  failure_gone_and_back  | true           | true
+}
+
+fn Revision.make(self, team: Team) {
+  (chair, id) = (team.chair, team.id)
+  (pump, gate) = (Wording { name: "Pump" }, Wording { name: "Gate" })
+  match self {
+    :title => change_details(team, it => { it.title = "Second look" })
+    :target => change_details(team, it => { it.target = "1 in 50" })
+    :number_needed => change_details(team, it => { it.quorum = 2 })
+    :panel => chair.send(Server.panels.add(id, invited("di").1))
+    :briefing_spaced => change_details(team, it => { it.briefing = "A 3 m surge " })
+    :briefing_in_capitals => change_details(team, it => { it.briefing = "A 3 M SURGE" })
+    :briefing_cleared => change_details(team, it => { it.briefing = "" })
+    :top_renamed => change_top(team, it => { it.name = "It closes late" })
+    :pump_reworded => _ = chair.send(Server.trees.set_wording(id, 0, Edit.of(pump, Wording {
+      ..pump,
+      note: "Or slow",
+    })))
+    :gate_reworded => _ = chair.send(Server.trees.set_wording(id, 1, Edit.of(gate, Wording {
+      ..gate,
+      note: "Or slow",
+    })))
+    :failure_added => _ = add_named(chair, id, 0, "Debris")
+    :failure_removed => remove_last(team)
+    :failures_reordered => chair.send(Server.trees.move(id, 1, 0, none))
+    :failures_relettered => {
+      for _ in 0..2 { remove_last(team) }
+      gate_id = add_named(chair, id, 0, "Gate")
+      chair.send(Server.trees.move(id, add_named(chair, id, 0, "Pump"), 0, gate_id))
+    }
+    :condition_added => {
+      inner_id = chair.send(Server.trees.add_gate(id, 0, Heading { name: "Steelwork" }))
+      chair.send(Server.trees.move(id, 2, inner_id, none))
+    }
+    :failure_added_and_gone => {
+      _ = add_named(chair, id, 0, "Debris")
+      remove_last(team)
+    }
+    :failure_gone_and_back => {
+      remove_last(team)
+      _ = add_named(chair, id, 0, "Gate")
+    }
+  }
+}
+
+fn remove_last(team: Team) {
+  node = copy tree_of(team.chair, team.id).top.inputs.last() else panic("the tree is empty")
+  team.chair.send(Server.trees.remove(team.id, Seen.of(node)))
+}
+
+test "whatever a chair revises, last round is offered and labeled for what it is" with test_tabs {
+  set_time_limit(5m)
+  play(() => {
+    (team, revision) = (after_the_surge(), each(Revision.all))
+    revision.make(team)
+    team.chair.send(Server.stages.open(team.seen()))
+    failures = copy tree_of(team.chair, team.id).failures
+    pump = failures.first_where(it => it.wording.name == "Pump") else panic("it's never removed")
+
+    tab = team.ann.open_tab(team.address())
+    expect tab.is_visible("Keep my estimate of Pump") == revision.may_keep
+    expect tab.screen().contains("briefing has changed") == revision.name.starts_with("briefing")
+    reply = team.ann.post_call(Server.rounds.keep_estimate(team.id, pump.slot))
+    expect (reply.status() == 200) == revision.may_keep
+
+    for engineer in engineers_of(team) {
+      for row in engineer.send(Server.estimates.mine(team.id)) {
+        if row.estimate is none { _ = engineer.send(first_estimate(team.id, row.slot, "1%")) }
+      }
+    }
+
+    close(team)
+    tab.reload()
+    expect tab.texts(css(".verdict dt")).filter(it => it.starts_with("Last round"))
+      == [if revision.is_same { "Last round" } else { "Last round, on a different question" }]
   })
 }
