@@ -17,21 +17,22 @@ Estimates:
 2. Nobody gives, changes or removes an estimate for someone else.
 3. An estimate comes from someone on the panel, for a failure in the tree, while the assessment is open. Each engineer has at most one for each failure.
 4. An engineer who has given an estimate can't be taken off the panel, and nobody is on a panel twice.
+5. An estimate is kept from last round only if both the briefing and that failure's wording are the same.
 
 Assessments:
 
-5. Only a chair starts an assessment, and only its chair or an admin changes it.
-6. An assessment opens only with a finished tree, and a panel that's large enough to give every failure enough estimates. Someone whose account is disabled, or whose invitation was withdrawn, doesn't count toward that.
-7. Once it's open, the question is fixed: the tree, the wording, the target and the number of estimates needed. So are its chair, its round's number and the round before it.
-8. Closing is final. A closed assessment never changes, and only a draft can be deleted. A later round follows a closed one, and has the next number.
+6. Only a chair starts an assessment, and only its chair or an admin changes it.
+7. An assessment opens only with a finished tree, and a panel that's large enough to give every failure enough estimates. Someone whose account is disabled, or whose invitation was withdrawn, doesn't count toward that.
+8. Once it's open, the question is fixed: the tree, the wording, the target and the number of estimates needed. So are its chair, its round's number and the round before it.
+9. Closing is final. A closed assessment never changes, and only a draft can be deleted. A later round follows a closed one, and has the next number.
 
 The answer:
 
-9. A tree has at most ten failures.
-10. A failure that appears in several branches counts as one event.
-11. The overall risk comes from each failure's median estimate.
-12. Each listed combination stops the barrier, none contains another, and none is missing.
-13. If any failure has too few estimates, there's no final figure.
+10. A tree has at most ten failures.
+11. A failure that appears in several branches counts as one event.
+12. The overall risk comes from each failure's median estimate.
+13. Each listed combination stops the barrier, none contains another, and none is missing.
+14. If any failure has too few estimates, there's no final figure.
 
 ## Other rules that a user would notice
 - A chance is for one closure. It runs from 1 in a billion to 100%, so 0 is refused. It can be written as 1 in 500, 1/500, 1:500, 0.2%, 0.002 or 2e-3.
@@ -54,6 +55,8 @@ The answer:
 - Figures are shown to three significant digits, and the target is judged before that rounding.
 - A closed assessment can have one next round. That starts as a draft with the same tree, details and panel, and no estimates.
 - In a later round, an engineer who was on the last panel sees its median and their own estimate for each failure that's worded the same, whatever its letter now, and can give that estimate again with one press.
+- If the briefing differs at all from last round's, even by a space, that press isn't offered and is refused. The engineer is told that the briefing has changed, and may type the same chance again. Estimates that are already saved stay.
+- If the briefing or the tree differs at all, the results label the earlier risk "Last round, on a different question". A tree differs in any name, note, condition, letter, nesting or order. A change that's undone before opening is no difference. The title, the target, the number needed and the panel matter to neither this rule nor the last.
 - When a chair invites someone again, a new link is sent and the name stays as it was. An admin's invitation sets the name.
 - People marks who is invited and who is disabled.
 - The estimates of someone whose account is disabled still count.

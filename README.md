@@ -29,7 +29,7 @@ What can change:
 - **No call to the server can** give, change or remove an estimate for someone else, or for anything but a failure in an open assessment whose panel the engineer is on. Nor can it take an engineer who has estimated off the panel.
 - **No call can** start or change an assessment but its chair's or an admin's, move it back a stage, or delete any but a draft. Once it's open, only its panel can change, until it closes, and after that nothing can. A later round follows a closed one, and has the next number.
 - **Only an admin's call can** disable or enable an account, or delete an invitation. That an admin's then works is only tested.
-- **An engineer on an open panel passes the check on who may estimate,** and a save that succeeds stores what it replies with. Keeping last round's estimate stores their own, of a failure that's worded the same. That valid calls then go through is only tested.
+- **An engineer on an open panel passes the check on who may estimate,** and a save that succeeds stores what it replies with. Keeping last round's estimate stores their own, of a failure that's worded the same, under the same briefing. That valid calls then go through is only tested.
 
 The answer:
 - **A tree is worked out as its conditions say,** with every appearance of a failure as one event.
@@ -38,6 +38,7 @@ The answer:
 - **There's a figure exactly when every failure has enough estimates,** and the server names just the failures that would block it.
 - **The figure is from 0 to 1, and is the risk from the saved medians,** both in the results and in the list. It agrees to twelve digits with weighing all 1,024 outcomes in floating point. For a risk below 10⁻¹⁷ the proof gives fewer digits, and the rest are only tested.
 - **The analysis has one disagreement for each failure,** which runs from the risk at its lowest estimate to the risk at its highest. All are sent, with the largest first, to within rounding.
+- **The server calls last round the same question only if** it had the same briefing and failures, and the same combinations stop its barrier. It says that the briefing has changed exactly when it has. That a tree's other differences count too, and that an unchanged question is called the same, is only tested.
 
 What's proved of each failure's estimates and of the figure rests on the first two checks below.
 

@@ -158,6 +158,37 @@ pub fn FaultTree.empty_gates(self) -> List<Gate> {
 // A gate with nothing under it has no meaning, so such a tree can't be analyzed.
 pub fn FaultTree.is_finished(self) -> Bool { @empty_gates().is_empty() }
 
+// Whether nothing that people see of the two trees differs. That leaves out just the ids, which
+// change when a node is removed and put back.
+pub fn FaultTree.looks_like(self, other: FaultTree) -> Bool {
+  // Trees that look alike have the same failures, and are stopped by the same combinations.
+  claim if result {
+    @failures == other.failures
+      and every failed: Combination { happens(@top, failed) == happens(other.top, failed) }
+  }
+
+  @failures == other.failures and @top.looks_like(other.top)
+}
+
+fn Gate.looks_like(self, other: Gate) -> Bool {
+  claim if result {
+    every failed: Combination { happens(self, failed) == happens(other, failed) }
+  }
+
+  if @heading != other.heading or @inputs.size != other.inputs.size { return false }
+  for at, input in @inputs {
+    is_alike = match (input, other.inputs[at]) {
+      (:gate(one), :gate(another)) => one.looks_like(another)
+      (:leaf(one), :leaf(another)) => one.slot == another.slot
+      else => false
+    }
+
+    if not is_alike { return false }
+  }
+
+  true
+}
+
 pub spec fn FaultTree.lists_each_once(self) -> Bool {
   every i, one in @failures {
     every j, other in @failures { i == j or one.slot != other.slot }

@@ -71,3 +71,23 @@ test "a tree isn't finished while any gate is empty" {
   expect not FaultTree { top: any_of([a, :gate(all_of([]))]) }.is_finished()
   expect FaultTree { top: any_of([a, :gate(all_of([b]))]) }.is_finished()
 }
+
+fn renumbered(gate: Gate) -> Gate {
+  inputs = gate.inputs.map(input => match input {
+    :gate(inner) => Node.gate(renumbered(inner))
+    :leaf(it) => Node.leaf(Leaf { ..it, id: 7 })
+  })
+
+  Gate { ..gate, id: 8, inputs }
+}
+
+test "two trees look alike exactly when nothing but their ids differs" (
+  before: List<Step>,
+  one: Step,
+  other: Step,
+  after: List<Step>,
+) {
+  first = FaultTree { top: built_from(before + [one] + after) }
+  top = built_from(before + [each(one, other)] + after)
+  expect first.looks_like(FaultTree { top: renumbered(top), next_id: 9 }) == (first.top == top)
+}

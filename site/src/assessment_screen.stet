@@ -91,7 +91,7 @@ view AssessmentScreen(id: Text, edit tab: Tab? = none) at "/assessments/{id}" in
         <ResultsTab
           overview={@overview}
           results={found}
-          last_risk={@last_round?.risk}
+          last_round={@last_round}
           on.show={
             @tried_out = value
             @tab = :tree

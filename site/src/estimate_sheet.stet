@@ -6,7 +6,7 @@ import ../../share/chance
 import ../../share/fault_tree { FaultTree }
 import ../../share/figures
 import ../../src/estimates { SheetRow }
-import ../../src/rounds { EarlierFailure, LastRound }
+import ../../src/rounds { LastRound }
 import ./diagram { Letter }
 import ./ruler { Ruler }
 
@@ -20,13 +20,16 @@ pub view EstimateSheet(id: Text, tree: FaultTree, rows: List<SheetRow>, last_rou
       "Nobody else can see your estimates, not even the chair. At closing the panel, the chair and the admins see them, with your name."
     </p>
   </div>
-  for row in rows {
-    earlier = last_round?.failures.first_where(it => it.slot == row.slot)
-    <EstimateCard id={id} tree={tree} row={row} earlier={earlier}/>
+  if last_round?.is_same_briefing == false {
+    <p class="alert warning">
+      <Icon name={icons.triangle_alert}/>
+      <span>"The briefing has changed since last round, so estimate each failure afresh."</span>
+    </p>
   }
+  for row in rows { <EstimateCard id={id} tree={tree} row={row} last_round={last_round}/> }
 }
 
-view EstimateCard(id: Text, tree: FaultTree, row: SheetRow, earlier: EarlierFailure?) {
+view EstimateCard(id: Text, tree: FaultTree, row: SheetRow, last_round: LastRound?) {
   wording = row.failure.wording
   causes = tree.top.gates().filter(gate => gate.own_leaves().any(leaf => leaf.slot == row.slot))
 
@@ -35,13 +38,15 @@ view EstimateCard(id: Text, tree: FaultTree, row: SheetRow, earlier: EarlierFail
       <h2><Letter slot={row.slot}/> {wording.name}</h2>
       if not wording.note.is_blank() { <p class="prose">{wording.note}</p> }
       <small class="muted">"Under: {causes.map(gate => gate.heading.name).join(" · ")}"</small>
-      if earlier is some(last) { <Reminder id={id} row={row} earlier={last}/> }
+      if last_round is some(last) { <Reminder id={id} row={row} last_round={last}/> }
     </div>
     <EstimateForm id={id} row={row}/>
   </article>
 }
 
-view Reminder(id: Text, row: SheetRow, earlier: EarlierFailure) {
+view Reminder(id: Text, row: SheetRow, last_round: LastRound) {
+  earlier = last_round.failures.first_where(it => it.slot == row.slot) else return
+
   <p class="last-round">
     if earlier.median is some(median) {
       "Last round the median was {figures.one_in(chance.probability(median))}."
@@ -49,8 +54,9 @@ view Reminder(id: Text, row: SheetRow, earlier: EarlierFailure) {
       "Last round this got too few estimates."
     }
     if earlier.own is some(own) { " You said {own.chance}." }
+    if not last_round.is_same_briefing { " The briefing has changed since then." }
   </p>
-  if earlier.own is not none and row.estimate is none {
+  if last_round.is_same_briefing and earlier.own is not none and row.estimate is none {
     <div>
       <button
         class="small"

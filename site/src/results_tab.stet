@@ -4,13 +4,14 @@ import ../../share/fault_tree { Combination, FaultTree }
 import ../../share/figures
 import ../../src/assessments { Overview }
 import ../../src/results { Results }
+import ../../src/rounds { LastRound }
 import ./combination_table { CombinationTable }
 import ./disagreements { Disagreements }
 import ./verdict { Blocked, Verdict }
 
-pub view ResultsTab(overview: Overview, results: Results, last_risk: F64?, on.show: Combination) {
+pub view ResultsTab(overview: Overview, results: Results, last_round: LastRound?, on.show: Combination) {
   if results.figures is some(answer) {
-    <Verdict overview={overview} answer={answer} last_risk={last_risk}/>
+    <Verdict overview={overview} answer={answer} last_round={last_round}/>
     <Disagreements overview={overview} answer={answer} failures={results.failures}/>
   } else {
     <Blocked overview={overview} results={results}/>

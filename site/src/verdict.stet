@@ -4,8 +4,9 @@ import ../../share/chance
 import ../../share/figures
 import ../../src/assessments { Overview }
 import ../../src/results { Figures, Results }
+import ../../src/rounds { LastRound }
 
-pub view Verdict(overview: Overview, answer: Figures, last_risk: F64?) {
+pub view Verdict(overview: Overview, answer: Figures, last_round: LastRound?) {
   own_risks = answer.own_figures.filter_map(it => it.risk)
 
   <div class="verdict">
@@ -31,8 +32,11 @@ pub view Verdict(overview: Overview, answer: Figures, last_risk: F64?) {
           </dd>
         </div>
       }
-      if last_risk is some(earlier) {
-        <div><dt>"Last round"</dt><dd>{figures.one_in(earlier)}</dd></div>
+      if last_round is some(last) and last.risk is some(earlier) {
+        <div>
+          <dt>if last.is_same_question { "Last round" } else { "Last round, on a different question" }</dt>
+          <dd>{figures.one_in(earlier)}</dd>
+        </div>
       }
       if own_risks.min_by(it => it.ordered_bits()) is some(lowest)
           and own_risks.max_by(it => it.ordered_bits()) is some(highest) {
