@@ -6,6 +6,7 @@ import ./account { joined, signed_in }
 import ./main { play }
 import ./panels
 import ./people { invited }
+import ./rounds { after_the_surge }
 import ./stages { drafted, opened }
 
 with scenarios
@@ -137,6 +138,32 @@ test "an engineer gives an estimate, changes it and withdraws it" with test_tabs
 
     tab.click("Withdraw Main pump")
     expect tab.value("Chance of Main pump") == "" and counts(team.chair, team.id) == [0, 0, 0]
+  })
+}
+
+test "Withdraw asks first, and declining keeps what's saved and what's typed" with test_tabs {
+  play(() => {
+    team = after_the_surge()
+    team.chair.send(Server.stages.open(team.seen()))
+    tab = team.ann.open_tab(team.address())
+    tab.type("Chance of Pump", "1 in 100")
+    tab.type("Reasoning for Pump", "Seals are worn")
+    tab.click("Save Pump")
+    tab.type("Reasoning for Pump", "Seals are worn badly")
+
+    tab.click("Withdraw Pump")
+    expect tab.is_visible("Withdraw your estimate of “Pump”?")
+    expect tab.is_visible("Your chance and your reasoning will be erased.")
+    if each(true, false) { tab.click("Cancel") } else { tab.press("escape") }
+    expect tab.value("Reasoning for Pump") == "Seals are worn badly"
+    expect team.ann.send(Server.estimates.mine(team.id))[0].estimate
+      == Estimate { chance: "1 in 100", reasoning: "Seals are worn" }
+    expect counts(team.chair, team.id) == [1, 0]
+
+    tab.click("Withdraw Pump")
+    tab.click("Withdraw it")
+    expect tab.value("Chance of Pump") == "" and tab.value("Reasoning for Pump") == ""
+    expect counts(team.chair, team.id) == [0, 0]
   })
 }
 
