@@ -26,7 +26,9 @@ pub view EstimateSheet(id: Text, tree: FaultTree, rows: List<SheetRow>, last_rou
       <span>"The briefing has changed since last round, so estimate each failure afresh."</span>
     </p>
   }
-  for row in rows { <EstimateCard id={id} tree={tree} row={row} last_round={last_round}/> }
+  for row in rows {
+    <EstimateCard id={id} tree={tree} row={row} last_round={last_round}/>
+  }
 }
 
 view EstimateCard(id: Text, tree: FaultTree, row: SheetRow, last_round: LastRound?) {

@@ -9,7 +9,12 @@ import ./combination_table { CombinationTable }
 import ./disagreements { Disagreements }
 import ./verdict { Blocked, Verdict }
 
-pub view ResultsTab(overview: Overview, results: Results, last_round: LastRound?, on.show: Combination) {
+pub view ResultsTab(
+  overview: Overview,
+  results: Results,
+  last_round: LastRound?,
+  on.show: Combination,
+) {
   if results.figures is some(answer) {
     <Verdict overview={overview} answer={answer} last_round={last_round}/>
     <Disagreements overview={overview} answer={answer} failures={results.failures}/>

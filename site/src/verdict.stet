@@ -34,7 +34,9 @@ pub view Verdict(overview: Overview, answer: Figures, last_round: LastRound?) {
       }
       if last_round is some(last) and last.risk is some(earlier) {
         <div>
-          <dt>if last.is_same_question { "Last round" } else { "Last round, on a different question" }</dt>
+          <dt>
+            if last.is_same_question { "Last round" } else { "Last round, on a different question" }
+          </dt>
           <dd>{figures.one_in(earlier)}</dd>
         </div>
       }
