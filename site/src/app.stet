@@ -2,6 +2,10 @@
 // import that file here.
 import calls { CallError }
 import site
+import widgets/dialog
+import ../../src/assessments
+import ../../src/estimates
+import ../../src/trees
 import ./layout { Layout }
 import ./account_screen
 import ./assessment_screen
@@ -10,6 +14,11 @@ import ./home_screen
 import ./people_screen
 import ./reset_screens
 import ./welcome { Welcome }
+
+// Nothing that someone wrote is erased from the page until the person has been asked, and said yes.
+claim before Server.estimates.withdraw(_, _, _) { dialog.confirm returned true }
+claim before Server.trees.remove(_, _) { dialog.confirm returned true }
+claim before Server.assessments.delete(_) { dialog.confirm returned true }
 
 // The page's settings, which an ordinary app leaves as they are.
 const config = site.Config {}
