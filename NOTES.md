@@ -44,6 +44,7 @@ The answer:
 - A chair's unsaved change to a draft's tree or details stays on their device, for their account, until they save or discard it. Opening on that device asks about it first, and uses only what's saved.
 - A chair is trusted with their own panel. While it's open, they can add anyone to it, and can remove someone who has no estimates if enough are left who can give them. Someone who has left can be removed as long as the panel stays as large as the number needed.
 - While it's open, the chair and the panel see how many estimates each failure has, and how many each engineer has given.
+- Withdraw asks first, naming the failure and saying that the chance and the reasoning will be erased. Declining changes nothing, and keeps any unsaved typing.
 - An engineer may skip a failure. The median is of those who didn't, and that of an even number is the plain average of the middle two.
 - The chair may close while a failure has too few estimates, after a warning. The estimates are then revealed, and the way to a final figure is another round.
 - After closing, the panel, the chair and every admin see who gave each estimate, and why. Engineers are told so before they estimate.

@@ -18,7 +18,7 @@ Anyone can join as an engineer, but sees nothing until a chair puts them on a pa
     stet accept                      # records the stored types, after they change
 
 ## What's proved
-The proofs are of the server's functions, for calls that return. They trust Stet's store, and its sign-in to say who is calling. None reaches the page.
+The proofs are for calls that return. They trust Stet's store, and its sign-in to say who is calling. All are of the server's functions, except the one that names the page.
 
 Who sees what:
 - **An assessment is given to just those who may see it:** an admin, its chair while they still have that role, and its panel once it has opened. That's proved of the list, of the results, and of the functions that fetch one for a query. That every other call keeps to it is only tested.
@@ -30,6 +30,7 @@ What can change:
 - **No call can** start or change an assessment but its chair's or an admin's, move it back a stage, or delete any but a draft. Once it's open, only its panel can change, until it closes, and after that nothing can. A later round follows a closed one, and has the next number.
 - **Only an admin's call can** disable or enable an account, or delete an invitation. That an admin's then works is only tested.
 - **An engineer on an open panel passes the check on who may estimate,** and a save that succeeds stores what it replies with. Keeping last round's estimate stores their own, of a failure that's worded the same, under the same briefing. That valid calls then go through is only tested.
+- **The page withdraws an estimate, removes a node or deletes a draft only after a yes** to a question. What the question says, and that a no keeps what's typed, is only tested.
 
 The answer:
 - **A tree is worked out as its conditions say,** with every appearance of a failure as one event.
@@ -58,7 +59,7 @@ That only a chair or an admin names someone else, and only an admin changes or r
 - That strangers and other teams can't see an assessment, through any call, and that a disabled engineer's estimates still count.
 - Editing a tree, whether one is finished, and whether two failures' names read the same.
 - That enough of a panel can still sign in, when it opens and when someone is taken off it. The proofs and the check above count only its size.
-- The page. Its tests read back the figures, lists and drawings, and go through unsaved changes, stale screens, lost replies, races and restarts.
+- The rest of the page. Its tests read back the figures, lists and drawings, and go through unsaved changes, stale screens, lost replies, races and restarts.
 
 The app takes the chair's word that the failures are independent. A cause that several share has to be entered as a failure of its own, as the flooded machine room is in the example. Nor can it tell that two differently worded failures are the same one.
 

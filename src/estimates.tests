@@ -137,6 +137,7 @@ test "an engineer gives an estimate, changes it and withdraws it" with test_tabs
     expect sheet(team.ann, team.id) == ["-", "1 in 1,000", "-"]
 
     tab.click("Withdraw Main pump")
+    tab.click("Withdraw it")
     expect tab.value("Chance of Main pump") == "" and counts(team.chair, team.id) == [0, 0, 0]
   })
 }
@@ -164,6 +165,20 @@ test "Withdraw asks first, and declining keeps what's saved and what's typed" wi
     tab.click("Withdraw it")
     expect tab.value("Chance of Pump") == "" and tab.value("Reasoning for Pump") == ""
     expect counts(team.chair, team.id) == [0, 0]
+  })
+}
+
+test "a yes doesn't erase what was saved elsewhere while Withdraw was asking" with test_tabs {
+  play(() => {
+    team = opened()
+    give(team.ann, team.id, ["1%"])
+    tab = team.ann.open_tab(team.address())
+    tab.click("Withdraw Power")
+    change = Edit.of(some(Estimate { chance: "1%" }), some(Estimate { chance: "2%" }))
+    _ = team.ann.send(Server.estimates.save(team.id, 0, change))
+    wait(each(0s, 15s))
+    tab.click("Withdraw it")
+    expect sheet(team.ann, team.id) == ["2%", "-", "-"]
   })
 }
 

@@ -2,6 +2,7 @@
 import calls
 import editing { Draft }
 import icons { Icon }
+import widgets/dialog
 import ../../share/chance
 import ../../share/fault_tree { FaultTree }
 import ../../share/figures
@@ -116,8 +117,15 @@ view EstimateForm(id: Text, row: SheetRow) {
           class="ghost small end"
           aria-label="Withdraw {name}"
           on.click={
-            await Server.estimates.withdraw(id, row.slot, @decision.seen)
-            form.reset()
+            if await dialog.confirm(
+              "Withdraw your estimate of “{name}”?",
+              detail: "Your chance and your reasoning will be erased.",
+              accept: "Withdraw it",
+              is_destructive: true,
+            ) {
+              await Server.estimates.withdraw(id, row.slot, @decision.seen)
+              form.reset()
+            }
           }
         >
           "Withdraw"
