@@ -29,7 +29,7 @@ What can change:
 - **No call to the server can** give, change or remove an estimate for someone else, or for anything but a failure in an open assessment whose panel the engineer is on. Nor can it take an engineer who has estimated off the panel.
 - **No call can** start or change an assessment but its chair's or an admin's, move it back a stage, or delete any but a draft. Once it's open, only its panel can change, until it closes, and after that nothing can. A later round follows a closed one, and has the next number.
 - **Only an admin's call can** disable or enable an account, or delete an invitation. That an admin's then works is only tested.
-- **An engineer on an open panel passes the check on who may estimate,** and a save that succeeds stores what it replies with. Keeping last round's estimate stores their own, of a failure that's worded the same, under the same briefing. That valid calls then go through is only tested.
+- **An engineer on an open panel passes the check on who may estimate,** and a save that succeeds stores what it replies with. Keeping last round's estimate stores their own, of a failure that's worded the same, under the same briefing. Neither stores a chance that the check on commas refuses. That valid calls then go through is only tested.
 - **The page withdraws an estimate, removes a node or deletes a draft only after a yes** to a question. What the question says, and that a no keeps what's typed, is only tested.
 
 The answer:

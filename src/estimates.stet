@@ -35,6 +35,8 @@ export mutation save(
       and db.estimates.differs_only_at(old db.estimates, (id, tx.user_id, slot))
   }
 
+  claim if succeeds and result is some(saved) { chance.read_typed(saved.chance) is not none }
+
   key = access.key_to_estimate(db, tx, id, slot)
   typed = change.over(access.estimate(db, user, key))
     else fail calls.invalid("Enter a chance first.", field: "chance")

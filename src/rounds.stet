@@ -117,6 +117,7 @@ export mutation keep_estimate(user: User, edit db: State, edit tx: Tx, id: Text,
     access.saved_estimate(db, (id, tx.user_id, slot)) is some(kept)
       and gave_last_time(old db, user, id, slot, kept)
       and is_briefed_as_before(old db, id)
+      and chance.read_typed(kept.chance) is not none
   }
 
   key = access.key_to_estimate(db, tx, id, slot)

@@ -1,9 +1,11 @@
 import calls { Edit, Seen }
 import tasks
 import test_tabs { css }
+import server/backend
+import server/saved_state
 import server/scenarios { TestClient }
 import ../share/details { Details }
-import ../share/fault_tree { Heading, Wording }
+import ../share/fault_tree { Failure, FaultTree, Heading, Wording, a, any_of }
 import ./account { signed_in }
 import ./estimates { first_estimate, give }
 import ./main { play }
@@ -104,6 +106,44 @@ test "keeping the last round's estimate doesn't replace a newer one" {
     expect team.ann.send(Server.rounds.keep_estimate(team.id, 0)) fails e
       and e.message == "You've already estimated that in this round."
   })
+}
+
+// No call can save such a chance now, so this builds the rows that an older release left.
+fn with_old_estimate(written: chance.WrittenChance) -> State {
+  first = Assessment {
+    details: Details { title: "Surge", briefing: "A 3 m surge", quorum: 2 },
+    chair_id: "cas",
+    stage: :closed,
+    since: Moment.epoch(),
+    tree: FaultTree {
+      top: any_of([a]),
+      failures: [Failure { slot: 0, wording: Wording { name: "Pump" } }],
+    },
+    panel: ["ann", "bo"],
+  }
+
+  var db = State {}
+  db.assessments.insert("first", first)
+  db.assessments.insert("second", Assessment { ..first, stage: :open, round: 2, previous: "first" })
+  db.estimates.insert(("first", "ann", 0), Private("ann", Submission {
+    estimate: Estimate { chance: written },
+  }))
+
+  db
+}
+
+test "an old chance with an unclear comma keeps its value, but can't be kept for another round" {
+  ann = backend.fake_user("ann")
+  var db = with_old_estimate("1 in 3333,333"), tx = saved_state.fake_tx("ann", Moment.epoch())
+  found = results.of(ann, db, "first") else panic("it has closed")
+  expect found.failures[0].opinions.map(it => it.chance) == [chance.of("1 in 3,333,333")]
+  expect keep_estimate(ann, edit db, edit tx, "second", 0) fails calls.CallError(e)
+    and e.message.contains("“1 in 3333,333” could be misread")
+  expect db.estimate_count("second", "ann") == 0
+
+  db = with_old_estimate("1 in 3,333,333")
+  keep_estimate(ann, edit db, edit tx, "second", 0)
+  expect db.estimate_count("second", "ann") == 1
 }
 
 test "a second round starts empty, and is compared with the first" with test_tabs {
