@@ -222,6 +222,8 @@ test "an estimate for one storm can't be kept for another" with test_tabs {
     expect not tab.screen().contains("Keep my estimate")
     expect tab.texts(css(".last-round"))[0]
       == "Last round the median was 1 in 100. You said 1 in 100. The briefing has changed since then."
+    expect tab.texts(css(".alert.warning"))
+      == ["The briefing has changed since last round, so estimate each failure afresh."]
     expect team.ann.send(Server.rounds.keep_estimate(team.id, 0)) fails e and e.kind is :forbidden
     expect team.ann.send(Server.estimates.mine(team.id)).all(row => row.estimate is none)
 

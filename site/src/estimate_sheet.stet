@@ -22,10 +22,10 @@ pub view EstimateSheet(id: Text, tree: FaultTree, rows: List<SheetRow>, last_rou
     </p>
   </div>
   if last_round?.is_same_briefing == false {
-    <p class="alert warning">
+    <div class="alert warning">
       <Icon name={icons.triangle_alert}/>
-      <span>"The briefing has changed since last round, so estimate each failure afresh."</span>
-    </p>
+      <p>"The briefing has changed since last round, so estimate each failure afresh."</p>
+    </div>
   }
   for row in rows {
     <EstimateCard id={id} tree={tree} row={row} last_round={last_round}/>
