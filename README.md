@@ -18,7 +18,7 @@ Anyone can join as an engineer, but sees nothing until a chair puts them on a pa
     stet accept                      # records the stored types, after they change
 
 ## What's proved
-The proofs are for calls that return. They trust Stet's store, and its sign-in to say who is calling. All are of the server's functions, except the one that names the page.
+The proofs are for calls that return. They trust Stet's store, and its sign-in to say who is calling. All are of the server's functions, except the one that names the page, which also trusts Stet's experimental model of pages.
 
 Who sees what:
 - **An assessment is given to just those who may see it:** an admin, its chair while they still have that role, and its panel once it has opened. That's proved of the list, of the results, and of the functions that fetch one for a query. That every other call keeps to it is only tested.
