@@ -4,9 +4,11 @@ import server/members
 import server/private_rows { Private }
 import server/saved_state
 import server/store
+import ../share/chance
 import ../share/details { Details }
 import ../share/estimate { Estimate }
 import ../share/fault_tree { FaultTree }
+import ../share/measure { Measure, max_measures }
 import ./roles { Role }
 
 // A form shows the message that follows each `where`.
@@ -58,6 +60,12 @@ pub data Submission { estimate: Estimate }
 // estimate of each failure.
 pub type EstimateKey = (Text, Text, Int)
 
+pub data SavedMeasure { id: Text, measure: Measure }
+  where measure.effects.all(effect => chance.read(effect.chance) is not none)
+
+// One assessment's measures, in the order that they were added.
+pub data SavedMeasures { items: List<SavedMeasure> = [] } where items.size <= max_measures
+
 pub type State {
   // By user id. Show these to others, and not email addresses.
   pub names: store.Table<Text, UserName> = store.Table(),
@@ -65,6 +73,9 @@ pub type State {
 
   // Each is owned by its engineer, and only `access.estimate` can look inside one.
   pub estimates: store.Table<EstimateKey, Private<Submission>> = store.Table(),
+
+  // By the assessment's id. They're kept beside it, since a closed one never changes.
+  pub measures: store.Table<Text, SavedMeasures> = store.Table(),
 }
 
 pub State is store.Tables
@@ -74,6 +85,16 @@ pub fn State.round_after(self, id: Str) -> Text? { @assessments.find(it => it.pr
 pub fn State.estimate_count(self, id: Str, engineer_id: Str) -> Int {
   @estimates.count_under((id, engineer_id))
 }
+
+// This goes by the estimates' keys alone, so it reads nobody's chance.
+pub fn State.has_final_figure(self, id: Str) -> Bool {
+  saved = @assessments.get(id) else return false
+  saved.stage is :closed and saved.tree.failures.all(failure => {
+    saved.panel.count(it => @estimates.has((id, it, failure.slot))) >= saved.details.quorum
+  })
+}
+
+pub fn State.measures_of(self, id: Str) -> List<SavedMeasure> { @measures.get(id)?.items else [] }
 
 pub const database = saved_state.Database<State>.new()
 
@@ -97,7 +118,7 @@ pub State is saved_state.Stored {
   // nothing is saved. state.tests breaks each one on purpose.
   fn rules(before: State, after: State, edit tx: saved_state.Tx) {
     // A new table won't compile until it's listed here. Give it a rule, or write `name: _`.
-    State { names, assessments, estimates } = after
+    State { names, assessments, estimates, measures } = after
 
     may_name = names.all_changes(before.names, (member_id, was, _) => {
       member_id == tx.user_id
@@ -167,6 +188,18 @@ pub State is saved_state.Stored {
     kept_none_dropped =
       tx.keeps_rule("an engineer who has estimated stays on the panel", none_dropped)
     proved require kept_none_dropped
+
+    are_the_chairs = measures.all_changes(before.measures, (id, _, _) => {
+      assessments.get(id) is some(saved) and saved.is_chaired_by(tx.user_id, tx.role)
+    })
+
+    kept_are_the_chairs =
+      tx.keeps_rule("only its chair or an admin changes an assessment's measures", are_the_chairs)
+    proved require kept_are_the_chairs
+
+    have_figure = measures.all_changes(before.measures, (id, _, _) => after.has_final_figure(id))
+    kept_have_figure = tx.keeps_rule("there are no measures without a final figure", have_figure)
+    proved require kept_have_figure
   }
 
   fn invariants(before: State, after: State, edit checks: saved_state.Checks) {

@@ -1,6 +1,7 @@
 // These tests break each rule in `State.rules` on purpose. The mutations never do, so nothing else
 // would notice if a rule were weakened or removed.
 import ../share/fault_tree { Failure, Wording, a, all_of, any_of }
+import ../share/measure { Effect }
 
 const chair_rank = Role.chair.rank()
 const pump: Failure = Failure { slot: 0, wording: Wording { name: "Pump" } }
@@ -23,13 +24,15 @@ fn estimate_by(owner: Str) -> Private<Submission> {
 
 // Returns whether the rules let `user_id` make this edit, starting from a State that has an
 // assessment at each stage, under that stage's name. Ann has estimated in the last two, and only Cy
-// has a name.
+// has a name. Another closed one, "figured", has Bo's estimate too, and so a final figure.
 fn is_allowed(user_id: Str, role: Int = 0, make_edit: fn(edit State)) -> Bool {
   var before = State {}
   before.names.insert("cy", "Cy")
   for stage in Stage.all { before.assessments.insert(stage.name, sample(stage)) }
   before.estimates.insert(("open", "ann", 0), estimate_by("ann"))
   before.estimates.insert(("closed", "ann", 0), estimate_by("ann"))
+  before.assessments.insert("figured", sample(:closed))
+  for it in ["ann", "bo"] { before.estimates.insert(("figured", it, 0), estimate_by(it)) }
   var after = copy before, tx = saved_state.fake_tx(user_id, Moment.epoch(), role)
   make_edit(edit after)
   saved_state.run_rules(before, after, edit tx)
@@ -141,4 +144,29 @@ test "only an open assessment's panel estimates, and only its failures" {
 test "an engineer who has estimated stays on the panel" {
   expect may_chair_change(:open, it => { it.panel = ["ann", "cy"] })
   expect not may_chair_change(:open, it => { it.panel = ["bo", "cy"] })
+}
+
+fn may_add_measure(id: Str, user_id: Str, role: Role) -> Bool {
+  spare = Measure { name: "Spare pump", cost: 5, effects: [Effect { slot: 0, chance: "0.1%" }] }
+  row = SavedMeasures { items: [SavedMeasure { id: "spare", measure: spare }] }
+  is_allowed(user_id, role.rank(), db => db.measures.put(id, row))
+}
+
+test "only its chair or an admin changes an assessment's measures" {
+  role = each(Role.all)
+  expect may_add_measure("figured", "cas", role) == (role is not :engineer)
+  expect may_add_measure("figured", "ann", role) == (role is :admin)
+}
+
+test "there are no measures without a final figure" {
+  id = each("draft", "open", "closed", "figured", "gone")
+  expect may_add_measure(id, "cas", :admin) == (id == "figured")
+}
+
+test "enough estimates make a final figure only after closing" {
+  stage = each(Stage.all)
+  var db = State {}
+  db.assessments.insert("storm", sample(stage))
+  for it in ["ann", "bo"] { db.estimates.insert(("storm", it, 0), estimate_by(it)) }
+  expect db.has_final_figure("storm") == (stage is :closed)
 }
