@@ -6,7 +6,7 @@ import server/private_rows
 import ../share/estimate { Estimate }
 import ../share/fault_tree { Slot }
 import ./roles { Role }
-import ./state { Assessment, EstimateKey, State }
+import ./state { Assessment, EstimateKey, SavedMeasure, State }
 
 // Who may see an assessment, as NOTES.md has it. This is for the claims, and is kept apart from
 // `may_see` so that one slip can't change both.
@@ -83,6 +83,27 @@ pub fn draft(db: State, tx: Tx, id: Str) -> Assessment {
   }
 
   saved
+}
+
+// All who can see a final figure can see its measures.
+pub fn measures(db: State, user: User, id: Str) -> List<SavedMeasure> {
+  _ = assessment(db, user, id)
+  measures_if_figured(db, id)
+}
+
+// Returns an assessment's measures, for its chair to change. A measure is judged against the
+// medians, so without a final figure this refuses before any are looked at.
+pub fn measures_to_change(db: State, tx: Tx, id: Str) -> List<SavedMeasure> {
+  _ = chaired(db, tx, id)
+  measures_if_figured(db, id)
+}
+
+fn measures_if_figured(db: State, id: Str) -> List<SavedMeasure> {
+  if not db.has_final_figure(id) {
+    fail calls.forbidden("This assessment has no final figure, so it can't have measures.")
+  }
+
+  db.measures_of(id)
 }
 
 // Returns none if there's no such estimate, or if it's still sealed from this user.

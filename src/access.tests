@@ -9,7 +9,9 @@ import ./account { joined, signed_in }
 import ./assessments
 import ./estimates { first_estimate, give }
 import ./main { play }
+import ./measures { measure_of }
 import ./people { invited }
+import ./planning
 import ./results { close, fully_estimated }
 import ./rounds { second_round }
 import ./stages { Team, opened }
@@ -160,7 +162,7 @@ const only_for_admins = "/_calls/people/* except /_calls/people/list /_calls/peo
 
 const only_for_chairs = """
   /_calls/people/* /_calls/trees/* /_calls/panels/* /_calls/stages/* /_calls/rounds/start_next
- 
+  /_calls/measures/*
   /_calls/assessments/* except /_calls/assessments/list
   /_calls/assessments/overview
   """
@@ -182,13 +184,19 @@ fn set_up_team(name: Str) -> Customer {
 
   // A round only closes once, so the test has the others try that first. It leaves out anyone whom
   // a later call names, so neither the engineer nor the leaver is on this panel.
-  first_id = opened_for(chair, name, [chair_id, invited("partner-{name}").1])
+  (partner, partner_id) = invited("partner-{name}")
+  first_id = opened_for(chair, name, [chair_id, partner_id])
   _ = chair.send(first_estimate(first_id, 0, "3%", "{name}'s last word"))
   chair.send(Server.stages.close(first_id, Seen.of([0])))
   second_id = chair.send(Server.rounds.start_next(first_id))
   chair.send(Server.stages.open(Seen.of(chair.send(Server.assessments.overview(second_id)))))
   chair.send(Server.rounds.keep_estimate(second_id, 0))
   _ = chair.send(Server.rounds.last(second_id))
+
+  figured_id = opened_for(chair, name, [chair_id, partner_id])
+  for person in [copy chair, partner] { give(person, figured_id, ["3%"]) }
+  chair.send(Server.stages.close(figured_id, Seen.of([])))
+  use_measures(chair, figured_id, name)
 
   _ = draft_with_every_edit(chair, name)
 
@@ -220,6 +228,16 @@ fn draft_with_every_edit(chair: TestClient, name: Str) -> Text {
   chair.send(Server.trees.move(id, leaf_id, 0, none))
   chair.send(Server.trees.remove(id, Seen.of(tree.top.inputs[1])))
   id
+}
+
+fn use_measures(chair: TestClient, id: Str, name: Str) {
+  grease = measure_of("{name}'s grease", 5, [(0, "1%")])
+  removed_id = chair.send(Server.measures.add(id, grease))
+  chair.send(Server.measures.remove(id, removed_id, Seen.of(grease)))
+  measure_id = chair.send(Server.measures.add(id, grease))
+  _ = chair.send(Server.measures.update(id, measure_id, Edit.of(grease, grease)))
+  _ = chair.send(Server.measures.add(id, measure_of("{name}'s spare", 9, [(0, "2%")])))
+  _ = chair.send(Server.planning.of(id))
 }
 
 fn opened_for(chair: TestClient, name: Str, engineer_ids: [Text]) -> Text {

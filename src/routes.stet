@@ -5,8 +5,10 @@ import ./account
 import ./account_mail
 import ./assessments
 import ./estimates
+import ./measures
 import ./panels
 import ./people
+import ./planning
 import ./reset
 import ./results
 import ./rounds
@@ -27,8 +29,10 @@ pub fn add(edit router: backend.Router) {
   account.add_routes(edit router)
   assessments.add_routes(edit router)
   estimates.add_routes(edit router)
+  measures.add_routes(edit router)
   panels.add_routes(edit router)
   people.add_routes(edit router)
+  planning.add_routes(edit router)
   reset.add_routes(edit router)
   results.add_routes(edit router)
   rounds.add_routes(edit router)

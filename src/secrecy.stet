@@ -9,6 +9,7 @@ import ./account
 import ./assessments
 import ./called_for { saved_opinion, saved_opinions, saved_opinions_on }
 import ./estimates
+import ./planning
 import ./results
 import ./rounds
 import ./spreadsheet
@@ -156,6 +157,16 @@ pub fn hidden_from_sheet(edit db: State, user: User, id: Text, swap: Swap) -> Ve
   before = outcome(() => spreadsheet.estimates(user, db, id))
   if not swap_sealed(edit db, user, swap) { return proof_only(true) }
   after = outcome(() => spreadsheet.estimates(user, db, id))
+  proof_only(identical(before, after))
+}
+
+pub fn hidden_from_outlook(edit db: State, user: User, id: Text, swap: Swap) -> Verdict
+    fails nothing {
+  claim result
+
+  before = outcome(() => planning.of(user, db, id))
+  if not swap_sealed(edit db, user, swap) { return proof_only(true) }
+  after = outcome(() => planning.of(user, db, id))
   proof_only(identical(before, after))
 }
 

@@ -94,7 +94,7 @@ fn check_name_is_free(tree: FaultTree, slot: Slot, name: Str) {
 
 // A name without what a reader wouldn't notice: its case, its spacing, characters that don't show,
 // and the ligatures and curly apostrophes that come with pasted text.
-fn as_read(name: Str) -> Text {
+pub fn as_read(name: Str) -> Text {
   var shown = ""
   for character in name.chars {
     if not unicode.is_default_ignorable(character) { shown.push_char(character) }

@@ -1,0 +1,283 @@
+import tasks
+import server/scenarios { TestClient, kill, start }
+import ../share/chance { WrittenChance }
+import ../share/details { Details }
+import ../share/fault_tree { Heading, Slot }
+import ../share/measure { Cost, Effect, MeasureName }
+import ./account { signed_in }
+import ./assessments
+import ./estimates { give }
+import ./main { play }
+import ./panels
+import ./people { id_of, invited }
+import ./planning { Outlook }
+import ./results { close, fully_estimated, one_estimate_short }
+import ./rounds
+import ./spreadsheet
+import ./stages { Team, drafted }
+import ./trees { add_named, tree_of }
+
+with scenarios
+
+pub const debris: Slot = 0
+pub const main_pump: Slot = 1
+pub const flood: Slot = 2
+pub const reserve_pump: Slot = 3
+
+pub fn measure_of(name: MeasureName, cost: Cost, effects: [(Slot, Str)]) -> Measure {
+  Measure { name, cost, effects: effects.map(((slot, after)) => Effect { slot, chance: after }) }
+}
+
+pub fn flood_door() -> Measure { measure_of("Flood door", 60, [(flood, "1 in 1,000")]) }
+
+// The usual team, with another draft that has them on its panel and an empty tree.
+pub fn with_empty_draft(target: WrittenChance?, quorum: details.Quorum = 3) -> Team {
+  team = drafted()
+  id = team.chair.send(Server.assessments.start(Details { title: "Machine room", target, quorum }))
+  for engineer_id in team.engineer_ids { team.chair.send(Server.panels.add(id, engineer_id)) }
+  Team { ..team, id }
+}
+
+// Debris stops the barrier, and so does losing both pumps, as a flood would. The medians are 1 in
+// 2,000, 20, 400 and 25, so it closes at 1 in 200, and misses its target of 1 in 300.
+pub fn missed_target() -> Team {
+  team = with_empty_draft("1 in 300")
+  (chair, id) = (team.chair, team.id)
+  _ = add_named(chair, id, 0, "Debris")
+  both = chair.send(Server.trees.add_gate(id, 0, Heading { name: "Drives", condition: :all_of }))
+  main_drive = chair.send(Server.trees.add_gate(id, both, Heading { name: "Main drive" }))
+  for name in ["Main pump", "Flood"] { _ = add_named(chair, id, main_drive, name) }
+  reserve = chair.send(Server.trees.add_gate(id, both, Heading { name: "Reserve drive" }))
+  _ = add_named(chair, id, reserve, "Reserve pump")
+  _ = chair.send(
+    Server.trees.repeat_failure(id, reserve, Seen.of(tree_of(chair, id).failures[flood]))
+  )
+  chair.send(Server.stages.open(team.seen()))
+  give(team.ann, id, ["1 in 2,000", "1 in 20", "1 in 10,000", "1 in 50"])
+  give(team.bo, id, ["1 in 5,000", "1 in 10", "1 in 400", "1 in 25"])
+  give(team.cy, id, ["1 in 250", "1 in 50", "1 in 100", "1 in 20"])
+  close(team)
+  team
+}
+
+pub fn add_measure(team: Team, typed: Measure) -> Text {
+  team.chair.send(Server.measures.add(team.id, typed))
+}
+
+// Returns their ids.
+pub fn add_four(team: Team) -> List<Text> {
+  [
+    flood_door(),
+    measure_of("Raise the room", 100, [(flood, "1 in 5,000")]),
+    measure_of("Overhaul pumps", 50, [(main_pump, "1 in 25"), (reserve_pump, "1 in 40")]),
+    measure_of("Debris boom", 45, [(debris, "1 in 20,000")]),
+  ].map(it => add_measure(team, it))
+}
+
+pub fn outlook_of(team: Team) -> Outlook { team.ann.send(Server.planning.of(team.id)) }
+
+pub fn saved_measures(team: Team) -> List<Measure> {
+  outlook_of(team).measures.map(it => it.measure)
+}
+
+test "measures stay in the order added, through an edit, a removal and a restart" {
+  play(() => {
+    team = missed_target()
+    ids = add_four(team)
+    renamed = measure_of("FLOOD door", 1_000_000_000, [(flood, "0.2499%"), (debris, "1e-9")])
+    _ = team.chair.send(Server.measures.update(team.id, ids[0], Edit.of(flood_door(), renamed)))
+    team.chair.send(Server.measures.remove(team.id, ids[1], Seen.of(saved_measures(team)[1])))
+    kill()
+    start([])
+    expect saved_measures(team).map(it => it.name)
+      == ["FLOOD door", "Overhaul pumps", "Debris boom"]
+    expect saved_measures(team)[0] == renamed
+  })
+}
+
+test "measures change neither the assessment, its results, the list nor the spreadsheet" {
+  play(() => {
+    team = missed_target()
+    before = all_else(team)
+    _ = add_four(team)
+    expect all_else(team) == before
+    kill()
+    start([])
+    expect all_else(team) == before
+    expect figures.one_in(before.1?.figures?.risk else 1.0) == "1 in 200"
+  })
+}
+
+fn all_else(
+  team: Team,
+) -> (assessments.Overview, results.Results?, List<assessments.Summary>, Text) {
+  (
+    team.ann.send(Server.assessments.overview(team.id)),
+    team.ann.send(Server.results.of(team.id)),
+    team.ann.send(Server.assessments.list()),
+    team.ann.send(Server.spreadsheet.estimates(team.id)),
+  )
+}
+
+test "a bad measure is refused with the reason, whether it's new or an edit" {
+  play(() => {
+    team = missed_target()
+    ids = add_four(team)
+    before = saved_measures(team)
+    for (bad, reason) in [
+      (measure_of("Wall", 5, [(flood, "1 in 400")]), "lower than the median, 1 in 400."),
+      (
+        measure_of("Wall", 5, [(debris, "1e-4"), (flood, "1%")]),
+        "lower than the median, 1 in 400.",
+      ),
+      (measure_of("Wall", 5, [(flood, "0")]), "no lower than 1 in a billion"),
+      (measure_of("Wall", 5, [(flood, "1 in 5000,000")]), "could be misread"),
+      (measure_of("Wall", 5, []), "at least one failure"),
+      (measure_of("Wall", 5, [(flood, "1e-3"), (flood, "1e-4")]), "each failure only once"),
+      (measure_of("Wall", 5, [(4, "1e-9")]), "isn't in the tree"),
+      (Measure { ..flood_door(), name: "flood  DOOR" }, "already a measure called “Flood door”"),
+      (Measure { ..flood_door(), name: "Flood\u{a0}do\u{ad}or" }, "already a measure"),
+      (Measure { ..flood_door(), name: "\u{ad}" }, "Enter a name"),
+    ] {
+      expect add_measure(team, bad) fails e and e.message.contains(reason)
+      expect team.chair.send(
+        Server.measures.update(team.id, ids[3], Edit.of(before[3], bad))
+      ) fails e and e.message.contains(reason)
+    }
+
+    expect saved_measures(team) == before
+  })
+}
+
+test "an edit or a removal from a stale screen doesn't undo a newer edit" {
+  play(() => {
+    team = missed_target()
+    door = add_measure(team, flood_door())
+    dearer = Measure { ..flood_door(), cost: 70 }
+    _ = signed_in("admin")
+      .send(Server.measures.update(team.id, door, Edit.of(flood_door(), dearer)))
+    stale =
+      Server.measures.update(team.id, door, Edit.of(flood_door(), Measure { ..dearer, cost: 50 }))
+    expect team.chair.send(stale) fails e and e.code == "changed_elsewhere"
+    expect team.chair.send(Server.measures.remove(team.id, door, Seen.of(flood_door()))) fails e
+      and e.code == "changed_elsewhere"
+    expect saved_measures(team) == [dearer]
+
+    team.chair.send(Server.measures.remove(team.id, door, Seen.of(dearer)))
+    expect team.chair.send(stale) fails e and e.message == "That measure has been removed."
+    expect saved_measures(team).is_empty()
+  })
+}
+
+test "of calls that race for a name, an edit or the twelfth place, just one is saved" {
+  play(() => {
+    team = missed_target()
+    (door, admin) = (add_measure(team, flood_door()), signed_in("admin"))
+    for n in 2..=10 {
+      _ = add_measure(team, Measure { ..flood_door(), name: "Door {n}" })
+    }
+
+    simulate(only: [], () => {
+      for contest in ["name", "edit", "place"] {
+        statuses = tasks.map_index(3, i => {
+          caller = if i == 0 { admin } else { team.chair }
+          typed = Measure {
+            ..flood_door(),
+            name: if contest == "name" { "Wall" } else { "{contest} {i}" },
+          }
+
+          if contest == "edit" {
+            caller.post_call(Server.measures.update(team.id, door, Edit.of(flood_door(), typed)))
+              .status()
+          } else {
+            caller.post_call(Server.measures.add(team.id, typed)).status()
+          }
+        })
+
+        expect statuses.count(it => it == 200) == 1 and statuses.all(it => it < 500)
+      }
+
+      expect saved_measures(team).size == 12
+      expect add_measure(team, flood_door()) fails e
+        and e.message == "An assessment can have at most 12 measures."
+    })
+  })
+}
+
+// Tries to add a measure, and to edit and then remove the flood door.
+fn statuses_for(person: TestClient, id: Str, door: Str) -> List<Int> {
+  [
+    person.post_call(Server.measures.add(id, Measure { ..flood_door(), name: "Wall" })).status(),
+    person.post_call(Server.measures.update(id, door, Edit.of(flood_door(), flood_door())))
+      .status(),
+    person.post_call(Server.measures.remove(id, door, Seen.of(flood_door()))).status(),
+  ]
+}
+
+test "the panel sees the measures, and only their chair or an admin changes them" {
+  play(() => {
+    (team, admin, (other, _)) = (missed_target(), signed_in("admin"), invited("other", :chair))
+    door = add_measure(team, flood_door())
+    expect statuses_for(team.ann, team.id, door) == [403, 403, 403]
+
+    admin.send(Server.people.set_role(id_of(admin, "chair"), :engineer))
+    for stranger in [other, copy team.chair] {
+      expect statuses_for(stranger, team.id, door) == [404, 404, 404]
+      expect stranger.send(Server.planning.of(team.id)) fails e and e.kind is :not_found
+    }
+
+    expect saved_measures(team) == [flood_door()]
+    expect admin.send(Server.planning.of(team.id)) == outlook_of(team)
+    expect statuses_for(admin, team.id, door) == [200, 200, 200]
+    expect saved_measures(team).map(it => it.name) == ["Wall"]
+  })
+}
+
+test "a next round starts with no measures, and the earlier one's can still be changed" {
+  play(() => {
+    first = missed_target()
+    _ = add_four(first)
+    second = Team { ..first, id: first.chair.send(Server.rounds.start_next(first.id)) }
+    _ = add_measure(first, Measure { ..flood_door(), name: "Wall" })
+    second.chair.send(Server.stages.open(second.seen()))
+    for engineer in [copy first.ann, copy first.bo, copy first.cy] {
+      give(engineer, second.id, ["1%", "1%", "1%", "1%"])
+    }
+
+    close(second)
+    expect saved_measures(first).size == 5 and saved_measures(second).is_empty()
+    expect figures.one_in(first.ann.send(Server.rounds.last(second.id))?.risk else 1.0)
+      == "1 in 200"
+  })
+}
+
+// An open one has every estimate, and a closed one is one short.
+pub fn without_figure(stage: state.Stage) -> Team {
+  match stage {
+    :draft => drafted()
+    :open => fully_estimated()
+    :closed => {
+      team = one_estimate_short()
+      close(team)
+      team
+    }
+  }
+}
+
+test "without a final figure, a measure is refused in the same words whatever its chances" {
+  play(() => {
+    team = without_figure(each(state.Stage.all))
+    refusal = "This assessment has no final figure, so it can't have measures."
+    for person in [copy team.chair, signed_in("admin")] {
+      // The first failure's estimates have a median of 10%.
+      for after in ["1e-9", "9%", "10%", "100%", "0", "1 in 5000,000"] {
+        typed = measure_of("Cable", 5, [(0, after)])
+        expect person.send(Server.measures.add(team.id, typed)) fails e and e.message == refusal
+        expect person.send(Server.measures.update(team.id, "", Edit.of(typed, typed))) fails e
+          and e.message == refusal
+      }
+
+      expect person.send(Server.planning.of(team.id)) fails e and e.message == refusal
+    }
+  })
+}
