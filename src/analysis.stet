@@ -146,6 +146,19 @@ fn swing(tree: FaultTree, medians: Probabilities, slot: Slot, estimates: Spread)
   Swing { slot, low: risk.of(tree.top, at_lowest), high: risk.of(tree.top, at_highest) }
 }
 
+// For each failure, the swing from its never happening to its median. They're ranked as
+// disagreements are.
+pub fn savings(tree: FaultTree, medians: Probabilities) -> List<Swing> {
+  proved require risk.are_probabilities(medians)
+
+  whole = risk.of(tree.top, medians)
+  ranked(tree.failures.map(failure => {
+    var without = medians
+    without[failure.slot] = 0.0
+    Swing { slot: failure.slot, low: risk.of(tree.top, without), high: whole }
+  }))
+}
+
 // Those that are equal stay in the order of their letters. A sort would leave that to the rounding.
 fn ranked(swings: [Swing]) -> List<Swing> {
   proved require every it in swings { it.is_in_range() }

@@ -4,7 +4,7 @@ import ../share/fault_tree {
 }
 import ./risk { by_listing_outcomes, is_close }
 
-fn tree_of(top: Gate) -> FaultTree {
+pub fn tree_of(top: Gate) -> FaultTree {
   slots = Set.of(top.leaves().map(it => it.slot)).keys().sorted()
   failures = slots.map(slot => Failure { slot, wording: Wording { name: "A failure" } })
   FaultTree { top, failures }

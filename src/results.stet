@@ -178,7 +178,7 @@ fn opinions_on(db: State, user: User, id: Str, saved: Assessment, slot: Slot) ->
   found
 }
 
-fn votes(given: [Opinion]) -> List<Vote> {
+pub fn votes(given: [Opinion]) -> List<Vote> {
   given.map(it => Vote { slot: it.slot, chance: it.chance })
 }
 
