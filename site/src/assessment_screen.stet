@@ -10,6 +10,7 @@ import ./details_forms { DetailsEditor }
 import ./estimate_sheet { EstimateSheet }
 import ./heading { Heading }
 import ./layout { Shell }
+import ./measures_tab { MeasuresTab }
 import ./opinions { AllEstimates }
 import ./panel { Panel }
 import ./results_tab { ResultsTab }
@@ -22,17 +23,19 @@ table Tab  | label: Str {
   estimate | "My estimates"
   progress | "Progress"
   results  | "Results"
+  measures | "Measures"
   opinions | "All estimates"
   tree     | "Explore the tree"
 }
 
 // The first is the one that the screen starts at.
-fn tabs_for(overview: Overview) -> List<Tab> {
+fn tabs_for(overview: Overview, has_figure: Bool) -> List<Tab> {
   match overview.stage {
     :draft if overview.tree.is_finished() => [:draw, :setup, :tree]
     :draft => [:draw, :setup]
     :open if overview.is_on_panel => [:estimate, :tree, :progress]
     :open => [:progress, :tree]
+    :closed if has_figure => [:results, :measures, :opinions, :tree]
     :closed => [:results, :opinions, :tree]
   }
 }
@@ -44,7 +47,7 @@ view AssessmentScreen(id: Text, edit tab: Tab? = none) at "/assessments/{id}" in
   live found = await Server.results.of(id)
   live last_round = await Server.rounds.last(id)
   var tried_out = Combination {}
-  live offered = tabs_for(@overview)
+  live offered = tabs_for(@overview, @found?.figures is not none)
   live shown = @offered.first_where(it => it == @tab) else @offered[0]
 
   // What's tried out goes by letter, and a draft's letters can come to mean other failures.
@@ -98,6 +101,7 @@ view AssessmentScreen(id: Text, edit tab: Tab? = none) at "/assessments/{id}" in
           }
         />
       }
+      :measures => <MeasuresTab overview={@overview}/>
       :opinions => if @found is some(found) { <AllEstimates overview={@overview} results={found}/> }
       :tree => <TreeExplorer
         tree={@overview.tree}
