@@ -80,3 +80,30 @@ fn weigh(probability: F64, if_it_holds: F64, if_it_fails: F64) -> F64 {
   if if_it_holds == if_it_fails { return if_it_holds }
   min((1.0 - probability) * if_it_holds + probability * if_it_fails, 1.0)
 }
+
+// Gives just what `of` would for each case. With thousands of cases, walking the tree is nearly all
+// of the work, so this does that once for each combination, and then looks the answers up.
+pub fn of_each(gate: Gate, cases: [Probabilities]) -> List<F64> {
+  proved require every it in cases { are_probabilities(it) }
+  claim result.size == cases.size and every at, it in cases { identical(result[at], of(gate, it)) }
+
+  stops = List.filled_by(1 << max_failures, bits => gate.occurs(Combination { bits: u16(bits) }))
+  cases.map(it => looked_up(stops, it, Combination {}, 0))
+}
+
+// This is `given`, with the tree's answers in `stops`, by each combination's bits.
+fn looked_up(stops: [Bool], probabilities: Probabilities, failed: Combination, next: Int) -> F64 {
+  decreases max(0, max_failures - next)
+
+  if stops[failed.bits] { return 1.0 }
+  slot = Slot.of(next) else return 0.0
+
+  // allow(deep-input): It goes one level deeper for each of the ten slots.
+  if_it_holds = looked_up(stops, probabilities, failed, slot + 1)
+  if probabilities[slot] == 0.0 { return if_it_holds }
+  weigh(
+    probabilities[slot],
+    if_it_holds,
+    looked_up(stops, probabilities, failed.plus(slot), slot + 1),
+  )
+}

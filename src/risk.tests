@@ -64,3 +64,11 @@ test "the risk is never 0, and a likelier failure never lowers it" (
   expect before > 0.0
   expect before <= after or is_close(after, before)
 }
+
+test "many risks at once are the same as one at a time" (
+  steps: List<Step>,
+  chances: [Chance; max_failures],
+) {
+  (top, cases) = (built_from(steps), [probabilities_of(chances), simple])
+  expect of_each(top, cases) == cases.map(it => of(top, it))
+}
