@@ -238,6 +238,7 @@ fn use_measures(chair: TestClient, id: Str, name: Str) {
   _ = chair.send(Server.measures.update(id, measure_id, Edit.of(grease, grease)))
   _ = chair.send(Server.measures.add(id, measure_of("{name}'s spare", 9, [(0, "2%")])))
   _ = chair.send(Server.planning.of(id))
+  _ = chair.send(Server.planning.try_out(id, [measure_id]))
 }
 
 fn opened_for(chair: TestClient, name: Str, engineer_ids: [Text]) -> Text {

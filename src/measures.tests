@@ -224,6 +224,8 @@ test "the panel sees the measures, and only their chair or an admin changes them
     for stranger in [other, copy team.chair] {
       expect statuses_for(stranger, team.id, door) == [404, 404, 404]
       expect stranger.send(Server.planning.of(team.id)) fails e and e.kind is :not_found
+      expect stranger.send(Server.planning.try_out(team.id, [door])) fails e
+        and e.kind is :not_found
     }
 
     expect saved_measures(team) == [flood_door()]
@@ -278,6 +280,7 @@ test "without a final figure, a measure is refused in the same words whatever it
       }
 
       expect person.send(Server.planning.of(team.id)) fails e and e.message == refusal
+      expect person.send(Server.planning.try_out(team.id, [])) fails e and e.message == refusal
     }
   })
 }

@@ -1,12 +1,17 @@
 import calls { Edit }
 import test_tabs { BrowserTab, css }
-import server/scenarios { TestClient }
+import server/scenarios { TestClient, kill, start }
 import ../share/chance { WrittenChance }
 import ../share/fault_tree { Heading }
 import ./account { signed_in }
-import ./estimates { give }
+import ./estimates { first_estimate, give }
 import ./main { play }
-import ./measures { missed_target, with_empty_draft, without_figure }
+import ./measures {
+  add_four, add_measure, flood, measure_of, missed_target, outlook_of, saved_measures,
+  with_empty_draft, without_figure,
+}
+import ./panels
+import ./people { invited }
 import ./results { close }
 import ./stages { Team }
 import ./trees { add_named, tree_of }
@@ -72,5 +77,83 @@ test "without a final figure there's no Measures tab, even by its address" {
       expect tab.is_visible("Explore the tree")
       expect not tab.is_visible("Measures") and not tab.is_visible("Where to look")
     }
+  })
+}
+
+// The names of the plan's measures, and then its figures.
+pub fn plan_on(tab: BrowserTab) -> List<Text> { tab.texts(css(".plan :is(li, dd)")) }
+
+test "the cheapest plan is shown with the own answers, and is the same after a restart" {
+  play(() => {
+    team = missed_target()
+    tab = measures_tab(team.ann, team)
+    expect tab.is_visible(
+      "No set of measures meets the target of 1 in 300, since there are none yet."
+    )
+    expect plan_on(tab).is_empty()
+
+    _ = add_four(team)
+    before = outlook_of(team)
+    kill()
+    start([])
+    expect outlook_of(team) == before
+    tab.reload()
+
+    // Ann's is still 1 in 625, since her own Flood is lower than the measure's.
+    expect plan_on(tab)
+      == ["Raise the room", "100", "1 in 371 Met", "1 in 625 to 1 in 192", "1 of 3"]
+    tab.click("Results")
+    expect tab.texts(css(".figure")) == ["1 in 200"]
+  })
+}
+
+test "a plan gives way to a cheaper one, but not to a later or a riskier one" {
+  play(() => {
+    team = missed_target()
+    boom_id = add_four(team)[3]
+    _ = add_measure(team, measure_of("Seal the room", 100, [(flood, "1 in 5,000")]))
+    tab = measures_tab(team.ann, team)
+    for cost in [40, 39] {
+      expect plan_on(tab)[..3] == ["Raise the room", "100", "1 in 371 Met"]
+      boom = saved_measures(team)[3]
+      _ = team.chair.send(Server.measures.update(team.id, boom_id, Edit.of(boom, Measure {
+        ..boom,
+        cost,
+      })))
+
+      tab.reload()
+    }
+
+    expect plan_on(tab)[..4] == ["Flood door", "Debris boom", "99", "1 in 328 Met"]
+  })
+}
+
+test "a plan may just equal the target, and there's none if that's met or missing" {
+  play(() => {
+    target: WrittenChance? = each("1 in 1,000", "1 in 200", none)
+    team = closed_pump_and_gate(target)
+    _ = add_measure(team, measure_of("New pump", 5, [(0, "1 in 50")]))
+    tab = measures_tab(team.ann, team)
+    if target == "1 in 1,000" {
+      expect plan_on(tab) == ["New pump", "5", "1 in 1,000 Met", "1 in 1,000", "2 of 2"]
+    } else if target == "1 in 200" {
+      expect tab.is_visible("No measure is needed, since the target of 1 in 200 is already met.")
+      expect plan_on(tab).is_empty()
+    } else {
+      expect tab.is_visible("Where to look") and not tab.is_visible("The cheapest plan")
+    }
+  })
+}
+
+test "own answers are left out if nobody estimated everything" {
+  play(() => {
+    team = pump_and_gate("1 in 1,000")
+    (di, di_id) = invited("di")
+    team.chair.send(Server.panels.add(team.id, di_id))
+    for engineer in [copy team.ann, copy team.bo] { give(engineer, team.id, ["1 in 10"]) }
+    for engineer in [copy team.cy, di] { _ = engineer.send(first_estimate(team.id, 1, "1 in 20")) }
+    close(team)
+    _ = add_measure(team, measure_of("New pump", 5, [(0, "1 in 50")]))
+    expect plan_on(measures_tab(team.ann, team)) == ["New pump", "5", "1 in 1,000 Met"]
   })
 }

@@ -170,6 +170,21 @@ pub fn hidden_from_outlook(edit db: State, user: User, id: Text, swap: Swap) -> 
   proof_only(identical(before, after))
 }
 
+pub fn hidden_from_trial(
+  edit db: State,
+  user: User,
+  id: Text,
+  ticked_ids: List<Text>,
+  swap: Swap,
+) -> Verdict fails nothing {
+  claim result
+
+  before = outcome(() => planning.try_out(user, db, id, ticked_ids))
+  if not swap_sealed(edit db, user, swap) { return proof_only(true) }
+  after = outcome(() => planning.try_out(user, db, id, ticked_ids))
+  proof_only(identical(before, after))
+}
+
 proof fn same_opinions(one: State, other: State, id: Str, saved: Assessment) {
   require identical(one.names, other.names)
   require every key: EstimateKey {

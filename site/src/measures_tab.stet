@@ -1,17 +1,52 @@
 // What could be done about a closed assessment's risk.
+import ../../share/chance { Chance }
+import ../../share/figures
 import ../../src/assessments { Overview }
-import ../../src/planning
+import ../../src/planning { Plan, Trial }
 import ./lead_table { LeadTable }
+import ./verdict { TrialFigures }
 
 // This makes its own query, so that the other tabs don't wait for it.
 pub view MeasuresTab(overview: Overview) {
   live outlook = Server.planning.of(overview.id)
+  live target = overview.details.target.map(written => chance.of(written))
 
   if @outlook is some(outlook) {
+    if outlook.plan is some(plan) and @target is some(target) {
+      <PlanCard plan={plan} target={target}/>
+    }
     <LeadTable tree={overview.tree} leads={outlook.leads}/>
   } else if @outlook.failure is some(failure) {
     <p class="alert danger">{failure.message}</p>
   } else {
     <p class="muted">"Working it out…"</p>
   }
+}
+
+view PlanCard(plan: Plan, target: Chance) {
+  goal = "the target of {figures.one_in(chance.probability(target))}"
+
+  <div class="card stack plan">
+    <h2>"The cheapest plan"</h2>
+    match plan {
+      :not_needed => <p>"No measure is needed, since {goal} is already met."</p>
+      :cheapest(trial) => {
+        <p>"This is the cheapest set of measures that meets {goal}:"</p>
+        <PlannedSet trial={trial} target={target}/>
+      }
+      :out_of_reach(trial) => if trial.names.is_empty() {
+        <p>"No set of measures meets {goal}, since there are none yet."</p>
+      } else {
+        <p>"No set of measures meets {goal}. Here are all of them together:"</p>
+        <PlannedSet trial={trial} target={target}/>
+      }
+    }
+  </div>
+}
+
+view PlannedSet(trial: Trial, target: Chance) {
+  <ul>
+    for name in trial.names { <li>{name}</li> }
+  </ul>
+  <TrialFigures trial={trial} target={target}/>
 }

@@ -20,4 +20,15 @@ dl > div { display: grid; gap: 0.1rem }
 dd { display: flex; align-items: center; gap: 0.6rem; margin: 0; font-size: 1.15rem; font-weight: 600 }
 dd .badge { background: var(--background) }
 
+.trial {
+  display: flex;
+  flex-wrap: wrap;
+  gap: 0.75rem 2.5rem;
+  padding: 1rem 1.25rem;
+  border-radius: var(--radius);
+  background: var(--sea);
+  color: white;
+  print-color-adjust: exact;
+}
+
 .blocked .stack { --gap: 0.4rem }

@@ -1,8 +1,9 @@
 // The top of the results: the overall risk, or why there's none.
 import icons { Icon }
-import ../../share/chance
+import ../../share/chance { Chance }
 import ../../share/figures
 import ../../src/assessments { Overview }
+import ../../src/planning { Trial }
 import ../../src/results { Figures, Results }
 import ../../src/rounds { LastRound }
 
@@ -24,11 +25,7 @@ pub view Verdict(overview: Overview, answer: Figures, last_round: LastRound?) {
           <dt>"Target"</dt>
           <dd>
             {figures.one_in(chance.probability(target))}
-            if chance.is_within(answer.risk, target) {
-              <span class="badge success">"Met"</span>
-            } else {
-              <span class="badge danger">"Not met"</span>
-            }
+            <TargetBadge risk={answer.risk} target={target}/>
           </dd>
         </div>
       }
@@ -40,15 +37,51 @@ pub view Verdict(overview: Overview, answer: Figures, last_round: LastRound?) {
           <dd>{figures.one_in(earlier)}</dd>
         </div>
       }
-      if own_risks.min_by(it => it.ordered_bits()) is some(lowest)
-          and own_risks.max_by(it => it.ordered_bits()) is some(highest) {
-        <div>
-          <dt>"Own answers of the {own_risks.size} who estimated everything"</dt>
-          <dd>{figures.range(lowest, highest)}</dd>
-        </div>
-      }
+      <OwnAnswers risks={own_risks}/>
     </dl>
   </div>
+}
+
+// What a set of measures would cost, and what the verdict would be with it.
+pub view TrialFigures(trial: Trial, target: Chance?) {
+  <dl class="trial">
+    <div><dt>"Cost"</dt><dd>{trial.cost.with_commas()}</dd></div>
+    <div>
+      <dt>"Risk"</dt>
+      <dd>
+        {figures.one_in(trial.risk)}
+        if target is some(limit) { <TargetBadge risk={trial.risk} target={limit}/> }
+      </dd>
+    </div>
+    <OwnAnswers risks={trial.own_risks}/>
+    if target is some(limit) and not trial.own_risks.is_empty() {
+      <div>
+        <dt>"Own answers that meet the target"</dt>
+        <dd>
+          "{trial.own_risks.count(it => chance.is_within(it, limit))} of {trial.own_risks.size}"
+        </dd>
+      </div>
+    }
+  </dl>
+}
+
+view TargetBadge(risk: F64, target: Chance) {
+  if chance.is_within(risk, target) {
+    <span class="badge success">"Met"</span>
+  } else {
+    <span class="badge danger">"Not met"</span>
+  }
+}
+
+// An entry for a list of figures, or nothing if nobody estimated everything.
+view OwnAnswers(risks: List<F64>) {
+  if risks.min_by(it => it.ordered_bits()) is some(lowest)
+      and risks.max_by(it => it.ordered_bits()) is some(highest) {
+    <div>
+      <dt>"Own answers of the {risks.size} who estimated everything"</dt>
+      <dd>{figures.range(lowest, highest)}</dd>
+    </div>
+  }
 }
 
 pub view Blocked(overview: Overview, results: Results) {
