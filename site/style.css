@@ -104,6 +104,10 @@ h2:has(> .letter), h3:has(> .letter) { display: flex; align-items: center; gap: 
 .member { display: inline-flex; align-items: center; gap: 0.4rem }
 .last-round { color: var(--primary-text) }
 
+.measure-name, .plan li { font-weight: 600; overflow-wrap: anywhere }
+.effects { display: grid; gap: 0.25rem }
+.ticked [aria-busy=true] { opacity: 0.5 }
+
 .panel li, .coverage li { align-items: center; gap: 0.75rem }
 .coverage .badge { justify-content: center; min-width: 6.25rem }
 .to-do { max-width: none }

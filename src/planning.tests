@@ -1,6 +1,6 @@
-import calls { Edit }
+import calls { Edit, Seen }
 import test_tabs { BrowserTab, css }
-import server/scenarios { TestClient, kill, start }
+import server/scenarios { TestClient, kill, start, wait }
 import ../share/chance { WrittenChance }
 import ../share/fault_tree { Heading }
 import ./account { signed_in }
@@ -155,5 +155,87 @@ test "own answers are left out if nobody estimated everything" {
     close(team)
     _ = add_measure(team, measure_of("New pump", 5, [(0, "1 in 50")]))
     expect plan_on(measures_tab(team.ann, team)) == ["New pump", "5", "1 in 1,000 Met"]
+  })
+}
+
+pub fn ticked_on(tab: BrowserTab) -> List<Text> { tab.texts(css(".ticked dd")) }
+
+test "each measure is listed with the risk that it alone would leave" {
+  play(() => {
+    team = missed_target()
+    tab = measures_tab(team.ann, team)
+    expect tab.is_visible("There are no measures yet.")
+    _ = add_four(team)
+    wait(15s)
+    expect tab.is_visible("Their chances are the chair's assumptions, not the panel's estimates.")
+    expect tab.texts(css(".measures tbody tr")) == [
+      "Flood door C Flood: 1 in 1,000 60 1 in 286",
+      "Raise the room C Flood: 1 in 5,000 100 1 in 371",
+      "Overhaul pumps B Main pump: 1 in 25 D Reserve pump: 1 in 40 50 1 in 250",
+      "Debris boom A Debris: 1 in 20,000 45 1 in 220",
+    ]
+  })
+}
+
+test "anyone can tick a set, which changes nothing for anyone else" {
+  play(() => {
+    team = missed_target()
+    _ = add_four(team)
+    (tab, chair_tab) = (measures_tab(team.ann, team), measures_tab(team.chair, team))
+    (plan, untouched) = (plan_on(tab), ticked_on(tab))
+    expect untouched[..2] == ["0", "1 in 200 Not met"]
+
+    for name in ["Flood door", "Raise the room"] { tab.click("Select {name}") }
+    expect ticked_on(tab)[..2] == ["160", "1 in 371 Met"]
+    for name in ["Raise the room", "Overhaul pumps"] { tab.click("Select {name}") }
+    expect ticked_on(tab) == ["110", "1 in 400 Met", "1 in 715 to 1 in 182", "2 of 3"]
+
+    wait(15s)
+    expect ticked_on(chair_tab) == untouched and not chair_tab.is_checked("Select Flood door")
+    expect plan_on(tab) == plan and plan_on(chair_tab) == plan
+    for name in ["Flood door", "Overhaul pumps"] { tab.click("Select {name}") }
+    expect ticked_on(tab) == untouched
+  })
+}
+
+test "a ticked set follows the chair's edits and removals" {
+  play(() => {
+    team = missed_target()
+    (ids, saved) = (add_four(team), saved_measures(team))
+    tab = measures_tab(team.ann, team)
+    for name in ["Flood door", "Overhaul pumps"] { tab.click("Select {name}") }
+    dearer = Edit.of(saved[2], Measure { ..saved[2], cost: 5_000 })
+    _ = team.chair.send(Server.measures.update(team.id, ids[2], dearer))
+    team.chair.send(Server.measures.remove(team.id, ids[0], Seen.of(saved[0])))
+    wait(15s)
+    expect ticked_on(tab)[..2] == ["5,000", "1 in 250 Not met"]
+    expect tab.is_visible("With 1 measure ticked")
+    expect team.ann.send(Server.planning.try_out(team.id, [ids[2], ids[0], ids[2]])).cost == 5_000
+  })
+}
+
+test "a tick that can't be worked out doesn't keep the last set's figures" {
+  play(() => {
+    team = missed_target()
+    _ = add_four(team)
+    tab = measures_tab(team.ann, team)
+    tab.set_network(:offline)
+    tab.click("Select Flood door")
+    wait(10s)
+    expect ticked_on(tab).is_empty()
+    tab.set_network(:ok)
+    wait(15s)
+    expect ticked_on(tab)[..2] == ["60", "1 in 286 Not met"]
+  })
+}
+
+test "with no target, a ticked set is neither met nor not met" {
+  play(() => {
+    team = closed_pump_and_gate(none)
+    _ = add_measure(team, measure_of("New pump", 5, [(0, "1 in 50")]))
+    tab = measures_tab(team.ann, team)
+    tab.click("Select New pump")
+    expect ticked_on(tab) == ["5", "1 in 1,000", "1 in 1,000"]
+    expect not tab.has_text(css("[role=tabpanel]"), "target")
   })
 }

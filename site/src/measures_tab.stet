@@ -4,6 +4,7 @@ import ../../share/figures
 import ../../src/assessments { Overview }
 import ../../src/planning { Plan, Trial }
 import ./lead_table { LeadTable }
+import ./measure_table { MeasureTable }
 import ./verdict { TrialFigures }
 
 // This makes its own query, so that the other tabs don't wait for it.
@@ -16,6 +17,7 @@ pub view MeasuresTab(overview: Overview) {
       <PlanCard plan={plan} target={target}/>
     }
     <LeadTable tree={overview.tree} leads={outlook.leads}/>
+    <MeasureTable overview={overview} listed={outlook.measures} target={@target}/>
   } else if @outlook.failure is some(failure) {
     <p class="alert danger">{failure.message}</p>
   } else {
