@@ -84,9 +84,7 @@ fn check_name(name: Str, others: [SavedMeasure]) {
 }
 
 fn check_effects(typed: Measure, failures: [FailureResult]) {
-  if typed.effects.is_empty() {
-    fail calls.invalid("Choose at least one failure.", field: "effects")
-  }
+  if typed.effects.is_empty() { fail calls.invalid("Choose at least one failure.") }
 
   for at, effect in typed.effects {
     median = failures.first_where(it => it.slot == effect.slot)?.spread?.median

@@ -1,5 +1,6 @@
 import tasks
-import server/scenarios { TestClient, kill, start }
+import test_tabs { BrowserTab, css }
+import server/scenarios { TestClient, kill, start, wait }
 import ../share/chance { WrittenChance }
 import ../share/details { Details }
 import ../share/fault_tree { Heading, Slot }
@@ -10,7 +11,7 @@ import ./estimates { give }
 import ./main { play }
 import ./panels
 import ./people { id_of, invited }
-import ./planning { Outlook }
+import ./planning { Outlook, measures_tab, plan_on }
 import ./results { close, fully_estimated, one_estimate_short }
 import ./rounds
 import ./spreadsheet
@@ -281,6 +282,150 @@ test "without a final figure, a measure is refused in the same words whatever it
 
       expect person.send(Server.planning.of(team.id)) fails e and e.message == refusal
       expect person.send(Server.planning.try_out(team.id, [])) fails e and e.message == refusal
+    }
+  })
+}
+
+// ## Through the page
+
+const flood_field = "Chance of Flood after the work"
+
+fn begin_flood_door(tab: BrowserTab) {
+  tab.click("Add a measure")
+  tab.type("Name", "Flood door")
+  tab.type("Cost", "60")
+  tab.click("Flood")
+  tab.type(flood_field, "1 in 1,000")
+}
+
+test "the chair adds a measure once though the reply is lost, and then edits it" with test_tabs {
+  play(() => {
+    team = missed_target()
+    tab = measures_tab(team.chair, team)
+    begin_flood_door(tab)
+    expect tab.is_visible("Its median is 1 in 400.")
+    tab.set_network(:lost_reply(1))
+    tab.click("Add measure")
+    wait(10s)
+    expect saved_measures(team) == [flood_door()] and tab.count(css("dialog")) == 0
+
+    tab.click("Edit Flood door")
+    for name in ["Reserve pump", "Debris"] { tab.click(name) }
+    tab.type("Chance of Reserve pump after the work", "1%")
+    tab.click("Flood")
+    tab.type("Chance of Debris after the work", "1e-4")
+    tab.type("Cost", "1,000,000,000")
+    tab.click("Save changes")
+    expect saved_measures(team)
+      == [measure_of("Flood door", 1_000_000_000, [(reserve_pump, "1%"), (debris, "1e-4")])]
+  })
+}
+
+test "a refused measure keeps its typing, and says why" with test_tabs {
+  play(() => {
+    team = missed_target()
+    _ = add_measure(team, flood_door())
+    tab = measures_tab(team.chair, team)
+    begin_flood_door(tab)
+    tab.type("Name", "é".repeat(100))
+    for (field, bad, reason) in [
+      (flood_field, "1 in 400", "lower than the median"),
+      (flood_field, "0", "no lower than 1 in a billion"),
+      (flood_field, "", "Write a chance"),
+      (flood_field, "1 in 5000,000", "could be misread"),
+      ("Cost", "0", "whole number"),
+      ("Cost", "2.5", "whole number"),
+      ("Cost", "2,5", "whole number"),
+      ("Cost", "1.000", "whole number"),
+      ("Cost", "1,000,000,001", "from 1 to 1,000,000,000"),
+      ("Name", " ", "Enter a name"),
+      ("Name", "x".repeat(101), "up to 100 characters"),
+      ("Name", "flood  DOOR", "already a measure called “Flood door”"),
+    ] {
+      good = tab.value(field)
+      tab.type(field, bad)
+      tab.click("Add measure")
+      expect tab.texts(css(".field-error")) is [shown] and shown.contains(reason)
+      expect tab.value(field) == bad and tab.is_focused(field)
+      expect saved_measures(team).size == 1
+      tab.type(field, good)
+    }
+
+    tab.click("Flood")
+    tab.click("Add measure")
+    expect tab.is_visible("Choose at least one failure.")
+    tab.click("Flood")
+    tab.type(flood_field, "1 in 401")
+    tab.click("Add measure")
+    expect saved_measures(team)[1] == measure_of("é".repeat(100), 60, [(flood, "1 in 401")])
+  })
+}
+
+test "a thirteenth measure is refused, and keeps its typing" with test_tabs {
+  play(() => {
+    team = missed_target()
+    tab = measures_tab(team.chair, team)
+    begin_flood_door(tab)
+    for n in 1..=12 {
+      _ = add_measure(team, Measure { ..flood_door(), name: "Door {n}" })
+    }
+
+    tab.click("Add measure")
+    expect tab.is_visible("An assessment can have at most 12 measures.")
+    expect tab.value(flood_field) == "1 in 1,000" and saved_measures(team).size == 12
+  })
+}
+
+test "an edit stops to ask if someone else has saved a newer one" with test_tabs {
+  play(() => {
+    team = missed_target()
+    door = add_measure(team, flood_door())
+    tab = measures_tab(signed_in("admin"), team)
+    tab.click("Edit Flood door")
+    tab.type(flood_field, "1 in 2,000")
+    theirs = measure_of("Flood door", 70, [(flood, "1 in 3,000")])
+    _ = team.chair.send(Server.measures.update(team.id, door, Edit.of(flood_door(), theirs)))
+    wait(each(0s, 15s))
+    tab.click("Save changes")
+    expect saved_measures(team) == [theirs] and tab.has_text(css("dialog"), "1 in 3,000")
+    tab.click("Keep mine")
+    tab.click("Save changes")
+    expect saved_measures(team) == [measure_of("Flood door", 70, [(flood, "1 in 2,000")])]
+  })
+}
+
+test "removing asks first, and may leave no set that meets the target" with test_tabs {
+  play(() => {
+    team = missed_target()
+    _ = add_four(team)
+    tab = measures_tab(team.chair, team)
+    tab.click("Remove Flood door")
+    tab.click("Cancel")
+    expect saved_measures(team).size == 4
+    for name in ["Flood door", "Raise the room"] {
+      tab.click("Remove {name}")
+      expect tab.is_visible("Remove the measure “{name}”?")
+      tab.click("Remove it")
+    }
+
+    expect tab.has_text(css(".plan"), "No set of measures meets the target of 1 in 300.")
+    expect plan_on(tab)[..4] == ["Overhaul pumps", "Debris boom", "95", "1 in 282 Not met"]
+  })
+}
+
+test "an engineer has no buttons to add, edit or remove" with test_tabs {
+  play(() => {
+    team = missed_target()
+    _ = add_measure(team, flood_door())
+    for (person, has_buttons) in [
+      (copy team.ann, false),
+      (copy team.chair, true),
+      (signed_in("admin"), true),
+    ] {
+      tab = measures_tab(person, team)
+      for label in ["Add a measure", "Edit Flood door", "Remove Flood door"] {
+        expect tab.is_visible(label) == has_buttons
+      }
     }
   })
 }

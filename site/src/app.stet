@@ -5,6 +5,7 @@ import site
 import widgets/dialog
 import ../../src/assessments
 import ../../src/estimates
+import ../../src/measures
 import ../../src/trees
 import ./layout { Layout }
 import ./account_screen
@@ -18,6 +19,7 @@ import ./welcome { Welcome }
 // Nothing that someone wrote is erased from the page until the person has been asked, and said yes.
 claim before Server.estimates.withdraw(_, _, _) { dialog.confirm returned true }
 claim before Server.trees.remove(_, _) { dialog.confirm returned true }
+claim before Server.measures.remove(_, _, _) { dialog.confirm returned true }
 claim before Server.assessments.delete(_) { dialog.confirm returned true }
 
 // The page's settings, which an ordinary app leaves as they are.

@@ -101,7 +101,7 @@ view AssessmentScreen(id: Text, edit tab: Tab? = none) at "/assessments/{id}" in
           }
         />
       }
-      :measures => <MeasuresTab overview={@overview}/>
+      :measures => if @found is some(found) { <MeasuresTab overview={@overview} results={found}/> }
       :opinions => if @found is some(found) { <AllEstimates overview={@overview} results={found}/> }
       :tree => <TreeExplorer
         tree={@overview.tree}

@@ -1,6 +1,7 @@
 // An assessment's measures, which anyone can tick to try a set.
 import calls
 import fields
+import icons { Icon }
 import extra/data_table
 import ../../share/chance { Chance }
 import ../../share/fault_tree { FaultTree }
@@ -8,14 +9,23 @@ import ../../share/figures
 import ../../share/measure { Effect }
 import ../../src/assessments { Overview }
 import ../../src/planning { ListedMeasure }
+import ../../src/results { FailureResult }
 import ./diagram { Letter }
+import ./measure_forms { EditMeasureDialog, NewMeasureDialog, RemoveButton }
 import ./verdict { TrialFigures }
 
 data Row { id: Text, name: Text, cost: Int, risk: F64 }
 
 Row is fields.Fields
 
-pub view MeasureTable(overview: Overview, listed: List<ListedMeasure>, target: Chance?) {
+pub view MeasureTable(
+  overview: Overview,
+  failures: List<FailureResult>,
+  listed: List<ListedMeasure>,
+  target: Chance?,
+) {
+  var is_adding = false
+  var edited_id: Text? = none
   live rows =
     listed.map(it => Row { id: it.id, name: it.measure.name, cost: it.measure.cost, risk: it.risk })
   live columns = [
@@ -23,14 +33,25 @@ pub view MeasureTable(overview: Overview, listed: List<ListedMeasure>, target: C
     data_table.column("effects", "Chances after", cell_class: "wrap", has_data: false),
     data_table.column("cost", "Cost", sortable: false),
     data_table.column("risk", "Risk with it alone", sortable: false),
+    data_table.Column {
+      ..data_table.actions_column("Edit or remove", width: 150),
+      hidden: not overview.may_chair,
+    },
   ]
   live table = data_table.table(@rows, row => row.id, @columns, selectable: true)
 
   <section class="measures">
-    <hgroup>
-      <h2>"The measures"</h2>
-      <p>"Their chances are the chair's assumptions, not the panel's estimates."</p>
-    </hgroup>
+    <div class="row">
+      <hgroup>
+        <h2>"The measures"</h2>
+        <p>"Their chances are the chair's assumptions, not the panel's estimates."</p>
+      </hgroup>
+      if overview.may_chair {
+        <button class="end" on.click={@is_adding = true}>
+          <Icon name={icons.plus}/>"Add a measure"
+        </button>
+      }
+    </div>
     if listed.is_empty() {
       <p class="empty">"There are no measures yet."</p>
     } else {
@@ -41,7 +62,17 @@ pub view MeasureTable(overview: Overview, listed: List<ListedMeasure>, target: C
             "name" => <span class="measure-name">{row.name}</span>
             "effects" => <Effects tree={overview.tree} effects={shown.measure.effects}/>
             "cost" => { {row.cost.with_commas()} }
-            else => { {figures.one_in(row.risk)} }
+            "risk" => { {figures.one_in(row.risk)} }
+            else => {
+              <button
+                class="ghost small"
+                aria-label="Edit {row.name}"
+                on.click={@edited_id = row.id}
+              >
+                "Edit"
+              </button>
+              <RemoveButton id={overview.id} listed={shown}/>
+            }
           }
         }
       </data_table.Table>
@@ -52,6 +83,17 @@ pub view MeasureTable(overview: Overview, listed: List<ListedMeasure>, target: C
       />
     }
   </section>
+  if @is_adding {
+    <NewMeasureDialog overview={overview} failures={failures} on.close={@is_adding = false}/>
+  }
+  if listed.first_where(it => it.id == @edited_id) is some(edited) {
+    <EditMeasureDialog
+      overview={overview}
+      failures={failures}
+      listed={edited}
+      on.close={@edited_id = none}
+    />
+  }
 }
 
 view Effects(tree: FaultTree, effects: List<Effect>) {

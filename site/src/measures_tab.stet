@@ -3,12 +3,13 @@ import ../../share/chance { Chance }
 import ../../share/figures
 import ../../src/assessments { Overview }
 import ../../src/planning { Plan, Trial }
+import ../../src/results { Results }
 import ./lead_table { LeadTable }
 import ./measure_table { MeasureTable }
 import ./verdict { TrialFigures }
 
 // This makes its own query, so that the other tabs don't wait for it.
-pub view MeasuresTab(overview: Overview) {
+pub view MeasuresTab(overview: Overview, results: Results) {
   live outlook = Server.planning.of(overview.id)
   live target = overview.details.target.map(written => chance.of(written))
 
@@ -17,7 +18,12 @@ pub view MeasuresTab(overview: Overview) {
       <PlanCard plan={plan} target={target}/>
     }
     <LeadTable tree={overview.tree} leads={outlook.leads}/>
-    <MeasureTable overview={overview} listed={outlook.measures} target={@target}/>
+    <MeasureTable
+      overview={overview}
+      failures={results.failures}
+      listed={outlook.measures}
+      target={@target}
+    />
   } else if @outlook.failure is some(failure) {
     <p class="alert danger">{failure.message}</p>
   } else {

@@ -1,0 +1,124 @@
+// How a chair adds, edits and removes a measure.
+import calls
+import editing { Draft }
+import widgets/dialog
+import ../../share/chance
+import ../../share/fault_tree { FaultTree, Slot }
+import ../../share/figures
+import ../../share/measure { Effect, Measure }
+import ../../src/assessments { Overview }
+import ../../src/measures
+import ../../src/planning { ListedMeasure }
+import ../../src/results { FailureResult }
+import ./layout { Field }
+
+pub view NewMeasureDialog(overview: Overview, failures: List<FailureResult>, on.close) {
+  var draft = Draft<Measure>.blank()
+
+  <dialog.Dialog aria-label="New measure" on.close={on.close()}>
+    <h2>"New measure"</h2>
+    <form
+      edits={edit @draft}
+      key={overview.id}
+      on.submit={
+        _ = await Server.measures.add(overview.id, form)
+        form.reset()
+        await on.close()
+      }
+    >
+      <MeasureFields tree={overview.tree} failures={failures} draft={edit @draft}/>
+      <footer>
+        <button type="button" on.click={on.close()}>"Cancel"</button>
+        <button class="primary">"Add measure"</button>
+      </footer>
+    </form>
+  </dialog.Dialog>
+}
+
+pub view EditMeasureDialog(
+  overview: Overview,
+  failures: List<FailureResult>,
+  listed: ListedMeasure,
+  on.close,
+) {
+  var draft = Draft.of(listed.measure)
+
+  <dialog.Dialog aria-label="Edit the measure" on.close={on.close()}>
+    <h2>"Edit the measure"</h2>
+    <form
+      edits={edit @draft}
+      key={listed.id}
+      on.submit={
+        await Server.measures.update(overview.id, listed.id, form)
+        await on.close()
+      }
+    >
+      <MeasureFields tree={overview.tree} failures={failures} draft={edit @draft}/>
+      <footer>
+        <button type="button" on.click={on.close()}>"Cancel"</button>
+        <button class="primary">"Save changes"</button>
+      </footer>
+    </form>
+  </dialog.Dialog>
+}
+
+view MeasureFields(tree: FaultTree, failures: List<FailureResult>, edit draft: Draft<Measure>) {
+  fn choose(slot: Slot, is_chosen: Bool) {
+    @draft.effects.retain(it => it.slot.value() != slot)
+    if is_chosen { @draft.effects.push(Draft.of(Effect { slot, chance: "" })) }
+  }
+
+  <Field label="Name" value={edit @draft.name} required autocomplete="off"/>
+  <Field
+    label="Cost"
+    hint="A whole number, in the same unit as the other measures."
+    inputmode="numeric"
+    value={edit @draft.cost}
+    required
+    autocomplete="off"
+  />
+  <fieldset class="chosen-failures">
+    <legend>"Failures that it makes less likely"</legend>
+    for failure in failures {
+      name = tree.name_of(failure.slot)
+      position = @draft.effects.find_where(it => it.slot.value() == failure.slot)
+      <label>
+        <input
+          type="checkbox"
+          checked={position is not none}
+          on.change={choose(failure.slot, checked)}
+        />
+        {name}
+      </label>
+      if position is some(at) and failure.spread is some(spread) {
+        <Field
+          label="Chance of {name} after the work"
+          hint="Its median is {figures.one_in(chance.probability(spread.median))}."
+          placeholder="1 in N, or a percentage"
+          value={edit @draft.effects[at].chance}
+          autocomplete="off"
+        />
+      }
+    }
+  </fieldset>
+}
+
+pub view RemoveButton(id: Text, listed: ListedMeasure) {
+  live decision = calls.deciding_on(listed.measure)
+
+  <button
+    class="ghost small"
+    aria-label="Remove {listed.measure.name}"
+    on.click={
+      if await dialog.confirm(
+        "Remove the measure “{listed.measure.name}”?",
+        accept: "Remove it",
+        is_destructive: true,
+      ) {
+        await Server.measures.remove(id, listed.id, @decision.seen)
+      }
+    }
+  >
+    "Remove"
+  </button>
+}
