@@ -106,6 +106,8 @@ h2:has(> .letter), h3:has(> .letter) { display: flex; align-items: center; gap: 
 
 .measure-name, .plan li { font-weight: 600; overflow-wrap: anywhere }
 .effects { display: grid; gap: 0.25rem }
+td:has(.effects) { flex-basis: 100% }  /* On a phone, where its row is a card. */
+.chosen-failures > div { margin-inline-start: 1.5rem }
 .ticked [aria-busy=true] { opacity: 0.5 }
 
 .panel li, .coverage li { align-items: center; gap: 0.75rem }
