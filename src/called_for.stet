@@ -35,7 +35,7 @@ spec fn saved_chance(db: State, key: EstimateKey) -> Chance? {
 }
 
 // The median of a failure's saved chances, or 0 for a slot that has no failure.
-spec fn saved_median(db: State, id: Str, saved: Assessment, slot: Int) -> F64 {
+pub spec fn saved_median(db: State, id: Str, saved: Assessment, slot: Int) -> F64 {
   chances = saved_chances(db, id, saved, slot)
   is_in_tree = saved.tree.failures.any(failure => failure.slot == slot)
   if is_in_tree and not chances.is_empty() {
@@ -45,16 +45,42 @@ spec fn saved_median(db: State, id: Str, saved: Assessment, slot: Int) -> F64 {
   }
 }
 
+pub spec fn has_enough(db: State, id: Str, saved: Assessment) -> Bool {
+  every failure in saved.tree.failures {
+    saved_chances(db, id, saved, failure.slot).size >= saved.details.quorum
+  }
+}
+
+// Counting the estimates' keys is as good as reading them, to tell whether there's a final figure.
+pub proof fn keys_tell_if_enough(db: State, id: Str) {
+  claim db.has_final_figure(id)
+    == (db.assessments.row(id) is some(its) and its.stage is :closed and has_enough(db, id, its))
+
+  if db.assessments.row(id) is some(its) {
+    prove every slot: Slot {
+      saved_chances(db, id, its, slot).size
+        == its.panel.count(it => db.estimates.has((id, it, slot)))
+    } by {
+      each_key_has_a_chance(db, id, its.panel, slot)
+    }
+  }
+}
+
+proof fn each_key_has_a_chance(db: State, id: Str, panel: [Text], slot: Int) {
+  claim panel.filter_map(it => saved_chance(db, (id, it, slot))).size
+    == panel.count(it => db.estimates.has((id, it, slot)))
+
+  prove every it in panel {
+    (saved_chance(db, (id, it, slot)) is not none) == db.estimates.has((id, it, slot))
+  }
+}
+
 // Whether this is the figure that the saved estimates call for: none if any failure has too few,
 // and otherwise the risk from their medians. It's for a tree that the store's rules would accept.
 pub spec fn is_final_figure(figure: F64?, db: State, id: Str, saved: Assessment) -> Bool {
-  has_enough = every failure in saved.tree.failures {
-    saved_chances(db, id, saved, failure.slot).size >= saved.details.quorum
-  }
-
   if not saved.tree.lists_each_once() { return true }
-  found = figure else return not has_enough
-  has_enough and any medians: Probabilities {
+  found = figure else return not has_enough(db, id, saved)
+  has_enough(db, id, saved) and any medians: Probabilities {
     risk.is_risk_of(found, saved.tree.top, medians)
       and every slot in 0..max_failures { medians[slot] == saved_median(db, id, saved, slot) }
   }

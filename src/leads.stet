@@ -29,14 +29,18 @@ pub fn of(tree: FaultTree, medians: Probabilities, target: Chance?) -> List<Lead
 // A rarer failure never raises the risk, so this can search by halves.
 fn goal_for(top: Gate, medians: Probabilities, slot: Slot, target: Chance) -> Goal {
   proved require risk.are_probabilities(medians)
+  claim if result is :reach(goal) { is_enough(top, medians, slot, goal, target) }
 
-  first_enough = round_chances.partition_point(tried => {
-    var probabilities = medians
-    probabilities[slot] = chance.probability(tried)
-    not chance.is_within(risk.of(top, probabilities), target)
-  })
-
+  first_enough = round_chances.partition_point(it => not is_enough(top, medians, slot, it, target))
   :reach(round_chances.get(first_enough) else return :not_enough_alone)
+}
+
+fn is_enough(top: Gate, medians: Probabilities, slot: Slot, tried: Chance, target: Chance) -> Bool {
+  proved require risk.are_probabilities(medians)
+
+  var probabilities = medians
+  probabilities[slot] = chance.probability(tried)
+  chance.is_within(risk.of(top, probabilities), target)
 }
 
 // 1 in N for every N of three significant digits, from 1 to a billion. Each is read as if it were

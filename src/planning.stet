@@ -1,10 +1,11 @@
 // What the Measures tab shows. Like the results, it's worked out afresh each time.
 import server/backend { User }
 import ../share/chance { Chance }
-import ../share/fault_tree { FaultTree }
-import ../share/measure { Measure }
+import ../share/fault_tree { FaultTree, max_failures }
+import ../share/measure { Measure, max_measures }
 import ./access
 import ./analysis { Vote }
+import ./called_for { is_revealed, saved_median }
 import ./leads
 import ./plans { Candidate, Choice }
 import ./results
@@ -26,7 +27,15 @@ pub type Plan = not_needed | cheapest(Trial) | out_of_reach(Trial)
 // `plan` is none if there's no target.
 pub data Outlook { leads: List<Lead>, measures: List<ListedMeasure>, plan: Plan? }
 
+spec fn sees_final_figure(db: State, user: User, id: Str) -> Bool {
+  its = db.assessments.row(id) else return false
+  is_revealed(db, user, id, its) and called_for.has_enough(db, id, its)
+}
+
 export query of(user: User, db: State, id: Text) -> Outlook {
+  claim succeeds == sees_final_figure(db, user, id)
+  claim if succeeds { basis_of(db, user, id).calls_for(result.plan) }
+
   basis = basis_of(db, user, id)
   Outlook {
     leads: leads.of(basis.tree, basis.medians, basis.target),
@@ -41,17 +50,14 @@ export query of(user: User, db: State, id: Text) -> Outlook {
 
 // A ticked measure that has since been removed is left out.
 export query try_out(user: User, db: State, id: Text, ticked_ids: List<Text>) -> Trial {
-  basis = basis_of(db, user, id)
-  var choice = Choice {}
-  for place, it in basis.measures {
-    if ticked_ids.has(it.id) { choice = choice.plus(place) }
-  }
+  claim succeeds == sees_final_figure(db, user, id)
 
-  basis.trial(choice)
+  basis = basis_of(db, user, id)
+  basis.trial(basis.choice_of(ticked_ids))
 }
 
 // All that the tab's figures come from. `own` has the estimates of each engineer who gave them all.
-data Basis {
+pub type Basis {
   tree: FaultTree,
   target: Chance?,
   medians: Probabilities,
@@ -59,8 +65,43 @@ data Basis {
   measures: List<SavedMeasure>,
   candidates: List<Candidate>,
 }
+  claim risk.are_probabilities(@medians) and every it in @own { risk.are_probabilities(it) }
+  claim @candidates.size == @measures.size and @measures.size <= max_measures
 
-fn basis_of(db: State, user: User, id: Str) -> Basis {
+// Whether this is the plan that should be shown.
+spec fn Basis.calls_for(self, shown: Plan?) -> Bool {
+  (some(target), some(plan)) = (@target, shown) else return @target is none and shown is none
+  is_met = chance.is_within(risk.of(@tree.top, @medians), target)
+  match plan {
+    :not_needed => is_met
+    :out_of_reach(_) =>
+      not is_met and plans.is_cheapest(none, @tree.top, @medians, @candidates, target)
+    :cheapest(sent) => not is_met and chance.is_within(sent.risk, target) and any choice: Choice {
+      plans.is_cheapest(choice, @tree.top, @medians, @candidates, target)
+        and sent.cost == plans.cost_of(@candidates, choice)
+        and sent.risk == risk.of(@tree.top, plans.lowered(@medians, @candidates, choice))
+    }
+  }
+}
+
+pub fn basis_of(db: State, user: User, id: Str) -> Basis {
+  claim succeeds == sees_final_figure(db, user, id)
+
+  // It has the saved tree, target, medians and measures.
+  claim if succeeds and db.assessments.row(id) is some(its) {
+    result.tree == its.tree and result.target == its.details.target.map(it => chance.of(it))
+  }
+
+  claim if succeeds and db.assessments.row(id) is some(its) and its.tree.lists_each_once() {
+    every slot in 0..max_failures { result.medians[slot] == saved_median(db, id, its, slot) }
+  }
+
+  claim if succeeds {
+    result.measures == db.measures_of(id)
+      and result.candidates == result.measures.map(it => candidate_of(it))
+  }
+
+  proof called_for.keys_tell_if_enough(db, id)
   (measures, saved) = (access.measures(db, user, id), access.assessment(db, user, id))
   given = results.opinions(db, user, id, saved)
   Basis {
@@ -84,7 +125,18 @@ fn candidate_of(saved: SavedMeasure) -> Candidate {
   Candidate { cost: saved.measure.cost, chances }
 }
 
+fn Basis.choice_of(self, ids: [Text]) -> Choice {
+  var choice = Choice {}
+  for place, it in @measures {
+    if ids.has(it.id) { choice = choice.plus(place) }
+  }
+
+  choice
+}
+
 fn Basis.risk_from(self, before: Probabilities, choice: Choice) -> F64 {
+  proved require risk.are_probabilities(before)
+
   risk.of(@tree.top, plans.lowered(before, @candidates, choice))
 }
 
@@ -103,6 +155,9 @@ fn Basis.trial(self, choice: Choice) -> Trial {
 }
 
 fn Basis.plan(self, target: Chance) -> Plan {
+  proved require @target == target
+  claim @calls_for(result)
+
   if chance.is_within(risk.of(@tree.top, @medians), target) { return :not_needed }
   match plans.cheapest(@tree.top, @medians, @candidates, target) {
     some(choice) => :cheapest(@trial(choice))

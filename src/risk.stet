@@ -88,11 +88,20 @@ pub fn of_each(gate: Gate, cases: [Probabilities]) -> List<F64> {
   claim result.size == cases.size and every at, it in cases { identical(result[at], of(gate, it)) }
 
   stops = List.filled_by(1 << max_failures, bits => gate.occurs(Combination { bits: u16(bits) }))
+  prove every it: Combination { stops[it.bits] == happens(gate, it) }
+  prove every it in cases {
+    identical(looked_up(stops, it, Combination {}, 0), of(gate, it))
+  } by {
+    looks_up_the_same(gate, stops, it, Combination {}, 0)
+  }
+
   cases.map(it => looked_up(stops, it, Combination {}, 0))
 }
 
 // This is `given`, with the tree's answers in `stops`, by each combination's bits.
 fn looked_up(stops: [Bool], probabilities: Probabilities, failed: Combination, next: Int) -> F64 {
+  proved require stops.size == 1 << max_failures
+  claim terminates
   decreases max(0, max_failures - next)
 
   if stops[failed.bits] { return 1.0 }

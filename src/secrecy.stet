@@ -38,6 +38,7 @@ fn swap_sealed(edit db: State, user: User, swap: Swap) -> Bool {
 
   // The rest say what stays the same, for the proofs below.
   claim identical(db.names, old db.names) and identical(db.assessments, old db.assessments)
+  claim identical(db.measures, old db.measures)
   claim every id: Text {
     if db.assessments.row(id) is some(its) and its.stage is :closed {
       identical(saved_opinions(db, id, its), saved_opinions(old db, id, its))
@@ -49,6 +50,7 @@ fn swap_sealed(edit db: State, user: User, swap: Swap) -> Bool {
   }
 
   claim every it: EstimateKey { db.estimates.has(it) == (old db).estimates.has(it) }
+  claim every id: Text { db.has_final_figure(id) == (old db).has_final_figure(id) }
   claim every it: EstimateKey {
     identical(access.estimate(db, user, it), access.estimate(old db, user, it))
   }
@@ -165,7 +167,10 @@ pub fn hidden_from_outlook(edit db: State, user: User, id: Text, swap: Swap) -> 
   claim result
 
   before = outcome(() => planning.of(user, db, id))
+  basis = outcome(() => planning.basis_of(db, user, id))
   if not swap_sealed(edit db, user, swap) { return proof_only(true) }
+  basis_after = outcome(() => planning.basis_of(db, user, id))
+  prove identical(basis, basis_after)
   after = outcome(() => planning.of(user, db, id))
   proof_only(identical(before, after))
 }
@@ -180,7 +185,10 @@ pub fn hidden_from_trial(
   claim result
 
   before = outcome(() => planning.try_out(user, db, id, ticked_ids))
+  basis = outcome(() => planning.basis_of(db, user, id))
   if not swap_sealed(edit db, user, swap) { return proof_only(true) }
+  basis_after = outcome(() => planning.basis_of(db, user, id))
+  prove identical(basis, basis_after)
   after = outcome(() => planning.try_out(user, db, id, ticked_ids))
   proof_only(identical(before, after))
 }

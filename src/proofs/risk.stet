@@ -161,3 +161,26 @@ proof fn stays_stopped(gate: Gate, probabilities: Probabilities, failed: Combina
     may_weigh(gate, probabilities, failed, next, 1.0, 1.0)
   }
 }
+
+// With the tree's own answers to look up, `looked_up` takes the very steps that `given` does.
+proof fn looks_up_the_same(
+  gate: Gate,
+  stops: [Bool],
+  probabilities: Probabilities,
+  failed: Combination,
+  next: Int,
+) {
+  require are_probabilities(probabilities), 0 <= next <= max_failures
+  require stops.size == 1 << max_failures,
+    every it: Combination { stops[it.bits] == happens(gate, it) }
+  decreases max_failures - next
+  claim identical(
+    looked_up(stops, probabilities, failed, next),
+    given(gate, probabilities, failed, next),
+  )
+
+  if next < max_failures {
+    looks_up_the_same(gate, stops, probabilities, failed, next + 1)
+    looks_up_the_same(gate, stops, probabilities, failed.plus(next), next + 1)
+  }
+}
