@@ -220,12 +220,12 @@ fn draft_with_every_edit(chair: TestClient, name: Str) -> Text {
   chair.send(Server.trees.use_example(id))
   (heading, wording) = (Heading { name: "{name}'s drives" }, Wording { name: "{name}'s pump" })
   gate_id = chair.send(Server.trees.add_gate(id, 0, heading))
-  leaf_id = chair.send(Server.trees.add_failure(id, gate_id, wording))
+  _ = chair.send(Server.trees.add_failure(id, gate_id, wording))
   _ = chair.send(Server.trees.set_heading(id, gate_id, Edit.of(heading, heading)))
   _ = chair.send(Server.trees.set_wording(id, 8, Edit.of(wording, wording)))
   tree = tree_of(chair, id)
   _ = chair.send(Server.trees.repeat_failure(id, gate_id, Seen.of(tree.failures[0])))
-  chair.send(Server.trees.move(id, leaf_id, 0, none))
+  chair.send(Server.trees.move(id, tree.top.inputs[0].id(), 0, none))
   chair.send(Server.trees.remove(id, Seen.of(tree.top.inputs[1])))
   id
 }
