@@ -429,3 +429,36 @@ test "an engineer has no buttons to add, edit or remove" with test_tabs {
     }
   })
 }
+
+test "a measure's typing outlasts an outage" with test_tabs {
+  play(() => {
+    team = missed_target()
+    tab = measures_tab(team.chair, team)
+    begin_flood_door(tab)
+    kill()
+    tab.click("Add measure")
+    wait(2m)
+    start([])
+    wait(1m)
+    expect tab.value("Name") == "Flood door" and saved_measures(team).is_empty()
+    tab.click("Add measure")
+    expect saved_measures(team) == [flood_door()]
+  })
+}
+
+test "and the end of a session" with test_tabs {
+  play(() => {
+    team = missed_target()
+    tab = measures_tab(team.chair, team)
+    begin_flood_door(tab)
+    expect team.chair.post("/_calls/sign_out", "").status() == 204
+    tab.click("Add measure")
+    wait(20s)
+    tab.type("Email", "chair@example.com")
+    tab.type("Password", "a-password")
+    tab.click("Sign in")
+    wait(20s)
+    tab.click("Add measure")
+    expect saved_measures(team) == [flood_door()]
+  })
+}
