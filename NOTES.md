@@ -70,14 +70,14 @@ Measures, which are pieces of work that would make some failures less likely:
 - A chair who is made an engineer loses their assessments, apart from those whose panel they're on. An admin can carry on with them.
 
 On the Measures tab, which all who can see a final figure get:
-- Each failure is listed with the share of the risk that would go if it never happened. The largest comes first, and ties go by letter, as for disagreements.
+- Each failure is listed with the share of the risk that would go if it never happened. The largest comes first, and ties go by letter, as for disagreements. A share is shown as a whole percentage or "under 1%", and as 0% if the failure makes no difference.
 - If the target is missed, each also has the chance that it alone would have to reach: 1 in N, for the smallest N of three significant digits that meets the target. If 1 in a billion wouldn't, it's "Not enough alone".
 - An assessment has at most 12 measures, in the order added. Editing keeps a measure's place, and asks before overwriting a newer edit. Removing asks first.
 - A measure's name has up to 100 characters, and some of them must show. It can't read the same as another's, as judged for failures. Its cost is a whole number from 1 to 1,000,000,000, with no currency.
 - A measure names one or more of the tree's failures, each once, with its chance after the work. That's written like an estimate, and has to be lower than the failure's median, before that's rounded for showing. The tab says that these are the chair's assumptions.
 - A set of measures costs their sum. Each failure takes the lowest of its median and the set's chances for it, so two measures on one failure don't multiply. The target is judged as on Results.
 - A set also shows the range of the own answers of those who estimated everything, if anyone did, and how many of those meet any target. There each failure takes the lowest of that engineer's estimate and the set's chances.
-- Anyone can tick measures to try a set. That saves nothing, and nobody else sees it.
+- Anyone can tick measures to try a set. That saves nothing, and nobody else sees it. The ticks go when they leave the tab, and a measure that's removed drops out of the set.
 - If the target is missed, the plan is the cheapest set that meets it. Of equally cheap ones it's the safest, and a risk that's higher by no more than a billionth of the safest one's counts as equal. If sets still tie, it's the one with the earliest measure that the other lacks.
 - If no set meets the target, all the measures are shown together. If it's already met, no measure is needed. With no target there's no plan.
 - A next round starts with no measures, and the earlier round's can still be changed.

@@ -1,6 +1,6 @@
 # Will the Barrier Close
 
-A flood defense team's way to find the chance that its storm barrier fails to close. The chair draws a fault tree of up to ten small failures and picks a panel. Each engineer estimates the failures in private. At closing, the team sees the overall risk from the medians, the smallest combinations that stop the barrier, and the disagreements that move the answer most. They can then talk those through, and go another round.
+A flood defense team's way to find the chance that its storm barrier fails to close. The chair draws a fault tree of up to ten small failures and picks a panel. Each engineer estimates the failures in private. At closing, the team sees the overall risk from the medians, the smallest combinations that stop the barrier, and the disagreements that move the answer most. They can then talk those through, and go another round. On the Measures tab, the chair lists work that could be done and its cost, and the team sees the cheapest set that meets the target.
 
 NOTES.md has the rules.
 
@@ -21,7 +21,7 @@ Anyone can join as an engineer, but sees nothing until a chair puts them on a pa
 The proofs are for calls that return. They trust Stet's store, and its sign-in to say who is calling. All are of the server's functions, except the one that names the page, which also trusts Stet's experimental model of pages.
 
 Who sees what:
-- **An assessment is given to just those who may see it:** an admin, its chair while they still have that role, and its panel once it has opened. That's proved of the list, of the results, and of the functions that fetch one for a query. That every other call keeps to it is only tested.
+- **An assessment is given to just those who may see it:** an admin, its chair while they still have that role, and its panel once it has opened. That's proved of the list, of the results, of the Measures tab's two queries, and of the functions that fetch one for a query. That every other call keeps to it is only tested.
 - **One function alone can read a saved estimate,** and no index can hold one. It gives an engineer their own, and everyone's to just those people once the assessment has closed. Other code could still compare a saved estimate with a guess, which the next proof rules out for queries.
 - **No query gives away a sealed estimate.** Swapping one for any other changes nobody else's reply or refusal, for each query that's listed in src/secrecy.stet. The list of people and the two queries for one's own role aren't among them, and test/secrecy.sh fails if any other is missing. Who has estimated what is no secret, and whoever can read the server's disk can read everything. Timing is neither proved nor tested.
 
@@ -30,7 +30,7 @@ What can change:
 - **No call can** start or change an assessment but its chair's or an admin's, move it back a stage, or delete any but a draft. Once it's open, only its panel can change, until it closes, and after that nothing can. A later round follows a closed one, and has the next number.
 - **Only an admin's call can** disable or enable an account, or delete an invitation. That an admin's then works is only tested.
 - **An engineer on an open panel passes the check on who may estimate,** and a save that succeeds stores what it replies with. Keeping last round's estimate stores their own, of a failure that's worded the same, under the same briefing. Neither stores a chance that the check on commas refuses. That valid calls then go through is only tested.
-- **The page withdraws an estimate, removes a node or deletes a draft only after a yes** to a question. What the question says, and that a no keeps what's typed, is only tested.
+- **The page withdraws an estimate, removes a node or a measure, or deletes a draft only after a yes** to a question. What the question says, and that a no keeps what's typed, is only tested.
 
 The answer:
 - **A tree is worked out as its conditions say,** with every appearance of a failure as one event.
@@ -41,13 +41,21 @@ The answer:
 - **The analysis has one disagreement for each failure,** which runs from the risk at its lowest estimate to the risk at its highest. All are sent, with the largest first, to within rounding.
 - **The server calls last round the same question only if** it had the same briefing and failures, and the same combinations stop its barrier. It says that the briefing has changed exactly when it has. That a tree's other differences count too, and that an unchanged question is called the same, is only tested.
 
-What's proved of each failure's estimates and of the figure rests on the first two checks below.
+Measures:
+- **The cheapest plan meets the target, no cheaper set does, and a plan is sent whenever one exists.** The server says that no measure is needed exactly when the target is already met, and sends no plan without a target. That's for the saved tree, target, medians and measures, and the cost and the risk that are sent are that set's. Reading a saved measure's cost and chances, choosing among equally cheap sets, and naming the plan's measures are only tested.
+- **A set costs the sum of its measures,** and each failure takes the lowest of its chance before and those that the set gives it.
+- **No call can** change an assessment's measures but its chair's or an admin's, or give it any without a final figure. Adding, editing or removing one changes no assessment, no estimate and no other assessment's measures. That a valid one is saved is only tested.
+- **The tab's figures go to just those who can see the final figure,** and so to nobody if there's none.
+- **A chance to reach that the search finds does meet the target.** That it's the smallest such N, that it's sent beside its own failure, and "Not enough alone", are only tested.
+
+What's proved of each failure's estimates, of the figure and of the plan rests on the first two checks below.
 
 ## What's checked on every save
 These aren't proved. A change that breaks one saves nothing, and a server won't start on older rows that do.
 - A tree lists each of its failures once and no others, and has at most ten.
 - Nobody is on a panel twice.
 - Only a finished tree with a large enough panel can be open.
+- An assessment has at most 12 measures, and their chances can all be read.
 
 That only a chair or an admin names someone else, and only an admin changes or removes that name, is checked on every save too.
 
@@ -55,6 +63,8 @@ That only a chair or an admin names someone else, and only an admin changes or r
 - Reading a written chance and turning it into a probability, which the claims share with the code. Also writing figures, and judging the target, though its allowance for rounding is proved to be under a ten-thousandth of the target.
 - That the risk is never 0, that a likelier failure never lowers it, and that equal disagreements are listed by letter. The risk and the ranking are compared on generated trees with slow models that share none of their code, one of which has no rounding.
 - The chances of the combinations and their order within a size, each condition's chance, each engineer's own answer, listing the estimates under their failures, last round's medians, and the CSV.
+- Each failure's share of the risk and their order, what's shown for a ticked set, for one measure or for all of them, the own answers under a set, and which measures are refused. The shares, the chances to reach and the plan, with its ties, are compared on generated trees with slow models.
+- That the Measures tab's calls take under two seconds at the limits, which test/largest.mjs times on the built server.
 - That no mutation's reply gives away a sealed estimate. The tests play a scene twice, changing only a first, changed, kept or withdrawn estimate, and compare all that the others are sent.
 - That strangers and other teams can't see an assessment, through any call, and that a disabled engineer's estimates still count.
 - Editing a tree, whether one is finished, and whether two failures' names read the same.
@@ -65,7 +75,7 @@ The app takes the chair's word that the failures are independent. A cause that s
 
 ## Finding your way
 - share/ has what both sides use: chances, the fault tree and its combinations.
-- src/ is the server. state.stet has the saved data and its rules, access.stet says who may do what, and risk.stet and analysis.stet have the arithmetic. The files that routes.stet lists export what the page calls.
+- src/ is the server. state.stet has the saved data and its rules, access.stet says who may do what, and risk.stet and analysis.stet have the arithmetic, with leads.stet and plans.stet for the Measures tab. The files that routes.stet lists export what the page calls.
 - src/called_for.stet says what the results should be, for the claims. src/secrecy.stet and src/proofs/ are only proofs.
 - site/ is the page, which starts in site/src/app.stet.
 
