@@ -1,7 +1,8 @@
 # Notes
 
 ## Open questions about the spec
-None.
+- **Which is "the panel's latest median", for filling a gap in an answer so far?** It's taken to be from a closed round, never the open one. A median of the open round would give away sealed estimates, against rule 1, since an engineer can work it back out of their answer. So nothing is filled in during a first round, however many have estimated.
+- **Should someone who is new to a panel get gaps filled from rounds that they weren't in?** They don't, since they may not see those rounds at all. They get an answer once they've estimated everything.
 
 ## Rules that must always hold
 An *assessment* is one round of estimates on one fault tree. It's a draft, then open, then closed.
@@ -40,6 +41,11 @@ Measures, which are pieces of work that would make some failures less likely:
 16. Only its chair or an admin changes an assessment's measures, and that never changes the assessment or its results.
 17. Without a final figure, there are no measures and none of the Measures tab's figures.
 
+An engineer's answer so far, which is the overall risk from their saved estimates while the assessment is open:
+
+18. For an engineer who has estimated everything, it's the own answer that closing then gives them, if it gives a final figure.
+19. Showing it saves nothing, and a gap that's filled never counts as an estimate.
+
 ## Other rules that a user would notice
 - A chance is for one closure. It runs from 1 in a billion to 100%, so 0 is refused. It can be written as 1 in 500, 1/500, 1:500, 0.2%, 0.002 or 2e-3.
 - Commas are read the English way: a comma always marks thousands, as in 1 in 1,500, and a point decimals. A number that looks meant the other way, such as 1 in 1.000, 0,2% or 1 in 3333,333, is refused. One that's already saved keeps its value, but can't be kept for another round.
@@ -69,6 +75,11 @@ Measures, which are pieces of work that would make some failures less likely:
 - The estimates of someone whose account is disabled still count.
 - A chair who is made an engineer loses their assessments, apart from those whose panel they're on. An admin can carry on with them.
 
+On My estimates:
+- "Your answer so far" appears once the engineer has a saved estimate in this round, and follows each save, keep and withdrawal. Unsaved typing doesn't count. It's written as on Results, and never says Met or Not met.
+- A failure that they haven't estimated is a gap. It's filled with the median from the latest closed round that they may see, that had the same briefing, and in which a failure with the same name and note got enough estimates, whatever its letter. That can be earlier than last round, and needn't have had a final figure.
+- The failures that were filled in are named. If any gap can't be filled, even one that makes no difference to the tree, there's no risk, and just those gaps are named. Either list goes by letter.
+
 On the Measures tab, which all who can see a final figure get:
 - Each failure is listed with the share of the risk that would go if it never happened. The largest comes first, and ties go by letter, as for disagreements. A share is shown as a whole percentage or "under 1%", and as 0% if the failure makes no difference.
 - If the target is missed, each also has the chance that it alone would have to reach: 1 in N, for the smallest N of three significant digits that meets the target. If 1 in a billion wouldn't, it's "Not enough alone".
@@ -77,7 +88,7 @@ On the Measures tab, which all who can see a final figure get:
 - A measure names one or more of the tree's failures, each once, with its chance after the work. That's written like an estimate, and has to be lower than the failure's median, before that's rounded for showing. The tab says that these are the chair's assumptions.
 - A set of measures costs their sum. Each failure takes the lowest of its median and the set's chances for it, so two measures on one failure don't multiply. The target is judged as on Results.
 - A set also shows the range of the own answers of those who estimated everything, if anyone did, and how many of those meet any target. There each failure takes the lowest of that engineer's estimate and the set's chances.
-- Anyone can tick measures to try a set. That saves nothing, and nobody else sees it. The ticks go when they leave the tab, and a measure that's removed drops out of the set.
+- Anyone can tick measures to try a set. That saves nothing, and nobody else sees it. The ticks go when they leave the tab, and a measure that's removed drops out of the set. One box ticks them all, and on a phone it has a label and is in line with theirs.
 - If the target is missed, the plan is the cheapest set that meets it. Of equally cheap ones it's the safest, and a risk that's higher by no more than a billionth of the safest one's counts as equal. If sets still tie, it's the one with the earliest measure that the other lacks.
 - If no set meets the target, all the measures are shown together. If it's already met, no measure is needed. With no target there's no plan.
 - A next round starts with no measures, and the earlier round's can still be changed.
