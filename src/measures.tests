@@ -39,9 +39,8 @@ pub fn with_empty_draft(target: WrittenChance?, quorum: details.Quorum = 3) -> T
   Team { ..team, id }
 }
 
-// Debris stops the barrier, and so does losing both pumps, as a flood would. The medians are 1 in
-// 2,000, 20, 400 and 25, so it closes at 1 in 200, and misses its target of 1 in 300.
-pub fn missed_target() -> Team {
+// It's open. Debris stops the barrier, and so does losing both pumps, as a flood would.
+pub fn machine_room() -> Team {
   team = with_empty_draft("1 in 300")
   (chair, id) = (team.chair, team.id)
   _ = add_named(chair, id, 0, "Debris")
@@ -54,6 +53,14 @@ pub fn missed_target() -> Team {
     Server.trees.repeat_failure(id, reserve, Seen.of(tree_of(chair, id).failures[flood]))
   )
   chair.send(Server.stages.open(team.seen()))
+  team
+}
+
+// The medians are 1 in 2,000, 20, 400 and 25, so it closes at 1 in 200, and misses its target of
+// 1 in 300.
+pub fn missed_target() -> Team {
+  team = machine_room()
+  id = team.id
   give(team.ann, id, ["1 in 2,000", "1 in 20", "1 in 10,000", "1 in 50"])
   give(team.bo, id, ["1 in 5,000", "1 in 10", "1 in 400", "1 in 25"])
   give(team.cy, id, ["1 in 250", "1 in 50", "1 in 100", "1 in 20"])

@@ -12,6 +12,7 @@ import ./planning
 import ./reset
 import ./results
 import ./rounds
+import ./so_far
 import ./spreadsheet
 import ./stages
 import ./state { database }
@@ -36,6 +37,7 @@ pub fn add(edit router: backend.Router) {
   reset.add_routes(edit router)
   results.add_routes(edit router)
   rounds.add_routes(edit router)
+  so_far.add_routes(edit router)
   spreadsheet.add_routes(edit router)
   stages.add_routes(edit router)
   trees.add_routes(edit router)

@@ -12,6 +12,7 @@ import ./estimates
 import ./planning
 import ./results
 import ./rounds
+import ./so_far
 import ./spreadsheet
 import ./state { Assessment, EstimateKey, State, Submission }
 
@@ -112,6 +113,16 @@ pub fn hidden_from_mine(edit db: State, user: User, id: Text, swap: Swap) -> Ver
   before = outcome(() => estimates.mine(user, db, id))
   if not swap_sealed(edit db, user, swap) { return proof_only(true) }
   after = outcome(() => estimates.mine(user, db, id))
+  proof_only(identical(before, after))
+}
+
+pub fn hidden_from_so_far(edit db: State, user: User, id: Text, swap: Swap) -> Verdict
+    fails nothing {
+  claim result
+
+  before = outcome(() => so_far.of(user, db, id))
+  if not swap_sealed(edit db, user, swap) { return proof_only(true) }
+  after = outcome(() => so_far.of(user, db, id))
   proof_only(identical(before, after))
 }
 

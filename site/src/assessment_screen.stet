@@ -5,6 +5,7 @@ import ../../src/assessments { Overview }
 import ../../src/estimates
 import ../../src/results
 import ../../src/rounds
+import ../../src/so_far
 import ./coverage { Coverage }
 import ./details_forms { DetailsEditor }
 import ./estimate_sheet { EstimateSheet }
@@ -43,6 +44,7 @@ fn tabs_for(overview: Overview, has_figure: Bool) -> List<Tab> {
 view AssessmentScreen(id: Text, edit tab: Tab? = none) at "/assessments/{id}" in Shell {
   live overview = await Server.assessments.overview(id)
   live sheet = await Server.estimates.mine(id)
+  live answer = await Server.so_far.of(id)
   live progress = await Server.estimates.progress(id)
   live found = await Server.results.of(id)
   live last_round = await Server.rounds.last(id)
@@ -78,7 +80,7 @@ view AssessmentScreen(id: Text, edit tab: Tab? = none) at "/assessments/{id}" in
     }
     if @offered.has(:estimate) {
       <div class="stack part" hidden={@shown != :estimate}>
-        <EstimateSheet id={id} tree={@overview.tree} rows={@sheet} last_round={@last_round}/>
+        <EstimateSheet id={id} tree={@overview.tree} rows={@sheet} answer={@answer} last_round={@last_round}/>
       </div>
     }
     match @shown {

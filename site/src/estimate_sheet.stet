@@ -8,10 +8,12 @@ import ../../share/fault_tree { FaultTree }
 import ../../share/figures
 import ../../src/estimates { SheetRow }
 import ../../src/rounds { LastRound }
+import ../../src/so_far { AnswerSoFar }
+import ./answer_so_far { AnswerCard }
 import ./diagram { Letter }
 import ./ruler { Ruler }
 
-pub view EstimateSheet(id: Text, tree: FaultTree, rows: List<SheetRow>, last_round: LastRound?) {
+pub view EstimateSheet(id: Text, tree: FaultTree, rows: List<SheetRow>, answer: AnswerSoFar?, last_round: LastRound?) {
   live done = rows.count(row => row.estimate is not none)
 
   <div class="alert primary">
@@ -27,6 +29,7 @@ pub view EstimateSheet(id: Text, tree: FaultTree, rows: List<SheetRow>, last_rou
       <p>"The briefing has changed since last round, so estimate each failure afresh."</p>
     </div>
   }
+  if answer is some(so_far) { <AnswerCard tree={tree} answer={so_far}/> }
   for row in rows {
     <EstimateCard id={id} tree={tree} row={row} last_round={last_round}/>
   }
