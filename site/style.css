@@ -52,7 +52,7 @@ form.details { max-width: 40rem }
 .sense-check { --gap: 0.35rem; margin-top: auto; padding-top: 1rem; border-top: 1px solid var(--border) }
 .prose { max-width: 70ch; white-space: pre-line; overflow-wrap: anywhere }
 
-h2:has(> .letter), h3:has(> .letter) { display: flex; align-items: center; gap: 0.5rem }
+h2:has(> .letter), h3:has(> .letter) { display: flex; align-items: center; gap: 0.5rem; overflow-wrap: anywhere }
 
 .estimate { display: grid; gap: 1rem 2rem }
 .estimate > .stack { --gap: 0.5rem; align-content: start; justify-content: start }

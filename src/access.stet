@@ -50,6 +50,20 @@ pub fn if_visible(db: State, user: User, id: Text?) -> Text? {
   if may_see(user, try db.assessments.get(try id)) { id } else { none }
 }
 
+// The closed rounds before this one, with their ids and the latest first. It passes over any that
+// the user may not see.
+pub fn earlier_rounds(db: State, user: User, current: Assessment) -> List<(Text, Assessment)> {
+  var found = List<(Text, Assessment)>(), previous = current.previous
+  for _ in 1..current.round {
+    id = previous else break
+    earlier = db.assessments.get(id) else break
+    if earlier.stage is :closed and may_see(user, earlier) { found.push((id, earlier)) }
+    previous = earlier.previous
+  }
+
+  found
+}
+
 fn may_see(user: User, saved: Assessment) -> Bool { saved.is_visible_to(user.id, user.role) }
 
 pub fn may_chair(user: User, saved: Assessment) -> Bool { saved.is_chaired_by(user.id, user.role) }

@@ -157,7 +157,7 @@ proof fn joins(found: [Opinion], more: [Opinion], slot: Slot) {
   }
 }
 
-fn opinions_on(db: State, user: User, id: Str, saved: Assessment, slot: Slot) -> List<Opinion> {
+pub fn opinions_on(db: State, user: User, id: Str, saved: Assessment, slot: Slot) -> List<Opinion> {
   proved require is_revealed(db, user, id, saved)
   claim identical(result, saved_opinions_on(db, id, saved, slot))
   claim result.map(it => it.chance) == saved_chances(db, id, saved, slot)

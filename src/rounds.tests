@@ -190,7 +190,7 @@ pub fn after_the_surge() -> Team {
 
 fn engineers_of(team: Team) -> List<TestClient> { [copy team.ann, copy team.bo, copy team.cy] }
 
-fn change_details(team: Team, change: fn(edit Details)) {
+pub fn change_details(team: Team, change: fn(edit Details)) {
   before = team.seen().value.details
   var after = copy before
   change(edit after)

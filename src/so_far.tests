@@ -1,11 +1,18 @@
+import calls { Edit, Seen }
+import tasks
 import test_tabs { BrowserTab, css }
-import server/scenarios { TestClient }
+import server/scenarios { TestClient, kill, start, wait }
 import ./account { joined, signed_in }
-import ./estimates { give }
+import ./estimates { first_estimate, give }
 import ./main { play }
-import ./measures { machine_room }
+import ./measures { debris, flood, machine_room, main_pump, missed_target, reserve_pump }
+import ./panels
+import ./people { invited }
 import ./results { close }
+import ./rounds { change_details }
+import ./spreadsheet
 import ./stages { Team }
+import ./trees { add_named, tree_of }
 
 with scenarios, test_tabs
 
@@ -69,7 +76,7 @@ test "each engineer's answer so far is the own answer that closing gives them" {
 
     close(team)
     final = team.ann.send(Server.results.of(team.id))?.figures else panic("all have estimated")
-    expect before == final.own_figures.map(own => own.risk.map(it => AnswerSoFar.found(it)))
+    expect before == final.own_figures.map(own => own.risk.map(it => AnswerSoFar.found(it, [])))
     tab = team.ann.open_tab(team.address())
     expect tab.texts(css(".figure")) == ["1 in 200"] and not tab.is_visible("Your answer so far")
     tab.click("All estimates")
@@ -88,5 +95,219 @@ test "only someone who has estimated gets an answer, and a stranger is refused" 
     }
 
     expect joined("mal").send(Server.so_far.of(team.id)) fails e and e.kind is :not_found
+  })
+}
+
+// ## Filling the gaps
+
+// Opens the round after a closed one, once the chair has revised its draft.
+fn next_round(closed: Team, revise: fn(Team)) -> Team {
+  team = Team { ..closed, id: closed.chair.send(Server.rounds.start_next(closed.id)) }
+  revise(team)
+  team.chair.send(Server.stages.open(team.seen()))
+  team
+}
+
+fn unchanged_round(closed: Team) -> Team {
+  next_round(closed, _ => {})
+}
+
+fn reword(team: Team, slot: Slot, wording: Wording) {
+  before = tree_of(team.chair, team.id).failures[slot].wording
+  _ = team.chair.send(Server.trees.set_wording(team.id, slot, Edit.of(before, wording)))
+}
+
+fn all_estimate(team: Team, slot: Slot, written: chance.WrittenChance) {
+  for engineer in [copy team.ann, copy team.bo, copy team.cy] {
+    _ = engineer.send(first_estimate(team.id, slot, written))
+  }
+}
+
+// What the engineer is shown once they've put Flood at 1 in 1,000.
+fn answer_with_flood(engineer: TestClient, team: Team) -> List<Text> {
+  tab = engineer.open_tab(team.address())
+  save_on(tab, "Flood", "1 in 1,000")
+  answer_on(tab)
+}
+
+const from_first_round: List<Text> = ["1 in 286", "A Debris", "B Main pump", "D Reserve pump"]
+const with_nothing_filled: List<Text> = ["A Debris", "B Main pump", "D Reserve pump"]
+
+// Ann's tab in a second round, where she has given Flood and kept Reserve pump.
+fn half_estimated(team: Team) -> BrowserTab {
+  tab = team.ann.open_tab(team.address())
+  expect not tab.is_visible("Your answer so far")
+  save_on(tab, "Flood", "1 in 1,000")
+  expect answer_on(tab) == from_first_round
+  tab.click("Keep my estimate of Reserve pump")
+  expect answer_on(tab) == ["1 in 400", "A Debris", "B Main pump"]
+  tab
+}
+
+test "gaps are filled from the last round, and named, through a restart too" {
+  play(() => {
+    tab = half_estimated(unchanged_round(missed_target()))
+    kill()
+    start([])
+    tab.reload()
+    expect answer_on(tab) == ["1 in 400", "A Debris", "B Main pump"]
+    expect tab.has_text(css(".so-far"), "each is filled in with the panel's latest median")
+  })
+}
+
+test "a failure that's filled in is still not estimated" {
+  play(() => {
+    team = unchanged_round(missed_target())
+    tab = half_estimated(team)
+    expect tab.texts(css(".done")) == ["You've estimated 2 of 4."]
+    expect tab.value("Chance of Debris") == ""
+    tab.click("Progress")
+    expect tab.texts(css(".coverage .number")) == ["0 of 3", "0 of 3", "1 of 3", "1 of 3"]
+    expect team.chair.send(Server.estimates.progress(team.id)).short == [0, 1, 2, 3]
+
+    close(team)
+    tab.reload()
+    tab.click("Results")
+    expect tab.is_visible("There's no final figure")
+    expect tab.texts(css(".blocked li"))
+      == ["Debris: 0 of 3", "Main pump: 0 of 3", "Flood: 1 of 3", "Reserve pump: 1 of 3"]
+    expect team.chair.send(Server.spreadsheet.estimates(team.id)).lines()[1..]
+      == ["C,Flood,ann,0.001,", "D,Reserve pump,ann,0.02,"]
+  })
+}
+
+test "a median for another name or note doesn't count" {
+  play(() => {
+    wording =
+      each(Wording { name: "Wreck on the sill" }, Wording { name: "Debris", note: "Or ice" })
+    team = next_round(missed_target(), draft => reword(draft, debris, wording))
+    tab = team.ann.open_tab(team.address())
+    save_on(tab, "Flood", "1 in 1,000")
+    expect answer_on(tab) == ["A {wording.name}"]
+    save_on(tab, wording.name, "1 in 500")
+    expect answer_on(tab) == ["1 in 200", "B Main pump", "D Reserve pump"]
+  })
+}
+
+test "nor does one under another briefing" {
+  play(() => {
+    team = next_round(missed_target(), draft => {
+      change_details(draft, it => { it.briefing = "A 5 m surge" })
+    })
+
+    expect answer_with_flood(team.ann, team) == with_nothing_filled
+  })
+}
+
+test "a median follows its failure to a new letter" {
+  play(() => {
+    team = next_round(missed_target(), draft => {
+      reword(draft, debris, Wording { name: "Spare" })
+      reword(draft, main_pump, Wording { name: "Debris" })
+      reword(draft, debris, Wording { name: "Main pump" })
+    })
+
+    // Main pump now stops it alone, so that's 5% + 95% × (0.1% + 99.9% × 0.05% × 4%).
+    expect answer_with_flood(team.ann, team)
+      == ["1 in 19.6", "A Main pump", "B Debris", "D Reserve pump"]
+  })
+}
+
+test "each gap gets its own latest median, even from a round with no final figure" {
+  play(() => {
+    second = unchanged_round(missed_target())
+    all_estimate(second, debris, "1 in 500")
+    for engineer in [copy second.bo, copy second.cy] {
+      _ = engineer.send(first_estimate(second.id, main_pump, "90%"))  // Two are too few.
+    }
+
+    close(second)
+
+    // Debris is from the second round, and the pumps from the first. It's their numbers needed that
+    // count, and not this round's.
+    third = next_round(second, draft => change_details(draft, it => { it.quorum = 2 }))
+    expect answer_with_flood(third.ann, third)
+      == ["1 in 200", "A Debris", "B Main pump", "D Reserve pump"]
+  })
+}
+
+test "a briefing or a wording that's put back gets its median back" {
+  play(() => {
+    is_briefing = each(true, false)
+    second = next_round(missed_target(), draft => {
+      if is_briefing {
+        change_details(draft, it => { it.briefing = "A 5 m surge" })
+      } else {
+        reword(draft, debris, Wording { name: "Wreck on the sill" })
+      }
+    })
+
+    all_estimate(second, debris, "50%")
+    close(second)
+    third = next_round(second, draft => {
+      change_details(draft, it => { it.briefing = "" })
+      reword(draft, debris, Wording { name: "Debris" })
+    })
+
+    expect answer_with_flood(third.ann, third) == from_first_round
+  })
+}
+
+test "the open round's sealed estimates never fill a gap" {
+  play(() => {
+    is_first = each(true, false)
+    team = if is_first { machine_room() } else { unchanged_round(missed_target()) }
+    (di, di_id) = invited("di")
+    team.chair.send(Server.panels.add(team.id, di_id))
+    tab = team.ann.open_tab(team.address())
+    save_on(tab, "Flood", "1 in 1,000")
+
+    others = [copy team.bo, copy team.cy, di]
+    _ = tasks.map_index(3, i => give(others[i], team.id, ["50%", "50%", "50%", "50%"]))
+    expect team.chair.send(Server.estimates.progress(team.id)).short.is_empty()
+    tab.reload()
+    expect answer_on(tab) == if is_first { with_nothing_filled } else { from_first_round }
+  })
+}
+
+test "nor does a round that the engineer may not see" {
+  play(() => {
+    (first, (di, di_id)) = (missed_target(), invited("di"))
+    ann_id = first.engineer_ids[0]
+    second = next_round(first, draft => {
+      draft.chair.send(Server.panels.add(draft.id, di_id))
+      draft.chair.send(Server.panels.remove(draft.id, ann_id))
+    })
+
+    expect answer_with_flood(di, second) == with_nothing_filled
+    for engineer in [copy second.bo, copy second.cy, copy di] {
+      give(engineer, second.id, ["1 in 500"])
+    }
+
+    close(second)
+
+    // Ann is back, and saw only the first round. Di saw only the second, and Bo both.
+    third = next_round(second, draft => draft.chair.send(Server.panels.add(draft.id, ann_id)))
+    expect answer_with_flood(third.ann, third) == from_first_round
+    expect answer_with_flood(di, third) == ["B Main pump", "D Reserve pump"]
+    expect answer_with_flood(third.bo, third)[0] == "1 in 200"
+  })
+}
+
+test "the answer and its list fit a phone, even with the longest name" {
+  play(() => {
+    (team, long_name) = (unchanged_round(missed_target()), "W".repeat(60))
+    tab = half_estimated(team)
+    tab.resize(390, 800)
+    expect not tab.overflows_horizontally(css("html"))
+    expect not tab.overflows_horizontally(css(".so-far"))
+
+    close(team)
+    third = next_round(team, draft => reword(draft, debris, Wording { name: long_name }))
+    tab.visit(third.address())
+    save_on(tab, "Flood", "1 in 1,000")
+    expect answer_on(tab) == ["A {long_name}"]
+    expect not tab.overflows_horizontally(css(".so-far"))
+    expect not tab.overflows_horizontally(css("html"))
   })
 }

@@ -1,5 +1,5 @@
 .so-far { --gap: 0.4rem; background: var(--tint) }
 .risk { font-size: 2rem; font-weight: 700; letter-spacing: -0.02em; line-height: 1.15 }
 
-ul { gap: 0.4rem 1.25rem; margin: 0; padding: 0; list-style: none }
+ul { margin: 0; padding: 0; list-style: none }
 li { margin: 0; overflow-wrap: anywhere }

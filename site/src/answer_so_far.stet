@@ -9,9 +9,13 @@ pub view AnswerCard(tree: FaultTree, answer: AnswerSoFar) {
   <div class="card stack so-far" role="status">
     <h2>"Your answer so far"</h2>
     match answer {
-      :found(risk) => {
+      :found(risk, filled) => {
         <p class="risk">{figures.one_in(risk)}</p>
         <p class="muted">"{figures.percent(risk)} in one closure, from your saved estimates"</p>
+        if not filled.is_empty() {
+          <p>"You haven't estimated these, so each is filled in with the panel's latest median from an earlier round:"</p>
+          <Failures tree={tree} slots={filled} label="Filled in"/>
+        }
       }
       :blocked(unfilled) => {
         <p>"There's no overall risk until you've estimated:"</p>
