@@ -107,6 +107,9 @@ h2:has(> .letter), h3:has(> .letter) { display: flex; align-items: center; gap: 
 .measure-name, .plan li { font-weight: 600; overflow-wrap: anywhere }
 .effects { display: grid; gap: 0.25rem }
 td:has(.effects) { flex-basis: 100% }  /* On a phone, where its row is a card. */
+.select-all { gap: 0.75rem; margin-bottom: -1rem }
+/* Where the rows are cards, that labeled box takes the place of the one in the table's header. */
+@media (width <= 48rem) { .measures th.table-select { display: none } }
 .chosen-failures > div { margin-inline-start: 1.5rem }
 .ticked [aria-busy=true] { opacity: 0.5 }
 

@@ -198,6 +198,31 @@ test "anyone can tick a set, which changes nothing for anyone else" {
   })
 }
 
+test "one box ticks every measure, in line with theirs, and has a label on a phone" {
+  play(() => {
+    team = missed_target()
+    for name in ["Flood door", "Raise the room"] {
+      _ = add_measure(team, measure_of(name, 60, [(flood, "1 in 1,000")]))
+    }
+
+    tab = measures_tab(team.ann, team)
+
+    // The table's rows are cards up to 768 pixels.
+    for (width, is_labeled) in [(1280, false), (769, false), (768, true), (390, true)] {
+      tab.resize(width, 800)
+      boxes = tab.bounding_boxes(css(".measures input"))
+      expect boxes.size == 3 and boxes.all(it => it.x == boxes[0].x)
+      expect tab.texts(css(".select-all")) == if is_labeled { ["Select all"] } else { [] }
+    }
+
+    tab.click(css(".select-all"))
+    expect tab.is_checked("Select Flood door") and tab.is_checked("Select Raise the room")
+    expect ticked_on(tab)[0] == "120"
+    tab.click(css(".select-all input"))
+    expect ticked_on(tab)[0] == "0"
+  })
+}
+
 test "a ticked set follows the chair's edits and removals" {
   play(() => {
     team = missed_target()

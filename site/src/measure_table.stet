@@ -55,6 +55,10 @@ pub view MeasureTable(
     if listed.is_empty() {
       <p class="empty">"There are no measures yet."</p>
     } else {
+      <label class="select-all narrow-only">
+        <data_table.PageCheckbox table={@table}/>
+        "Select all"
+      </label>
       <data_table.Table table={@table} label="The measures" data-never-store="">
         view cell(row, field) {
           shown = listed.first_where(it => it.id == row.id) else return
