@@ -1,6 +1,6 @@
 #!/usr/bin/env node
 // Builds the largest assessment that the limits allow on the built server, and fails if the Measures
-// tab's calls take two seconds or find the wrong plan.
+// tab's calls or an answer so far take two seconds, or are wrong.
 import assert from "node:assert/strict";
 import { spawn } from "node:child_process";
 import { setTimeout as sleep } from "node:timers/promises";
@@ -89,6 +89,17 @@ async function closedAssessment(admin) {
   }
 
   await admin("stages/close", { id, seen_short: [] });
+  return { id, engineers };
+}
+
+// Opens round 100. Nobody estimates in those between, so every median is back in the first.
+async function lateRound(admin, id) {
+  for (const passed of upTo(99)) {
+    if (passed > 0) await admin("stages/close", { id, seen_short: upTo(10) });
+    id = await admin("rounds/start_next", { id });
+    await admin("stages/open", { seen: await admin("assessments/overview", { id }) });
+  }
+
   return id;
 }
 
@@ -111,7 +122,7 @@ async function timed(label, work) {
 try {
   await waitFor(() => fetch(`${process.env.URL}/healthz`).then((it) => it.ok, () => false));
   const admin = await signedIn("admin@example.com");
-  const id = await closedAssessment(admin);
+  const { id, engineers } = await closedAssessment(admin);
   const ids = [];
   for (const typed of measures) ids.push(await admin("measures/add", { id, typed }));
 
@@ -129,6 +140,13 @@ try {
   const [measure_id, seen] = [ids[11], measures[11]];
   await admin("measures/update", { id, measure_id, change: { was: seen, now: seen } });
   await admin("measures/remove", { id, measure_id, seen });
+
+  const [late, [engineer]] = [{ id: await lateRound(admin, id) }, engineers];
+  await engineer("estimates/save", { ...late, slot: 0, change: { was: null, now: { chance: "5%" } } });
+  const answer = await timed("the answer so far", () => engineer("so_far/of", late));
+  const [risk, filled] = answer.found;
+  assert(Math.abs(risk / (0.05 * 0.6 ** 9) - 1) < 1e-12);
+  assert.deepEqual(filled, upTo(10).slice(1));
 } finally {
   server.kill();
 }
