@@ -53,6 +53,10 @@ pub fn if_visible(db: State, user: User, id: Text?) -> Text? {
 // The closed rounds before this one, with their ids and the latest first. It passes over any that
 // the user may not see.
 pub fn earlier_rounds(db: State, user: User, current: Assessment) -> List<(Text, Assessment)> {
+  claim every (id, its) in result {
+    db.assessments.row(id) == its and its.stage is :closed and is_in_audience(user, its)
+  }
+
   var found = List<(Text, Assessment)>(), previous = current.previous
   for _ in 1..current.round {
     id = previous else break

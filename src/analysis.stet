@@ -3,7 +3,7 @@
 part proofs/analysis
 
 import ../share/chance { Chance }
-import ../share/fault_tree { Combination, FaultTree, Slot, max_failures }
+import ../share/fault_tree { Combination, Failure, FaultTree, Slot, max_failures }
 import ./risk { Probabilities }
 
 // One engineer's estimate of one failure.
@@ -49,6 +49,19 @@ pub spec fn are_medians(medians: Probabilities, tree: FaultTree, votes: [Vote]) 
         and identical(medians[slot], chance.probability(chance.middle_of(chances)))
     } else {
       identical(medians[slot], 0.0)
+    }
+  }
+}
+
+// Whether each failure has the chance of a vote on it, and a slot with no failure has 0.
+spec fn are_voted(own: Probabilities, failures: [Failure], votes: [Vote]) -> Bool {
+  every slot in 0..max_failures {
+    if failures.any(failure => failure.slot == slot) {
+      any vote in votes {
+        vote.slot == slot and identical(own[slot], chance.probability(vote.chance))
+      }
+    } else {
+      identical(own[slot], 0.0)
     }
   }
 }
@@ -193,8 +206,18 @@ pub fn own_risk(tree: FaultTree, own_votes: [Vote]) -> F64? {
     any vote in own_votes { vote.slot == failure.slot }
   })
 
+  claim if result is some(found) {
+    any own: Probabilities {
+      risk.are_probabilities(own)
+        and found == risk.of(tree.top, own)
+        and are_voted(own, tree.failures, own_votes)
+    }
+  }
+
   var probabilities: Probabilities = [0.0; max_failures]
-  for failure in tree.failures {
+  for at, failure in tree.failures {
+    invariant are_voted(probabilities, tree.failures[..at], own_votes)
+
     vote = try own_votes.first_where(it => it.slot == failure.slot)
     probabilities[failure.slot] = chance.probability(vote.chance)
   }

@@ -2,9 +2,10 @@
 // gathers them, or one slip would change both.
 import server/backend { User }
 import ../share/chance { Chance }
-import ../share/fault_tree { Slot, max_failures }
+import ../share/fault_tree { Failure, Slot, Wording, max_failures }
 import ./access
 import ./account
+import ./analysis { Vote }
 import ./results { Opinion }
 import ./risk { Probabilities }
 import ./state { Assessment, EstimateKey, State }
@@ -30,7 +31,7 @@ pub spec fn saved_chances(db: State, id: Str, saved: Assessment, slot: Int) -> [
   saved.panel.filter_map(engineer_id => saved_chance(db, (id, engineer_id, slot)))
 }
 
-spec fn saved_chance(db: State, key: EstimateKey) -> Chance? {
+pub spec fn saved_chance(db: State, key: EstimateKey) -> Chance? {
   chance.read((try access.saved_estimate(db, key)).chance)
 }
 
@@ -43,6 +44,20 @@ pub spec fn saved_median(db: State, id: Str, saved: Assessment, slot: Int) -> F6
   } else {
     0.0
   }
+}
+
+// The median of the failure with this wording, if there's one that got enough estimates.
+pub spec fn median_worded(db: State, id: Str, saved: Assessment, wording: Wording) -> Chance? {
+  failure = try saved.tree.failures.first_where(it => it.wording == wording)
+  chances = saved_chances(db, id, saved, failure.slot)
+  if chances.size >= saved.details.quorum { chance.middle_of(chances) } else { none }
+}
+
+// A failure's median from the first of these rounds that has one for its wording.
+pub spec fn first_median(db: State, rounds: [(Text, Assessment)], failure: Failure) -> Vote? {
+  (id, saved) =
+    try rounds.first_where(((it, its)) => median_worded(db, it, its, failure.wording) is not none)
+  Vote { slot: failure.slot, chance: try median_worded(db, id, saved, failure.wording) }
 }
 
 pub spec fn has_enough(db: State, id: Str, saved: Assessment) -> Bool {
@@ -83,6 +98,76 @@ pub spec fn is_final_figure(figure: F64?, db: State, id: Str, saved: Assessment)
   has_enough(db, id, saved) and any medians: Probabilities {
     risk.is_risk_of(found, saved.tree.top, medians)
       and every slot in 0..max_failures { medians[slot] == saved_median(db, id, saved, slot) }
+  }
+}
+
+// Whether each estimate belongs to the engineer in its key. The store's rules let no other be
+// saved.
+pub spec fn is_filed_by_owner(db: State) -> Bool {
+  every key: EstimateKey {
+    if db.estimates.row(key) is some(stored) { stored.owner == key.1 }
+  }
+}
+
+// The failures that an engineer has saved no estimate of.
+pub spec fn saved_gaps(db: State, id: Str, saved: Assessment, engineer_id: Str) -> [Slot] {
+  saved.tree.failures
+    .filter(it => not db.estimates.has((id, engineer_id, it.slot)))
+    .map(it => it.slot)
+}
+
+// Whether this is exactly the risk from an engineer's saved estimates, of every failure.
+pub spec fn is_own_answer(
+  figure: F64,
+  db: State,
+  id: Str,
+  saved: Assessment,
+  engineer_id: Str,
+) -> Bool {
+  any own: Probabilities {
+    risk.are_probabilities(own)
+      and figure == risk.of(saved.tree.top, own)
+      and every slot in 0..max_failures {
+        if saved.tree.failures.any(failure => failure.slot == slot) {
+          saved_chance(db, (id, engineer_id, slot)) is some(given)
+            and identical(own[slot], chance.probability(given))
+        } else {
+          identical(own[slot], 0.0)
+        }
+      }
+  }
+}
+
+// Whether these are an engineer's saved estimates, and all of them.
+pub spec fn are_own_votes(
+  votes: [Vote],
+  db: State,
+  id: Str,
+  saved: Assessment,
+  engineer_id: Str,
+) -> Bool {
+  (every vote in votes {
+    saved_chance(db, (id, engineer_id, vote.slot)) == vote.chance
+  })
+    and every failure in saved.tree.failures {
+      db.estimates.has((id, engineer_id, failure.slot))
+        == (any vote in votes { vote.slot == failure.slot })
+    }
+}
+
+// The results and the answer so far gather an engineer's votes differently, and both rest on this.
+pub proof fn gives_own_answer(
+  votes: [Vote],
+  db: State,
+  id: Str,
+  saved: Assessment,
+  engineer_id: Str,
+) {
+  require are_own_votes(votes, db, id, saved, engineer_id)
+  claim (analysis.own_risk(saved.tree, votes) is not none)
+    == saved_gaps(db, id, saved, engineer_id).is_empty()
+  claim if analysis.own_risk(saved.tree, votes) is some(figure) {
+    is_own_answer(figure, db, id, saved, engineer_id)
   }
 }
 

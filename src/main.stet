@@ -14,6 +14,7 @@ import server/members
 import server/private_rows
 import server/saved_state
 import ./access
+import ./no_surprises  // so that its claim is proved
 import ./people
 import ./routes
 import ./secrecy  // so that its claims are proved

@@ -7,7 +7,8 @@ import ./access
 import ./account
 import ./analysis { Answer, Vote }
 import ./called_for {
-  is_final_figure, is_revealed, saved_chances, saved_opinions, saved_opinions_on,
+  is_final_figure, is_own_answer, is_revealed, saved_chances, saved_gaps, saved_opinions,
+  saved_opinions_on,
 }
 import ./risk
 import ./state { Assessment, State }
@@ -46,6 +47,16 @@ spec fn is_fewest_first(listed: [ListedCombination]) -> Bool {
   }
 }
 
+spec fn are_own_figures(listed: [OwnFigure], db: State, id: Str, saved: Assessment) -> Bool {
+  listed.map(it => it.engineer_id) == saved.panel and every it in listed {
+    if saved_gaps(db, id, saved, it.engineer_id).is_empty() {
+      it.risk is some(figure) and is_own_answer(figure, db, id, saved, it.engineer_id)
+    } else {
+      it.risk is none
+    }
+  }
+}
+
 // Gives none until the assessment has closed.
 export query of(user: User, db: State, id: Text) -> Results? {
   // What's sent has a final figure exactly when every failure in it has a median.
@@ -65,6 +76,11 @@ export query of(user: User, db: State, id: Text) -> Results? {
   claim if succeeds and result?.figures is some(sent) and db.assessments.row(id) is some(its) {
     is_permutation(sent.swings.map(it => it.slot), its.tree.failures.map(it => it.slot))
       and analysis.is_largest_first(sent.swings)
+  }
+
+  // Everyone on the panel who estimated everything is given the risk from just their own estimates.
+  claim if succeeds and result?.figures is some(sent) and db.assessments.row(id) is some(its) {
+    are_own_figures(sent.own_figures, db, id, its)
   }
 
   // Each failure is shown with the lowest, the median and the highest of its own estimates.
@@ -99,7 +115,7 @@ export query of(user: User, db: State, id: Text) -> Results? {
       risk: found.risk,
       swings: found.swings,
       gate_risks: found.gate_risks,
-      own_figures: own_figures(db, saved, given),
+      own_figures: own_figures(db, id, saved, given),
     }),
   }
 }
@@ -196,7 +212,20 @@ fn listed_combinations(tree: FaultTree, answer: Answer?) -> List<ListedCombinati
   listed.sorted_by(it => (it.combination.size(), (-(it.chance else 0.0)).ordered_bits()))
 }
 
-fn own_figures(db: State, saved: Assessment, given: [Opinion]) -> List<OwnFigure> {
+fn own_figures(db: State, id: Str, saved: Assessment, given: [Opinion]) -> List<OwnFigure> {
+  proved require identical(given, saved_opinions(db, id, saved))
+  claim are_own_figures(result, db, id, saved)
+
+  prove every engineer_id in saved.panel {
+    called_for.are_own_votes(
+      votes(given.filter(it => it.engineer_id == engineer_id)),
+      db,
+      id,
+      saved,
+      engineer_id,
+    )
+  }
+
   saved.panel.map(engineer_id => OwnFigure {
     engineer_id,
     engineer: account.name_of(db, engineer_id),

@@ -3,11 +3,14 @@
 // just as it did. test/secrecy.sh asks for one for each new query. Nothing calls this code.
 import server/backend { User }
 import server/private_rows { Private }
-import ../share/fault_tree { Slot }
+import ../share/fault_tree { Failure, Slot, Wording }
 import ./access
 import ./account
 import ./assessments
-import ./called_for { saved_opinion, saved_opinions, saved_opinions_on }
+import ./called_for {
+  first_median, is_revealed, median_worded, saved_chance, saved_chances, saved_opinion,
+  saved_opinions, saved_opinions_on,
+}
 import ./estimates
 import ./planning
 import ./results
@@ -47,6 +50,12 @@ fn swap_sealed(edit db: State, user: User, swap: Swap) -> Bool {
   } by {
     if db.assessments.row(id) is some(its) and its.stage is :closed {
       same_opinions(db, old db, id, its)
+    }
+  }
+
+  claim every it: EstimateKey {
+    if db.assessments.row(it.0)?.stage == :closed {
+      identical(db.estimates.row(it), (old db).estimates.row(it))
     }
   }
 
@@ -121,7 +130,29 @@ pub fn hidden_from_so_far(edit db: State, user: User, id: Text, swap: Swap) -> V
   claim result
 
   before = outcome(() => so_far.of(user, db, id))
+  spec earlier = db
   if not swap_sealed(edit db, user, swap) { return proof_only(true) }
+  prove every its: Assessment {
+    identical(access.earlier_rounds(db, user, its), access.earlier_rounds(earlier, user, its))
+  }
+
+  if db.assessments.get(id) is some(its) {
+    prove every it in its.tree.failures {
+      identical(so_far.own_vote(db, user, id, it.slot), so_far.own_vote(earlier, user, id, it.slot))
+    }
+
+    prove identical(so_far.own_votes(db, user, id, its), so_far.own_votes(earlier, user, id, its))
+    rounds = so_far.rounds_to_fill_from(db, user, its)
+    prove identical(rounds, so_far.rounds_to_fill_from(earlier, user, its))
+    proof same_fills(
+      db,
+      earlier,
+      user,
+      rounds,
+      so_far.gaps_in(its.tree, so_far.own_votes(db, user, id, its)),
+    )
+  }
+
   after = outcome(() => so_far.of(user, db, id))
   proof_only(identical(before, after))
 }
@@ -220,5 +251,64 @@ proof fn same_opinions(one: State, other: State, id: Str, saved: Assessment) {
 
   prove every slot: Slot {
     identical(saved_opinions_on(one, id, saved, slot), saved_opinions_on(other, id, saved, slot))
+  }
+}
+
+proof fn same_fills(
+  one: State,
+  other: State,
+  user: User,
+  rounds: [(Text, Assessment)],
+  gaps: [Failure],
+) {
+  require every (id, its) in rounds {
+    is_revealed(one, user, id, its)
+      and is_revealed(other, user, id, its)
+      and every key: EstimateKey {
+        if key.0 == id { identical(one.estimates.row(key), other.estimates.row(key)) }
+      }
+  }
+
+  claim identical(
+    so_far.fills_for(one, user, rounds, gaps),
+    so_far.fills_for(other, user, rounds, gaps),
+  )
+
+  prove every (id, its) in rounds {
+    every wording: Wording {
+      median_worded(one, id, its, wording) == median_worded(other, id, its, wording)
+    }
+  } by {
+    same_medians(one, other, id, its)
+  }
+
+  prove every gap in gaps {
+    identical(first_median(one, rounds, gap), first_median(other, rounds, gap))
+  }
+
+  if not gaps.is_empty() { same_fills(one, other, user, rounds, gaps[1..]) }
+  prove identical(
+    gaps.filter_map(it => first_median(one, rounds, it)),
+    gaps.filter_map(it => first_median(other, rounds, it)),
+  )
+}
+
+proof fn same_medians(one: State, other: State, id: Str, saved: Assessment) {
+  require every key: EstimateKey {
+    if key.0 == id { identical(one.estimates.row(key), other.estimates.row(key)) }
+  }
+
+  claim every wording: Wording {
+    median_worded(one, id, saved, wording) == median_worded(other, id, saved, wording)
+  }
+
+  prove every slot: Slot {
+    every it in saved.panel {
+      identical(saved_chance(one, (id, it, slot)), saved_chance(other, (id, it, slot)))
+    }
+  }
+
+  prove every slot: Slot {
+    identical(saved_chances(one, id, saved, slot), saved_chances(other, id, saved, slot))
   }
 }

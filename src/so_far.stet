@@ -2,51 +2,135 @@
 // each time, and never saved.
 import server/backend { User }
 import ../share/chance { Chance }
-import ../share/fault_tree { Slot, Wording }
+import ../share/fault_tree { Failure, FaultTree, Slot, Wording }
 import ./access
 import ./analysis { Vote }
+import ./called_for {
+  first_median, is_filed_by_owner, is_own_answer, is_revealed, median_worded, saved_gaps,
+}
 import ./results
 import ./state { Assessment, State }
 
 // A gap is a failure that the engineer hasn't estimated. They're listed by letter.
 pub type AnswerSoFar = found(risk: F64, filled: List<Slot>) | blocked(unfilled: List<Slot>)
 
+// No gap is filled in without being named, and nothing that they've estimated is named.
+spec fn is_called_for(
+  sent: AnswerSoFar?,
+  db: State,
+  id: Str,
+  saved: Assessment,
+  user_id: Str,
+) -> Bool {
+  gaps = saved_gaps(db, id, saved, user_id)
+  is_due = saved.stage is :open
+    and any it in saved.tree.failures { db.estimates.has((id, user_id, it.slot)) }
+  match sent {
+    none => not is_due
+    some(:found(risk, filled)) => is_due
+      and filled == gaps
+      and (not gaps.is_empty() or is_own_answer(risk, db, id, saved, user_id))
+    some(:blocked(unfilled)) => is_due
+      and not unfilled.is_empty()
+      and every it in unfilled { gaps.has(it) }
+  }
+}
+
 // Gives none unless the assessment is open, and the user has saved an estimate in it.
 export query of(user: User, db: State, id: Text) -> AnswerSoFar? {
+  claim succeeds == (db.assessments.row(id) is some(its) and access.is_in_audience(user, its))
+  claim if succeeds and db.assessments.row(id) is some(its) and is_filed_by_owner(db) {
+    is_called_for(result, db, id, its, user.id)
+  }
+
   saved = access.assessment(db, user, id)
   if saved.stage is not :open { return none }
   own = own_votes(db, user, id, saved)
   if own.is_empty() { return none }
 
-  gaps = saved.tree.failures.filter(failure => not own.any(it => it.slot == failure.slot))
-  rounds = access.earlier_rounds(db, user, saved)
-    .filter(((_, earlier)) => earlier.details.briefing == saved.details.briefing)
-  fills = gaps.filter_map(gap => {
-    Vote { slot: gap.slot, chance: try latest_median(db, user, rounds, gap.wording) }
-  })
+  gaps = gaps_in(saved.tree, own)
+  proof if is_filed_by_owner(db) {
+    called_for.gives_own_answer(own, db, id, saved, user.id)
+    prove gaps == saved.tree.failures.filter(it => not db.estimates.has((id, user.id, it.slot)))
+  }
 
-  slots = gaps.map(it => it.slot)
-  match analysis.own_risk(saved.tree, own + fills) {
-    some(risk) => :found(risk, slots)
-    none => :blocked(slots.filter(slot => not fills.any(it => it.slot == slot)))
+  add_up(saved.tree, own, fills_for(db, user, rounds_to_fill_from(db, user, saved), gaps))
+}
+
+fn add_up(tree: FaultTree, own: [Vote], fills: [Vote]) -> AnswerSoFar {
+  claim if result is :blocked(unfilled) {
+    every slot in unfilled { gaps_in(tree, own).map(it => it.slot).has(slot) }
+  }
+
+  votes = own + fills
+  match analysis.own_risk(tree, votes) {
+    some(risk) => :found(risk, gaps_in(tree, own).map(it => it.slot))
+    none => :blocked(gaps_in(tree, votes).map(it => it.slot))
   }
 }
 
-fn own_votes(db: State, user: User, id: Str, saved: Assessment) -> List<Vote> {
-  saved.tree.failures.filter_map(failure => {
-    estimate = try access.estimate(db, user, (id, user.id, failure.slot))
-    Vote { slot: failure.slot, chance: chance.of(estimate.chance) }
-  })
+pub fn gaps_in(tree: FaultTree, votes: [Vote]) -> List<Failure> {
+  tree.failures.filter(failure => not votes.any(it => it.slot == failure.slot))
+}
+
+pub fn own_votes(db: State, user: User, id: Str, saved: Assessment) -> List<Vote> {
+  proved require db.assessments.row(id) == saved
+  claim if is_filed_by_owner(db) { called_for.are_own_votes(result, db, id, saved, user.id) }
+  claim if is_filed_by_owner(db) {
+    result.is_empty()
+      == (every it in saved.tree.failures { not db.estimates.has((id, user.id, it.slot)) })
+  }
+
+  claim identical(result, saved.tree.failures.filter_map(it => own_vote(db, user, id, it.slot)))
+
+  saved.tree.failures.filter_map(failure => own_vote(db, user, id, failure.slot))
+}
+
+pub fn own_vote(db: State, user: User, id: Str, slot: Slot) -> Vote? {
+  Vote { slot, chance: chance.of((try access.estimate(db, user, (id, user.id, slot))).chance) }
 }
 
 // Only closed rounds will do. An engineer could work the open round's median back out of their
 // answer, and that would give away sealed estimates.
-fn latest_median(db: State, user: User, rounds: [(Text, Assessment)], wording: Wording) -> Chance? {
+pub fn rounds_to_fill_from(db: State, user: User, saved: Assessment) -> List<(Text, Assessment)> {
+  claim every (id, earlier) in result {
+    is_revealed(db, user, id, earlier) and earlier.details.briefing == saved.details.briefing
+  }
+
+  access.earlier_rounds(db, user, saved)
+    .filter(((_, earlier)) => earlier.details.briefing == saved.details.briefing)
+}
+
+pub fn fills_for(
+  db: State,
+  user: User,
+  rounds: [(Text, Assessment)],
+  gaps: [Failure],
+) -> List<Vote> {
+  proved require every (id, earlier) in rounds { is_revealed(db, user, id, earlier) }
+  claim identical(result, gaps.filter_map(gap => first_median(db, rounds, gap)))
+
+  gaps.filter_map(gap => latest_median(db, user, rounds, gap))
+}
+
+// `rounds` has the latest first.
+fn latest_median(db: State, user: User, rounds: [(Text, Assessment)], gap: Failure) -> Vote? {
+  proved require every (id, earlier) in rounds { is_revealed(db, user, id, earlier) }
+  claim result == first_median(db, rounds, gap)
+
   for (id, earlier) in rounds {
-    slot = earlier.tree.failures.first_where(it => it.wording == wording)?.slot else continue
-    given = results.votes(results.opinions_on(db, user, id, earlier, slot))
-    if analysis.spread(given, slot, earlier.details.quorum) is some(spread) { return spread.median }
+    median = median_in(db, user, id, earlier, gap.wording) else continue
+    return Vote { slot: gap.slot, chance: median }
   }
 
   none
+}
+
+fn median_in(db: State, user: User, id: Str, closed: Assessment, wording: Wording) -> Chance? {
+  proved require is_revealed(db, user, id, closed)
+  claim result == median_worded(db, id, closed, wording)
+
+  slot = (try closed.tree.failures.first_where(it => it.wording == wording)).slot
+  given = results.votes(results.opinions_on(db, user, id, closed, slot))
+  analysis.spread(given, slot, closed.details.quorum)?.median
 }

@@ -13,7 +13,9 @@ pub view AnswerCard(tree: FaultTree, answer: AnswerSoFar) {
         <p class="risk">{figures.one_in(risk)}</p>
         <p class="muted">"{figures.percent(risk)} in one closure, from your saved estimates"</p>
         if not filled.is_empty() {
-          <p>"You haven't estimated these, so each is filled in with the panel's latest median from an earlier round:"</p>
+          <p>
+            "You haven't estimated these, so each is filled in with the panel's latest median from an earlier round:"
+          </p>
           <Failures tree={tree} slots={filled} label="Filled in"/>
         }
       }

@@ -80,7 +80,13 @@ view AssessmentScreen(id: Text, edit tab: Tab? = none) at "/assessments/{id}" in
     }
     if @offered.has(:estimate) {
       <div class="stack part" hidden={@shown != :estimate}>
-        <EstimateSheet id={id} tree={@overview.tree} rows={@sheet} answer={@answer} last_round={@last_round}/>
+        <EstimateSheet
+          id={id}
+          tree={@overview.tree}
+          rows={@sheet}
+          answer={@answer}
+          last_round={@last_round}
+        />
       </div>
     }
     match @shown {

@@ -13,7 +13,13 @@ import ./answer_so_far { AnswerCard }
 import ./diagram { Letter }
 import ./ruler { Ruler }
 
-pub view EstimateSheet(id: Text, tree: FaultTree, rows: List<SheetRow>, answer: AnswerSoFar?, last_round: LastRound?) {
+pub view EstimateSheet(
+  id: Text,
+  tree: FaultTree,
+  rows: List<SheetRow>,
+  answer: AnswerSoFar?,
+  last_round: LastRound?,
+) {
   live done = rows.count(row => row.estimate is not none)
 
   <div class="alert primary">
