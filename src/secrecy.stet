@@ -132,18 +132,10 @@ pub fn hidden_from_so_far(edit db: State, user: User, id: Text, swap: Swap) -> V
   before = outcome(() => so_far.of(user, db, id))
   spec earlier = db
   if not swap_sealed(edit db, user, swap) { return proof_only(true) }
-  prove every its: Assessment {
-    identical(access.earlier_rounds(db, user, its), access.earlier_rounds(earlier, user, its))
-  }
 
   if db.assessments.get(id) is some(its) {
-    prove every it in its.tree.failures {
-      identical(so_far.own_vote(db, user, id, it.slot), so_far.own_vote(earlier, user, id, it.slot))
-    }
-
     prove identical(so_far.own_votes(db, user, id, its), so_far.own_votes(earlier, user, id, its))
     rounds = so_far.rounds_to_fill_from(db, user, its)
-    prove identical(rounds, so_far.rounds_to_fill_from(earlier, user, its))
     proof same_fills(
       db,
       earlier,
@@ -287,10 +279,6 @@ proof fn same_fills(
   }
 
   if not gaps.is_empty() { same_fills(one, other, user, rounds, gaps[1..]) }
-  prove identical(
-    gaps.filter_map(it => first_median(one, rounds, it)),
-    gaps.filter_map(it => first_median(other, rounds, it)),
-  )
 }
 
 proof fn same_medians(one: State, other: State, id: Str, saved: Assessment) {
