@@ -1,6 +1,6 @@
 # Will the Barrier Close
 
-A flood defense team's way to find the chance that its storm barrier fails to close. The chair draws a fault tree of up to ten small failures and picks a panel. Each engineer estimates the failures in private. At closing, the team sees the overall risk from the medians, the smallest combinations that stop the barrier, and the disagreements that move the answer most. They can then talk those through, and go another round. On the Measures tab, the chair lists work that could be done and its cost, and the team sees the cheapest set that meets the target.
+A flood defense team's way to find the chance that its storm barrier fails to close. The chair draws a fault tree of up to ten small failures and picks a panel. Each engineer estimates the failures in private, and sees what their own estimates add up to so far. At closing, the team sees the overall risk from the medians, the smallest combinations that stop the barrier, and the disagreements that move the answer most. They can then talk those through, and go another round. On the Measures tab, the chair lists work that could be done and its cost, and the team sees the cheapest set that meets the target.
 
 NOTES.md has the rules.
 
@@ -21,7 +21,7 @@ Anyone can join as an engineer, but sees nothing until a chair puts them on a pa
 The proofs are for calls that return. They trust Stet's store, and its sign-in to say who is calling. All are of the server's functions, except the one that names the page, which also trusts Stet's experimental model of pages.
 
 Who sees what:
-- **An assessment is given to just those who may see it:** an admin, its chair while they still have that role, and its panel once it has opened. That's proved of the list, of the results, of the Measures tab's two queries, and of the functions that fetch one for a query. That every other call keeps to it is only tested.
+- **An assessment is given to just those who may see it:** an admin, its chair while they still have that role, and its panel once it has opened. That's proved of the list, of the results, of the answer so far, of the Measures tab's two queries, and of the functions that fetch one for a query. That every other call keeps to it is only tested.
 - **One function alone can read a saved estimate,** and no index can hold one. It gives an engineer their own, and everyone's to just those people once the assessment has closed. Other code could still compare a saved estimate with a guess, which the next proof rules out for queries.
 - **No query gives away a sealed estimate.** Swapping one for any other changes nobody else's reply or refusal, for each query that's listed in src/secrecy.stet. The list of people and the two queries for one's own role aren't among them, and test/secrecy.sh fails if any other is missing. Who has estimated what is no secret, and whoever can read the server's disk can read everything. Timing is neither proved nor tested.
 
@@ -40,6 +40,14 @@ The answer:
 - **The figure is from 0 to 1, and is the risk from the saved medians,** both in the results and in the list. It agrees to twelve digits with weighing all 1,024 outcomes in floating point. For a risk below 10⁻¹⁷ the proof gives fewer digits, and the rest are only tested.
 - **The analysis has one disagreement for each failure,** which runs from the risk at its lowest estimate to the risk at its highest. All are sent, with the largest first, to within rounding.
 - **The server calls last round the same question only if** it had the same briefing and failures, and the same combinations stop its barrier. It says that the briefing has changed exactly when it has. That a tree's other differences count too, and that an unchanged question is called the same, is only tested.
+
+An engineer's answer so far:
+- **With everything estimated, it's exactly the own answer that closing then gives them,** if that gives a final figure. Both are the risk from just their saved estimates. The results give no own answer to someone who left a gap.
+- **It's sent exactly when the assessment is open and they have a saved estimate.** With a risk, it names just the failures that they haven't estimated. Without one, it names at least one of those, and no others.
+- **Showing it saves nothing,** since the compiler lets no query change the store. The figure, the warning at closing and the own answers are proved to go by saved estimates, so a filled gap can't count in them.
+- **A median that's found for a gap** is of a failure that's worded the same and got enough estimates, in a closed round that the engineer may see, under the same briefing. That it's from the latest such round of this assessment, that it's what goes into the risk, and that every gap that can be filled is, are only tested. So is the order of the names.
+
+The first two take it that each estimate is filed under its owner, and it's proved that no call can save one otherwise.
 
 Measures:
 - **The cheapest plan meets the target, no cheaper set does, and a plan is sent whenever one exists.** The server says that no measure is needed exactly when the target is already met, and sends no plan without a target. That's for the saved tree, target, medians and measures, and the cost and the risk that are sent are that set's. Reading a saved measure's cost and chances, choosing among equally cheap sets, and naming the plan's measures are only tested.
@@ -62,9 +70,9 @@ That only a chair or an admin names someone else, and only an admin changes or r
 ## What's only tested
 - Reading a written chance and turning it into a probability, which the claims share with the code. Also writing figures, and judging the target, though its allowance for rounding is proved to be under a ten-thousandth of the target.
 - That the risk is never 0, that a likelier failure never lowers it, and that equal disagreements are listed by letter. The risk and the ranking are compared on generated trees with slow models that share none of their code, one of which has no rounding.
-- The chances of the combinations and their order within a size, each condition's chance, each engineer's own answer, listing the estimates under their failures, last round's medians, and the CSV.
+- The chances of the combinations and their order within a size, each condition's chance, the name beside each engineer's own answer, listing the estimates under their failures, last round's medians, and the CSV.
 - Each failure's share of the risk and their order, what's shown for a ticked set, for one measure or for all of them, the own answers under a set, and which measures are refused. The shares, the chances to reach and the plan, with its ties, are compared on generated trees with slow models.
-- That the Measures tab's calls take under two seconds at the limits, which test/largest.mjs times on the built server.
+- That the Measures tab's calls take under two seconds at the limits, as does an answer so far after 100 rounds, which test/largest.mjs times on the built server.
 - That no mutation's reply gives away a sealed estimate. The tests play a scene twice, changing only a first, changed, kept or withdrawn estimate, and compare all that the others are sent.
 - That strangers and other teams can't see an assessment, through any call, and that a disabled engineer's estimates still count.
 - Editing a tree, whether one is finished, and whether two failures' names read the same.
@@ -75,8 +83,8 @@ The app takes the chair's word that the failures are independent. A cause that s
 
 ## Finding your way
 - share/ has what both sides use: chances, the fault tree and its combinations.
-- src/ is the server. state.stet has the saved data and its rules, access.stet says who may do what, and risk.stet and analysis.stet have the arithmetic, with leads.stet and plans.stet for the Measures tab. The files that routes.stet lists export what the page calls.
-- src/called_for.stet says what the results should be, for the claims. src/secrecy.stet and src/proofs/ are only proofs.
+- src/ is the server. state.stet has the saved data and its rules, access.stet says who may do what, and risk.stet and analysis.stet have the arithmetic, with leads.stet and plans.stet for the Measures tab, and so_far.stet for the answer so far. The files that routes.stet lists export what the page calls.
+- src/called_for.stet says what the results should be, for the claims. src/secrecy.stet, src/no_surprises.stet and src/proofs/ are only proofs.
 - site/ is the page, which starts in site/src/app.stet.
 
 The page uses Stet's look, tree_view, zoomable, data_table, combobox, tabs, dialog, toasts, tooltips, avatar and icons. It leaves out these parts that might have fit:
