@@ -18,45 +18,51 @@ Anyone can join as an engineer, but sees nothing until a chair puts them on a pa
     stet accept                      # records the stored types, after they change
 
 ## What's proved
-The proofs are for calls that return. They trust Stet's store, and its sign-in to say who is calling. All are of the server's functions, except the one that names the page, which also trusts Stet's experimental model of pages.
+These proofs are about what the server saves and sends. How the page shows that is only tested. The exception is the one rule that names the page, which trusts Stet's experimental model of pages.
+
+They all share these limits:
+- They're for calls that return, and they trust Stet's store, and its sign-in to say who is calling.
+- They take each person's role as it's saved. That only an admin can give out roles is only tested.
+- They use the same code as the app to read a written chance, to judge a risk against the target, and to look up a person's name. That code is only tested, though it's proved that a risk at or under the target meets it, and that one a ten-thousandth over doesn't.
+- Those about estimates, risks and plans assume that a tree lists each failure once and that nobody is on a panel twice. Both are checked on every save.
 
 Who sees what:
-- **An assessment is given to just those who may see it:** an admin, its chair while they still have that role, and its panel once it has opened. That's proved of the list, of the results, of the answer so far, of the Measures tab's two queries, and of the functions that fetch one for a query. That every other call keeps to it is only tested.
-- **One function alone can read a saved estimate,** and no index can hold one. It gives an engineer their own, and everyone's to just those people once the assessment has closed. Other code could still compare a saved estimate with a guess, which the next proof rules out for queries.
-- **No query gives away a sealed estimate.** Swapping one for any other changes nobody else's reply or refusal, for each query that's listed in src/secrecy.stet. The list of people and the two queries for one's own role aren't among them, and test/secrecy.sh fails if any other is missing. Who has estimated what is no secret, and whoever can read the server's disk can read everything. Timing is neither proved nor tested.
+- **An assessment is given to just those who may see it:** an admin, its chair while they still have that role, and its panel once it has opened. That's proved of the list, the results, the answer so far, the Measures tab's figures, and the functions that fetch an assessment for showing. That every other call keeps to it is only tested.
+- **One function alone can read a saved estimate.** It gives an engineer their own. It gives other people's only after closing, and only to those who may see the assessment.
+- **Nothing that you can look up gives away a sealed estimate.** Whatever chance and reasoning an engineer has saved, everyone else gets the same replies until closing. That's proved of every query, which is a call that only reads, except the list of people and the two that tell you your own role. For calls that change something, it's only tested. Who has estimated what is no secret, and whoever can read the server's disk can read everything. How long a reply takes is neither proved nor tested.
 
 What can change:
-- **No call to the server can** give, change or remove an estimate for someone else, or for anything but a failure in an open assessment whose panel the engineer is on. Nor can it take an engineer who has estimated off the panel.
-- **No call can** start or change an assessment but its chair's or an admin's, move it back a stage, or delete any but a draft. Once it's open, only its panel can change, until it closes, and after that nothing can. A later round follows a closed one, and has the next number.
-- **Only an admin's call can** disable or enable an account, or delete an invitation. That an admin's then works is only tested.
-- **An engineer on an open panel passes the check on who may estimate,** and a save that succeeds stores what it replies with. Keeping last round's estimate stores their own, of a failure that's worded the same, under the same briefing. Neither stores a chance that the check on commas refuses. That valid calls then go through is only tested.
-- **The page withdraws an estimate, removes a node or a measure, or deletes a draft only after a yes** to a question. What the question says, and that a no keeps what's typed, is only tested.
+- **Nobody can give, change or remove an estimate for someone else.** An estimate can only come from the panel, for a failure in the tree, while the assessment is open. An engineer who has one saved can't be taken off the panel.
+- **Only its chair or an admin can start or change an assessment.** It never moves back a stage, and only a draft can be deleted. While it's open, they can only change who is on the panel, or close it. Once it's closed, it never changes. A later round follows a closed one, and has the next number.
+- **Only an admin can disable or enable an account, or delete an invitation.** That it works when an admin does so is only tested.
+- **Everyone on an open panel is allowed to estimate,** and a save that succeeds stores the estimate that it sends back, and changes no other. That a valid save succeeds, that it stores what was typed, and that withdrawing removes it, are only tested.
+- **"Keep my estimate" stores the engineer's own from last round,** and only for the same wording and briefing. Neither saving nor keeping skips the check for a comma that could be misread.
+- **The page withdraws an estimate, removes a part of the tree or a measure, or deletes a draft only after a yes** to a question. What the question says, and that a no keeps what's typed, is only tested. This doesn't cover unsaved typing, which closing a dialog erases without asking.
 
-The answer:
-- **A tree is worked out as its conditions say,** with every appearance of a failure as one event.
-- **The combinations that are sent** each stop the barrier and have no failure to spare. None contains another, none is missing, and those with the fewest failures come first.
-- **Each of the panel's saved estimates is gathered once,** under its author's name, and nothing else is. A failure's lowest, median and highest come from just its own. A median is the middle one or the average of the middle two, and has at least half of them on each side.
-- **There's a figure exactly when every failure has enough estimates,** and the server names just the failures that would block it.
-- **The figure is from 0 to 1, and is the risk from the saved medians,** both in the results and in the list. It agrees to twelve digits with weighing all 1,024 outcomes in floating point. For a risk below 10⁻¹⁷ the proof gives fewer digits, and the rest are only tested.
-- **The analysis has one disagreement for each failure,** which runs from the risk at its lowest estimate to the risk at its highest. All are sent, with the largest first, to within rounding.
-- **The server calls last round the same question only if** it had the same briefing and failures, and the same combinations stop its barrier. It says that the briefing has changed exactly when it has. That a tree's other differences count too, and that an unchanged question is called the same, is only tested.
+The results:
+- **A tree is worked out as its conditions say,** and a failure that's reused in several branches counts as one event. One that's entered a second time counts as two. Refusing a second name that reads the same is only tested, and REVIEWS.md has some that get through.
+- **The listed combinations** each stop the barrier and have no failure to spare. None contains another, none is missing, and those with the fewest failures come first.
+- **A failure's lowest, median and highest come from all of the panel's saved estimates of it,** each counted once, and from nothing else. The median is the middle one, or the average of the middle two.
+- **There's a final figure exactly when every failure has enough estimates.** The warning at closing lists just the failures that have too few. Its list of who hasn't finished, and the counts on Progress, are only tested.
+- **The final figure is the risk from the medians,** both in the results and in the list of assessments. It's from 0 to 1, and agrees to twelve digits with weighing all 1,024 outcomes in floating point. For a risk below 10⁻¹⁷ the proof gives fewer digits, and the rest are only tested.
+- **Each failure has one disagreement, and the largest comes first,** to within rounding. It's worked out as the risk at that failure's lowest estimate and at its highest, with the others at their medians. That those two risks are passed on to the results unchanged is only tested.
+- **An engineer's own answer is the risk from just their saved estimates,** and they have none if they skipped a failure.
+- **Last round is called the same question only if** it had the same briefing and failures, and the same combinations stop its barrier. The briefing is said to have changed exactly when it has. That a tree's other differences count too, and that an unchanged question is called the same, is only tested.
 
 An engineer's answer so far:
-- **With everything estimated, it's exactly the own answer that closing then gives them,** if that gives a final figure. Both are the risk from just their saved estimates. The results give no own answer to someone who left a gap.
-- **It's sent exactly when the assessment is open and they have a saved estimate.** With a risk, it names just the failures that they haven't estimated. Without one, it names at least one of those, and no others.
-- **Showing it saves nothing,** since the compiler lets no query change the store. The figure, the warning at closing and the own answers are proved to go by saved estimates, so a filled gap can't count in them.
-- **A median that's found for a gap** is of a failure that's worded the same and got enough estimates, in a closed round that the engineer may see, under the same briefing. That it's from the latest such round of this assessment, that it's what goes into the risk, and that every gap that can be filled is, are only tested. So is the order of the names.
+- **With everything estimated, it's exactly the own answer that closing then gives them,** if closing gives a final figure.
+- **It's sent exactly when the assessment is open and they have a saved estimate.** If it has a risk, it names all the failures that they haven't estimated, and no others. If it has none, it names one or more of those, and no others.
+- **Showing it saves nothing,** since the compiler lets no query change the store. So a filled gap can't count toward the final figure, the warning at closing or the own answers.
+- **A median that's found for a gap** is of a failure that's worded the same and got enough estimates, in a closed round that the engineer may see. Picking out the rounds with the same briefing is proved too, but not that the search uses just those.
 
-The first two take it that each estimate is filed under its owner, and it's proved that no call can save one otherwise.
+When there's a gap, the risk that's shown is only tested. That includes using this assessment's latest median, filling every gap that can be filled, and listing the names by letter.
 
 Measures:
-- **The cheapest plan meets the target, no cheaper set does, and a plan is sent whenever one exists.** The server says that no measure is needed exactly when the target is already met, and sends no plan without a target. That's for the saved tree, target, medians and measures, and the cost and the risk that are sent are that set's. Reading a saved measure's cost and chances, choosing among equally cheap sets, and naming the plan's measures are only tested.
-- **A set costs the sum of its measures,** and each failure takes the lowest of its chance before and those that the set gives it.
-- **No call can** change an assessment's measures but its chair's or an admin's, or give it any without a final figure. Adding, editing or removing one changes no assessment, no estimate and no other assessment's measures. That a valid one is saved is only tested.
-- **The tab's figures go to just those who can see the final figure,** and so to nobody if there's none.
-- **A chance to reach that the search finds does meet the target.** That it's the smallest such N, that it's sent beside its own failure, and "Not enough alone", are only tested.
-
-What's proved of each failure's estimates, of the figure and of the plan rests on the first two checks below.
+- **The cheapest plan meets the target, no cheaper set does, and a plan is sent whenever one exists.** Its cost and its risk are that set's. "No measure is needed" is sent exactly when the target is already met, and there's no plan without a target. Reading a saved measure's cost and chances, choosing among equally cheap sets, and naming the plan's measures are only tested.
+- **A set costs the sum of its measures,** and each failure takes the lowest of its chance before and those that the set gives it. That the figures for a ticked set are of just the ticked measures is only tested.
+- **Only its chair or an admin can change an assessment's measures,** and it has none without a final figure. Adding, editing or removing one changes no assessment, no estimate and no other assessment's measures. That a valid one is saved is only tested.
+- **The Measures tab's figures go to just those who can see the final figure,** and so to nobody if there's none.
+- **A "Chance to reach" should meet the target, but little of that is proved:** just that the search gives a chance that passes its own trial. That the trial is right, that the chance is the easiest one that would do, that it's beside its own failure, and "Not enough alone", are only tested.
 
 ## What's checked on every save
 These aren't proved. A change that breaks one saves nothing, and a server won't start on older rows that do.
@@ -68,12 +74,12 @@ These aren't proved. A change that breaks one saves nothing, and a server won't 
 That only a chair or an admin names someone else, and only an admin changes or removes that name, is checked on every save too.
 
 ## What's only tested
-- Reading a written chance and turning it into a probability, which the claims share with the code. Also writing figures, and judging the target, though its allowance for rounding is proved to be under a ten-thousandth of the target.
+- Rounding a figure and writing it out.
 - That the risk is never 0, that a likelier failure never lowers it, and that equal disagreements are listed by letter. The risk and the ranking are compared on generated trees with slow models that share none of their code, one of which has no rounding.
 - The chances of the combinations and their order within a size, each condition's chance, the name beside each engineer's own answer, listing the estimates under their failures, last round's medians, and the CSV.
 - Each failure's share of the risk and their order, what's shown for a ticked set, for one measure or for all of them, the own answers under a set, and which measures are refused. The shares, the chances to reach and the plan, with its ties, are compared on generated trees with slow models.
 - That the Measures tab's calls take under two seconds at the limits, as does an answer so far after 100 rounds, which test/largest.mjs times on the built server.
-- That no mutation's reply gives away a sealed estimate. The tests play a scene twice, changing only a first, changed, kept or withdrawn estimate, and compare all that the others are sent.
+- That no call that changes something gives away a sealed estimate in its reply. The tests play a scene twice, changing only a first, changed, kept or withdrawn estimate, and compare all that the others are sent.
 - That strangers and other teams can't see an assessment, through any call, and that a disabled engineer's estimates still count.
 - Editing a tree, whether one is finished, and whether two failures' names read the same.
 - That enough of a panel can still sign in, when it opens and when someone is taken off it. The proofs and the check above count only its size.
@@ -84,7 +90,7 @@ The app takes the chair's word that the failures are independent. A cause that s
 ## Finding your way
 - share/ has what both sides use: chances, the fault tree and its combinations.
 - src/ is the server. state.stet has the saved data and its rules, access.stet says who may do what, and risk.stet and analysis.stet have the arithmetic, with leads.stet and plans.stet for the Measures tab, and so_far.stet for the answer so far. The files that routes.stet lists export what the page calls.
-- src/called_for.stet says what the results should be, for the claims. src/secrecy.stet, src/no_surprises.stet and src/proofs/ are only proofs.
+- src/called_for.stet says what the results should be, for the claims. src/secrecy.stet, src/no_surprises.stet and src/proofs/ are only proofs, and test/secrecy.sh fails if a new query has none in the first.
 - site/ is the page, which starts in site/src/app.stet.
 
 The page uses Stet's look, tree_view, zoomable, data_table, combobox, tabs, dialog, toasts, tooltips, avatar and icons. It leaves out these parts that might have fit:
