@@ -1,8 +1,7 @@
 # Notes
 
 ## Open questions about the spec
-- **Which is "the panel's latest median", for filling a gap in an answer so far?** It's taken to be from a closed round, never the open one. A median of the open round would give away sealed estimates, against rule 1, since an engineer can work it back out of their answer. So nothing is filled in during a first round, however many have estimated.
-- **Should someone who is new to a panel get gaps filled from rounds that they weren't in?** They don't, since they may not see those rounds at all. They get an answer once they've estimated everything.
+There are none.
 
 ## Rules that must always hold
 An *assessment* is one round of estimates on one fault tree. It's a draft, then open, then closed.
@@ -45,6 +44,8 @@ An engineer's answer so far, which is the overall risk from their saved estimate
 
 18. For an engineer who has estimated everything, it's the own answer that closing then gives them, if it gives a final figure.
 19. Showing it saves nothing, and a gap that's filled never counts as an estimate.
+20. A gap is filled only from a closed round, since a median of the open one would give away sealed estimates. So nothing is filled in during a first round.
+21. A gap is filled only from a round that the engineer may see. So someone who is new to a panel gets an answer once they've estimated everything.
 
 ## Other rules that a user would notice
 - A chance is for one closure. It runs from 1 in a billion to 100%, so 0 is refused. It can be written as 1 in 500, 1/500, 1:500, 0.2%, 0.002 or 2e-3.
