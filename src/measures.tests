@@ -145,6 +145,7 @@ test "a bad measure is refused with the reason, whether it's new or an edit" {
       (measure_of("Wall", 5, [(4, "1e-9")]), "isn't in the tree"),
       (Measure { ..flood_door(), name: "flood  DOOR" }, "already a measure called “Flood door”"),
       (Measure { ..flood_door(), name: "Flood\u{a0}do\u{ad}or" }, "already a measure"),
+      (Measure { ..flood_door(), name: "Flood door." }, "already a measure"),
       (Measure { ..flood_door(), name: "\u{ad}" }, "Enter a name"),
     ] {
       expect add_measure(team, bad) fails e and e.message.contains(reason)

@@ -47,6 +47,36 @@ test "a stray space doesn't make it another failure" {
     and e.message.contains("already failure C")
 }
 
+test "nor does another hyphen, other quotation marks or a closing full stop" {
+  (first, second): (Name, Name) = each(
+    ("Back-up fails", "Back-up fails."),
+    ("Back-up fails", "Back\u{2010}up fails"),
+    ("Back-up fails", "Back\u{2011}up fails"),
+    ("Back-up fails", "Back\u{2013}up fails"),
+    ("Back-up fails", "Back\u{2212}up fails"),
+    ("\"Close\" order is lost", "“Close” order is lost"),
+  )
+  var tree = sample()
+  _ = add_failure(edit tree, 0, named(first))
+  expect add_failure(edit tree, 2, named(second)) fails e
+    and e.message.contains("already failure C")
+  expect set_wording(edit tree, 0, named(second)) fails e
+    and e.message.contains("already failure C")
+}
+
+test "any other difference makes another failure" {
+  (first, second): (Name, Name) = each(
+    ("Gap over 1.5 m", "Gap over 15 m"),
+    ("Level at -1 m", "Level at 1 m"),
+    ("Pump A", "Pump A'"),
+    ("Pump A'", "Pump A\""),
+    ("Power is lost", "Loss of power"),
+  )
+  var tree = FaultTree {}
+  for name in [first, second] { _ = add_failure(edit tree, 0, named(name)) }
+  expect tree.failures.size == 2
+}
+
 // Ways to type or paste a name that still reads the same on the page.
 table Disguise    | plain: Str | typed: Str {
   capital         | "p"        | "P"

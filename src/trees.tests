@@ -4,7 +4,11 @@ import server/scenarios { TestClient, kill, start, wait }
 import ../share/fault_tree { FaultTree, Name, max_gates }
 import ./account { signed_in }
 import ./assessments { storm_season }
+import ./estimates { give }
 import ./main { play }
+import ./measures { with_empty_draft }
+import ./results { close }
+import ./stages
 
 with scenarios
 
@@ -79,6 +83,28 @@ test "a screen that's out of date can't reuse a letter that now means something 
     expect chair.send(
       Server.trees.repeat_failure(id, gate_id, Seen.of(earlier.failures[0]))
     ) fails e and e.code == "changed_elsewhere"
+  })
+}
+
+test "a failure that's pasted again with another apostrophe still counts once" with test_tabs {
+  play(() => {
+    team = with_empty_draft("1 in 1,000")
+    (chair, id) = (team.chair, team.id)
+    top = tree_of(chair, id).top.heading
+    all_of = Heading { ..top, condition: :all_of }
+    _ = chair.send(Server.trees.set_heading(id, 0, Edit.of(top, all_of)))
+    _ = add_named(chair, id, 0, "'s-Gravenzande feed is lost")
+    for mark in ["\u{2018}", "\u{2019}", "\u{2bc}", "\u{b4}", "\u{2032}", "`"] {
+      expect add_named(chair, id, 0, "{mark}s-Gravenzande feed is lost") fails e
+        and e.message.starts_with("That's already failure A")
+    }
+
+    chair.send(Server.stages.open(team.seen()))
+    for engineer in [copy team.ann, copy team.bo, copy team.cy] { give(engineer, id, ["1 in 100"]) }
+    close(team)
+    tab = chair.open_tab(team.address())
+    expect tab.texts(css(".figure")) == ["1 in 100"]
+    expect tab.texts(css(".verdict dd"))[0] == "1 in 1,000 Not met"
   })
 }
 
