@@ -16,6 +16,7 @@ import ./results { close, fully_estimated, one_estimate_short }
 import ./rounds
 import ./spreadsheet
 import ./stages { Team, drafted }
+import ./tree_edits { Spelling }
 import ./trees { add_named, tree_of }
 
 with scenarios
@@ -156,6 +157,18 @@ test "a bad measure is refused with the reason, whether it's new or an edit" {
 
     expect saved_measures(team) == before
   })
+}
+
+test "a measure's name is taken exactly when another's is a spelling of it" (
+  first: Spelling,
+  second: Spelling,
+) {
+  others = [SavedMeasure { id: "first", measure: Measure { ..flood_door(), name: first.name() } }]
+  if first.kind == second.kind {
+    expect check_name(second.name(), others) fails e and e.message.contains("already a measure")
+  } else {
+    check_name(second.name(), others)
+  }
 }
 
 test "an edit or a removal from a stale screen doesn't undo a newer edit" {

@@ -133,6 +133,82 @@ test "a name is taken exactly when another failure's reads the same" (
   expect is_taken == (first == second)
 }
 
+// These come from Unicode's own lists, and from the names that it gives to look-alikes.
+fn marks_in(property: Str) -> List<Char> {
+  ranges = unicode.property_ranges(property) else panic("Unicode has no such property")
+  var marks = List<Char>()
+  for range in ranges.chunks(2) {
+    for code in range[0]..=range[1] { marks.push(Char.of(code) else panic("not a character")) }
+  }
+
+  marks
+}
+
+const single_quotes = "'‘’‚‛‹›＇"
+const like_apostrophes = "`´ʹʻʼʽʾʿˈˊ\u{02cb}΄՚׳ߴߵ᾽᾿῾′\u{2035}❛❜❟Ꞌꞌ\u{ff40}\u{374}\u{1fef}\u{1ffd}"
+
+const like_double_quotes =
+  "\u{02ba}\u{02dd}\u{02ee}\u{05f4}\u{2033}\u{2036}\u{275d}\u{275e}❠\u{3003}🙶🙷🙸"
+
+const like_dashes = "˗⁃⁒➖"
+
+// The styles of the apostrophe, the double quotation mark and the dash.
+fn styles() -> List<List<Char>> {
+  [
+    single_quotes.chars.list() + like_apostrophes.chars.list(),
+    marks_in("Quotation_Mark").filter(it => not single_quotes.contains("{it}"))
+      + like_double_quotes.chars.list(),
+    marks_in("Dash") + like_dashes.chars.list(),
+  ]
+}
+
+pub data Spelling { kind: Size, style: Int, has_full_stop: Bool } where kind < 3 and style >= 0
+
+// Spellings give the same name exactly when they have the same kind of mark.
+pub fn Spelling.name(self) -> Name {
+  marks = copy styles()[@kind]
+  mark = marks[@style % marks.size]
+  "{mark}s feed{mark}s {mark} 2{mark}{if @has_full_stop { "." } else { "" }}"
+}
+
+test "every style of a mark reads as that mark, and as no other" {
+  for kind, marks in styles() {
+    for style in 0..marks.size {
+      name = Spelling { kind, style, has_full_stop: false }.name()
+      for other in 0..3 {
+        plain = Spelling { kind: other, style: 0, has_full_stop: false }.name()
+        expect (as_read(name) == as_read(plain)) == (kind == other)
+      }
+    }
+  }
+}
+
+test "however it's edited, a tree takes a name exactly when it has no other spelling of it" (
+  edits: List<(Spelling, Slot?)>,
+) {
+  var tree = FaultTree {}, kinds = List<Size>()
+  for (spelling, renamed) in edits {
+    slot = if renamed is some(it) and it < kinds.size { it } else { kinds.size }
+    wording = named(spelling.name())
+    if kinds.find(spelling.kind) is some(taken) and taken != slot {
+      expect put(edit tree, slot, wording) fails e
+        and e.message.contains("already failure {letter(taken)}")
+    } else {
+      put(edit tree, slot, wording)
+      if slot == kinds.size { kinds.push(spelling.kind) } else { kinds[slot] = spelling.kind }
+      expect tree.name_of(slot) == wording.name
+    }
+  }
+}
+
+fn put(edit tree: FaultTree, slot: Slot, wording: Wording) {
+  if slot < tree.failures.size {
+    set_wording(edit tree, slot, wording)
+  } else {
+    _ = add_failure(edit tree, 0, wording)
+  }
+}
+
 test "a node moves to the place that was asked for" {
   var tree = sample()
   move(edit tree, 3, 0, 2)
