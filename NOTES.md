@@ -1,7 +1,7 @@
 # Notes
 
 ## Open questions about the spec
-There are none.
+- **Should an older tree that has two spellings of one name be stopped from opening?** It isn't, since saved names are to stay as they are. So such a draft, or the next round of such a tree, still counts the two as separate failures until its chair removes one, and nothing points them out.
 
 ## Rules that must always hold
 An *assessment* is one round of estimates on one fault tree. It's a draft, then open, then closed.
@@ -28,7 +28,7 @@ Assessments:
 
 The answer:
 
-10. A tree has at most ten failures.
+10. A tree has at most ten failures, and is never given a name that reads the same as one that it has.
 11. A failure that appears in several branches counts as one event.
 12. The overall risk comes from each failure's median estimate.
 13. Each listed combination stops the barrier, none contains another, and none is missing.
@@ -50,7 +50,8 @@ An engineer's answer so far, which is the overall risk from their saved estimate
 ## Other rules that a user would notice
 - A chance is for one closure. It runs from 1 in a billion to 100%, so 0 is refused. It can be written as 1 in 500, 1/500, 1:500, 0.2%, 0.002 or 2e-3.
 - Commas are read the English way: a comma always marks thousands, as in 1 in 1,500, and a point decimals. A number that looks meant the other way, such as 1 in 1.000, 0,2% or 1 in 3333,333, is refused. One that's already saved keeps its value, but can't be kept for another round.
-- Two failures in a tree can't have names that read the same, whatever their case, spacing, invisible characters or style of apostrophe. The chair reuses the first instead.
+- Two failures in a tree can't have names that read the same, whatever their case, spacing or invisible characters, their style of apostrophe, double quotation mark or dash, or a closing full stop. Hyphens and minus signs count as dashes, two apostrophes as a double quotation mark, and several closing full stops as one. The chair reuses the first instead.
+- A name is only compared when it's added or changed, so two that were saved under an older rule stay, and the rest of either failure or measure can be edited.
 - A failure can be under a condition only once, and it leaves the tree with its last appearance. Its letter is then free for the next new one.
 - A tree has at most 20 conditions, counting the top one. A panel has at most 30 engineers.
 - The chair sets how many estimates each failure needs, before opening. It's 3 unless they change it, and never under 2.

@@ -40,7 +40,7 @@ What can change:
 - **The page withdraws an estimate, removes a part of the tree or a measure, or deletes a draft only after a yes** to a question. What the question says, and that a no keeps what's typed, is only tested. This doesn't cover unsaved typing, which closing a dialog erases without asking.
 
 The results:
-- **A tree is worked out as its conditions say,** and a failure that's reused in several branches counts as one event. One that's entered a second time counts as two. Refusing a second name that reads the same is only tested, and REVIEWS.md has some that get through.
+- **A tree is worked out as its conditions say,** and a failure that's reused in several branches counts as one event. One that's entered a second time counts as two. Refusing a second name that reads the same is only tested.
 - **The listed combinations** each stop the barrier and have no failure to spare. None contains another, none is missing, and those with the fewest failures come first.
 - **A failure's lowest, median and highest come from all of the panel's saved estimates of it,** each counted once, and from nothing else. The median is the middle one, or the average of the middle two.
 - **There's a final figure exactly when every failure has enough estimates.** The warning at closing lists just the failures that have too few. Its list of who hasn't finished, and the counts on Progress, are only tested.
@@ -81,11 +81,11 @@ That only a chair or an admin names someone else, and only an admin changes or r
 - That the Measures tab's calls take under two seconds at the limits, as does an answer so far after 100 rounds, which test/largest.mjs times on the built server.
 - That no call that changes something gives away a sealed estimate in its reply. The tests play a scene twice, changing only a first, changed, kept or withdrawn estimate, and compare all that the others are sent.
 - That strangers and other teams can't see an assessment, through any call, and that a disabled engineer's estimates still count.
-- Editing a tree, whether one is finished, and whether two failures' names read the same.
+- Editing a tree, whether one is finished, and whether two names read the same. That's tried with every dash and quotation mark that Unicode lists.
 - That enough of a panel can still sign in, when it opens and when someone is taken off it. The proofs and the check above count only its size.
 - The rest of the page. Its tests read back the figures, lists and drawings, and go through unsaved changes, stale screens, lost replies, races and restarts.
 
-The app takes the chair's word that the failures are independent. A cause that several share has to be entered as a failure of its own, as the flooded machine room is in the example. Nor can it tell that two differently worded failures are the same one.
+The app takes the chair's word that the failures are independent. A cause that several share has to be entered as a failure of its own, as the flooded machine room is in the example. Nor can it tell that two differently worded failures are the same one. In comparing the names of failures, or of measures, it overlooks only case, spacing, invisible characters, variant forms such as ligatures, the style of an apostrophe, a double quotation mark or a dash, and a full stop at the very end. Any other difference makes another name, so `Power is lost` and `Loss of power` are two failures, and so are `Back-up fails` and `Backup fails`.
 
 ## Finding your way
 - share/ has what both sides use: chances, the fault tree and its combinations.

@@ -6,9 +6,9 @@ import ../share/chance
 import ../share/figures
 import ../share/measure { Measure, max_measures }
 import ./access
+import ./names { as_read }
 import ./results { FailureResult }
 import ./state { SavedMeasure, SavedMeasures, State }
-import ./tree_edits { as_read }
 
 spec fn differs_only_in_measures(now: State, was: State, id: Str) -> Bool {
   identical(now, State { ..was, measures: now.measures })
@@ -46,7 +46,12 @@ export mutation update(
   position = items.find_where(it => it.id == measure_id)
     else fail calls.invalid("That measure has been removed.")
   typed = change.over(items[position].measure)
-  check_name(typed.name, items.filter(it => it.id != measure_id))
+
+  // Two older names may now read the same, and those can stay.
+  if typed.name != items[position].measure.name {
+    check_name(typed.name, items.filter(it => it.id != measure_id))
+  }
+
   check_effects(typed, failures_of(db, user, id))
   items[position] = SavedMeasure { id: measure_id, measure: typed }
   db.measures.put(id, SavedMeasures { items })
@@ -74,7 +79,7 @@ fn failures_of(db: State, user: User, id: Str) -> List<FailureResult> {
 }
 
 fn check_name(name: Str, others: [SavedMeasure]) {
-  if as_read(name).is_empty() {
+  if names.is_blank(name) {
     fail calls.invalid("Enter a name that shows.", field: "name")
   }
 

@@ -1,9 +1,13 @@
 import tasks
 import test_tabs { BrowserTab, css }
+import server/backend
+import server/private_rows { Private }
+import server/saved_state
 import server/scenarios { TestClient, kill, start, wait }
 import ../share/chance { WrittenChance }
 import ../share/details { Details }
-import ../share/fault_tree { Heading, Slot }
+import ../share/estimate { Estimate }
+import ../share/fault_tree { Failure, FaultTree, Heading, Name, Slot, Wording, a, all_of, b }
 import ../share/measure { Cost, Effect, MeasureName }
 import ./account { signed_in }
 import ./assessments
@@ -13,6 +17,7 @@ import ./panels
 import ./people { id_of, invited }
 import ./planning { Outlook, measures_tab, plan_on }
 import ./results { close, fully_estimated, one_estimate_short }
+import ./roles { Role }
 import ./rounds
 import ./spreadsheet
 import ./stages { Team, drafted }
@@ -169,6 +174,41 @@ test "a measure's name is taken exactly when another's is a spelling of it" (
   } else {
     check_name(second.name(), others)
   }
+}
+
+test "a name that's only a full stop still shows" { check_name(".", []) }
+
+// No call can save such names now, so this builds the rows that an older release left.
+test "older names that now read the same keep their results, and the rest can still be edited" {
+  twins: List<Name> = ["Operator's error", "Operator‘s error"]
+  failures = List.filled_by(2, slot => Failure { slot, wording: Wording { name: twins[slot] } })
+  var tree = FaultTree { top: all_of([a, b]), failures }, db = State {}
+  db.assessments.insert("old", state.Assessment {
+    details: Details { title: "Surge", quorum: 2 },
+    chair_id: "ann",
+    stage: :closed,
+    since: Moment.epoch(),
+    tree,
+    panel: ["ann", "bo"],
+  })
+
+  for engineer in ["ann", "bo"] {
+    for slot in 0..2 {
+      submission = state.Submission { estimate: Estimate { chance: "1 in 100" } }
+      db.estimates.insert(("old", engineer, slot), Private(engineer, submission))
+    }
+  }
+
+  ann = backend.fake_user("ann")
+  expect figures.one_in(results.of(ann, db, "old")?.figures?.risk else 1.0) == "1 in 10,000"
+  tree_edits.set_wording(edit tree, 1, Wording { name: twins[1], note: "At night" })
+  expect tree.is_sound() and tree.failures.map(it => it.wording.name) == twins
+
+  items = twins.map(it => SavedMeasure { id: it, measure: measure_of(it, 5, [(0, "1e-3")]) })
+  db.measures.insert("old", SavedMeasures { items })
+  var tx = saved_state.fake_tx("ann", Moment.epoch(), Role.chair.rank())
+  dearer = Edit.of(items[1].measure, Measure { ..items[1].measure, cost: 6 })
+  expect update(ann, edit db, edit tx, "old", items[1].id, dearer).cost == 6
 }
 
 test "an edit or a removal from a stale screen doesn't undo a newer edit" {

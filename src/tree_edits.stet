@@ -1,10 +1,10 @@
 // The changes that a chair can make to a tree. One that fails may leave the tree half edited, which
 // does no harm, since a mutation that fails saves nothing.
 import calls
-import unicode
 import ../share/fault_tree {
   Failure, FaultTree, Gate, Heading, Leaf, Node, Slot, Wording, letter, max_failures, max_gates,
 }
+import ./names { as_read }
 
 // Each of these three returns the new node's id.
 pub fn add_gate(edit tree: FaultTree, parent_id: Int, heading: Heading) -> Int {
@@ -36,7 +36,8 @@ pub fn set_heading(edit tree: FaultTree, id: Int, heading: Heading) {
 }
 
 pub fn set_wording(edit tree: FaultTree, slot: Slot, wording: Wording) {
-  check_name_is_free(tree, slot, wording.name)
+  // An older tree may have two names that now read the same, and those can stay.
+  if wording.name != tree.name_of(slot) { check_name_is_free(tree, slot, wording.name) }
   position = tree.failures.find_where(it => it.slot == slot) else fail gone()
   tree.failures[position].wording = wording
 }
@@ -90,17 +91,6 @@ fn check_name_is_free(tree: FaultTree, slot: Slot, name: Str) {
       )
     }
   }
-}
-
-// A name without what a reader wouldn't notice: its case, its spacing, characters that don't show,
-// and the ligatures and curly apostrophes that come with pasted text.
-pub fn as_read(name: Str) -> Text {
-  var shown = ""
-  for character in name.chars {
-    if not unicode.is_default_ignorable(character) { shown.push_char(character) }
-  }
-
-  unicode.name_key(unicode.words(unicode.nfkc(shown)).join(" ").replace("’", "'"))
 }
 
 fn insert(edit tree: FaultTree, node: Node, parent_id: Int, before_id: Int?) {

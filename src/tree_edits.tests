@@ -1,3 +1,4 @@
+import unicode
 import ../share/fault_tree { Name }
 
 fn named(name: Name) -> Wording { Wording { name } }
@@ -50,6 +51,9 @@ test "a stray space doesn't make it another failure" {
 test "nor does another hyphen, other quotation marks or a closing full stop" {
   (first, second): (Name, Name) = each(
     ("Back-up fails", "Back-up fails."),
+    ("Back-up fails", "Back-up fails . "),
+    ("Seals, valves etc.", "Seals, valves etc.."),
+    ("Pump A''", "Pump A\u{2033}"),
     ("Back-up fails", "Back\u{2010}up fails"),
     ("Back-up fails", "Back\u{2011}up fails"),
     ("Back-up fails", "Back\u{2013}up fails"),
