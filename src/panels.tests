@@ -1,5 +1,5 @@
-import test_tabs { css }
-import server/scenarios { TestClient }
+import test_tabs { BrowserTab, css }
+import server/scenarios { TestClient, wait }
 import ./account { joined, signed_in }
 import ./assessments { storm_season }
 import ./main { play }
@@ -26,6 +26,68 @@ test "a chair picks a panel, and takes someone off it" with test_tabs {
 
     tab.click("Remove ann")
     expect tab.texts(css(".panel li > div")) == ["cy", "bo"]
+  })
+}
+
+fn invite(name: account.UserName, email: Str) {
+  signed_in("admin").send(Server.people.invite(name, email, :engineer))
+}
+
+fn enter(tab: BrowserTab, typed: Str) {
+  tab.type("Add an engineer", typed)
+  tab.press("enter")
+}
+
+// The addresses of those who have been added to the usual three.
+fn added(team: Team) -> List<Text> {
+  everyone = team.chair.send(Server.people.list())
+  team.seen().value.panel[3..]
+    .filter_map(engineer => everyone.first_where(it => it.id == engineer.id)?.email)
+}
+
+test "an address and Enter add the person who has just that address, or nobody" with test_tabs {
+  play(() => {
+    team = drafted()
+    invite("Joanna", "joanna@example.com")
+    tab = team.chair.open_tab("{team.address()}?tab=setup")
+    enter(tab, "anna@example.com")
+    expect added(team).is_empty()
+
+    invite("Anna", "anna@example.com")
+    wait(15s)
+    tab.type("Add an engineer", "Anna@Example.com")
+    expect tab.texts(css("[role=option]")) == ["Anna anna@example.com", "Joanna joanna@example.com"]
+    tab.press("enter")
+    expect added(team) == ["anna@example.com"]
+    enter(tab, "Anna@Example.com")
+    expect added(team) == ["anna@example.com"]
+
+    enter(tab, "joan")
+    expect added(team) == ["anna@example.com", "joanna@example.com"]
+  })
+}
+
+test "a stranger can't pass for an engineer, and the chair sees who was added" with test_tabs {
+  play(() => {
+    team = drafted()
+    invite("Di", "di@example.com.mail.example")
+    invite("di@example.com", "other@example.com")
+    invite("Di", "di@example.com")
+    tab = team.chair.open_tab("{team.address()}?tab=setup")
+    enter(tab, "di@example.com")
+    expect added(team) == ["di@example.com"]
+
+    rows: List<Text> = [
+      "ann ann@example.com",
+      "bo bo@example.com",
+      "cy cy@example.com",
+      "Di di@example.com",
+    ]
+    expect tab.texts(css(".panel li > div")) == rows
+    team.chair.send(Server.stages.open(team.seen()))
+    for person in [copy team.chair, signed_in("admin")] {
+      expect person.open_tab(team.address()).texts(css(".panel li > div")) == rows
+    }
   })
 }
 
