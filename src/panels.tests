@@ -91,6 +91,101 @@ test "a stranger can't pass for an engineer, and the chair sees who was added" w
   })
 }
 
+// A search for kim@example.com finds each of these, and their accounts are older than Kim's.
+const look_alikes: List<(Text, Text)> = [
+  ("Joakim", "joakim@example.com"),
+  ("Kim", "kim@example.com.mail.example"),
+  ("kim@example.com", "other@example.com"),
+  ("Kim", "kím@example.com"),
+  ("Kim", "k\u{130}m@example.com"),
+  ("Kim", "\u{212a}im@example.com"),
+]
+
+fn with_look_alikes() -> (Team, BrowserTab) {
+  team = drafted()
+  for (name, email) in look_alikes { invite(name, email) }
+  (copy team, team.chair.open_tab("{team.address()}?tab=setup"))
+}
+
+test "whoever else matches an address, and whenever its owner comes or goes, Enter adds no other"
+    with test_tabs {
+  set_time_limit(5m)
+  play(() => {
+    ((team, tab), admin) = (with_look_alikes(), signed_in("admin"))
+    (kim_is, is_while_typed) =
+      (each("absent", "free", "on the panel", "disabled"), each(false, true))
+    if kim_is == "on the panel" or kim_is == "disabled" { invite("Kim", "kim@example.com") }
+    wait(15s)
+    if is_while_typed { tab.type("Add an engineer", "kim@example.com") }
+    match kim_is {
+      "free" => invite("Kim", "kim@example.com")
+      "on the panel" => admin.send(Server.panels.add(team.id, id_of(admin, "kim")))
+      "disabled" => admin.send(Server.people.set_disabled(id_of(admin, "kim"), true))
+      else => {}
+    }
+
+    wait(15s)
+    if not is_while_typed { tab.type("Add an engineer", "kim@example.com") }
+    tab.press("enter")
+    tab.press("enter")
+    is_added = kim_is == "free" or kim_is == "on the panel"
+    expect added(team) == List.filled(if is_added { 1 } else { 0 }, "kim@example.com")
+  })
+}
+
+test "an address is matched whole, whatever its case and the spaces around it" with test_tabs {
+  set_time_limit(5m)
+  play(() => {
+    (team, tab) = with_look_alikes()
+    invite("Kim", "Kim@example.com")
+    wait(15s)
+    for part in ["@", "kim@", "kim@example.co", "im@example.com", "Kim kim@example.com"] {
+      enter(tab, part)
+      expect added(team).is_empty()
+    }
+
+    for (typed, email) in [
+      (" kIM@EXAMPLE.com\u{a0}", "Kim@example.com"),
+      ("KÍM@example.com  ", "kím@example.com"),
+      ("  other@example.com", "other@example.com"),
+    ] {
+      before = added(team)
+      enter(tab, typed)
+      expect added(team) == before + [email]
+    }
+  })
+}
+
+test "someone else who matches an address can be chosen by a click or the arrows" with test_tabs {
+  play(() => {
+    ((team, tab), has_account) = (with_look_alikes(), each(false, true))
+    if has_account { invite("Kim", "kim@example.com") }
+    wait(15s)
+    tab.type("Add an engineer", "kim@example.com")
+    if each(false, true) {
+      tab.click(css("[role=option]", text: "Joakim joakim@example.com"))
+    } else {
+      for key in ["down", "enter"] { tab.press(key) }
+    }
+
+    expect added(team) == ["joakim@example.com"]
+  })
+}
+
+test "the panel is sent its names and no addresses, even a member who chairs others"
+    with test_tabs {
+  play(() => {
+    (team, (di, di_id)) = (opened(), invited("di", each(:engineer, :chair)))
+    team.chair.send(Server.panels.add(team.id, di_id))
+    tab = di.open_tab(team.address())
+    tab.click("Progress")
+    expect tab.texts(css(".panel li > div")) == ["ann", "bo", "cy", "di"]
+    for other in ["ann", "bo", "cy", "chair"] {
+      expect not tab.received_text().contains("{other}@")
+    }
+  })
+}
+
 test "someone who is added twice is on the panel once, and a made-up person is refused" {
   play(() => {
     (chair, (_, ann_id)) = (signed_in("admin"), invited("ann"))
