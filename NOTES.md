@@ -57,6 +57,8 @@ An engineer's answer so far, which is the overall risk from their saved estimate
 - The chair sets how many estimates each failure needs, before opening. It's 3 unless they change it, and never under 2.
 - A chair's unsaved change to a draft's tree or details stays on their device, for their account, until they save or discard it. Opening on that device asks about it first, and uses only what's saved.
 - A chair is trusted with their own panel. While it's open, they can add anyone to it, and can remove someone who has no estimates if enough are left who can give them. Someone who has left can be removed as long as the panel stays as large as the number needed.
+- In Add an engineer, if the text contains @, Enter adds only the person with exactly that address, ignoring case and outer spaces, or else nobody. That person is listed first. Other matches are chosen by a click or the arrow keys. Without an @, Enter adds the first match.
+- The panel's list shows each address in full to the assessment's chair and to admins. Nobody else is sent them there, not even another chair who is on the panel.
 - While it's open, the chair and the panel see how many estimates each failure has, and how many each engineer has given.
 - Withdraw asks first, naming the failure and saying that the chance and the reasoning will be erased. Declining changes nothing, and keeps any unsaved typing.
 - An engineer may skip a failure. The median is of those who didn't, and that of an even number is the plain average of the middle two.

@@ -114,6 +114,10 @@ td:has(.effects) { flex-basis: 100% }  /* On a phone, where its row is a card. *
 .ticked [aria-busy=true] { opacity: 0.5 }
 
 .panel li, .coverage li { align-items: center; gap: 0.75rem }
+/* An address is never cut short, since its end may be all that tells a stranger's from it. */
+.panel .list li:has(small) { flex-wrap: wrap; justify-content: end; row-gap: 0.25rem }
+.panel .list div:has(small) { flex: 1 1 11rem }
+.panel .list small { white-space: normal; overflow-wrap: anywhere }
 .coverage .badge { justify-content: center; min-width: 6.25rem }
 .to-do { max-width: none }
 .people { --column-width: 20rem; align-items: start }

@@ -20,12 +20,12 @@ test "a chair picks a panel, and takes someone off it" with test_tabs {
     id = chair.send(Server.assessments.start(storm_season))
     tab = chair.open_tab("/assessments/{id}?tab=setup")
     for name in ["cy", "ann", "bo"] {
-      tab.type("Add an engineer", "{name}@")
+      tab.type("Add an engineer", "{name}@example.com")
       tab.press("enter")
     }
 
     tab.click("Remove ann")
-    expect tab.texts(css(".panel li > div")) == ["cy", "bo"]
+    expect tab.texts(css(".panel li > div")) == ["cy cy@example.com", "bo bo@example.com"]
   })
 }
 
@@ -183,6 +183,31 @@ test "the panel is sent its names and no addresses, even a member who chairs oth
     for other in ["ann", "bo", "cy", "chair"] {
       expect not tab.received_text().contains("{other}@")
     }
+  })
+}
+
+test "the longest name and address fit on a phone's panel" with test_tabs {
+  play(() => {
+    (team, mailbox) = (opened(), "m".repeat(64))
+    invite("W".repeat(100), "{mailbox}@example.com")
+    team.chair.send(Server.panels.add(team.id, id_of(team.chair, mailbox)))
+    tab = team.chair.open_tab(team.address())
+    tab.resize(390, 800)
+    expect tab.has_text(css(".panel"), "{mailbox}@example.com")
+    expect not tab.overflows_horizontally(css("html, .panel, .panel li, .panel li small"))
+  })
+}
+
+test "a pointer that strays over the list gives Enter nobody else" with test_tabs {
+  set_time_limit(2m)
+  play(() => {
+    ((team, tab), has_account) = (with_look_alikes(), each(false, true))
+    if has_account { invite("Kim", "kim@example.com") }
+    wait(15s)
+    tab.type("Add an engineer", "kim@example.com")
+    tab.hover(css("[role=option]", text: "Joakim joakim@example.com"))
+    tab.press("enter")
+    expect added(team) == List.filled(if has_account { 1 } else { 0 }, "kim@example.com")
   })
 }
 

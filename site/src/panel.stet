@@ -1,13 +1,29 @@
 // The engineers on an assessment's panel.
 import avatar { Avatar }
 import text_search
+import unicode
 import widgets/combobox
 import ../../src/assessments { Overview }
 import ../../src/estimates { Progress }
 import ../../src/panels
 import ../../src/people { Person }
 
+// Anyone can join under any name, so the chair is shown the address that each person has confirmed.
 pub view Panel(overview: Overview, progress: Progress) {
+  if overview.may_chair {
+    <ChairsPanel overview={overview} progress={progress}/>
+  } else {
+    <PanelCard overview={overview} progress={progress} everyone={[]}/>
+  }
+}
+
+view ChairsPanel(overview: Overview, progress: Progress) {
+  live everyone = Server.people.list()
+
+  <PanelCard overview={overview} progress={progress} everyone={@everyone else []}/>
+}
+
+view PanelCard(overview: Overview, progress: Progress, everyone: List<Person>) {
   total = overview.tree.failures.size
 
   <div class="card stack panel">
@@ -18,7 +34,12 @@ pub view Panel(overview: Overview, progress: Progress) {
         done = progress.per_engineer.get(engineer.id) else 0
         <li>
           <Avatar name={engineer.name}/>
-          <div>{engineer.name}</div>
+          <div>
+            {engineer.name}
+            if everyone.first_where(it => it.id == engineer.id) is some(person) {
+              <small class="muted">{person.email}</small>
+            }
+          </div>
           if overview.may_chair and done == 0 {
             <button
               class="ghost small"
@@ -34,19 +55,23 @@ pub view Panel(overview: Overview, progress: Progress) {
         </li>
       }
     </ul>
-    if overview.may_chair { <div><EngineerPicker overview={overview}/></div> }
+    if overview.may_chair { <div><EngineerPicker overview={overview} everyone={everyone}/></div> }
   </div>
 }
 
-// Anyone can join under any name, so this shows the address that each person has confirmed.
-view EngineerPicker(overview: Overview) {
+view EngineerPicker(overview: Overview, everyone: List<Person>) {
   var typed = ""
-  live everyone = Server.people.list()
-  live candidates = (@everyone else []).filter(person => {
+  live is_address = @typed.has('@')
+  live sought = if @is_address { Text(unicode.trim(@typed)) } else { @typed }
+  live matches = everyone.filter(person => {
     not person.is_disabled
       and overview.panel.all(engineer => engineer.id != person.id)
-      and text_search.contains("{person.name} {person.email}", @typed)
+      and text_search.contains("{person.name} {person.email}", @sought)
   })
+
+  // Enter takes the option that starts out highlighted, so for an address that's only its owner.
+  live candidates = @matches.sorted_by(person => not has_address(person, @sought))
+  live may_highlight = not @is_address or @matches.any(person => has_address(person, @sought))
 
   action add(person: Person) {
     queue if running
@@ -58,7 +83,7 @@ view EngineerPicker(overview: Overview) {
   <combobox.Combobox
     aria-label="Add an engineer"
     placeholder="Add an engineer by name or email"
-    mode={:auto_highlight}
+    mode={if @may_highlight { :auto_highlight } else { :suggest }}
     text={@typed}
     options={@candidates}
     on.input={@typed = value}
@@ -73,4 +98,9 @@ view EngineerPicker(overview: Overview) {
     <a href="/people">"invited"</a>
     "."
   </small>
+}
+
+// The sizes tell İ and the Kelvin sign from i and k. They fold alike, but make different accounts.
+fn has_address(person: Person, address: Str) -> Bool {
+  text_search.equals_no_case(person.email, address) and person.email.size == address.size
 }
