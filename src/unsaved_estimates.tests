@@ -1,8 +1,13 @@
 // What becomes of an estimate that has been typed and not saved.
 import test_tabs { BrowserTab, css }
-import server/scenarios
+import server/scenarios { wait }
+import ./account { sign_in_by_form }
+import ./estimates { give }
 import ./main { play }
+import ./people { invited }
+import ./results { close }
 import ./stages { Team, opened }
+import ./panels
 
 with scenarios, test_tabs
 
@@ -31,5 +36,131 @@ test "typing is put back after leaving or reloading from another tab" {
 
     expect fields(tab) == ("1 in 100", "Old cable")
     expect tab.texts(css(".done")) == ["You've estimated 0 of 3."]
+  })
+}
+
+type Way = link | back | reload | typed_address | closed_tab
+
+fn leave_and_return(team: Team, edit tab: BrowserTab, way: Way, meanwhile: fn()) {
+  match way {
+    :link | :back => tab.click("Assessments")
+    :closed_tab => tab.close()
+    :reload | :typed_address => {}
+  }
+
+  meanwhile()
+  match way {
+    :link => tab.click("Storm season")
+    :back => tab.back()
+    :reload => tab.reload()
+    :typed_address => tab.visit(team.address())
+    :closed_tab => tab = team.ann.open_tab(team.address())
+  }
+
+  wait(2s)
+}
+
+table Part | label: Str {
+  estimate | "My estimates"
+  tree     | "Explore the tree"
+  progress | "Progress"
+}
+
+test "every way of leaving puts typing back, from every tab, even over a saved estimate" {
+  set_time_limit(5m)
+  play(() => {
+    (team, part) = (opened(), each(Part.all))
+    if each(false, true) { give(team.ann, team.id, ["5%"]) }
+    var tab = begin(team)
+    for way in Way.all {
+      tab.type("Reasoning for Power", "Before {way.name}")
+      tab.click(part.label)
+      leave_and_return(team, edit tab, way, () => {})
+      expect fields(tab) == ("1 in 100", "Before {way.name}")
+      expect not tab.has_text(css("body"), "You had typed")
+    }
+  })
+}
+
+type Step = write(Bool, Bool) | save | look_at(Part) | leave(Way)
+type Steps = List<Step> where it.size <= 8
+
+test "the fields have what was last typed, whatever tabs and ways of leaving came between" (
+  steps: Steps,
+) {
+  set_time_limit(5m)
+  play(() => {
+    team = opened()
+    var tab = begin(team), typed: (Text, Text) = ("1 in 100", "Old cable"), saved: Text? = none
+    for at, step in steps {
+      match step {
+        :write(has_chance, has_reasoning) => {
+          expect fields(tab) == typed
+          typed =
+            (if has_chance { "{at + 1}%" } else { "" }, if has_reasoning { "Try {at}" } else { "" })
+          tab.type("Chance of Power", typed.0)
+          tab.type("Reasoning for Power", typed.1)
+        }
+        :save => {
+          expect fields(tab) == typed
+          tab.click("Save Power")
+          if not typed.0.is_empty() { saved = typed.0 }
+        }
+        :look_at(part) => tab.click(part.label)
+        :leave(way) => leave_and_return(team, edit tab, way, () => {})
+      }
+    }
+
+    expect fields(tab) == typed and tab.value("Chance of Main pump") == ""
+    expect not tab.has_text(css("body"), "You had typed")
+    expect team.ann.send(Server.estimates.mine(team.id))[0].estimate?.chance == saved
+  })
+}
+
+test "typing that can't go back in its fields is quoted" {
+  set_time_limit(5m)
+  play(() => {
+    (team, event) = (opened(), each("closing", "removal", "another save"))
+    team.chair.send(Server.panels.add(team.id, invited("di").1))
+    var tab = begin(team)
+    tab.click(each(Part.estimate, Part.tree).label)
+    leave_and_return(team, edit tab, each(:back, :reload, :closed_tab), () => match event {
+      "closing" => close(team)
+      "removal" => team.chair.send(Server.panels.remove(team.id, team.engineer_ids[0]))
+      else => give(team.ann, team.id, ["5%"])
+    })
+
+    if event == "another save" { expect fields(tab).0 == "5%" }
+    expect tab.has_text(css("body"), "You had typed") and tab.has_text(css("body"), "1 in 100")
+  })
+}
+
+test "the next person to sign in gets none of it, and nor does the device keep it" {
+  set_time_limit(2m)
+  play(() => {
+    team = opened()
+    tab = begin(team)
+    tab.click(each(Part.all).label)
+    if each(true, false) {
+      tab.click("Sign out")
+    } else {
+      expect team.ann.post("/_calls/sign_out", "").status() == 204
+      tab.reload()
+    }
+
+    sign_in_by_form(tab, "bo", "a-password")
+    tab.visit(team.address())
+    expect fields(tab) == ("", "") and not tab.screen().contains("Old cable")
+
+    // A test can only read the keys of the account that's signed in.
+    tab.click("Sign out")
+    sign_in_by_form(tab, "ann", "a-password")
+    tab.click("Storm season")
+    expect fields(tab) == ("", "")
+    for area in test_tabs.TabStorageArea.all {
+      for key in tab.stored_keys(area) {
+        expect tab.stored(area, key)?.contains("Old cable") != true
+      }
+    }
   })
 }
