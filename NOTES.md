@@ -47,6 +47,10 @@ An engineer's answer so far, which is the overall risk from their saved estimate
 20. A gap is filled only from a closed round, since a median of the open one would give away sealed estimates. So nothing is filled in during a first round.
 21. A gap is filled only from a round that the engineer may see. So someone who is new to a panel gets an answer once they've estimated everything.
 
+The page:
+
+22. Unsaved typing is never silently lost to a change of tab or a stray click, and never reaches the next person to sign in.
+
 ## Other rules that a user would notice
 - A chance is for one closure. It runs from 1 in a billion to 100%, so 0 is refused. It can be written as 1 in 500, 1/500, 1:500, 0.2%, 0.002 or 2e-3.
 - Commas are read the English way: a comma always marks thousands, as in 1 in 1,500, and a point decimals. A number that looks meant the other way, such as 1 in 1.000, 0,2% or 1 in 3333,333, is refused. One that's already saved keeps its value, but can't be kept for another round.
@@ -80,6 +84,9 @@ An engineer's answer so far, which is the overall risk from their saved estimate
 - A chair who is made an engineer loses their assessments, apart from those whose panel they're on. An admin can carry on with them.
 
 On My estimates:
+- Unsaved typing is put back, with a note, after a link, Back, a reload or a closed browser tab, whichever of the assessment's tabs was showing. It stays on the device, for that account alone, until it's saved, rubbed out or withdrawn, or they sign out. If the device can't store it, leaving asks first.
+- Each browser tab keeps its own typing. A new one gets what was last typed for each failure in any of them.
+- Typing that can't go back is quoted until that's dismissed. That's if the round has closed, they've been taken off the panel, or the saved estimate has changed since they began. Where Back has already put it in the fields, Save asks which to keep instead.
 - "Your answer so far" appears once the engineer has a saved estimate in this round, and follows each save, keep and withdrawal. Unsaved typing doesn't count. It's written as on Results, and never says Met or Not met.
 - A failure that they haven't estimated is a gap. It's filled with the median from the latest closed round that they may see, that had the same briefing, and in which a failure with the same name and note got enough estimates, whatever its letter. That can be earlier than last round, and needn't have had a final figure.
 - The failures that were filled in are named. If any gap can't be filled, even one that makes no difference to the tree, there's no risk, and just those gaps are named. Either list goes by letter.

@@ -6,6 +6,7 @@ import ./estimates { give }
 import ./main { play }
 import ./people { invited }
 import ./results { close }
+import ./rounds { second_round }
 import ./stages { Team, opened }
 import ./panels
 
@@ -117,21 +118,107 @@ test "the fields have what was last typed, whatever tabs and ways of leaving cam
   })
 }
 
-test "typing that can't go back in its fields is quoted" {
+const quote = "Your change to “Power” may not have been saved. You had typed: “1 in 100 Old cable”"
+
+test "typing is quoted, until that's dismissed, for someone who can no longer estimate" {
   set_time_limit(5m)
   play(() => {
-    (team, event) = (opened(), each("closing", "removal", "another save"))
+    (team, has_closed) = (opened(), each(true, false))
     team.chair.send(Server.panels.add(team.id, invited("di").1))
     var tab = begin(team)
     tab.click(each(Part.estimate, Part.tree).label)
-    leave_and_return(team, edit tab, each(:back, :reload, :closed_tab), () => match event {
-      "closing" => close(team)
-      "removal" => team.chair.send(Server.panels.remove(team.id, team.engineer_ids[0]))
-      else => give(team.ann, team.id, ["5%"])
+    leave_and_return(team, edit tab, each(:back, :reload, :closed_tab), () => if has_closed {
+      close(team)
+    } else {
+      team.chair.send(Server.panels.remove(team.id, team.engineer_ids[0]))
     })
 
-    if event == "another save" { expect fields(tab).0 == "5%" }
-    expect tab.has_text(css("body"), "You had typed") and tab.has_text(css("body"), "1 in 100")
+    expect tab.is_visible(quote)
+    tab.click(css("main button", text: "Dismiss"))
+    tab.reload()
+    expect not tab.is_visible(quote)
+  })
+}
+
+test "typing that comes back doesn't replace what was saved on another device meanwhile" {
+  set_time_limit(5m)
+  play(() => {
+    (team, way) = (opened(), each(Way.all))
+    var tab = begin(team)
+    tab.click("Progress")
+    leave_and_return(team, edit tab, way, () => give(team.ann, team.id, ["5%"]))
+
+    // Back first shows the screen as it was left, so there the form asks which to keep.
+    if way is :back {
+      expect fields(tab) == ("1 in 100", "Old cable")
+    } else {
+      expect fields(tab) == ("5%", "") and tab.is_visible(quote)
+    }
+
+    tab.click("Save Power")
+    expect tab.is_visible("Keep mine") == (way is :back)
+    expect team.ann.send(Server.estimates.mine(team.id))[0].estimate?.chance == "5%"
+  })
+}
+
+test "what has been saved, withdrawn or rubbed out doesn't come back" {
+  set_time_limit(2m)
+  play(() => {
+    (team, ending) = (opened(), each("saved unheard", "withdrawn", "rubbed out"))
+    var tab = begin(team)
+    match ending {
+      "saved unheard" => {
+        tab.set_network(:lost_reply(1))
+        tab.click("Save Power")
+      }
+      "withdrawn" => {
+        tab.click("Save Power")
+        tab.type("Reasoning for Power", "Very old cable")
+        for button in ["Withdraw Power", "Withdraw it"] { tab.click(button) }
+      }
+      else => for field in ["Chance of Power", "Reasoning for Power"] { tab.type(field, "") }
+    }
+
+    leave_and_return(team, edit tab, each(:reload, :closed_tab), () => {})
+    expect fields(tab).0 == if ending == "saved unheard" { "1 in 100" } else { "" }
+    expect not tab.has_text(css("main"), "had typed")
+  })
+}
+
+test "two browser tabs each get their own typing back, and another assessment gets none" {
+  set_time_limit(2m)
+  play(() => {
+    team = second_round()
+    team.chair.send(Server.stages.open(team.seen()))
+    (idle, other) = (team.ann.open_tab(team.address()), team.ann.open_tab(team.address()))
+    tab = begin(team)
+    other.type("Chance of Power", "7%")
+    expect fields(idle) == ("", "")
+    for it in [tab, other] { it.reload() }
+    expect fields(tab) == ("1 in 100", "Old cable") and fields(other) == ("7%", "")
+
+    tab.click("Progress")
+    tab.click("Round 1")
+    expect not tab.screen().contains("had typed")
+    tab.click("Round 2")
+    expect fields(tab) == ("1 in 100", "Old cable")
+    expect tab.is_visible("What you had typed here has been put back.")
+  })
+}
+
+test "if the device can't keep the typing, leaving asks first" {
+  play(() => {
+    team = opened()
+    tab = team.ann.open_tab(team.address())
+    tab.set_storage_full(true)
+    tab.type("Chance of Power", "1 in 100")
+    tab.click("Progress")
+    tab.click("Assessments")
+    expect tab.browser_messages() == ["Leave without saving your estimates?"]
+    expect fields(tab).0 == "1 in 100"
+    tab.click("Save Power")
+    tab.click("Assessments")
+    expect tab.address() == "/"
   })
 }
 
@@ -141,6 +228,7 @@ test "the next person to sign in gets none of it, and nor does the device keep i
     team = opened()
     tab = begin(team)
     tab.click(each(Part.all).label)
+    expect is_on_device(tab)
     if each(true, false) {
       tab.click("Sign out")
     } else {
@@ -157,10 +245,12 @@ test "the next person to sign in gets none of it, and nor does the device keep i
     sign_in_by_form(tab, "ann", "a-password")
     tab.click("Storm season")
     expect fields(tab) == ("", "")
-    for area in test_tabs.TabStorageArea.all {
-      for key in tab.stored_keys(area) {
-        expect tab.stored(area, key)?.contains("Old cable") != true
-      }
-    }
+    expect not is_on_device(tab)
+  })
+}
+
+fn is_on_device(tab: BrowserTab) -> Bool {
+  test_tabs.TabStorageArea.all.any(area => {
+    tab.stored_keys(area).any(key => tab.stored(area, key)?.contains("Old cable") == true)
   })
 }

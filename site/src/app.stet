@@ -1,6 +1,7 @@
 // The page. Each screen is a view with an address. To add one, write it in a file of its own and
 // import that file here.
 import calls { CallError }
+import router
 import site
 import widgets/dialog
 import ../../src/assessments
@@ -12,6 +13,7 @@ import ./account_screen
 import ./assessment_screen
 import ./details_forms
 import ./home_screen
+import ./kept_typing { LeftoverTyping }
 import ./people_screen
 import ./reset_screens
 import ./welcome { Welcome }
@@ -34,6 +36,9 @@ view ErrorPage(error: CallError) at else in Layout {
   } else {
     <main class="flow narrow">
       <h1>{error.message}</h1>
+      if error.kind is :not_found and router.segments() is ["assessments", id] {
+        <LeftoverTyping id={id} key={id}/>
+      }
       <a href="/">"Go to your assessments"</a>
     </main>
   }

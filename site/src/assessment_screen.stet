@@ -10,6 +10,7 @@ import ./coverage { Coverage }
 import ./details_forms { DetailsEditor }
 import ./estimate_sheet { EstimateSheet }
 import ./heading { Heading }
+import ./kept_typing { LeftoverTyping }
 import ./layout { Shell }
 import ./measures_tab { MeasuresTab }
 import ./opinions { AllEstimates }
@@ -88,6 +89,8 @@ view AssessmentScreen(id: Text, edit tab: Tab? = none) at "/assessments/{id}" in
           last_round={@last_round}
         />
       </div>
+    } else {
+      <LeftoverTyping id={id}/>
     }
     match @shown {
       :draw => <TreeEditor id={id} tree={@overview.tree}/>

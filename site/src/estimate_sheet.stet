@@ -11,6 +11,7 @@ import ../../src/rounds { LastRound }
 import ../../src/so_far { AnswerSoFar }
 import ./answer_so_far { AnswerCard }
 import ./diagram { Letter }
+import ./kept_typing { KeepTyping }
 import ./ruler { Ruler }
 
 pub view EstimateSheet(
@@ -90,6 +91,7 @@ view EstimateForm(id: Text, row: SheetRow) {
   <form
     edits={edit @draft}
     key={row.slot}
+    data-never-store=""
     on.submit={await Server.estimates.save(id, row.slot, form)}
   >
     <div class="chance-entry">
@@ -111,6 +113,7 @@ view EstimateForm(id: Text, row: SheetRow) {
       placeholder="Your reasoning (optional)"
       value={edit @draft.reasoning}
     ></textarea>
+    <KeepTyping id={id} row={row} draft={edit @draft}/>
     <div class="row">
       <button class.primary={not @is_saved} aria-label="Save {name}">"Save"</button>
       <span role="status">

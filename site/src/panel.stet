@@ -55,7 +55,9 @@ view PanelCard(overview: Overview, progress: Progress, everyone: List<Person>) {
         </li>
       }
     </ul>
-    if overview.may_chair { <div><EngineerPicker overview={overview} everyone={everyone}/></div> }
+    if overview.may_chair {
+      <div><EngineerPicker overview={overview} everyone={everyone}/></div>
+    }
   </div>
 }
 
