@@ -2,6 +2,8 @@
 import test_tabs { BrowserTab, css }
 import server/scenarios
 import ./main { play }
+import ./measures { add_measure, flood_door, missed_target }
+import ./planning { measures_tab }
 import ./stages { drafted }
 import ./trees { tree_of }
 
@@ -35,4 +37,74 @@ test "a stray click or Escape asks before it erases a new failure" {
     tab.press("escape")
     expect tab.count(css("dialog")) == 0
   })
+}
+
+// Each dialog, with the button that opens it, its text fields and a choice, if it has one.
+table Form    | opener: Str       | field: Str        | other_field: Str                 | choice: Str {
+  failure     | "Add a failure"   | "What fails"      | "What counts as this failure"    | ""
+  condition   | "Add a condition" | "What goes wrong" | ""                               | "all of its causes happen"
+  new_measure | "Add a measure"   | "Name"            | "Cost"                           | "Debris"
+  measure     | "Edit Flood door" | "Name"            | "Chance of Flood after the work" | "Flood"
+}
+
+fn Form.screen(self) -> BrowserTab {
+  if self is :failure | :condition {
+    team = drafted()
+    return team.chair.open_tab(team.address())
+  }
+
+  team = missed_target()
+  _ = add_measure(team, flood_door())
+  measures_tab(team.chair, team)
+}
+
+type Slip = outside | escape
+
+fn Slip.make(self, tab: BrowserTab) {
+  if self is :outside { click_outside(tab) } else { tab.press("escape") }
+}
+
+test "every dialog asks at a slip exactly when something in it has been changed" {
+  set_time_limit(5m)
+  play(() => {
+    (form, slip) = (each(Form.all), each(Slip.all))
+    tab = form.screen()
+    before = tab.screen()
+    tab.click(form.opener)
+    untouched = tab.screen()
+
+    for part in [form.field, form.other_field, form.choice].filter(it => not it.is_empty()) {
+      change(tab, form, part)
+      changed = tab.screen()
+      expect changed != untouched
+      for decline in ["button", "key"] {
+        slip.make(tab)
+        expect tab.is_visible(question)
+        if decline == "button" { tab.click("Keep editing") } else { tab.press("escape") }
+        expect tab.screen() == changed
+      }
+
+      slip.make(tab)
+      tab.click("Discard")
+      expect tab.screen() == before
+      tab.click(form.opener)
+      expect tab.screen() == untouched
+
+      change(tab, form, part)
+      tab.click("Cancel")
+      expect tab.screen() == before
+      tab.click(form.opener)
+      expect tab.screen() == untouched
+    }
+
+    // A change that's undone is no change.
+    was = tab.value(form.field)
+    for text in ["x", was] { tab.type(form.field, text) }
+    slip.make(tab)
+    expect tab.screen() == before
+  })
+}
+
+fn change(tab: BrowserTab, form: Form, part: Str) {
+  if part == form.choice { tab.click(css("dialog label", text: part)) } else { tab.type(part, "x") }
 }

@@ -12,6 +12,7 @@ import ./layout { Layout }
 import ./account_screen
 import ./assessment_screen
 import ./details_forms
+import ./form_dialog
 import ./home_screen
 import ./kept_typing { LeftoverTyping }
 import ./people_screen
@@ -23,6 +24,9 @@ claim before Server.estimates.withdraw(_, _, _) { dialog.confirm returned true }
 claim before Server.trees.remove(_, _) { dialog.confirm returned true }
 claim before Server.measures.remove(_, _, _) { dialog.confirm returned true }
 claim before Server.assessments.delete(_) { dialog.confirm returned true }
+
+// A plain Dialog would close at a stray click, with whatever had been typed in it.
+claim never uses dialog.Dialog except [form_dialog.FormDialog]
 
 // The page's settings, which an ordinary app leaves as they are.
 const config = site.Config {}
