@@ -60,6 +60,7 @@ The page:
 - A tree has at most 20 conditions, counting the top one. A panel has at most 30 engineers.
 - The chair sets how many estimates each failure needs, before opening. It's 3 unless they change it, and never under 2.
 - A chair's unsaved change to a draft's tree or details stays on their device, for their account, until they save or discard it. Opening on that device asks about it first, and uses only what's saved.
+- In a dialog with a form, a click outside or Escape asks first if anything in the form differs from when it opened. Declining leaves it as it was. An unchanged dialog closes at once, and Cancel discards without asking.
 - A chair is trusted with their own panel. While it's open, they can add anyone to it, and can remove someone who has no estimates if enough are left who can give them. Someone who has left can be removed as long as the panel stays as large as the number needed.
 - In Add an engineer, if the text contains @, Enter adds only the person with exactly that address, ignoring case and outer spaces, or else nobody. That person is listed first. Other matches are chosen by a click or the arrow keys. Without an @, Enter adds the first match.
 - The panel's list shows each address in full to the assessment's chair and to admins. Nobody else is sent them there, not even another chair who is on the panel.

@@ -37,7 +37,7 @@ What can change:
 - **Only an admin can disable or enable an account, or delete an invitation.** That it works when an admin does so is only tested.
 - **Everyone on an open panel is allowed to estimate,** and a save that succeeds stores the estimate that it sends back, and changes no other. That a valid save succeeds, that it stores what was typed, and that withdrawing removes it, are only tested.
 - **"Keep my estimate" stores the engineer's own from last round,** and only for the same wording and briefing. Neither saving nor keeping skips the check for a comma that could be misread.
-- **The page withdraws an estimate, removes a part of the tree or a measure, or deletes a draft only after a yes** to a question. What the question says, and that a no keeps what's typed, is only tested. This doesn't cover unsaved typing, which closing a dialog erases without asking.
+- **The page withdraws an estimate, removes a part of the tree or a measure, or deletes a draft only after a yes** to a question. What the question says, and that a no keeps what's typed, is only tested. This doesn't cover unsaved typing.
 
 The results:
 - **A tree is worked out as its conditions say,** and a failure that's reused in several branches counts as one event. One that's entered a second time counts as two. Refusing a second name that reads the same is only tested.

@@ -1,6 +1,8 @@
 // What a click outside, Escape and Cancel do to a dialog that has a form.
+import calls { Edit }
 import test_tabs { BrowserTab, css }
-import server/scenarios
+import server/scenarios { wait }
+import ../share/measure { Measure }
 import ./main { play }
 import ./measures { add_measure, flood_door, missed_target }
 import ./planning { measures_tab }
@@ -107,4 +109,37 @@ test "every dialog asks at a slip exactly when something in it has been changed"
 
 fn change(tab: BrowserTab, form: Form, part: Str) {
   if part == form.choice { tab.click(css("dialog label", text: part)) } else { tab.type(part, "x") }
+}
+
+// After a few Escapes in a row, Chromium sends each to both dialogs, so the question comes back.
+test "a refused entry is still there after slip upon slip" {
+  set_time_limit(2m)
+  play(() => {
+    tab = Form.failure.screen()
+    tab.click("Add a failure")
+    tab.type("What fails", "Power.")
+    tab.click("Add failure")
+    click_outside(tab)
+    tab.pointer_down()
+    tab.pointer_up()
+    expect tab.is_visible(question)
+    for _ in 0..8 { tab.press("escape") }
+    tab.click("Keep editing")
+    expect tab.value("What fails") == "Power." and tab.count(css("dialog:modal")) == 1
+  })
+}
+
+test "someone else's edit of the measure is no reason to ask" {
+  play(() => {
+    team = missed_target()
+    door = add_measure(team, flood_door())
+    tab = measures_tab(team.chair, team)
+    tab.click("Edit Flood door")
+    dearer = Edit.of(flood_door(), Measure { ..flood_door(), cost: 70 })
+    _ = team.chair.send(Server.measures.update(team.id, door, dearer))
+    wait(15s)
+    expect tab.value("Cost") == "70"
+    tab.press("escape")
+    expect tab.count(css("dialog")) == 0
+  })
 }

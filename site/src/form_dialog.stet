@@ -7,7 +7,8 @@ pub view FormDialog(label: Str, form_id: Str, on.close, children: view()) {
   action dismiss() {
     skip if running
 
-    if not form_state.is_dirty(form_id) or await dialog.confirm(
+    if not form_state.is_dirty(form_id) { return on.close() }
+    if await dialog.confirm(
       "Discard what you've entered?",
       accept: "Discard",
       decline: "Keep editing",

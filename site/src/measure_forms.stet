@@ -10,14 +10,16 @@ import ../../src/assessments { Overview }
 import ../../src/measures
 import ../../src/planning { ListedMeasure }
 import ../../src/results { FailureResult }
+import ./form_dialog { FormDialog }
 import ./layout { Field }
 
 pub view NewMeasureDialog(overview: Overview, failures: List<FailureResult>, on.close) {
   var draft = Draft<Measure>.blank()
 
-  <dialog.Dialog aria-label="New measure" on.close={on.close()}>
+  <FormDialog label="New measure" form_id="new-measure" on.close={on.close()}>
     <h2>"New measure"</h2>
     <form
+      id="new-measure"
       edits={edit @draft}
       key={overview.id}
       on.submit={
@@ -32,7 +34,7 @@ pub view NewMeasureDialog(overview: Overview, failures: List<FailureResult>, on.
         <button class="primary">"Add measure"</button>
       </footer>
     </form>
-  </dialog.Dialog>
+  </FormDialog>
 }
 
 pub view EditMeasureDialog(
@@ -43,9 +45,10 @@ pub view EditMeasureDialog(
 ) {
   var draft = Draft.of(listed.measure)
 
-  <dialog.Dialog aria-label="Edit the measure" on.close={on.close()}>
+  <FormDialog label="Edit the measure" form_id="edited-measure" on.close={on.close()}>
     <h2>"Edit the measure"</h2>
     <form
+      id="edited-measure"
       edits={edit @draft}
       key={listed.id}
       on.submit={
@@ -59,7 +62,7 @@ pub view EditMeasureDialog(
         <button class="primary">"Save changes"</button>
       </footer>
     </form>
-  </dialog.Dialog>
+  </FormDialog>
 }
 
 view MeasureFields(tree: FaultTree, failures: List<FailureResult>, edit draft: Draft<Measure>) {

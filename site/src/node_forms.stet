@@ -9,6 +9,7 @@ import ../../share/fault_tree {
 }
 import ../../src/trees
 import ./diagram { Letter }
+import ./form_dialog { FormDialog }
 import ./layout { Field }
 
 type Adding = nothing | failure | condition
@@ -107,9 +108,10 @@ view RemoveButton(id: Text, tree: FaultTree, node: Node) {
 view NewGateDialog(id: Text, parent: Gate, on.add: Int, on.close) {
   var draft = Draft<Heading>.blank()
 
-  <dialog.Dialog aria-label="Add a condition" on.close={on.close()}>
+  <FormDialog label="Add a condition" form_id="new-condition" on.close={on.close()}>
     <h2>"Add a condition under “{parent.heading.name}”"</h2>
     <form
+      id="new-condition"
       edits={edit @draft}
       key={parent.id}
       on.submit={
@@ -124,17 +126,18 @@ view NewGateDialog(id: Text, parent: Gate, on.add: Int, on.close) {
         <button class="primary">"Add condition"</button>
       </footer>
     </form>
-  </dialog.Dialog>
+  </FormDialog>
 }
 
 view NewFailureDialog(id: Text, tree: FaultTree, parent: Gate, on.close) {
   var draft = Draft<Wording>.blank()
   live reusable = tree.failures.filter(it => parent.own_leaves().all(leaf => leaf.slot != it.slot))
 
-  <dialog.Dialog aria-label="Add a failure" on.close={on.close()}>
+  <FormDialog label="Add a failure" form_id="new-failure" on.close={on.close()}>
     <h2>"Add a failure under “{parent.heading.name}”"</h2>
     if tree.failures.size < max_failures {
       <form
+        id="new-failure"
         edits={edit @draft}
         key={parent.id}
         on.submit={
@@ -161,7 +164,7 @@ view NewFailureDialog(id: Text, tree: FaultTree, parent: Gate, on.close) {
         }
       </div>
     }
-  </dialog.Dialog>
+  </FormDialog>
 }
 
 view ReuseButton(id: Text, parent_id: Int, failure: Failure, on.done) {
