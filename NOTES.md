@@ -50,6 +50,7 @@ An engineer's answer so far, which is the overall risk from their saved estimate
 The page:
 
 22. Unsaved typing is never silently lost to a change of tab or a stray click, and never reaches the next person to sign in.
+23. A round never closes without its final figure unless the chair was warned of just the failures that are short.
 
 ## Other rules that a user would notice
 - A chance is for one closure. It runs from 1 in a billion to 100%, so 0 is refused. It can be written as 1 in 500, 1/500, 1:500, 0.2%, 0.002 or 2e-3.
@@ -60,6 +61,7 @@ The page:
 - A tree has at most 20 conditions, counting the top one. A panel has at most 30 engineers.
 - The chair sets how many estimates each failure needs, before opening. It's 3 unless they change it, and never under 2.
 - A chair's unsaved change to a draft's tree or details stays on their device, for their account, until they save or discard it. Opening on that device asks about it first, and uses only what's saved.
+- A yes to opening, closing, deleting, removing or withdrawing counts for what the page showed when it asked. It's refused if that has changed since, however long ago, and even if the page saw it change back. For closing, what counts is which failures have too few estimates.
 - In a dialog with a form, a click outside or Escape asks first if anything in the form differs from when it opened. Declining leaves it as it was. An unchanged dialog closes at once, and Cancel discards without asking.
 - A chair is trusted with their own panel. While it's open, they can add anyone to it, and can remove someone who has no estimates if enough are left who can give them. Someone who has left can be removed as long as the panel stays as large as the number needed.
 - In Add an engineer, if the text contains @, Enter adds only the person with exactly that address, ignoring case and outer spaces, or else nobody. That person is listed first. Other matches are chosen by a click or the arrow keys. Without an @, Enter adds the first match.

@@ -7,6 +7,7 @@ import widgets/dialog
 import ../../src/assessments
 import ../../src/estimates
 import ../../src/measures
+import ../../src/stages
 import ../../src/trees
 import ./layout { Layout }
 import ./account_screen
@@ -15,6 +16,7 @@ import ./details_forms
 import ./form_dialog
 import ./home_screen
 import ./kept_typing { LeftoverTyping }
+import ./node_forms
 import ./people_screen
 import ./reset_screens
 import ./welcome { Welcome }
@@ -24,6 +26,14 @@ claim before Server.estimates.withdraw(_, _, _) { dialog.confirm returned true }
 claim before Server.trees.remove(_, _) { dialog.confirm returned true }
 claim before Server.measures.remove(_, _, _) { dialog.confirm returned true }
 claim before Server.assessments.delete(_) { dialog.confirm returned true }
+
+// Nor does a round open or close without a yes.
+claim before Server.stages.open(_) { dialog.confirm returned true }
+claim before Server.stages.close(_, _) { dialog.confirm returned true }
+
+// `deciding_on` would refuse a yes for a change from before its question, so it's only for a button
+// that asks none. The rest use `asking.about`.
+claim never uses calls.deciding_on except [node_forms.ReuseButton]
 
 // A plain Dialog would close at a stray click, with whatever had been typed in it.
 claim never uses dialog.Dialog except [form_dialog.FormDialog]

@@ -1,12 +1,11 @@
 // The forms for an assessment's title and terms.
-import calls
 import drafts
 import editing { Draft }
 import router
-import widgets/dialog
 import widgets/toasts
 import ../../share/details { Details }
 import ../../src/assessments { Overview }
+import ./asking
 import ./layout { Field, Shell }
 
 view NewAssessmentScreen() at "/assessments/new" in Shell {
@@ -37,14 +36,14 @@ view NewAssessmentScreen() at "/assessments/new" in Shell {
 
 pub view DetailsEditor(overview: Overview) {
   var draft = Draft.of(overview.details)
-  live decision = calls.deciding_on(overview)
+  live decision = asking.about(overview)
 
   action delete() {
     skip if running
 
     question = "Delete the draft “{overview.details.title}”?"
-    if not await dialog.confirm(question, accept: "Delete", is_destructive: true) { return }
-    await Server.assessments.delete(@decision.seen)
+    seen = await @decision.confirm(question, accept: "Delete", is_destructive: true) else return
+    await Server.assessments.delete(seen)
     router.replace("/")
   }
 

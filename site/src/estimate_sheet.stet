@@ -1,8 +1,6 @@
 // Where an engineer gives their own estimates.
-import calls
 import editing { Draft }
 import icons { Icon }
-import widgets/dialog
 import ../../share/chance
 import ../../share/fault_tree { FaultTree }
 import ../../share/figures
@@ -10,6 +8,7 @@ import ../../src/estimates { SheetRow }
 import ../../src/rounds { LastRound }
 import ../../src/so_far { AnswerSoFar }
 import ./answer_so_far { AnswerCard }
+import ./asking
 import ./diagram { Letter }
 import ./kept_typing { KeepTyping }
 import ./ruler { Ruler }
@@ -84,7 +83,7 @@ view Reminder(id: Text, row: SheetRow, last_round: LastRound) {
 
 view EstimateForm(id: Text, row: SheetRow) {
   var draft = Draft.of(row.estimate)
-  live decision = calls.deciding_on(row.estimate)
+  live decision = asking.about(row.estimate)
   live is_saved = row.estimate is not none and @draft.value() == row.estimate
   name = row.failure.wording.name
 
@@ -129,13 +128,13 @@ view EstimateForm(id: Text, row: SheetRow) {
           class="ghost small end"
           aria-label="Withdraw {name}"
           on.click={
-            if await dialog.confirm(
+            if await @decision.confirm(
               "Withdraw your estimate of “{name}”?",
               detail: "Your chance and your reasoning will be erased.",
               accept: "Withdraw it",
               is_destructive: true,
-            ) {
-              await Server.estimates.withdraw(id, row.slot, @decision.seen)
+            ) is some(seen) {
+              await Server.estimates.withdraw(id, row.slot, seen)
               form.reset()
             }
           }

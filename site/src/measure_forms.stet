@@ -1,7 +1,5 @@
 // How a chair adds, edits and removes a measure.
-import calls
 import editing { Draft }
-import widgets/dialog
 import ../../share/chance
 import ../../share/fault_tree { FaultTree, Slot }
 import ../../share/figures
@@ -10,6 +8,7 @@ import ../../src/assessments { Overview }
 import ../../src/measures
 import ../../src/planning { ListedMeasure }
 import ../../src/results { FailureResult }
+import ./asking
 import ./form_dialog { FormDialog }
 import ./layout { Field }
 
@@ -107,18 +106,18 @@ view MeasureFields(tree: FaultTree, failures: List<FailureResult>, edit draft: D
 }
 
 pub view RemoveButton(id: Text, listed: ListedMeasure) {
-  live decision = calls.deciding_on(listed.measure)
+  live decision = asking.about(listed.measure)
 
   <button
     class="ghost small"
     aria-label="Remove {listed.measure.name}"
     on.click={
-      if await dialog.confirm(
+      if await @decision.confirm(
         "Remove the measure “{listed.measure.name}”?",
         accept: "Remove it",
         is_destructive: true,
-      ) {
-        await Server.measures.remove(id, listed.id, @decision.seen)
+      ) is some(seen) {
+        await Server.measures.remove(id, listed.id, seen)
       }
     }
   >

@@ -3,11 +3,11 @@ import calls
 import drafts
 import editing { Draft }
 import icons { Icon }
-import widgets/dialog
 import ../../share/fault_tree {
   Condition, Failure, FaultTree, Gate, Heading, Leaf, Node, Wording, letter, max_failures,
 }
 import ../../src/trees
+import ./asking
 import ./diagram { Letter }
 import ./form_dialog { FormDialog }
 import ./layout { Field }
@@ -79,7 +79,7 @@ pub view FailureForm(id: Text, tree: FaultTree, leaf: Leaf) {
 }
 
 view RemoveButton(id: Text, tree: FaultTree, node: Node) {
-  live decision = calls.deciding_on(node)
+  live decision = asking.about(node)
   live (name, detail) = match node {
     :gate(gate) => (Text(gate.heading.name), "All that's under it goes too.")
     :leaf(leaf) if tree.appearances(leaf.slot) > 1 =>
@@ -90,13 +90,13 @@ view RemoveButton(id: Text, tree: FaultTree, node: Node) {
   <button
     class="ghost small end"
     on.click={
-      if await dialog.confirm(
+      if await @decision.confirm(
         "Remove “{@name}”?",
         detail: @detail,
         accept: "Remove it",
         is_destructive: true,
-      ) {
-        await Server.trees.remove(id, @decision.seen)
+      ) is some(seen) {
+        await Server.trees.remove(id, seen)
       }
     }
   >

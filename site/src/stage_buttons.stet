@@ -1,13 +1,12 @@
 // What moves an assessment on to its next stage, and the badge that says where it is.
-import calls
 import drafts
 import icons { Icon }
 import router
-import widgets/dialog
 import ../../src/assessments { Overview, Stage }
 import ../../src/estimates { Progress }
 import ../../src/rounds
 import ../../src/stages
+import ./asking
 
 pub view StageBadge(stage: Stage) {
   match stage {
@@ -18,7 +17,7 @@ pub view StageBadge(stage: Stage) {
 }
 
 pub view OpenButton(overview: Overview) {
-  live decision = calls.deciding_on(overview)
+  live decision = asking.about(overview)
 
   action open() {
     skip if running
@@ -32,13 +31,13 @@ pub view OpenButton(overview: Overview) {
       "Ask {overview.panel.size} engineers for their estimates?"
     }
 
-    if await dialog.confirm(
+    if await @decision.confirm(
       question,
       detail: detail,
       accept: "Open it",
       is_destructive: has_unsaved,
-    ) {
-      await Server.stages.open(@decision.seen)
+    ) is some(seen) {
+      await Server.stages.open(seen)
     }
   }
 
@@ -49,7 +48,7 @@ pub view OpenButton(overview: Overview) {
 }
 
 pub view CloseButton(overview: Overview, progress: Progress) {
-  live decision = calls.deciding_on(progress.short)
+  live decision = asking.about(progress.short)
 
   action close() {
     skip if running
@@ -57,13 +56,13 @@ pub view CloseButton(overview: Overview, progress: Progress) {
     is_blocked = not progress.short.is_empty()
     question = if is_blocked { "Close without a final figure?" } else { "Close for good?" }
     detail = closing_advice(overview, progress)
-    if await dialog.confirm(
+    if await @decision.confirm(
       question,
       detail: detail,
       accept: "Close it",
       is_destructive: is_blocked,
-    ) {
-      await Server.stages.close(overview.id, @decision.seen)
+    ) is some(seen) {
+      await Server.stages.close(overview.id, seen)
     }
   }
 
