@@ -18,7 +18,7 @@ Anyone can join as an engineer, but sees nothing until a chair puts them on a pa
     stet accept                      # records the stored types, after they change
 
 ## What's proved
-These proofs are about what the server saves and sends. How the page shows that is only tested. The exception is the one rule that names the page, which trusts Stet's experimental model of pages.
+These proofs are about what the server saves and sends. How the page shows that is only tested. The exception is the one item that names the page, which trusts Stet's experimental model of pages.
 
 They all share these limits:
 - They're for calls that return, and they trust Stet's store, and its sign-in to say who is calling.
@@ -37,13 +37,13 @@ What can change:
 - **Only an admin can disable or enable an account, or delete an invitation.** That it works when an admin does so is only tested.
 - **Everyone on an open panel is allowed to estimate,** and a save that succeeds stores the estimate that it sends back, and changes no other. That a valid save succeeds, that it stores what was typed, and that withdrawing removes it, are only tested.
 - **"Keep my estimate" stores the engineer's own from last round,** and only for the same wording and briefing. Neither saving nor keeping skips the check for a comma that could be misread.
-- **The page withdraws an estimate, removes a part of the tree or a measure, or deletes a draft only after a yes** to a question. What the question says, and that a no keeps what's typed, is only tested. This doesn't cover unsaved typing.
+- **The page opens or closes a round, withdraws an estimate, removes a part of the tree or a measure, or deletes a draft only after a yes** to a question. What the question says, that a yes counts for what was shown when it was asked, and that a no keeps what's typed, are only tested. This doesn't cover unsaved typing.
 
 The results:
 - **A tree is worked out as its conditions say,** and a failure that's reused in several branches counts as one event. One that's entered a second time counts as two. Refusing a second name that reads the same is only tested.
 - **The listed combinations** each stop the barrier and have no failure to spare. None contains another, none is missing, and those with the fewest failures come first.
 - **A failure's lowest, median and highest come from all of the panel's saved estimates of it,** each counted once, and from nothing else. The median is the middle one, or the average of the middle two.
-- **There's a final figure exactly when every failure has enough estimates.** The warning at closing lists just the failures that have too few. Its list of who hasn't finished, and the counts on Progress, are only tested.
+- **There's a final figure exactly when every failure has enough estimates.** The warning at closing lists just the failures that have too few, and a round only closes if the call names just those. That the page sends the list that it warned of, its list of who hasn't finished, and the counts on Progress, are only tested.
 - **The final figure is the risk from the medians,** both in the results and in the list of assessments. It's from 0 to 1, and agrees to twelve digits with weighing all 1,024 outcomes in floating point. For a risk below 10⁻¹⁷ the proof gives fewer digits, and the rest are only tested.
 - **Each failure has one disagreement, and the largest comes first,** to within rounding. It's worked out as the risk at that failure's lowest estimate and at its highest, with the others at their medians. That those two risks are passed on to the results unchanged is only tested.
 - **An engineer's own answer is the risk from just their saved estimates,** and they have none if they skipped a failure.
@@ -83,6 +83,9 @@ That only a chair or an admin names someone else, and only an admin changes or r
 - That strangers and other teams can't see an assessment, through any call, and that a disabled engineer's estimates still count.
 - Editing a tree, whether one is finished, and whether two names read the same. That's tried with every dash and quotation mark that Unicode lists.
 - That enough of a panel can still sign in, when it opens and when someone is taken off it. The proofs and the check above count only its size.
+- That Enter on an address adds only its owner to a panel, and that the panel is sent no addresses.
+- That an unsaved estimate comes back or is quoted, from every tab and for each way of leaving, and that the next person to sign in gets none of it.
+- That a dialog asks before a click outside or Escape erases its form. The compiler checks only that nothing but the view that asks draws a `dialog.Dialog`.
 - The rest of the page. Its tests read back the figures, lists and drawings, and go through unsaved changes, stale screens, lost replies, races and restarts.
 
 The app takes the chair's word that the failures are independent. A cause that several share has to be entered as a failure of its own, as the flooded machine room is in the example. Nor can it tell that two differently worded failures are the same one. In comparing the names of failures, or of measures, it overlooks only case, spacing, invisible characters, variant forms such as ligatures, the style of an apostrophe, a double quotation mark or a dash, and a full stop at the very end. Any other difference makes another name, so `Power is lost` and `Loss of power` are two failures, and so are `Back-up fails` and `Backup fails`.
@@ -95,6 +98,7 @@ The app takes the chair's word that the failures are independent. A cause that s
 
 The page uses Stet's look, tree_view, zoomable, data_table, combobox, tabs, dialog, toasts, tooltips, avatar and icons. It leaves out these parts that might have fit:
 - MultiSelect, for the panel. Each engineer needs a row with their progress, and some can't be removed, so it's a list with a combobox.
+- Autosave, for an estimate. Its drafts outlast signing out, so site/src/kept_typing.stet keeps that typing in storage that doesn't.
 - Menus. Every action has room for a labeled button.
 
 Stet has no part for charts, so the diagram, the bars and the rulers are drawn here.
