@@ -17,6 +17,18 @@ Anyone can join as an engineer, but sees nothing until a chair puts them on a pa
     stet test --thorough --scripts   # runs the tests, some of them in Chromium
     stet accept                      # records the stored types, after they change
 
+## Limits
+- **The app takes the chair's word that the failures are independent.** A cause that several share has to be entered as a failure of its own, as the flooded machine room is in the example.
+- **It can't tell that two differently worded failures are the same one.** It refuses a second name only if that reads the same, apart from such things as case, spacing and the style of an apostrophe. So `Power is lost` and `Loss of power` are two failures, and so are `Back-up fails` and `Backup fails`.
+- **An older tree may have two spellings of one name,** from before those were refused. It can still be opened, and it counts them as two failures.
+- **A target isn't read back before closing,** so check it as you type it. `0.1` means 1 in 10, and not 0.1%.
+- **A risk can read the same as its target and miss it,** since the target is judged before rounding. A risk of 1 in 299.7 is shown as 1 in 300, and doesn't meet a target of 1 in 300.
+- **A gap in an engineer's answer so far may be filled from an older round than the latest,** for example if they weren't on the latest one's panel. The page doesn't say which round it used.
+- **The results and the CSV show names alone.** A chair can add accounts under their engineers' names, and nobody can set another person's estimate aside. It still counts if their account is disabled.
+- **A withdrawn estimate stays on the server's disk for a time.**
+- **An invitation that can't be delivered shows only in the server's log.**
+- **A person's name can't be corrected** once they've accepted their invitation.
+
 ## What's proved
 These proofs are about what the server saves and sends. How the page shows that is only tested. The exception is the one item that names the page, which trusts Stet's experimental model of pages.
 
@@ -87,8 +99,6 @@ That only a chair or an admin names someone else, and only an admin changes or r
 - That an unsaved estimate comes back or is quoted, from every tab and for each way of leaving, and that the next person to sign in gets none of it.
 - That a dialog asks before a click outside or Escape erases its form. The compiler checks only that nothing but the view that asks draws a `dialog.Dialog`.
 - The rest of the page. Its tests read back the figures, lists and drawings, and go through unsaved changes, stale screens, lost replies, races and restarts.
-
-The app takes the chair's word that the failures are independent. A cause that several share has to be entered as a failure of its own, as the flooded machine room is in the example. Nor can it tell that two differently worded failures are the same one. In comparing the names of failures, or of measures, it overlooks only case, spacing, invisible characters, variant forms such as ligatures, the style of an apostrophe, a double quotation mark or a dash, and a full stop at the very end. Any other difference makes another name, so `Power is lost` and `Loss of power` are two failures, and so are `Back-up fails` and `Backup fails`.
 
 ## Finding your way
 - share/ has what both sides use: chances, the fault tree and its combinations.
