@@ -5,18 +5,18 @@ import server/two_worlds
 import ../share/details { Details }
 import ../share/estimate { Estimate }
 import ../share/fault_tree { Heading, Wording, a }
-import ./account { joined, signed_in }
 import ./assessments
 import ./estimates { first_estimate, give }
 import ./main { play }
 import ./measures { measure_of }
-import ./people { invited }
+import ./panels
+import ./people
 import ./planning
 import ./results { close, fully_estimated }
 import ./rounds { second_round }
+import ./scenes { invited, joined, signed_in }
 import ./stages { Team, opened }
 import ./trees { tree_of }
-import ./panels
 
 // This fails if one chair's team can see or change what's another's. It finds each export by
 // itself. Chairs share the list of people, which is where they pick their panels from.

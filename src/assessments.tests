@@ -1,11 +1,10 @@
 import test_tabs { css }
 import server/scenarios { TestClient, anonymous, kill }
-import ./account { joined, signed_in }
 import ./estimates { first_estimate }
 import ./main { play }
-import ./people { invited }
 import ./results { close, one_estimate_short }
 import ./rounds
+import ./scenes { invited, joined, signed_in }
 
 with scenarios
 

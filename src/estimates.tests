@@ -2,11 +2,10 @@ import tasks
 import test_tabs { css }
 import server/scenarios { TestClient, becomes_true, kill, start, wait }
 import ../share/chance { WrittenChance }
-import ./account { joined, signed_in }
 import ./main { play }
 import ./panels
-import ./people { invited }
 import ./rounds { after_the_surge }
+import ./scenes { invited, joined, signed_in }
 import ./stages { drafted, opened }
 
 with scenarios

@@ -9,16 +9,16 @@ import ../share/details { Details }
 import ../share/estimate { Estimate }
 import ../share/fault_tree { Failure, FaultTree, Heading, Name, Slot, Wording, a, all_of, b }
 import ../share/measure { Cost, Effect, MeasureName }
-import ./account { signed_in }
 import ./assessments
 import ./estimates { give }
 import ./main { play }
 import ./panels
-import ./people { id_of, invited }
+import ./people
 import ./planning { Outlook, measures_tab, plan_on }
 import ./results { close, fully_estimated, one_estimate_short }
 import ./roles { Role }
 import ./rounds
+import ./scenes { id_of, invited, signed_in }
 import ./spreadsheet
 import ./stages { Team, drafted }
 import ./tree_edits { Spelling }

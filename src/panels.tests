@@ -1,10 +1,11 @@
 import test_tabs { BrowserTab, css }
 import server/scenarios { TestClient, wait }
-import ./account { joined, signed_in }
+import ./account
 import ./assessments { storm_season }
-import ./main { play }
 import ./estimates { give }
-import ./people { id_of, invited }
+import ./main { play }
+import ./people
+import ./scenes { id_of, invited, joined, signed_in }
 import ./stages { Team, drafted, opened }
 
 with scenarios

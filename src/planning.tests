@@ -3,7 +3,6 @@ import test_tabs { BrowserTab, css }
 import server/scenarios { TestClient, kill, start, wait }
 import ../share/chance { WrittenChance }
 import ../share/fault_tree { Heading }
-import ./account { signed_in }
 import ./estimates { first_estimate, give }
 import ./main { play }
 import ./measures {
@@ -11,8 +10,8 @@ import ./measures {
   with_empty_draft, without_figure,
 }
 import ./panels
-import ./people { invited }
 import ./results { close }
+import ./scenes { invited, signed_in }
 import ./stages { Team }
 import ./trees { add_named, tree_of }
 

@@ -5,13 +5,13 @@ import server/scenarios { wait }
 import ../share/details { Details }
 import ../share/estimate { Estimate }
 import ../share/measure { Measure }
-import ./account { signed_in }
 import ./assessments
 import ./estimates { give }
 import ./main { play }
 import ./measures { add_measure, flood_door, missed_target, outlook_of }
 import ./planning { measures_tab }
 import ./results { fully_estimated }
+import ./scenes { signed_in }
 import ./stages { Team, drafted }
 import ./trees { add_named, tree_of }
 

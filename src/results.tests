@@ -5,16 +5,16 @@ import server/scenarios { TestClient, becomes_true, kill, start, wait }
 import ../share/details { Details }
 import ../share/estimate { Estimate }
 import ../share/fault_tree { Heading }
-import ./account { joined, signed_in }
+import ./assessments
 import ./estimates { first_estimate, give }
 import ./main { play }
 import ./panels
-import ./people { id_of, invited }
-import ./spreadsheet
+import ./people
 import ./risk { is_close }
+import ./scenes { id_of, invited, joined, signed_in }
+import ./spreadsheet
 import ./stages { Team, drafted, opened }
 import ./trees { add_named, tree_of }
-import ./assessments
 
 with scenarios
 

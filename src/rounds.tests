@@ -6,15 +6,15 @@ import server/saved_state
 import server/scenarios { TestClient }
 import ../share/details { Details }
 import ../share/fault_tree { Failure, FaultTree, Heading, Wording, a, any_of }
-import ./account { signed_in }
+import ./assessments
 import ./estimates { first_estimate, give }
 import ./main { play }
 import ./panels
-import ./people { invited }
+import ./people
 import ./results { close, fully_estimated }
+import ./scenes { invited, signed_in }
 import ./stages { Team, opened }
 import ./trees { add_named, tree_of }
-import ./assessments
 
 with scenarios
 

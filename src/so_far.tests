@@ -1,18 +1,17 @@
-import calls { Edit, Seen }
+import calls { Edit }
 import tasks
 import test_tabs { BrowserTab, css }
-import server/scenarios { TestClient, kill, start, wait }
-import ./account { joined, signed_in }
+import server/scenarios { TestClient, kill, start }
 import ./estimates { first_estimate, give }
 import ./main { play }
-import ./measures { debris, flood, machine_room, main_pump, missed_target, reserve_pump }
+import ./measures { debris, machine_room, main_pump, missed_target }
 import ./panels
-import ./people { invited }
 import ./results { close }
 import ./rounds { change_details }
+import ./scenes { invited, joined, signed_in }
 import ./spreadsheet
 import ./stages { Team }
-import ./trees { add_named, tree_of }
+import ./trees { tree_of }
 
 with scenarios, test_tabs
 

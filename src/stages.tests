@@ -3,10 +3,10 @@ import test_tabs { BrowserTab, css }
 import server/scenarios { TestClient, becomes_true }
 import ../share/details { Details }
 import ../share/fault_tree { Heading }
-import ./account { joined, signed_in }
 import ./main { play }
 import ./panels
-import ./people { invited }
+import ./people
+import ./scenes { invited, joined, signed_in }
 import ./trees { add_named, tree_of }
 
 with scenarios

@@ -2,12 +2,12 @@ import tasks
 import test_tabs { BrowserTab, css }
 import server/scenarios { TestClient, kill, start, wait }
 import ../share/fault_tree { FaultTree, Name, max_gates }
-import ./account { signed_in }
 import ./assessments { storm_season }
 import ./estimates { give }
 import ./main { play }
 import ./measures { with_empty_draft }
 import ./results { close }
+import ./scenes { signed_in }
 import ./stages
 
 with scenarios

@@ -1,14 +1,13 @@
 // What becomes of an estimate that has been typed and not saved.
 import test_tabs { BrowserTab, css }
 import server/scenarios { wait }
-import ./account { sign_in_by_form }
 import ./estimates { give }
 import ./main { play }
-import ./people { invited }
+import ./panels
 import ./results { close }
 import ./rounds { second_round }
+import ./scenes { invited, sign_in_by_form }
 import ./stages { Team, opened }
-import ./panels
 
 with scenarios, test_tabs
 
