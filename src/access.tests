@@ -6,17 +6,19 @@ import ../share/details { Details }
 import ../share/estimate { Estimate }
 import ../share/fault_tree { Heading, Wording, a }
 import ./assessments
-import ./estimates { first_estimate, give }
+import ./estimates
 import ./main { play }
-import ./measures { measure_of }
+import ./measures
 import ./panels
 import ./people
 import ./planning
-import ./results { close, fully_estimated }
-import ./rounds { second_round }
-import ./scenes { invited, joined, signed_in }
-import ./stages { Team, opened }
-import ./trees { tree_of }
+import ./rounds
+import ./scenes {
+  Team, close, first_estimate, fully_estimated, give, invited, joined, measure_of, opened,
+  second_round, signed_in, tree_of,
+}
+import ./stages
+import ./trees
 
 // This fails if one chair's team can see or change what's another's. It finds each export by
 // itself. Chairs share the list of people, which is where they pick their panels from.

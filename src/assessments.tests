@@ -1,14 +1,12 @@
 import test_tabs { css }
 import server/scenarios { TestClient, anonymous, kill }
-import ./estimates { first_estimate }
 import ./main { play }
-import ./results { close, one_estimate_short }
 import ./rounds
-import ./scenes { invited, joined, signed_in }
+import ./scenes {
+  close, first_estimate, invited, joined, one_estimate_short, signed_in, storm_season,
+}
 
 with scenarios
-
-pub const storm_season: Details = Details { title: "Storm season" }
 
 test "a chair starts an assessment, and finds it in their list" with test_tabs {
   play(() => {

@@ -4,10 +4,8 @@ import test_tabs { BrowserTab, css }
 import server/scenarios { wait }
 import ../share/measure { Measure }
 import ./main { play }
-import ./measures { add_measure, flood_door, missed_target }
-import ./planning { measures_tab }
-import ./stages { drafted }
-import ./trees { tree_of }
+import ./measures
+import ./scenes { add_measure, drafted, flood_door, measures_tab, missed_target, tree_of }
 
 with scenarios, test_tabs
 

@@ -1,28 +1,14 @@
 import tasks
 import test_tabs { css }
 import server/scenarios { TestClient, becomes_true, kill, start, wait }
-import ../share/chance { WrittenChance }
 import ./main { play }
 import ./panels
-import ./rounds { after_the_surge }
-import ./scenes { invited, joined, signed_in }
-import ./stages { drafted, opened }
+import ./scenes {
+  after_the_surge, drafted, first_estimate, give, invited, joined, opened, signed_in,
+}
+import ./stages
 
 with scenarios
-
-pub fn first_estimate(
-  id: Str,
-  slot: Slot,
-  chance: WrittenChance,
-  reasoning: Str = "",
-) -> calls.ExportCall<Estimate?> {
-  Server.estimates.save(id, slot, Edit.of(none, some(Estimate { chance, reasoning })))
-}
-
-// Estimates the failures from A onward.
-pub fn give(engineer: TestClient, id: Str, chances: [WrittenChance]) {
-  for slot, chance in chances { _ = engineer.send(first_estimate(id, slot, chance)) }
-}
 
 fn sheet(engineer: TestClient, id: Str) -> List<Text> {
   engineer.send(Server.estimates.mine(id)).map(row => Text(row.estimate?.chance else "-"))

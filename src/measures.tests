@@ -4,95 +4,27 @@ import server/backend
 import server/private_rows { Private }
 import server/saved_state
 import server/scenarios { TestClient, kill, start, wait }
-import ../share/chance { WrittenChance }
 import ../share/details { Details }
 import ../share/estimate { Estimate }
-import ../share/fault_tree { Failure, FaultTree, Heading, Name, Slot, Wording, a, all_of, b }
-import ../share/measure { Cost, Effect, MeasureName }
+import ../share/fault_tree { Failure, FaultTree, Name, Wording, a, all_of, b }
+import ../share/measure { Cost }
 import ./assessments
-import ./estimates { give }
 import ./main { play }
-import ./panels
 import ./people
-import ./planning { Outlook, measures_tab, plan_on }
-import ./results { close, fully_estimated, one_estimate_short }
+import ./planning
+import ./results
 import ./roles { Role }
 import ./rounds
-import ./scenes { id_of, invited, signed_in }
+import ./scenes {
+  Team, add_four, add_measure, close, debris, flood, flood_door, give, id_of, invited, measure_of,
+  measures_tab, missed_target, outlook_of, plan_on, reserve_pump, saved_measures, signed_in,
+  without_figure,
+}
 import ./spreadsheet
-import ./stages { Team, drafted }
+import ./stages
 import ./tree_edits { Spelling }
-import ./trees { add_named, tree_of }
 
 with scenarios
-
-pub const debris: Slot = 0
-pub const main_pump: Slot = 1
-pub const flood: Slot = 2
-pub const reserve_pump: Slot = 3
-
-pub fn measure_of(name: MeasureName, cost: Cost, effects: [(Slot, Str)]) -> Measure {
-  Measure { name, cost, effects: effects.map(((slot, after)) => Effect { slot, chance: after }) }
-}
-
-pub fn flood_door() -> Measure { measure_of("Flood door", 60, [(flood, "1 in 1,000")]) }
-
-// The usual team, with another draft that has them on its panel and an empty tree.
-pub fn with_empty_draft(target: WrittenChance?, quorum: details.Quorum = 3) -> Team {
-  team = drafted()
-  id = team.chair.send(Server.assessments.start(Details { title: "Machine room", target, quorum }))
-  for engineer_id in team.engineer_ids { team.chair.send(Server.panels.add(id, engineer_id)) }
-  Team { ..team, id }
-}
-
-// It's open. Debris stops the barrier, and so does losing both pumps, as a flood would.
-pub fn machine_room() -> Team {
-  team = with_empty_draft("1 in 300")
-  (chair, id) = (team.chair, team.id)
-  _ = add_named(chair, id, 0, "Debris")
-  both = chair.send(Server.trees.add_gate(id, 0, Heading { name: "Drives", condition: :all_of }))
-  main_drive = chair.send(Server.trees.add_gate(id, both, Heading { name: "Main drive" }))
-  for name in ["Main pump", "Flood"] { _ = add_named(chair, id, main_drive, name) }
-  reserve = chair.send(Server.trees.add_gate(id, both, Heading { name: "Reserve drive" }))
-  _ = add_named(chair, id, reserve, "Reserve pump")
-  _ = chair.send(
-    Server.trees.repeat_failure(id, reserve, Seen.of(tree_of(chair, id).failures[flood]))
-  )
-  chair.send(Server.stages.open(team.seen()))
-  team
-}
-
-// The medians are 1 in 2,000, 20, 400 and 25, so it closes at 1 in 200, and misses its target of
-// 1 in 300.
-pub fn missed_target() -> Team {
-  team = machine_room()
-  id = team.id
-  give(team.ann, id, ["1 in 2,000", "1 in 20", "1 in 10,000", "1 in 50"])
-  give(team.bo, id, ["1 in 5,000", "1 in 10", "1 in 400", "1 in 25"])
-  give(team.cy, id, ["1 in 250", "1 in 50", "1 in 100", "1 in 20"])
-  close(team)
-  team
-}
-
-pub fn add_measure(team: Team, typed: Measure) -> Text {
-  team.chair.send(Server.measures.add(team.id, typed))
-}
-
-// Returns their ids.
-pub fn add_four(team: Team) -> List<Text> {
-  [
-    flood_door(),
-    measure_of("Raise the room", 100, [(flood, "1 in 5,000")]),
-    measure_of("Overhaul pumps", 50, [(main_pump, "1 in 25"), (reserve_pump, "1 in 40")]),
-    measure_of("Debris boom", 45, [(debris, "1 in 20,000")]),
-  ].map(it => add_measure(team, it))
-}
-
-pub fn outlook_of(team: Team) -> Outlook { team.ann.send(Server.planning.of(team.id)) }
-
-pub fn saved_measures(team: Team) -> List<Measure> {
-  outlook_of(team).measures.map(it => it.measure)
-}
 
 test "measures stay in the order added, through an edit, a removal and a restart" {
   play(() => {
@@ -313,19 +245,6 @@ test "a next round starts with no measures, and the earlier one's can still be c
     expect figures.one_in(first.ann.send(Server.rounds.last(second.id))?.risk else 1.0)
       == "1 in 200"
   })
-}
-
-// An open one has every estimate, and a closed one is one short.
-pub fn without_figure(stage: state.Stage) -> Team {
-  match stage {
-    :draft => drafted()
-    :open => fully_estimated()
-    :closed => {
-      team = one_estimate_short()
-      close(team)
-      team
-    }
-  }
 }
 
 test "without a final figure, a measure is refused in the same words whatever its chances" {

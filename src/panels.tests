@@ -1,12 +1,11 @@
 import test_tabs { BrowserTab, css }
 import server/scenarios { TestClient, wait }
 import ./account
-import ./assessments { storm_season }
-import ./estimates { give }
+import ./assessments
 import ./main { play }
 import ./people
-import ./scenes { id_of, invited, joined, signed_in }
-import ./stages { Team, drafted, opened }
+import ./scenes { Team, drafted, give, id_of, invited, joined, opened, signed_in, storm_season }
+import ./stages
 
 with scenarios
 

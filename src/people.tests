@@ -1,13 +1,12 @@
 import test_tabs { css }
 import server/scenarios { anonymous, checkpoint }
-import ./estimates { give }
+import ./estimates
 import ./main { play }
 import ./panels
 import ./people
 import ./reset
 import ./roles { Role }
-import ./scenes { id_of, invited, mailed_code, signed_in }
-import ./stages { opened }
+import ./scenes { give, id_of, invited, mailed_code, opened, signed_in }
 
 test "an admin invites someone as a chair, demotes them, and disables them"
     with scenarios, test_tabs {

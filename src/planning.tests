@@ -1,27 +1,20 @@
 import calls { Edit, Seen }
 import test_tabs { BrowserTab, css }
-import server/scenarios { TestClient, kill, start, wait }
+import server/scenarios { kill, start, wait }
 import ../share/chance { WrittenChance }
 import ../share/fault_tree { Heading }
-import ./estimates { first_estimate, give }
 import ./main { play }
-import ./measures {
-  add_four, add_measure, flood, measure_of, missed_target, outlook_of, saved_measures,
+import ./measures
+import ./panels
+import ./scenes {
+  Team, add_four, add_measure, add_named, close, first_estimate, flood, give, invited, measure_of,
+  measures_tab, missed_target, outlook_of, plan_on, saved_measures, signed_in, tree_of,
   with_empty_draft, without_figure,
 }
-import ./panels
-import ./results { close }
-import ./scenes { invited, signed_in }
-import ./stages { Team }
-import ./trees { add_named, tree_of }
+import ./stages
+import ./trees
 
 with scenarios, test_tabs
-
-pub fn measures_tab(person: TestClient, team: Team) -> BrowserTab {
-  tab = person.open_tab(team.address())
-  tab.click("Measures")
-  tab
-}
 
 // It's open, and the barrier fails if both the pump and the gate do.
 fn pump_and_gate(target: WrittenChance?) -> Team {
@@ -78,9 +71,6 @@ test "without a final figure there's no Measures tab, even by its address" {
     }
   })
 }
-
-// The names of the plan's measures, and then its figures.
-pub fn plan_on(tab: BrowserTab) -> List<Text> { tab.texts(css(".plan :is(li, dd)")) }
 
 test "the cheapest plan is shown with the own answers, and is the same after a restart" {
   play(() => {
@@ -157,7 +147,7 @@ test "own answers are left out if nobody estimated everything" {
   })
 }
 
-pub fn ticked_on(tab: BrowserTab) -> List<Text> { tab.texts(css(".ticked dd")) }
+fn ticked_on(tab: BrowserTab) -> List<Text> { tab.texts(css(".ticked dd")) }
 
 test "each measure is listed with the risk that it alone would leave" {
   play(() => {

@@ -6,14 +6,14 @@ import ../share/details { Details }
 import ../share/estimate { Estimate }
 import ../share/measure { Measure }
 import ./assessments
-import ./estimates { give }
+import ./estimates
 import ./main { play }
-import ./measures { add_measure, flood_door, missed_target, outlook_of }
-import ./planning { measures_tab }
-import ./results { fully_estimated }
-import ./scenes { signed_in }
-import ./stages { Team, drafted }
-import ./trees { add_named, tree_of }
+import ./measures
+import ./scenes {
+  Team, add_measure, add_named, close, drafted, flood_door, fully_estimated, give, measures_tab,
+  missed_target, outlook_of, signed_in, tree_of,
+}
+import ./trees
 
 with scenarios, test_tabs
 

@@ -6,39 +6,20 @@ import ../share/details { Details }
 import ../share/estimate { Estimate }
 import ../share/fault_tree { Heading }
 import ./assessments
-import ./estimates { first_estimate, give }
+import ./estimates
 import ./main { play }
 import ./panels
 import ./people
 import ./risk { is_close }
-import ./scenes { id_of, invited, joined, signed_in }
+import ./scenes {
+  Team, add_named, close, drafted, first_estimate, fully_estimated, give, id_of, invited, joined,
+  one_estimate_short, opened, signed_in, tree_of,
+}
 import ./spreadsheet
-import ./stages { Team, drafted, opened }
-import ./trees { add_named, tree_of }
+import ./stages
+import ./trees
 
 with scenarios
-
-// The medians are 10%, 20% and 50%, each from a different engineer, so the risk is
-// 10% + 90% × 20% × 50% = 19%. This leaves out Cy's estimate of the last failure, which is 50%.
-pub fn one_estimate_short() -> Team {
-  team = opened()
-  give(team.ann, team.id, ["10%", "80%", "40%"])
-  give(team.bo, team.id, ["4%", "20%", "55%"])
-  _ = team.cy.send(first_estimate(team.id, 0, "12%", "The cable is old."))
-  _ = team.cy.send(first_estimate(team.id, 1, "10%"))
-  team
-}
-
-pub fn fully_estimated() -> Team {
-  team = one_estimate_short()
-  _ = team.cy.send(first_estimate(team.id, 2, "50%"))
-  team
-}
-
-pub fn close(team: Team) {
-  short = team.chair.send(Server.estimates.progress(team.id)).short
-  team.chair.send(Server.stages.close(team.id, Seen.of(short)))
-}
 
 fn results_for(person: TestClient, id: Str) -> Results {
   person.send(Server.results.of(id)) else panic("it hasn't closed")

@@ -3,27 +3,23 @@ import tasks
 import test_tabs { css }
 import server/backend
 import server/saved_state
-import server/scenarios { TestClient }
+import server/scenarios
 import ../share/details { Details }
 import ../share/fault_tree { Failure, FaultTree, Heading, Wording, a, any_of }
 import ./assessments
-import ./estimates { first_estimate, give }
+import ./estimates
 import ./main { play }
 import ./panels
 import ./people
-import ./results { close, fully_estimated }
-import ./scenes { invited, signed_in }
-import ./stages { Team, opened }
-import ./trees { add_named, tree_of }
+import ./results
+import ./scenes {
+  Team, add_named, after_the_surge, change_details, change_top, close, engineers_of, first_estimate,
+  fully_estimated, give, invited, opened, second_round, signed_in, tree_of,
+}
+import ./stages
+import ./trees
 
 with scenarios
-
-// The team with the draft of their second round.
-pub fn second_round() -> Team {
-  first = fully_estimated()
-  close(first)
-  Team { ..first, id: first.chair.send(Server.rounds.start_next(first.id)) }
-}
 
 test "only the chair starts another round, only after closing, and only once" {
   play(() => {
@@ -172,37 +168,6 @@ test "a second round starts empty, and is compared with the first" with test_tab
 }
 
 // ## When the question changes
-
-// The team with the draft of a second round on any of Pump and Gate. The first was for a 3 m surge,
-// and closed at 1% + 99% × 0.5%, which is 1 in 66.9.
-pub fn after_the_surge() -> Team {
-  (chair, _) = invited("chair", :chair)
-  id = chair.send(Server.assessments.start(Details { title: "Surge", briefing: "A 3 m surge" }))
-  for name in ["Pump", "Gate"] { _ = add_named(chair, id, 0, name) }
-  ((ann, ann_id), (bo, bo_id), (cy, cy_id)) = (invited("ann"), invited("bo"), invited("cy"))
-  first = Team { id, chair, ann, bo, cy, engineer_ids: [ann_id, bo_id, cy_id] }
-  for engineer_id in first.engineer_ids { chair.send(Server.panels.add(id, engineer_id)) }
-  chair.send(Server.stages.open(first.seen()))
-  for engineer in engineers_of(first) { give(engineer, id, ["1 in 100", "1 in 200"]) }
-  close(first)
-  Team { ..first, id: chair.send(Server.rounds.start_next(id)) }
-}
-
-fn engineers_of(team: Team) -> List<TestClient> { [copy team.ann, copy team.bo, copy team.cy] }
-
-pub fn change_details(team: Team, change: fn(edit Details)) {
-  before = team.seen().value.details
-  var after = copy before
-  change(edit after)
-  _ = team.chair.send(Server.assessments.set_details(team.id, Edit.of(before, after)))
-}
-
-fn change_top(team: Team, change: fn(edit Heading)) {
-  before = tree_of(team.chair, team.id).top.heading
-  var after = copy before
-  change(edit after)
-  _ = team.chair.send(Server.trees.set_heading(team.id, 0, Edit.of(before, after)))
-}
 
 fn keep_everything(team: Team) {
   for engineer in engineers_of(team) {

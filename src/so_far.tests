@@ -2,16 +2,18 @@ import calls { Edit }
 import tasks
 import test_tabs { BrowserTab, css }
 import server/scenarios { TestClient, kill, start }
-import ./estimates { first_estimate, give }
+import ./estimates
 import ./main { play }
-import ./measures { debris, machine_room, main_pump, missed_target }
 import ./panels
-import ./results { close }
-import ./rounds { change_details }
-import ./scenes { invited, joined, signed_in }
+import ./results
+import ./rounds
+import ./scenes {
+  Team, change_details, close, debris, first_estimate, give, invited, joined, machine_room,
+  main_pump, missed_target, signed_in, tree_of,
+}
 import ./spreadsheet
-import ./stages { Team }
-import ./trees { tree_of }
+import ./stages
+import ./trees
 
 with scenarios, test_tabs
 

@@ -1,8 +1,7 @@
 import test_tabs
 import server/scenarios
-import ./estimates { first_estimate }
 import ./main { play }
-import ./results { close, one_estimate_short }
+import ./scenes { close, first_estimate, one_estimate_short }
 
 test "the estimates can be downloaded, but only after closing" with scenarios, test_tabs {
   play(() => {

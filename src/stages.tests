@@ -1,58 +1,15 @@
 import calls { Edit }
 import test_tabs { BrowserTab, css }
-import server/scenarios { TestClient, becomes_true }
+import server/scenarios { becomes_true }
 import ../share/details { Details }
 import ../share/fault_tree { Heading }
 import ./main { play }
 import ./panels
 import ./people
-import ./scenes { invited, joined, signed_in }
-import ./trees { add_named, tree_of }
+import ./scenes { add_named, drafted, joined, opened, signed_in }
+import ./trees
 
 with scenarios
-
-// `id` is their assessment's.
-pub data Team {
-  id: Text,
-  chair: TestClient,
-  ann: TestClient,
-  bo: TestClient,
-  cy: TestClient,
-  engineer_ids: List<Text>,
-}
-
-// In this draft, the barrier fails if both drives do. Power (A) stops either, and each has a pump
-// of its own (B and C). Each failure needs three estimates, from Ann, Bo and Cy.
-pub fn drafted() -> Team {
-  (chair, _) = invited("chair", :chair)
-  id = chair.send(Server.assessments.start(Details { title: "Storm season", target: "1 in 5" }))
-  top = tree_of(chair, id).top.heading
-  _ = chair.send(Server.trees.set_heading(id, 0, Edit.of(top, Heading {
-    ..top,
-    condition: :all_of,
-  })))
-
-  main_drive = chair.send(Server.trees.add_gate(id, 0, Heading { name: "Main drive" }))
-  _ = add_named(chair, id, main_drive, "Power")
-  _ = add_named(chair, id, main_drive, "Main pump")
-  reserve = chair.send(Server.trees.add_gate(id, 0, Heading { name: "Reserve drive" }))
-  _ = chair.send(Server.trees.repeat_failure(id, reserve, Seen.of(tree_of(chair, id).failures[0])))
-  _ = add_named(chair, id, reserve, "Reserve pump")
-
-  ((ann, ann_id), (bo, bo_id), (cy, cy_id)) = (invited("ann"), invited("bo"), invited("cy"))
-  engineer_ids: List<Text> = [ann_id, bo_id, cy_id]
-  for engineer_id in engineer_ids { chair.send(Server.panels.add(id, engineer_id)) }
-  Team { id, chair, ann, bo, cy, engineer_ids }
-}
-
-pub fn opened() -> Team {
-  team = drafted()
-  team.chair.send(Server.stages.open(team.seen()))
-  team
-}
-
-pub fn Team.seen(self) -> Seen<Overview> { Seen.of(@chair.send(Server.assessments.overview(@id))) }
-pub fn Team.address(self) -> Text { "/assessments/{@id}" }
 
 test "the panel sees an assessment once its chair opens it, and others never do" with test_tabs {
   play(() => {

@@ -1,24 +1,13 @@
 import tasks
 import test_tabs { BrowserTab, css }
 import server/scenarios { TestClient, kill, start, wait }
-import ../share/fault_tree { FaultTree, Name, max_gates }
-import ./assessments { storm_season }
-import ./estimates { give }
+import ../share/fault_tree { Name, max_gates }
+import ./assessments
 import ./main { play }
-import ./measures { with_empty_draft }
-import ./results { close }
-import ./scenes { signed_in }
+import ./scenes { add_named, close, give, signed_in, storm_season, tree_of, with_empty_draft }
 import ./stages
 
 with scenarios
-
-pub fn tree_of(person: TestClient, id: Str) -> FaultTree {
-  person.send(Server.assessments.overview(id)).tree
-}
-
-pub fn add_named(chair: TestClient, id: Str, parent_id: Int, name: Name) -> Int {
-  chair.send(Server.trees.add_failure(id, parent_id, Wording { name }))
-}
 
 fn new_draft() -> (TestClient, Text) {
   chair = signed_in("admin")

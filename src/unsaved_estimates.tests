@@ -1,13 +1,11 @@
 // What becomes of an estimate that has been typed and not saved.
 import test_tabs { BrowserTab, css }
 import server/scenarios { wait }
-import ./estimates { give }
+import ./estimates
 import ./main { play }
 import ./panels
-import ./results { close }
-import ./rounds { second_round }
-import ./scenes { invited, sign_in_by_form }
-import ./stages { Team, opened }
+import ./scenes { Team, close, give, invited, opened, second_round, sign_in_by_form }
+import ./stages
 
 with scenarios, test_tabs
 
