@@ -79,7 +79,7 @@ test "estimates that are sent at the same time are all kept, through a restart t
   play(() => {
     simulate(only: [], () => {
       team = opened()
-      engineers = [copy team.ann, copy team.bo, copy team.cy]
+      engineers = team.engineers()
       _ = tasks.map_index(9, i => engineers[i / 3].post_call(first_estimate(team.id, i % 3, "1%")))
       kill()
       start([])

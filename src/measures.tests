@@ -16,7 +16,7 @@ import ./results
 import ./roles { Role }
 import ./rounds
 import ./scenes {
-  Team, add_four, add_measure, close, debris, flood, flood_door, give, id_of, invited, measure_of,
+  Team, add_four, add_measure, close, debris, flood, flood_door, id_of, invited, measure_of,
   measures_tab, missed_target, outlook_of, plan_on, reserve_pump, saved_measures, signed_in,
   without_figure,
 }
@@ -236,10 +236,7 @@ test "a next round starts with no measures, and the earlier one's can still be c
     second = Team { ..first, id: first.chair.send(Server.rounds.start_next(first.id)) }
     _ = add_measure(first, Measure { ..flood_door(), name: "Wall" })
     second.chair.send(Server.stages.open(second.seen()))
-    for engineer in [copy first.ann, copy first.bo, copy first.cy] {
-      give(engineer, second.id, ["1%", "1%", "1%", "1%"])
-    }
-
+    second.all_give(["1%", "1%", "1%", "1%"])
     close(second)
     expect saved_measures(first).size == 5 and saved_measures(second).is_empty()
     expect figures.one_in(first.ann.send(Server.rounds.last(second.id))?.risk else 1.0)

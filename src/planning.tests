@@ -2,26 +2,23 @@ import calls { Edit, Seen }
 import test_tabs { BrowserTab, css }
 import server/scenarios { kill, start, wait }
 import ../share/chance { WrittenChance }
-import ../share/fault_tree { Heading }
+import ../share/details { Details }
 import ./main { play }
 import ./measures
 import ./panels
 import ./scenes {
-  Team, add_four, add_measure, add_named, close, first_estimate, flood, give, invited, measure_of,
-  measures_tab, missed_target, outlook_of, plan_on, saved_measures, signed_in, tree_of,
-  with_empty_draft, without_figure,
+  Team, add_four, add_measure, add_named, close, first_estimate, flood, give, invited,
+  make_top_all_of, measure_of, measures_tab, missed_target, outlook_of, plan_on, saved_measures,
+  signed_in, storm_season, with_empty_draft, without_figure,
 }
 import ./stages
-import ./trees
 
 with scenarios, test_tabs
 
 // It's open, and the barrier fails if both the pump and the gate do.
 fn pump_and_gate(target: WrittenChance?) -> Team {
-  team = with_empty_draft(target, quorum: 2)
-  top = tree_of(team.chair, team.id).top.heading
-  both = Heading { ..top, condition: :all_of }
-  _ = team.chair.send(Server.trees.set_heading(team.id, 0, Edit.of(top, both)))
+  team = with_empty_draft(Details { ..storm_season, target, quorum: 2 })
+  make_top_all_of(team.chair, team.id)
   for name in ["Pump", "Gate"] { _ = add_named(team.chair, team.id, 0, name) }
   team.chair.send(Server.stages.open(team.seen()))
   team

@@ -38,10 +38,7 @@ fn watched_until_asked() -> (Team, BrowserTab) {
   for button in ["Open for estimates", "Open it"] { tab.click(button) }
   expect team.seen().value.stage is :open
 
-  for engineer in [copy team.ann, copy team.bo, copy team.cy] {
-    give(engineer, team.id, ["1 in 100", "1 in 10", "1 in 10"])
-  }
-
+  team.all_give(["1 in 100", "1 in 10", "1 in 10"])
   wait(15s)
   tab.click("Close and reveal")
   expect tab.is_visible("Close for good?")

@@ -177,10 +177,7 @@ test "an engineer is told beforehand just who will see their estimates" with tes
 test "a risk that's over the target is marked" with test_tabs {
   play(() => {
     team = opened()
-    for engineer in [copy team.ann, copy team.bo, copy team.cy] {
-      give(engineer, team.id, ["20%", "10%", "10%"])
-    }
-
+    team.all_give(["20%", "10%", "10%"])
     close(team)
     tab = team.ann.open_tab(team.address())
     expect tab.texts(css(".verdict dd")) == ["1 in 5 Not met", "1 in 4.81"]
@@ -204,7 +201,7 @@ test "a small risk that equals the target meets it" with test_tabs {
     }
 
     team.chair.send(Server.stages.open(team.seen()))
-    for engineer in [copy team.ann, copy team.bo, copy team.cy] {
+    for engineer in team.engineers() {
       _ = engineer.send(first_estimate(team.id, 1, "1 in 3,000"))
       _ = engineer.send(first_estimate(team.id, 2, "1 in 10,000"))
     }
@@ -301,10 +298,7 @@ fn five_pairs() -> Team {
 test "ten failures can have more combinations than fit a page, likeliest first" with test_tabs {
   play(() => {
     team = five_pairs()
-    for engineer in [copy team.ann, copy team.bo, copy team.cy] {
-      give(engineer, team.id, List.filled_by(10, slot => if slot % 2 == 0 { "10%" } else { "50%" }))
-    }
-
+    team.all_give(List.filled_by(10, slot => if slot % 2 == 0 { "10%" } else { "50%" }))
     close(team)
     tab = team.ann.open_tab(team.address())
     expect tab.texts(css(".figure")) == ["1 in 19.9"]  // That's 55% to the fifth power.

@@ -13,8 +13,8 @@ import ./panels
 import ./people
 import ./results
 import ./scenes {
-  Team, add_named, after_the_surge, change_details, change_top, close, engineers_of, first_estimate,
-  fully_estimated, give, invited, opened, second_round, signed_in, tree_of,
+  Team, add_named, after_the_surge, change_details, change_top, close, first_estimate,
+  fully_estimated, give, invited, make_top_all_of, opened, second_round, signed_in, tree_of,
 }
 import ./stages
 import ./trees
@@ -170,7 +170,7 @@ test "a second round starts empty, and is compared with the first" with test_tab
 // ## When the question changes
 
 fn keep_everything(team: Team) {
-  for engineer in engineers_of(team) {
+  for engineer in team.engineers() {
     tab = engineer.open_tab(team.address())
     expect not tab.screen().contains("briefing has changed")
     for name in ["Pump", "Gate"] { tab.click("Keep my estimate of {name}") }
@@ -192,7 +192,7 @@ test "an estimate for one storm can't be kept for another" with test_tabs {
     expect team.ann.send(Server.rounds.keep_estimate(team.id, 0)) fails e and e.kind is :forbidden
     expect team.ann.send(Server.estimates.mine(team.id)).all(row => row.estimate is none)
 
-    for engineer in engineers_of(team) { give(engineer, team.id, ["1 in 100", "1 in 20"]) }
+    team.all_give(["1 in 100", "1 in 20"])
     close(team)
     tab.reload()
     expect tab.texts(css(".figure")) == ["1 in 16.8"]
@@ -205,7 +205,7 @@ test "estimates can be kept for another tree, whose risk answers a different que
     with test_tabs {
   play(() => {
     team = after_the_surge()
-    change_top(team, it => { it.condition = :all_of })
+    make_top_all_of(team.chair, team.id)
     team.chair.send(Server.stages.open(team.seen()))
     keep_everything(team)
     close(team)
@@ -271,7 +271,7 @@ fn Revision.make(self, team: Team) {
     :briefing_spaced => change_details(team, it => { it.briefing = "A 3 m surge " })
     :briefing_in_capitals => change_details(team, it => { it.briefing = "A 3 M SURGE" })
     :briefing_cleared => change_details(team, it => { it.briefing = "" })
-    :top_renamed => change_top(team, it => { it.name = "It closes late" })
+    :top_renamed => change_top(chair, id, it => { it.name = "It closes late" })
     :pump_reworded => _ = chair.send(Server.trees.set_wording(id, 0, Edit.of(pump, Wording {
       ..pump,
       note: "Or slow",
@@ -323,7 +323,7 @@ test "whatever a chair revises, last round is offered and labeled for what it is
     reply = team.ann.post_call(Server.rounds.keep_estimate(team.id, pump.slot))
     expect (reply.status() == 200) == revision.may_keep
 
-    for engineer in engineers_of(team) {
+    for engineer in team.engineers() {
       for row in engineer.send(Server.estimates.mine(team.id)) {
         if row.estimate is none { _ = engineer.send(first_estimate(team.id, row.slot, "1%")) }
       }

@@ -8,7 +8,7 @@ import server/scenarios {
   Checkpoint, Reply, TestClient, anonymous, as_user, becomes_true, checkpoint, last_as_reply,
 }
 import ../share/chance { WrittenChance }
-import ../share/details { Details, Quorum }
+import ../share/details { Details }
 import ../share/estimate { Estimate }
 import ../share/fault_tree { FaultTree, Heading, Name, Slot, Wording }
 import ../share/joining { anyone_may_join }
@@ -101,6 +101,17 @@ pub fn add_named(chair: TestClient, id: Str, parent_id: Int, name: Name) -> Int 
   chair.send(Server.trees.add_failure(id, parent_id, Wording { name }))
 }
 
+pub fn change_top(chair: TestClient, id: Str, change: fn(edit Heading)) {
+  before = tree_of(chair, id).top.heading
+  var after = copy before
+  change(edit after)
+  _ = chair.send(Server.trees.set_heading(id, 0, Edit.of(before, after)))
+}
+
+pub fn make_top_all_of(chair: TestClient, id: Str) {
+  change_top(chair, id, it => { it.condition = :all_of })
+}
+
 pub fn first_estimate(
   id: Str,
   slot: Slot,
@@ -129,21 +140,18 @@ pub data Team {
 
 pub fn Team.seen(self) -> Seen<Overview> { Seen.of(@chair.send(Server.assessments.overview(@id))) }
 pub fn Team.address(self) -> Text { "/assessments/{@id}" }
+pub fn Team.engineers(self) -> List<TestClient> { [copy @ann, copy @bo, copy @cy] }
 
-pub fn engineers_of(team: Team) -> List<TestClient> { [copy team.ann, copy team.bo, copy team.cy] }
+// Ann, Bo and Cy each estimate the failures from A onward.
+pub fn Team.all_give(self, chances: [WrittenChance]) {
+  for engineer in @engineers() { give(engineer, @id, chances) }
+}
 
 pub fn change_details(team: Team, change: fn(edit Details)) {
   before = team.seen().value.details
   var after = copy before
   change(edit after)
   _ = team.chair.send(Server.assessments.set_details(team.id, Edit.of(before, after)))
-}
-
-pub fn change_top(team: Team, change: fn(edit Heading)) {
-  before = tree_of(team.chair, team.id).top.heading
-  var after = copy before
-  change(edit after)
-  _ = team.chair.send(Server.trees.set_heading(team.id, 0, Edit.of(before, after)))
 }
 
 pub fn close(team: Team) {
@@ -153,36 +161,29 @@ pub fn close(team: Team) {
 
 // ## Teams to start from
 
-// The usual team, with another draft that has them on its panel and an empty tree.
-pub fn with_empty_draft(target: WrittenChance?, quorum: Quorum = 3) -> Team {
-  team = drafted()
-  id = team.chair.send(Server.assessments.start(Details { title: "Machine room", target, quorum }))
-  for engineer_id in team.engineer_ids { team.chair.send(Server.panels.add(id, engineer_id)) }
-  Team { ..team, id }
+// A chair's draft with an empty tree, and with Ann, Bo and Cy on its panel.
+pub fn with_empty_draft(details: Details) -> Team {
+  (chair, _) = invited("chair", :chair)
+  id = chair.send(Server.assessments.start(details))
+  ((ann, ann_id), (bo, bo_id), (cy, cy_id)) = (invited("ann"), invited("bo"), invited("cy"))
+  engineer_ids: List<Text> = [ann_id, bo_id, cy_id]
+  for engineer_id in engineer_ids { chair.send(Server.panels.add(id, engineer_id)) }
+  Team { id, chair, ann, bo, cy, engineer_ids }
 }
 
 // In this draft, the barrier fails if both drives do. Power (A) stops either, and each has a pump
-// of its own (B and C). Each failure needs three estimates, from Ann, Bo and Cy.
+// of its own (B and C). Each failure needs three estimates, and the target is 1 in 5.
 pub fn drafted() -> Team {
-  (chair, _) = invited("chair", :chair)
-  id = chair.send(Server.assessments.start(Details { title: "Storm season", target: "1 in 5" }))
-  top = tree_of(chair, id).top.heading
-  _ = chair.send(Server.trees.set_heading(id, 0, Edit.of(top, Heading {
-    ..top,
-    condition: :all_of,
-  })))
-
+  team = with_empty_draft(Details { ..storm_season, target: "1 in 5" })
+  (chair, id) = (team.chair, team.id)
+  make_top_all_of(chair, id)
   main_drive = chair.send(Server.trees.add_gate(id, 0, Heading { name: "Main drive" }))
   _ = add_named(chair, id, main_drive, "Power")
   _ = add_named(chair, id, main_drive, "Main pump")
   reserve = chair.send(Server.trees.add_gate(id, 0, Heading { name: "Reserve drive" }))
   _ = chair.send(Server.trees.repeat_failure(id, reserve, Seen.of(tree_of(chair, id).failures[0])))
   _ = add_named(chair, id, reserve, "Reserve pump")
-
-  ((ann, ann_id), (bo, bo_id), (cy, cy_id)) = (invited("ann"), invited("bo"), invited("cy"))
-  engineer_ids: List<Text> = [ann_id, bo_id, cy_id]
-  for engineer_id in engineer_ids { chair.send(Server.panels.add(id, engineer_id)) }
-  Team { id, chair, ann, bo, cy, engineer_ids }
+  team
 }
 
 pub fn opened() -> Team {
@@ -231,16 +232,12 @@ pub fn second_round() -> Team {
 // The team with the draft of a second round on any of Pump and Gate. The first was for a 3 m surge,
 // and closed at 1% + 99% × 0.5%, which is 1 in 66.9.
 pub fn after_the_surge() -> Team {
-  (chair, _) = invited("chair", :chair)
-  id = chair.send(Server.assessments.start(Details { title: "Surge", briefing: "A 3 m surge" }))
-  for name in ["Pump", "Gate"] { _ = add_named(chair, id, 0, name) }
-  ((ann, ann_id), (bo, bo_id), (cy, cy_id)) = (invited("ann"), invited("bo"), invited("cy"))
-  first = Team { id, chair, ann, bo, cy, engineer_ids: [ann_id, bo_id, cy_id] }
-  for engineer_id in first.engineer_ids { chair.send(Server.panels.add(id, engineer_id)) }
-  chair.send(Server.stages.open(first.seen()))
-  for engineer in engineers_of(first) { give(engineer, id, ["1 in 100", "1 in 200"]) }
+  first = with_empty_draft(Details { title: "Surge", briefing: "A 3 m surge" })
+  for name in ["Pump", "Gate"] { _ = add_named(first.chair, first.id, 0, name) }
+  first.chair.send(Server.stages.open(first.seen()))
+  first.all_give(["1 in 100", "1 in 200"])
   close(first)
-  Team { ..first, id: chair.send(Server.rounds.start_next(id)) }
+  Team { ..first, id: first.chair.send(Server.rounds.start_next(first.id)) }
 }
 
 pub const debris: Slot = 0
@@ -250,7 +247,7 @@ pub const reserve_pump: Slot = 3
 
 // It's open. Debris stops the barrier, and so does losing both pumps, as a flood would.
 pub fn machine_room() -> Team {
-  team = with_empty_draft("1 in 300")
+  team = with_empty_draft(Details { title: "Machine room", target: "1 in 300" })
   (chair, id) = (team.chair, team.id)
   _ = add_named(chair, id, 0, "Debris")
   both = chair.send(Server.trees.add_gate(id, 0, Heading { name: "Drives", condition: :all_of }))

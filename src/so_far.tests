@@ -71,7 +71,7 @@ test "each engineer's answer so far is the own answer that closing gives them" {
     give(team.ann, team.id, ["1 in 2,000", "1 in 20", "1 in 10,000", "1 in 50"])
     give(team.bo, team.id, ["1 in 5,000", "1 in 10", "1 in 400", "1 in 25"])
     give(team.cy, team.id, ["1 in 250", "1 in 50", "1 in 100", "1 in 20"])
-    engineers = [copy team.ann, copy team.bo, copy team.cy]
+    engineers = team.engineers()
     expect engineers.flat_map(it => answer_for(it, team)) == ["1 in 625", "1 in 150", "1 in 66.9"]
     before = engineers.map(it => it.send(Server.so_far.of(team.id)))
 
@@ -119,9 +119,7 @@ fn reword(team: Team, slot: Slot, wording: Wording) {
 }
 
 fn all_estimate(team: Team, slot: Slot, written: chance.WrittenChance) {
-  for engineer in [copy team.ann, copy team.bo, copy team.cy] {
-    _ = engineer.send(first_estimate(team.id, slot, written))
-  }
+  for engineer in team.engineers() { _ = engineer.send(first_estimate(team.id, slot, written)) }
 }
 
 // What the engineer is shown once they've put Flood at 1 in 1,000.

@@ -1,10 +1,13 @@
 import tasks
 import test_tabs { BrowserTab, css }
 import server/scenarios { TestClient, kill, start, wait }
+import ../share/details { Details }
 import ../share/fault_tree { Name, max_gates }
 import ./assessments
 import ./main { play }
-import ./scenes { add_named, close, give, signed_in, storm_season, tree_of, with_empty_draft }
+import ./scenes {
+  add_named, close, make_top_all_of, signed_in, storm_season, tree_of, with_empty_draft,
+}
 import ./stages
 
 with scenarios
@@ -77,11 +80,9 @@ test "a screen that's out of date can't reuse a letter that now means something 
 
 test "a failure that's pasted again with another apostrophe still counts once" with test_tabs {
   play(() => {
-    team = with_empty_draft("1 in 1,000")
+    team = with_empty_draft(Details { ..storm_season, target: "1 in 1,000" })
     (chair, id) = (team.chair, team.id)
-    top = tree_of(chair, id).top.heading
-    all_of = Heading { ..top, condition: :all_of }
-    _ = chair.send(Server.trees.set_heading(id, 0, Edit.of(top, all_of)))
+    make_top_all_of(chair, id)
     _ = add_named(chair, id, 0, "'s-Gravenzande feed is lost")
     for mark in ["\u{2018}", "\u{2019}", "\u{2bc}", "\u{b4}", "\u{2032}", "`"] {
       expect add_named(chair, id, 0, "{mark}s-Gravenzande feed is lost") fails e
@@ -89,7 +90,7 @@ test "a failure that's pasted again with another apostrophe still counts once" w
     }
 
     chair.send(Server.stages.open(team.seen()))
-    for engineer in [copy team.ann, copy team.bo, copy team.cy] { give(engineer, id, ["1 in 100"]) }
+    team.all_give(["1 in 100"])
     close(team)
     tab = chair.open_tab(team.address())
     expect tab.texts(css(".figure")) == ["1 in 100"]
@@ -160,8 +161,7 @@ test "what's tried out lasts for as long as the tree has the same failures" with
     // These come from another screen.
     (tree, change) = (tree_of(chair, id), each("condition", "removal", "replacement"))
     if change == "condition" {
-      all_of = Heading { ..tree.top.heading, condition: :all_of }
-      _ = chair.send(Server.trees.set_heading(id, 0, Edit.of(tree.top.heading, all_of)))
+      make_top_all_of(chair, id)
     } else {
       chair.send(Server.trees.remove(id, Seen.of(tree.top.inputs[1])))
       if change == "replacement" { _ = add_named(chair, id, 0, "Debris") }
