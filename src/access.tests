@@ -14,8 +14,8 @@ import ./people
 import ./planning
 import ./rounds
 import ./scenes {
-  Team, close, first_estimate, fully_estimated, give, invited, joined, measure_of, opened,
-  second_round, signed_in, tree_of,
+  Team, first_estimate, fully_estimated, give, invited, joined, measure_of, opened, signed_in,
+  tree_of, with_results,
 }
 import ./stages
 import ./trees
@@ -87,8 +87,7 @@ test "nor whether they have changed their mind" with scenarios {
 test "nor, in a later round, whether they have kept their last estimate" with scenarios {
   set_time_limit(5m)
   two_worlds.run(play, worlds => {
-    team = second_round()
-    team.chair.send(Server.stages.open(team.seen()))
+    team = with_results().next_round()
     give(team.cy, team.id, ["4%", "5%", "6%"])
     outsiders = outsiders_of(team)
     _ = worlds.secretly_either(
@@ -131,10 +130,8 @@ test "an estimate that was changed or withdrawn stays secret after closing" with
     }
 
     for outsider in outsiders { _ = outsider.post_call(Server.estimates.progress(team.id)) }
-    close(team)
-    next = Team { ..team, id: team.chair.send(Server.rounds.start_next(team.id)) }
-    next.chair.send(Server.stages.open(next.seen()))
-    try_the_other_writes(outsiders, next.id)
+    team.close()
+    try_the_other_writes(outsiders, team.next_round().id)
   })
 }
 

@@ -2,9 +2,7 @@ import test_tabs { css }
 import server/scenarios { TestClient, anonymous, kill }
 import ./main { play }
 import ./rounds
-import ./scenes {
-  close, first_estimate, invited, joined, one_estimate_short, signed_in, storm_season,
-}
+import ./scenes { first_estimate, invited, joined, one_estimate_short, signed_in, storm_season }
 
 with scenarios
 
@@ -98,7 +96,7 @@ test "the list says where each assessment stands" with test_tabs {
 
     is_complete = each(true, false)
     if is_complete { _ = team.cy.send(first_estimate(team.id, 2, "50%")) }
-    close(team)
+    team.close()
     _ = team.chair.send(Server.rounds.start_next(team.id))
     outcome = if is_complete { "1 in 5.26" } else { "No final figure" }
     expect standings(team.chair) == ["3 failures, 3 engineers", outcome]

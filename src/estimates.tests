@@ -6,7 +6,6 @@ import ./panels
 import ./scenes {
   after_the_surge, drafted, first_estimate, give, invited, joined, opened, signed_in,
 }
-import ./stages
 
 with scenarios
 
@@ -36,7 +35,7 @@ test "only the panel can estimate, and only a failure in an open tree" {
     call = first_estimate(team.id, 0, "1%")
     expect team.ann.send(call) fails e and e.kind is :not_found
 
-    team.chair.send(Server.stages.open(team.seen()))
+    team.open()
     expect joined("mal").send(call) fails e and e.kind is :not_found
     for outsider in [copy team.chair, signed_in("admin")] {
       expect outsider.send(call) fails e and e.message == "Only the panel can give estimates."
@@ -130,7 +129,7 @@ test "an engineer gives an estimate, changes it and withdraws it" with test_tabs
 test "Withdraw asks first, and declining keeps what's saved and what's typed" with test_tabs {
   play(() => {
     team = after_the_surge()
-    team.chair.send(Server.stages.open(team.seen()))
+    team.open()
     tab = team.ann.open_tab(team.address())
     tab.type("Chance of Pump", "1 in 100")
     tab.type("Reasoning for Pump", "Seals are worn")

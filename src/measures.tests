@@ -16,12 +16,10 @@ import ./results
 import ./roles { Role }
 import ./rounds
 import ./scenes {
-  Team, add_four, add_measure, close, debris, flood, flood_door, id_of, invited, measure_of,
-  measures_tab, missed_target, outlook_of, plan_on, reserve_pump, saved_measures, signed_in,
-  without_figure,
+  Team, add_four, add_measure, debris, flood, flood_door, id_of, invited, measure_of, measures_tab,
+  missed_target, outlook_of, plan_on, reserve_pump, saved_measures, signed_in, without_figure,
 }
 import ./spreadsheet
-import ./stages
 import ./tree_edits { Spelling }
 
 with scenarios
@@ -233,11 +231,11 @@ test "a next round starts with no measures, and the earlier one's can still be c
   play(() => {
     first = missed_target()
     _ = add_four(first)
-    second = Team { ..first, id: first.chair.send(Server.rounds.start_next(first.id)) }
+    second = first.next_draft()
     _ = add_measure(first, Measure { ..flood_door(), name: "Wall" })
-    second.chair.send(Server.stages.open(second.seen()))
+    second.open()
     second.all_give(["1%", "1%", "1%", "1%"])
-    close(second)
+    second.close()
     expect saved_measures(first).size == 5 and saved_measures(second).is_empty()
     expect figures.one_in(first.ann.send(Server.rounds.last(second.id))?.risk else 1.0)
       == "1 in 200"

@@ -84,7 +84,7 @@ test "a stranger can't pass for an engineer, and the chair sees who was added" w
       "Di di@example.com",
     ]
     expect tab.texts(css(".panel li > div")) == rows
-    team.chair.send(Server.stages.open(team.seen()))
+    team.open()
     for person in [copy team.chair, signed_in("admin")] {
       expect person.open_tab(team.address()).texts(css(".panel li > div")) == rows
     }

@@ -7,11 +7,10 @@ import ./main { play }
 import ./measures
 import ./panels
 import ./scenes {
-  Team, add_four, add_measure, add_named, close, first_estimate, flood, give, invited,
-  make_top_all_of, measure_of, measures_tab, missed_target, outlook_of, plan_on, saved_measures,
-  signed_in, storm_season, with_empty_draft, without_figure,
+  Team, add_four, add_measure, add_named, first_estimate, flood, give, invited, make_top_all_of,
+  measure_of, measures_tab, missed_target, outlook_of, plan_on, saved_measures, signed_in,
+  storm_season, with_empty_draft, without_figure,
 }
-import ./stages
 
 with scenarios, test_tabs
 
@@ -20,7 +19,7 @@ fn pump_and_gate(target: WrittenChance?) -> Team {
   team = with_empty_draft(Details { ..storm_season, target, quorum: 2 })
   make_top_all_of(team.chair, team.id)
   for name in ["Pump", "Gate"] { _ = add_named(team.chair, team.id, 0, name) }
-  team.chair.send(Server.stages.open(team.seen()))
+  team.open()
   team
 }
 
@@ -28,7 +27,7 @@ fn pump_and_gate(target: WrittenChance?) -> Team {
 fn closed_pump_and_gate(target: WrittenChance?) -> Team {
   team = pump_and_gate(target)
   for engineer in [copy team.ann, copy team.bo] { give(engineer, team.id, ["1 in 10", "1 in 20"]) }
-  close(team)
+  team.close()
   team
 }
 
@@ -138,7 +137,7 @@ test "own answers are left out if nobody estimated everything" {
     team.chair.send(Server.panels.add(team.id, di_id))
     for engineer in [copy team.ann, copy team.bo] { give(engineer, team.id, ["1 in 10"]) }
     for engineer in [copy team.cy, di] { _ = engineer.send(first_estimate(team.id, 1, "1 in 20")) }
-    close(team)
+    team.close()
     _ = add_measure(team, measure_of("New pump", 5, [(0, "1 in 50")]))
     expect plan_on(measures_tab(team.ann, team)) == ["New pump", "5", "1 in 1,000 Met"]
   })

@@ -10,7 +10,7 @@ import ./estimates
 import ./main { play }
 import ./measures
 import ./scenes {
-  Team, add_measure, add_named, close, drafted, flood_door, fully_estimated, give, measures_tab,
+  Team, add_measure, add_named, drafted, flood_door, fully_estimated, give, measures_tab,
   missed_target, outlook_of, signed_in, tree_of,
 }
 import ./trees

@@ -2,7 +2,6 @@ import calls { Edit, Seen }
 import tasks
 import test_tabs { css }
 import server/scenarios { TestClient, becomes_true, kill, start, wait }
-import ../share/details { Details }
 import ../share/estimate { Estimate }
 import ../share/fault_tree { Heading }
 import ./assessments
@@ -12,8 +11,8 @@ import ./panels
 import ./people
 import ./risk { is_close }
 import ./scenes {
-  Team, add_named, close, drafted, first_estimate, fully_estimated, give, id_of, invited, joined,
-  one_estimate_short, opened, signed_in, tree_of,
+  Team, add_named, drafted, first_estimate, fully_estimated, give, id_of, invited, joined,
+  one_estimate_short, opened, signed_in, tree_of, with_results,
 }
 import ./spreadsheet
 import ./stages
@@ -33,7 +32,7 @@ test "there are no results until the chair closes, and then only for the team" {
     }
 
     expect team.ann.send(Server.stages.close(team.id, Seen.of([]))) fails e and e.kind is :forbidden
-    close(team)
+    team.close()
     kill()
     start([])
     results = results_for(team.ann, team.id)
@@ -49,7 +48,7 @@ test "a chair who is made an engineer loses the results, unless they're on the p
     (team, admin, is_on_panel) = (fully_estimated(), signed_in("admin"), each(false, true))
     chair_id = id_of(admin, "chair")
     if is_on_panel { team.chair.send(Server.panels.add(team.id, chair_id)) }
-    close(team)
+    team.close()
     admin.send(Server.people.set_role(chair_id, :engineer))
 
     expect team.chair.send(Server.assessments.list()).size == if is_on_panel { 1 } else { 0 }
@@ -69,7 +68,7 @@ test "a disabled engineer's estimates still count" {
     disabling = Server.people.set_disabled(team.engineer_ids[2], true)
     if is_before_closing { signed_in("admin").send(disabling) }
     expect team.chair.send(Server.estimates.progress(team.id)).short.is_empty()
-    close(team)
+    team.close()
     if not is_before_closing { signed_in("admin").send(disabling) }
     expect team.cy.send(Server.results.of(team.id)) fails e and e.kind is :signed_out
 
@@ -85,7 +84,7 @@ test "a disabled engineer's estimates still count" {
 test "a failure with too few estimates blocks every overall figure" {
   play(() => {
     team = one_estimate_short()
-    close(team)
+    team.close()
     results = results_for(team.ann, team.id)
     expect results.figures is none
     expect results.failures.map(it => it.spread is none) == [false, false, true]
@@ -105,7 +104,7 @@ test "closing is refused if an estimate that it needs has just been withdrawn" {
 test "nothing can be changed after closing" {
   play(() => {
     team = one_estimate_short()
-    close(team)
+    team.close()
     anns = some(Estimate { chance: "10%" })
     changed = Edit.of(anns, some(Estimate { chance: "1%" }))
     for reply in [
@@ -160,7 +159,7 @@ test "an engineer is told beforehand just who will see their estimates" with tes
     team = fully_estimated()
     notice = team.cy.open_tab(team.address()).texts(css(".alert")).join(" ")
     (_, promise) = notice.cut_text("At closing")
-    close(team)
+    team.close()
     for (reader, known_as) in [
       (copy team.ann, "panel"),
       (copy team.chair, "the chair"),
@@ -178,7 +177,7 @@ test "a risk that's over the target is marked" with test_tabs {
   play(() => {
     team = opened()
     team.all_give(["20%", "10%", "10%"])
-    close(team)
+    team.close()
     tab = team.ann.open_tab(team.address())
     expect tab.texts(css(".verdict dd")) == ["1 in 5 Not met", "1 in 4.81"]
     expect tab.texts(css(".still"))
@@ -193,20 +192,18 @@ test "a risk that's over the target is marked" with test_tabs {
 test "a small risk that equals the target meets it" with test_tabs {
   play(() => {
     team = drafted()
-    terms = team.seen().value.details
-    strict = Details { ..terms, target: "1 in 30 million" }
-    _ = team.chair.send(Server.assessments.set_details(team.id, Edit.of(terms, strict)))
+    team.change_details(it => { it.target = "1 in 30 million" })
     for power in tree_of(team.chair, team.id).top.leaves().filter(it => it.slot == 0) {
       team.chair.send(Server.trees.remove(team.id, Seen.of(:leaf(power))))
     }
 
-    team.chair.send(Server.stages.open(team.seen()))
+    team.open()
     for engineer in team.engineers() {
       _ = engineer.send(first_estimate(team.id, 1, "1 in 3,000"))
       _ = engineer.send(first_estimate(team.id, 2, "1 in 10,000"))
     }
 
-    close(team)
+    team.close()
     tab = team.ann.open_tab(team.address())
     expect tab.texts(css(".verdict dd")) == ["1 in 30 million Met", "1 in 30 million"]
   })
@@ -214,8 +211,7 @@ test "a small risk that equals the target meets it" with test_tabs {
 
 test "the tree shows each node's chance, and lights up a combination" with test_tabs {
   play(() => {
-    team = fully_estimated()
-    close(team)
+    team = with_results()
     tab = team.bo.open_tab(team.address())
     tab.click(css("tbody tr:last-child button"))
     expect tab.texts(css(".leaf.lit .name")) == ["Main pump", "Reserve pump"]
@@ -228,8 +224,7 @@ test "the tree shows each node's chance, and lights up a combination" with test_
 
 test "the disagreements are ranked and drawn by how far they move the answer" with test_tabs {
   play(() => {
-    team = fully_estimated()
-    close(team)
+    team = with_results()
     tab = team.bo.open_tab(team.address())
     expect tab.texts(css("summary .name")) == ["Main pump", "Power", "Reserve pump"]
 
@@ -252,8 +247,7 @@ test "the disagreements are ranked and drawn by how far they move the answer" wi
 
 test "every estimate is shown with its median, and each engineer's own answer" with test_tabs {
   play(() => {
-    team = fully_estimated()
-    close(team)
+    team = with_results()
     tab = team.bo.open_tab("{team.address()}?tab=opinions")
     expect tab.texts(css(".spread")) == [
       "Median 1 in 10. The highest is 3× the lowest.",
@@ -274,7 +268,7 @@ test "a single failure is listed first, and no disagreement decides a hopeless t
     give(team.ann, team.id, ["1%", "50%", "50%"])
     give(team.bo, team.id, ["2%", "50%", "50%"])
     give(team.cy, team.id, ["3%", "50%", "50%"])
-    close(team)
+    team.close()
     tab = team.ann.open_tab(team.address())
     expect tab.texts(css(".combinations .letter")) == ["A", "B", "C"]
     expect tab.texts(css("summary .name")) == ["Power"] and tab.count(css("summary .badge")) == 0
@@ -291,7 +285,7 @@ fn five_pairs() -> Team {
     for pump in 1..=2 { _ = add_named(chair, id, gate_id, "Pump {pair}.{pump}") }
   }
 
-  chair.send(Server.stages.open(team.seen()))
+  team.open()
   team
 }
 
@@ -299,7 +293,7 @@ test "ten failures can have more combinations than fit a page, likeliest first" 
   play(() => {
     team = five_pairs()
     team.all_give(List.filled_by(10, slot => if slot % 2 == 0 { "10%" } else { "50%" }))
-    close(team)
+    team.close()
     tab = team.ann.open_tab(team.address())
     expect tab.texts(css(".figure")) == ["1 in 19.9"]  // That's 55% to the fifth power.
     expect tab.texts(css("tbody tr:first-child .letter")) == ["B", "D", "F", "H", "J"]
@@ -334,7 +328,7 @@ test "an engineer whose estimate arrives after closing is told" with test_tabs {
     tab.type("Chance of Reserve pump", "50%")
     tab.set_network(:late_request(5s))
     tab.click("Save Reserve pump")
-    close(team)
+    team.close()
     expect becomes_true(20s, () => tab.has_text(css("body"), "so that estimate wasn't changed"))
     wait(1m)
     expect results_for(team.cy, team.id).figures is none

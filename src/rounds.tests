@@ -1,4 +1,4 @@
-import calls { Edit, Seen }
+import calls { Seen }
 import tasks
 import test_tabs { css }
 import server/backend
@@ -13,8 +13,8 @@ import ./panels
 import ./people
 import ./results
 import ./scenes {
-  Team, add_named, after_the_surge, change_details, change_top, close, first_estimate,
-  fully_estimated, give, invited, make_top_all_of, opened, second_round, signed_in, tree_of,
+  Team, add_named, after_the_surge, change_top, first_estimate, give, invited, make_top_all_of,
+  opened, signed_in, tree_of, with_results,
 }
 import ./stages
 import ./trees
@@ -27,7 +27,7 @@ test "only the chair starts another round, only after closing, and only once" {
       team = opened()
       call = Server.rounds.start_next(team.id)
       expect team.chair.send(call) fails e and e.message == "Close this round first."
-      close(team)
+      team.close()
       expect team.ann.send(call) fails e and e.kind is :forbidden
       ids = tasks.map_index(3, _ => team.chair.send(call))
       expect Set.of(ids).size == 1 and team.chair.send(Server.assessments.list()).size == 2
@@ -38,11 +38,10 @@ test "only the chair starts another round, only after closing, and only once" {
 
 test "the last round isn't shown to a newcomer, or for a failure that's been reworded" {
   play(() => {
-    (team, (di, di_id)) = (second_round(), invited("di"))
+    (team, (di, di_id)) = (with_results().next_draft(), invited("di"))
     team.chair.send(Server.panels.add(team.id, di_id))
-    rewording = Edit.of(Wording { name: "Power" }, Wording { name: "Power, for over an hour" })
-    _ = team.chair.send(Server.trees.set_wording(team.id, 0, rewording))
-    team.chair.send(Server.stages.open(team.seen()))
+    team.reword(0, Wording { name: "Power, for over an hour" })
+    team.open()
 
     expect di.send(Server.rounds.last(team.id)) is none
     expect di.send(Server.assessments.overview(team.id)).previous is none
@@ -55,12 +54,12 @@ test "the last round isn't shown to a newcomer, or for a failure that's been rew
 
 test "a failure that's worded the same is recognized under a new letter" {
   play(() => {
-    team = second_round()
+    team = with_results().next_draft()
     (chair, id) = (team.chair, team.id)
     drives = copy tree_of(chair, id).top.inputs
     for drive in drives { chair.send(Server.trees.remove(id, Seen.of(drive))) }
     for name in ["Reserve pump", "Debris", "Power"] { _ = add_named(chair, id, 0, name) }
-    chair.send(Server.stages.open(team.seen()))
+    team.open()
 
     anns_view = team.ann.send(Server.rounds.last(id)) else panic("she took part")
     expect anns_view.failures == [
@@ -74,20 +73,20 @@ test "a failure that's worded the same is recognized under a new letter" {
 
 test "a round doesn't open while it counts on an engineer who has left" {
   play(() => {
-    team = second_round()
+    team = with_results().next_draft()
     signed_in("admin").send(Server.people.set_disabled(team.engineer_ids[0], true))
-    expect team.chair.send(Server.stages.open(team.seen())) fails e
+    expect team.open() fails e
       and e.message == "It can't open yet. Too few of the panel can still sign in. Replace ann."
 
     team.chair.send(Server.panels.add(team.id, invited("di").1))
-    team.chair.send(Server.stages.open(team.seen()))
+    team.open()
   })
 }
 
 test "another team's chair can't close a round, or look back from it" {
   play(() => {
-    (team, (other, _)) = (second_round(), invited("other", :chair))
-    team.chair.send(Server.stages.open(team.seen()))
+    (team, (other, _)) = (with_results().next_draft(), invited("other", :chair))
+    team.open()
     expect other.send(Server.rounds.last(team.id)) fails e and e.kind is :not_found
     expect other.send(Server.stages.close(team.id, Seen.of([0, 1, 2]))) fails e
       and e.kind is :not_found
@@ -96,8 +95,7 @@ test "another team's chair can't close a round, or look back from it" {
 
 test "keeping the last round's estimate doesn't replace a newer one" {
   play(() => {
-    team = second_round()
-    team.chair.send(Server.stages.open(team.seen()))
+    team = with_results().next_round()
     give(team.ann, team.id, ["1%"])
     expect team.ann.send(Server.rounds.keep_estimate(team.id, 0)) fails e
       and e.message == "You've already estimated that in this round."
@@ -144,8 +142,7 @@ test "an old chance with an unclear comma keeps its value, but can't be kept for
 
 test "a second round starts empty, and is compared with the first" with test_tabs {
   play(() => {
-    first = fully_estimated()
-    close(first)
+    first = with_results()
     chair_tab = first.chair.open_tab(first.address())
     chair_tab.click("Start round 2")
     chair_tab.click("Open for estimates")
@@ -159,7 +156,7 @@ test "a second round starts empty, and is compared with the first" with test_tab
     for name in ["Power", "Main pump", "Reserve pump"] { tab.click("Keep my estimate of {name}") }
     give(team.bo, team.id, ["1%", "10%", "10%"])
     give(team.cy, team.id, ["1%", "10%", "10%"])
-    close(team)
+    team.close()
 
     tab.reload()
     expect tab.texts(css(".figure")) == ["1 in 50.3"]
@@ -180,8 +177,8 @@ fn keep_everything(team: Team) {
 test "an estimate for one storm can't be kept for another" with test_tabs {
   play(() => {
     team = after_the_surge()
-    change_details(team, it => { it.briefing = "A 5 m surge" })
-    team.chair.send(Server.stages.open(team.seen()))
+    team.change_details(it => { it.briefing = "A 5 m surge" })
+    team.open()
 
     tab = team.ann.open_tab(team.address())
     expect not tab.screen().contains("Keep my estimate")
@@ -193,7 +190,7 @@ test "an estimate for one storm can't be kept for another" with test_tabs {
     expect team.ann.send(Server.estimates.mine(team.id)).all(row => row.estimate is none)
 
     team.all_give(["1 in 100", "1 in 20"])
-    close(team)
+    team.close()
     tab.reload()
     expect tab.texts(css(".figure")) == ["1 in 16.8"]
     expect tab.texts(css(".verdict dt"))[0] == "Last round, on a different question"
@@ -206,9 +203,9 @@ test "estimates can be kept for another tree, whose risk answers a different que
   play(() => {
     team = after_the_surge()
     make_top_all_of(team.chair, team.id)
-    team.chair.send(Server.stages.open(team.seen()))
+    team.open()
     keep_everything(team)
-    close(team)
+    team.close()
 
     tab = team.ann.open_tab(team.address())
     expect tab.texts(css(".figure")) == ["1 in 20,000"]
@@ -221,15 +218,15 @@ test "a new title, target or panel, or a briefing that's put back, is the same q
     with test_tabs {
   play(() => {
     team = after_the_surge()
-    change_details(team, it => {
+    team.change_details(it => {
       (it.title, it.target, it.briefing) = ("Second look", "1 in 50", "A 5 m surge")
     })
 
-    change_details(team, it => { it.briefing = "A 3 m surge" })
+    team.change_details(it => { it.briefing = "A 3 m surge" })
     team.chair.send(Server.panels.add(team.id, invited("di").1))
-    team.chair.send(Server.stages.open(team.seen()))
+    team.open()
     keep_everything(team)
-    close(team)
+    team.close()
 
     tab = team.ann.open_tab(team.address())
     expect tab.texts(css(".figure")) == ["1 in 66.9"]
@@ -262,24 +259,17 @@ table Revision           | may_keep: Bool | is_same: Bool {
 
 fn Revision.make(self, team: Team) {
   (chair, id) = (team.chair, team.id)
-  (pump, gate) = (Wording { name: "Pump" }, Wording { name: "Gate" })
   match self {
-    :title => change_details(team, it => { it.title = "Second look" })
-    :target => change_details(team, it => { it.target = "1 in 50" })
-    :number_needed => change_details(team, it => { it.quorum = 2 })
+    :title => team.change_details(it => { it.title = "Second look" })
+    :target => team.change_details(it => { it.target = "1 in 50" })
+    :number_needed => team.change_details(it => { it.quorum = 2 })
     :panel => chair.send(Server.panels.add(id, invited("di").1))
-    :briefing_spaced => change_details(team, it => { it.briefing = "A 3 m surge " })
-    :briefing_in_capitals => change_details(team, it => { it.briefing = "A 3 M SURGE" })
-    :briefing_cleared => change_details(team, it => { it.briefing = "" })
+    :briefing_spaced => team.change_details(it => { it.briefing = "A 3 m surge " })
+    :briefing_in_capitals => team.change_details(it => { it.briefing = "A 3 M SURGE" })
+    :briefing_cleared => team.change_details(it => { it.briefing = "" })
     :top_renamed => change_top(chair, id, it => { it.name = "It closes late" })
-    :pump_reworded => _ = chair.send(Server.trees.set_wording(id, 0, Edit.of(pump, Wording {
-      ..pump,
-      note: "Or slow",
-    })))
-    :gate_reworded => _ = chair.send(Server.trees.set_wording(id, 1, Edit.of(gate, Wording {
-      ..gate,
-      note: "Or slow",
-    })))
+    :pump_reworded => team.reword(0, Wording { name: "Pump", note: "Or slow" })
+    :gate_reworded => team.reword(1, Wording { name: "Gate", note: "Or slow" })
     :failure_added => _ = add_named(chair, id, 0, "Debris")
     :failure_removed => remove_last(team)
     :failures_reordered => chair.send(Server.trees.move(id, 1, 0, none))
@@ -313,7 +303,7 @@ test "whatever a chair revises, last round is offered and labeled for what it is
   play(() => {
     (team, revision) = (after_the_surge(), each(Revision.all))
     revision.make(team)
-    team.chair.send(Server.stages.open(team.seen()))
+    team.open()
     failures = copy tree_of(team.chair, team.id).failures
     pump = failures.first_where(it => it.wording.name == "Pump") else panic("it's never removed")
 
@@ -329,7 +319,7 @@ test "whatever a chair revises, last round is offered and labeled for what it is
       }
     }
 
-    close(team)
+    team.close()
     tab.reload()
     expect tab.texts(css(".verdict dt")).filter(it => it.starts_with("Last round"))
       == [if revision.is_same { "Last round" } else { "Last round, on a different question" }]

@@ -147,16 +147,35 @@ pub fn Team.all_give(self, chances: [WrittenChance]) {
   for engineer in @engineers() { give(engineer, @id, chances) }
 }
 
-pub fn change_details(team: Team, change: fn(edit Details)) {
-  before = team.seen().value.details
+pub fn Team.change_details(self, change: fn(edit Details)) {
+  before = @seen().value.details
   var after = copy before
   change(edit after)
-  _ = team.chair.send(Server.assessments.set_details(team.id, Edit.of(before, after)))
+  _ = @chair.send(Server.assessments.set_details(@id, Edit.of(before, after)))
 }
 
-pub fn close(team: Team) {
-  short = team.chair.send(Server.estimates.progress(team.id)).short
-  team.chair.send(Server.stages.close(team.id, Seen.of(short)))
+pub fn Team.reword(self, slot: Slot, wording: Wording) {
+  before = tree_of(@chair, @id).failures[slot].wording
+  _ = @chair.send(Server.trees.set_wording(@id, slot, Edit.of(before, wording)))
+}
+
+pub fn Team.open(self) { @chair.send(Server.stages.open(@seen())) }
+
+pub fn Team.close(self) {
+  short = @chair.send(Server.estimates.progress(@id)).short
+  @chair.send(Server.stages.close(@id, Seen.of(short)))
+}
+
+// The same team, with the draft of the round after their closed one.
+pub fn Team.next_draft(self) -> Team {
+  Team { ..self, id: @chair.send(Server.rounds.start_next(@id)) }
+}
+
+// Opens that draft as it is.
+pub fn Team.next_round(self) -> Team {
+  next = @next_draft()
+  next.open()
+  next
 }
 
 // ## Teams to start from
@@ -188,7 +207,7 @@ pub fn drafted() -> Team {
 
 pub fn opened() -> Team {
   team = drafted()
-  team.chair.send(Server.stages.open(team.seen()))
+  team.open()
   team
 }
 
@@ -209,6 +228,12 @@ pub fn fully_estimated() -> Team {
   team
 }
 
+pub fn with_results() -> Team {
+  team = fully_estimated()
+  team.close()
+  team
+}
+
 // An open one has every estimate, and a closed one is one short.
 pub fn without_figure(stage: Stage) -> Team {
   match stage {
@@ -216,17 +241,10 @@ pub fn without_figure(stage: Stage) -> Team {
     :open => fully_estimated()
     :closed => {
       team = one_estimate_short()
-      close(team)
+      team.close()
       team
     }
   }
-}
-
-// The team with the draft of their second round.
-pub fn second_round() -> Team {
-  first = fully_estimated()
-  close(first)
-  Team { ..first, id: first.chair.send(Server.rounds.start_next(first.id)) }
 }
 
 // The team with the draft of a second round on any of Pump and Gate. The first was for a 3 m surge,
@@ -234,10 +252,10 @@ pub fn second_round() -> Team {
 pub fn after_the_surge() -> Team {
   first = with_empty_draft(Details { title: "Surge", briefing: "A 3 m surge" })
   for name in ["Pump", "Gate"] { _ = add_named(first.chair, first.id, 0, name) }
-  first.chair.send(Server.stages.open(first.seen()))
+  first.open()
   first.all_give(["1 in 100", "1 in 200"])
-  close(first)
-  Team { ..first, id: first.chair.send(Server.rounds.start_next(first.id)) }
+  first.close()
+  first.next_draft()
 }
 
 pub const debris: Slot = 0
@@ -258,7 +276,7 @@ pub fn machine_room() -> Team {
   _ = chair.send(
     Server.trees.repeat_failure(id, reserve, Seen.of(tree_of(chair, id).failures[flood]))
   )
-  chair.send(Server.stages.open(team.seen()))
+  team.open()
   team
 }
 
@@ -270,7 +288,7 @@ pub fn missed_target() -> Team {
   give(team.ann, id, ["1 in 2,000", "1 in 20", "1 in 10,000", "1 in 50"])
   give(team.bo, id, ["1 in 5,000", "1 in 10", "1 in 400", "1 in 25"])
   give(team.cy, id, ["1 in 250", "1 in 50", "1 in 100", "1 in 20"])
-  close(team)
+  team.close()
   team
 }
 

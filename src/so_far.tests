@@ -1,4 +1,3 @@
-import calls { Edit }
 import tasks
 import test_tabs { BrowserTab, css }
 import server/scenarios { TestClient, kill, start }
@@ -6,14 +5,11 @@ import ./estimates
 import ./main { play }
 import ./panels
 import ./results
-import ./rounds
 import ./scenes {
-  Team, change_details, close, debris, first_estimate, give, invited, joined, machine_room,
-  main_pump, missed_target, signed_in, tree_of,
+  Team, debris, first_estimate, give, invited, joined, machine_room, main_pump, missed_target,
+  signed_in,
 }
 import ./spreadsheet
-import ./stages
-import ./trees
 
 with scenarios, test_tabs
 
@@ -75,7 +71,7 @@ test "each engineer's answer so far is the own answer that closing gives them" {
     expect engineers.flat_map(it => answer_for(it, team)) == ["1 in 625", "1 in 150", "1 in 66.9"]
     before = engineers.map(it => it.send(Server.so_far.of(team.id)))
 
-    close(team)
+    team.close()
     final = team.ann.send(Server.results.of(team.id))?.figures else panic("all have estimated")
     expect before == final.own_figures.map(own => own.risk.map(it => AnswerSoFar.found(it, [])))
     tab = team.ann.open_tab(team.address())
@@ -100,23 +96,6 @@ test "only someone who has estimated gets an answer, and a stranger is refused" 
 }
 
 // ## Filling the gaps
-
-// Opens the round after a closed one, once the chair has revised its draft.
-fn next_round(closed: Team, revise: fn(Team)) -> Team {
-  team = Team { ..closed, id: closed.chair.send(Server.rounds.start_next(closed.id)) }
-  revise(team)
-  team.chair.send(Server.stages.open(team.seen()))
-  team
-}
-
-fn unchanged_round(closed: Team) -> Team {
-  next_round(closed, _ => {})
-}
-
-fn reword(team: Team, slot: Slot, wording: Wording) {
-  before = tree_of(team.chair, team.id).failures[slot].wording
-  _ = team.chair.send(Server.trees.set_wording(team.id, slot, Edit.of(before, wording)))
-}
 
 fn all_estimate(team: Team, slot: Slot, written: chance.WrittenChance) {
   for engineer in team.engineers() { _ = engineer.send(first_estimate(team.id, slot, written)) }
@@ -145,7 +124,7 @@ fn half_estimated(team: Team) -> BrowserTab {
 
 test "gaps are filled from the last round, and named, through a restart too" {
   play(() => {
-    tab = half_estimated(unchanged_round(missed_target()))
+    tab = half_estimated(missed_target().next_round())
     kill()
     start([])
     tab.reload()
@@ -156,7 +135,7 @@ test "gaps are filled from the last round, and named, through a restart too" {
 
 test "a failure that's filled in is still not estimated" {
   play(() => {
-    team = unchanged_round(missed_target())
+    team = missed_target().next_round()
     tab = half_estimated(team)
     expect tab.texts(css(".done")) == ["You've estimated 2 of 4."]
     expect tab.value("Chance of Debris") == ""
@@ -164,7 +143,7 @@ test "a failure that's filled in is still not estimated" {
     expect tab.texts(css(".coverage .number")) == ["0 of 3", "0 of 3", "1 of 3", "1 of 3"]
     expect team.chair.send(Server.estimates.progress(team.id)).short == [0, 1, 2, 3]
 
-    close(team)
+    team.close()
     tab.reload()
     tab.click("Results")
     expect tab.is_visible("There's no final figure")
@@ -179,7 +158,9 @@ test "a median for another name or note doesn't count" {
   play(() => {
     wording =
       each(Wording { name: "Wreck on the sill" }, Wording { name: "Debris", note: "Or ice" })
-    team = next_round(missed_target(), draft => reword(draft, debris, wording))
+    team = missed_target().next_draft()
+    team.reword(debris, wording)
+    team.open()
     tab = team.ann.open_tab(team.address())
     save_on(tab, "Flood", "1 in 1,000")
     expect answer_on(tab) == ["A {wording.name}"]
@@ -190,21 +171,20 @@ test "a median for another name or note doesn't count" {
 
 test "nor does one under another briefing" {
   play(() => {
-    team = next_round(missed_target(), draft => {
-      change_details(draft, it => { it.briefing = "A 5 m surge" })
-    })
-
+    team = missed_target().next_draft()
+    team.change_details(it => { it.briefing = "A 5 m surge" })
+    team.open()
     expect answer_with_flood(team.ann, team) == with_nothing_filled
   })
 }
 
 test "a median follows its failure to a new letter" {
   play(() => {
-    team = next_round(missed_target(), draft => {
-      reword(draft, debris, Wording { name: "Spare" })
-      reword(draft, main_pump, Wording { name: "Debris" })
-      reword(draft, debris, Wording { name: "Main pump" })
-    })
+    team = missed_target().next_draft()
+    team.reword(debris, Wording { name: "Spare" })
+    team.reword(main_pump, Wording { name: "Debris" })
+    team.reword(debris, Wording { name: "Main pump" })
+    team.open()
 
     // Main pump now stops it alone, so that's 5% + 95% × (0.1% + 99.9% × 0.05% × 4%).
     expect answer_with_flood(team.ann, team)
@@ -214,17 +194,19 @@ test "a median follows its failure to a new letter" {
 
 test "each gap gets its own latest median, even from a round with no final figure" {
   play(() => {
-    second = unchanged_round(missed_target())
+    second = missed_target().next_round()
     all_estimate(second, debris, "1 in 500")
     for engineer in [copy second.bo, copy second.cy] {
       _ = engineer.send(first_estimate(second.id, main_pump, "90%"))  // Two are too few.
     }
 
-    close(second)
+    second.close()
 
     // Debris is from the second round, and the pumps from the first. It's their numbers needed that
     // count, and not this round's.
-    third = next_round(second, draft => change_details(draft, it => { it.quorum = 2 }))
+    third = second.next_draft()
+    third.change_details(it => { it.quorum = 2 })
+    third.open()
     expect answer_with_flood(third.ann, third)
       == ["1 in 200", "A Debris", "B Main pump", "D Reserve pump"]
   })
@@ -233,21 +215,20 @@ test "each gap gets its own latest median, even from a round with no final figur
 test "a briefing or a wording that's put back gets its median back" {
   play(() => {
     is_briefing = each(true, false)
-    second = next_round(missed_target(), draft => {
-      if is_briefing {
-        change_details(draft, it => { it.briefing = "A 5 m surge" })
-      } else {
-        reword(draft, debris, Wording { name: "Wreck on the sill" })
-      }
-    })
+    second = missed_target().next_draft()
+    if is_briefing {
+      second.change_details(it => { it.briefing = "A 5 m surge" })
+    } else {
+      second.reword(debris, Wording { name: "Wreck on the sill" })
+    }
 
+    second.open()
     all_estimate(second, debris, "50%")
-    close(second)
-    third = next_round(second, draft => {
-      change_details(draft, it => { it.briefing = "" })
-      reword(draft, debris, Wording { name: "Debris" })
-    })
-
+    second.close()
+    third = second.next_draft()
+    third.change_details(it => { it.briefing = "" })
+    third.reword(debris, Wording { name: "Debris" })
+    third.open()
     expect answer_with_flood(third.ann, third) == from_first_round
   })
 }
@@ -255,7 +236,7 @@ test "a briefing or a wording that's put back gets its median back" {
 test "the open round's sealed estimates never fill a gap" {
   play(() => {
     is_first = each(true, false)
-    team = if is_first { machine_room() } else { unchanged_round(missed_target()) }
+    team = if is_first { machine_room() } else { missed_target().next_round() }
     (di, di_id) = invited("di")
     team.chair.send(Server.panels.add(team.id, di_id))
     tab = team.ann.open_tab(team.address())
@@ -273,20 +254,21 @@ test "nor does a round that the engineer may not see" {
   play(() => {
     (first, (di, di_id)) = (missed_target(), invited("di"))
     ann_id = first.engineer_ids[0]
-    second = next_round(first, draft => {
-      draft.chair.send(Server.panels.add(draft.id, di_id))
-      draft.chair.send(Server.panels.remove(draft.id, ann_id))
-    })
-
+    second = first.next_draft()
+    second.chair.send(Server.panels.add(second.id, di_id))
+    second.chair.send(Server.panels.remove(second.id, ann_id))
+    second.open()
     expect answer_with_flood(di, second) == with_nothing_filled
     for engineer in [copy second.bo, copy second.cy, copy di] {
       give(engineer, second.id, ["1 in 500"])
     }
 
-    close(second)
+    second.close()
 
     // Ann is back, and saw only the first round. Di saw only the second, and Bo both.
-    third = next_round(second, draft => draft.chair.send(Server.panels.add(draft.id, ann_id)))
+    third = second.next_draft()
+    third.chair.send(Server.panels.add(third.id, ann_id))
+    third.open()
     expect answer_with_flood(third.ann, third) == from_first_round
     expect answer_with_flood(di, third) == ["B Main pump", "D Reserve pump"]
     expect answer_with_flood(third.bo, third)[0] == "1 in 200"
@@ -295,14 +277,16 @@ test "nor does a round that the engineer may not see" {
 
 test "the answer and its list fit a phone, even with the longest name" {
   play(() => {
-    (team, long_name) = (unchanged_round(missed_target()), "W".repeat(60))
+    (team, long_name) = (missed_target().next_round(), "W".repeat(60))
     tab = half_estimated(team)
     tab.resize(390, 800)
     expect not tab.overflows_horizontally(css("html"))
     expect not tab.overflows_horizontally(css(".so-far"))
 
-    close(team)
-    third = next_round(team, draft => reword(draft, debris, Wording { name: long_name }))
+    team.close()
+    third = team.next_draft()
+    third.reword(debris, Wording { name: long_name })
+    third.open()
     tab.visit(third.address())
     save_on(tab, "Flood", "1 in 1,000")
     expect answer_on(tab) == ["A {long_name}"]

@@ -1,7 +1,7 @@
 import test_tabs
 import server/scenarios
 import ./main { play }
-import ./scenes { close, first_estimate, one_estimate_short }
+import ./scenes { first_estimate, one_estimate_short }
 
 test "the estimates can be downloaded, but only after closing" with scenarios, test_tabs {
   play(() => {
@@ -10,7 +10,7 @@ test "the estimates can be downloaded, but only after closing" with scenarios, t
     expect team.chair.send(Server.spreadsheet.estimates(team.id)) fails e
       and e.message == "The estimates are sealed until closing."
 
-    close(team)
+    team.close()
     tab = team.ann.open_tab("{team.address()}?tab=opinions")
     tab.click("Download as CSV")
     rows = csv.rows(tab.downloads()[0].text(), ',')

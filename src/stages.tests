@@ -39,7 +39,7 @@ test "a draft doesn't open with an empty condition or too small a panel" with te
     expect tab.is_disabled("Open for estimates")
     expect tab.is_visible("Explore the tree") != reason.contains("Sensors")
     expect tab.texts(css(".to-do")) == ["Before it can open: {reason}"]
-    expect team.chair.send(Server.stages.open(team.seen())) fails e and e.message.contains(reason)
+    expect team.open() fails e and e.message.contains(reason)
   })
 }
 

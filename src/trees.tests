@@ -5,10 +5,7 @@ import ../share/details { Details }
 import ../share/fault_tree { Name, max_gates }
 import ./assessments
 import ./main { play }
-import ./scenes {
-  add_named, close, make_top_all_of, signed_in, storm_season, tree_of, with_empty_draft,
-}
-import ./stages
+import ./scenes { add_named, make_top_all_of, signed_in, storm_season, tree_of, with_empty_draft }
 
 with scenarios
 
@@ -89,9 +86,9 @@ test "a failure that's pasted again with another apostrophe still counts once" w
         and e.message.starts_with("That's already failure A")
     }
 
-    chair.send(Server.stages.open(team.seen()))
+    team.open()
     team.all_give(["1 in 100"])
-    close(team)
+    team.close()
     tab = chair.open_tab(team.address())
     expect tab.texts(css(".figure")) == ["1 in 100"]
     expect tab.texts(css(".verdict dd"))[0] == "1 in 1,000 Not met"

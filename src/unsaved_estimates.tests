@@ -4,8 +4,7 @@ import server/scenarios { wait }
 import ./estimates
 import ./main { play }
 import ./panels
-import ./scenes { Team, close, give, invited, opened, second_round, sign_in_by_form }
-import ./stages
+import ./scenes { Team, give, invited, opened, sign_in_by_form, with_results }
 
 with scenarios, test_tabs
 
@@ -125,7 +124,7 @@ test "typing is quoted, until that's dismissed, for someone who can no longer es
     var tab = begin(team)
     tab.click(each(Part.estimate, Part.tree).label)
     leave_and_return(team, edit tab, each(:back, :reload, :closed_tab), () => if has_closed {
-      close(team)
+      team.close()
     } else {
       team.chair.send(Server.panels.remove(team.id, team.engineer_ids[0]))
     })
@@ -185,8 +184,7 @@ test "what has been saved, withdrawn or rubbed out doesn't come back" {
 test "two browser tabs each get their own typing back, and another assessment gets none" {
   set_time_limit(2m)
   play(() => {
-    team = second_round()
-    team.chair.send(Server.stages.open(team.seen()))
+    team = with_results().next_round()
     (idle, other) = (team.ann.open_tab(team.address()), team.ann.open_tab(team.address()))
     tab = begin(team)
     other.type("Chance of Power", "7%")
