@@ -21,7 +21,9 @@ test "a combination that contains another is left out" {
   expect spelled(any_of([:gate(all_of([a, b, d])), :gate(all_of([b, d]))])) == ["BD"]
 }
 
-test "the tenth failure counts too" { expect spelled(all_of([a, leaf(9)])) == ["AJ"] }
+test "a combination can have the tenth failure in it" {
+  expect spelled(all_of([a, leaf(9)])) == ["AJ"]
+}
 
 test "every failure in a listed combination is needed" (steps: List<Step>) {
   top = built_from(steps)

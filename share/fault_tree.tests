@@ -13,6 +13,13 @@ fn gate_of(condition: Condition, inputs: List<Node>) -> Gate {
   Gate { id: 0, heading: Heading { name: "A gate", condition }, inputs }
 }
 
+// A whole tree, which lists the failures that are under this gate.
+pub fn tree_under(top: Gate) -> FaultTree {
+  slots = Set.of(top.leaves().map(it => it.slot)).keys().sorted()
+  failures = slots.map(slot => Failure { slot, wording: Wording { name: "A failure" } })
+  FaultTree { top, failures }
+}
+
 // Each step adds a failure, or puts the last two or three nodes under a gate.
 pub type Step = add(Slot) | join(condition: Condition, takes_three: Bool)
 

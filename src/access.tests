@@ -65,7 +65,8 @@ test "until closing, nobody can tell what another engineer has estimated, or why
   })
 }
 
-test "nor whether they have changed their mind" with scenarios {
+test "until closing, nobody can tell whether another engineer has changed their mind"
+    with scenarios {
   set_time_limit(5m)
   two_worlds.run(play, worlds => {
     team = fully_estimated()
@@ -84,7 +85,8 @@ test "nor whether they have changed their mind" with scenarios {
 }
 
 // Everyone knows Ann's estimate from the first round, so to learn that she kept it is to learn it.
-test "nor, in a later round, whether they have kept their last estimate" with scenarios {
+test "until closing, nobody can tell whether another engineer has kept last round's estimate"
+    with scenarios {
   set_time_limit(5m)
   two_worlds.run(play, worlds => {
     team = with_results().next_round()

@@ -1,14 +1,8 @@
 import ../share/chance { WrittenChance }
 import ../share/fault_tree {
-  Failure, Gate, Node, Step, Wording, a, all_of, any_of, b, built_from, c, is_stopped_by, leaf,
+  Gate, Node, Step, a, all_of, any_of, b, built_from, c, is_stopped_by, leaf, tree_under,
 }
 import ./risk { by_listing_outcomes, is_close }
-
-pub fn tree_of(top: Gate) -> FaultTree {
-  slots = Set.of(top.leaves().map(it => it.slot)).keys().sorted()
-  failures = slots.map(slot => Failure { slot, wording: Wording { name: "A failure" } })
-  FaultTree { top, failures }
-}
 
 fn votes_for(slot: Slot, written: [WrittenChance]) -> List<Vote> {
   written.map(it => Vote { slot, chance: chance.of(it) })
@@ -22,7 +16,7 @@ fn sample_votes() -> List<Vote> {
     + votes_for(2, ["0.001%", "10%", "0.1%"])
 }
 
-fn a_or_both() -> FaultTree { tree_of(any_of([a, :gate(all_of([b, c]))])) }
+fn a_or_both() -> FaultTree { tree_under(any_of([a, :gate(all_of([b, c]))])) }
 
 test "the overall risk comes from the medians" {
   found = answer(a_or_both(), sample_votes(), 3) else panic("blocked")
@@ -39,13 +33,13 @@ test "disagreements are ranked by how far they move the answer, and not by how w
 }
 
 test "a disagreement about a failure that can't matter moves nothing" {
-  absorbed = tree_of(any_of([a, c, :gate(all_of([a, b]))]))
+  absorbed = tree_under(any_of([a, c, :gate(all_of([a, b]))]))
   swings = answer(absorbed, sample_votes(), 3)?.swings else panic("blocked")
   expect swings[2].slot == 1 and swings[2].low == swings[2].high
 }
 
 test "a disagreement moves nothing if a certain failure stands in for it" {
-  tree = tree_of(all_of([:gate(any_of([a, b])), c]))
+  tree = tree_under(all_of([:gate(any_of([a, b])), c]))
   votes = votes_for(0, ["100%", "100%"]) + votes_for(1, ["1%", "10%"]) + votes_for(2, ["1%", "1%"])
   swings = answer(tree, votes, 2)?.swings else panic("blocked")
   expect swings.all(it => it.low == 0.01 and it.high == 0.01)
@@ -53,7 +47,7 @@ test "a disagreement moves nothing if a certain failure stands in for it" {
 
 test "disagreements that move the answer equally are listed by letter" {
   pumps = List.filled_by(each(3, 10), slot => leaf(slot))
-  tree = tree_of(if each(true, false) { any_of(pumps) } else { all_of(pumps) })
+  tree = tree_under(if each(true, false) { any_of(pumps) } else { all_of(pumps) })
   votes = tree.failures.flat_map(it => votes_for(it.slot, ["0.1%", "1%", "2%"]))
   swings = answer(tree, votes, 3)?.swings else panic("blocked")
   expect swings.map(it => it.slot) == tree.failures.map(it => it.slot)
@@ -61,12 +55,12 @@ test "disagreements that move the answer equally are listed by letter" {
 
 test "a disagreement that's only just larger still comes first" {
   votes = votes_for(0, ["1%", "2%", "3%"]) + votes_for(1, ["1%", "2%", "3.00000001%"])
-  swings = answer(tree_of(any_of([a, b])), votes, 3)?.swings else panic("blocked")
+  swings = answer(tree_under(any_of([a, b])), votes, 3)?.swings else panic("blocked")
   expect swings.map(it => it.slot) == [1, 0]
 }
 
 test "a disagreement between rare chances is ranked beside a likely failure" {
-  tree = tree_of(any_of([a, b, c]))
+  tree = tree_under(any_of([a, b, c]))
   votes =
     votes_for(0, ["50%", "50%"]) + votes_for(1, ["1e-9", "2e-9"]) + votes_for(2, ["1e-9", "3e-9"])
   expect answer(tree, votes, 2)?.swings.map(it => it.slot) == some([2, 1, 0])
@@ -92,7 +86,7 @@ fn exact_risk(top: Gate, tenths: [Int]) -> Int {
 }
 
 fn expect_exact_ranking(top: Gate, estimates: [[Tenths; 3]]) {
-  tree = tree_of(top)
+  tree = tree_under(top)
   in_order = estimates.map(three => three.sorted())
   medians = in_order.map(three => Int(three[1]))
   votes = tree.failures.flat_map(failure => {
@@ -123,7 +117,7 @@ test "the ranking agrees with exact arithmetic" (steps: List<Step>, estimates: [
   expect_exact_ranking(built_from(steps), estimates)
 }
 
-test "so does that of ten failures, which share two sets of estimates" (
+test "the ranking of ten failures that share two sets of estimates agrees with exact arithmetic" (
   one: [Tenths; 3],
   other: [Tenths; 3],
 ) {
@@ -141,7 +135,7 @@ test "a target is met by a risk that equals it, and missed by one that's just ov
   estimates: [[Digit; 2]; 10],
 ) {
   set_time_limit(2m)
-  (tree, scale) = (tree_of(built_from(steps)), each(1, 10_000, 100_000_000))
+  (tree, scale) = (tree_under(built_from(steps)), each(1, 10_000, 100_000_000))
   votes = tree.failures.flat_map(failure => {
     votes_for(failure.slot, estimates[failure.slot].map(it => "1 in {it * scale}"))
   })

@@ -369,7 +369,7 @@ test "an edit stops to ask if someone else has saved a newer one" with test_tabs
   })
 }
 
-test "removing asks first, and may leave no set that meets the target" with test_tabs {
+test "removing a measure asks first, and may leave no set that meets the target" with test_tabs {
   play(() => {
     team = missed_target()
     _ = add_four(team)
@@ -421,7 +421,7 @@ test "a measure's typing outlasts an outage" with test_tabs {
   })
 }
 
-test "and the end of a session" with test_tabs {
+test "a measure's typing outlasts the end of a session" with test_tabs {
   play(() => {
     team = missed_target()
     tab = measures_tab(team.chair, team)

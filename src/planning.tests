@@ -31,7 +31,7 @@ fn closed_pump_and_gate(target: WrittenChance?) -> Team {
   team
 }
 
-test "the tab says where to look" {
+test "the Measures tab lists each failure's share of the risk, and its chance to reach" {
   play(() => {
     team = missed_target()
     tab = measures_tab(team.ann, team)

@@ -49,7 +49,7 @@ test "a risk within a billionth of the safest counts as equal" {
   expect plan(any_of([a]), ["50%"], candidates, "20%") == some([1])
 }
 
-test "but a set that just misses the target never wins a tie" {
+test "a set that just misses the target never wins a tie" {
   candidates = [candidate(5, [(0, "0.10000000016")]), candidate(5, [(0, "0.10000000008")])]
   expect plan(any_of([a]), ["50%"], candidates, "10%") == some([1])
 }

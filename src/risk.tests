@@ -45,7 +45,10 @@ fn probabilities_of(chances: [Chance; max_failures]) -> Probabilities {
   probabilities
 }
 
-test "it agrees with listing every outcome" (steps: List<Step>, chances: [Chance; max_failures]) {
+test "the risk agrees with listing every outcome" (
+  steps: List<Step>,
+  chances: [Chance; max_failures],
+) {
   (top, probabilities) = (built_from(steps), probabilities_of(chances))
   expect is_close(of(top, probabilities), by_listing_outcomes(top, probabilities))
 }

@@ -154,7 +154,7 @@ test "a failure that's filled in is still not estimated" {
   })
 }
 
-test "a median for another name or note doesn't count" {
+test "a median for another name or note doesn't fill a gap" {
   play(() => {
     wording =
       each(Wording { name: "Wreck on the sill" }, Wording { name: "Debris", note: "Or ice" })
@@ -169,7 +169,7 @@ test "a median for another name or note doesn't count" {
   })
 }
 
-test "nor does one under another briefing" {
+test "a median under another briefing doesn't fill a gap" {
   play(() => {
     team = missed_target().next_draft()
     team.change_details(it => { it.briefing = "A 5 m surge" })
@@ -250,7 +250,7 @@ test "the open round's sealed estimates never fill a gap" {
   })
 }
 
-test "nor does a round that the engineer may not see" {
+test "a round that the engineer may not see never fills a gap" {
   play(() => {
     (first, (di, di_id)) = (missed_target(), invited("di"))
     ann_id = first.engineer_ids[0]

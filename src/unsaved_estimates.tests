@@ -217,7 +217,7 @@ test "if the device can't keep the typing, leaving asks first" {
   })
 }
 
-test "the next person to sign in gets none of it, and nor does the device keep it" {
+test "after signing out, typing is gone from the device, and the next person gets none" {
   set_time_limit(2m)
   play(() => {
     team = opened()
