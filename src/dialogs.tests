@@ -5,7 +5,9 @@ import server/scenarios { wait }
 import ../share/measure { Measure }
 import ./main { play }
 import ./measures
-import ./scenes { add_measure, drafted, flood_door, measures_tab, missed_target, tree_of }
+import ./scenes {
+  add_measure, add_named, drafted, flood_door, measures_tab, missed_target, tree_of,
+}
 
 with scenarios, test_tabs
 
@@ -124,6 +126,28 @@ test "a refused entry is still there after slip upon slip" {
     for _ in 0..8 { tab.press("escape") }
     tab.click("Keep editing")
     expect tab.value("What fails") == "Power." and tab.count(css("dialog:modal")) == 1
+  })
+}
+
+test "with ten failures, Add a failure has no form to ask about, and can still reuse one" {
+  play(() => {
+    team = drafted()
+    main_drive = tree_of(team.chair, team.id).top.inputs[0].id()
+    parts = List.filled_by(7, at => "Part {at + 4}")
+    for name in parts { _ = add_named(team.chair, team.id, main_drive, name) }
+    tab = team.chair.open_tab(team.address())
+    tab.click("Add a failure")
+    expect tab.is_visible("The tree already has ten different failures, which is the most it can.")
+    expect tab.count(css("dialog form")) == 0
+    tab.press("escape")
+    expect tab.count(css("dialog")) == 0
+
+    tab.click("Add a failure")
+    tab.click("Reuse Main pump")
+    expect tab.texts(css(".sense-check p")) == [
+      "No single failure stops the barrier.",
+      "Makes no difference in this tree: {parts.join("; ")}",
+    ]
   })
 }
 

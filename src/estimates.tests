@@ -4,7 +4,7 @@ import server/scenarios { TestClient, becomes_true, kill, start, wait }
 import ./main { play }
 import ./panels
 import ./scenes {
-  after_the_surge, drafted, first_estimate, give, invited, joined, opened, signed_in,
+  after_the_surge, drafted, first_estimate, give, id_of, invited, joined, opened, signed_in,
 }
 
 with scenarios
@@ -229,5 +229,27 @@ test "the chair watches the counts go up, and is sent no estimate" with test_tab
     expect tab.texts(css(".panel .badge"))
       == ["3 of 3 estimated", "2 of 3 estimated", "1 of 3 estimated", "0 of 3 estimated"]
     expect not tab.received_text().contains("1 in 777") and not tab.is_visible("Remove ann")
+  })
+}
+
+test "a chair who joins their own panel estimates like the rest, and sees nobody else's"
+    with test_tabs {
+  play(() => {
+    team = opened()
+    team.chair.send(Server.panels.add(team.id, id_of(team.chair, "chair")))
+    for it in team.engineers() {
+      _ = it.send(first_estimate(team.id, 0, "1 in 100", "Old cable"))
+    }
+
+    tab = team.chair.open_tab(team.address())
+    expect tab.texts(css("[role=tab][aria-selected=true]")) == ["My estimates"]
+    expect tab.is_visible("Close and reveal")
+
+    tab.type("Chance of Power", "1 in 50")
+    tab.click("Save Power")
+    expect tab.texts(css(".so-far :is(.risk, li)")) == ["B Main pump", "C Reserve pump"]
+    tab.click("Progress")
+    expect tab.texts(css(".coverage li"))[0] == "A Power 4 of 4 Enough"
+    for secret in ["1 in 100", "Old cable"] { expect not tab.received_text().contains(secret) }
   })
 }

@@ -15,10 +15,7 @@ import ./planning
 import ./results
 import ./roles { Role }
 import ./rounds
-import ./scenes {
-  Team, add_four, add_measure, debris, flood, flood_door, id_of, invited, measure_of, measures_tab,
-  missed_target, outlook_of, plan_on, reserve_pump, saved_measures, signed_in, without_figure,
-}
+import ./scenes { Team, add_four, add_measure, debris, flood, flood_door, id_of, invited, measure_of, measures_tab, missed_target, outlook_of, plan_on, reserve_pump, saved_measures, signed_in, without_figure }
 import ./spreadsheet
 import ./tree_edits { Spelling }
 

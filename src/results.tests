@@ -2,6 +2,7 @@ import calls { Edit, Seen }
 import tasks
 import test_tabs { css }
 import server/scenarios { TestClient, becomes_true, kill, start, wait }
+import ../share/chance { WrittenChance }
 import ../share/estimate { Estimate }
 import ../share/fault_tree { Heading }
 import ./assessments
@@ -12,7 +13,8 @@ import ./people
 import ./risk { is_close }
 import ./scenes {
   Team, add_named, drafted, first_estimate, fully_estimated, give, id_of, invited, joined,
-  one_estimate_short, opened, signed_in, tree_of, with_results,
+  make_top_all_of, one_estimate_short, opened, signed_in, storm_season, tree_of, with_empty_draft,
+  with_results,
 }
 import ./spreadsheet
 import ./stages
@@ -209,6 +211,36 @@ test "a small risk that equals the target meets it" with test_tabs {
   })
 }
 
+test "a risk can read the same as its target and miss it, and 0.1 is 1 in 10" with test_tabs {
+  play(() => {
+    (target, verdict): (WrittenChance, Text) =
+      each(("1 in 300", "1 in 300 Not met"), ("0.1", "1 in 10 Met"))
+    team = drafted()
+    team.change_details(it => { it.target = target })
+    team.open()
+    team.all_give(["1 in 299.7", "1e-9", "1e-9"])
+    team.close()
+    tab = team.ann.open_tab(team.address())
+    expect tab.texts(css(".figure")) == ["1 in 300"] and tab.texts(css(".verdict dd"))[0] == verdict
+  })
+}
+
+test "a risk that's too small for words is written as a power of ten" with test_tabs {
+  play(() => {
+    team = with_empty_draft(storm_season)
+    make_top_all_of(team.chair, team.id)
+    for name in ["Pump", "Gate", "Power"] { _ = add_named(team.chair, team.id, 0, name) }
+    team.open()
+    team.all_give(["1 in a billion", "1e-9", "1 in 500 million"])
+    team.close()
+    tab = team.ann.open_tab(team.address())
+    expect tab.texts(css(".figure")) == ["1 in 5 × 10²⁶"]
+    expect tab.is_visible("2 × 10⁻²⁷ in one closure, from the median estimates")
+    expect tab.texts(css(".combinations tbody tr"))
+      == ["A Pump and B Gate and C Power 3 1 in 5 × 10²⁶ 100% Show in tree"]
+  })
+}
+
 test "the tree shows each node's chance, and lights up a combination" with test_tabs {
   play(() => {
     team = with_results()
@@ -258,6 +290,32 @@ test "every estimate is shown with its median, and each engineer's own answer" w
     expect tab.attribute(css("article:first-of-type .dot[title=bo]"), "style") == "left: 76.7%;"
     expect tab.texts(css(".own-figures tbody tr"))
       == ["ann 1 in 2.58", "cy 1 in 6.1", "bo 1 in 6.87"]
+  })
+}
+
+test "an engineer who skips some failures counts toward the rest, and has no own answer"
+    with test_tabs {
+  play(() => {
+    (team, (di, di_id)) = (opened(), invited("di"))
+    team.chair.send(Server.panels.add(team.id, di_id))
+    give(team.ann, team.id, ["1 in 10", "1 in 10", "1 in 10"])
+    give(team.bo, team.id, ["1 in 100", "1 in 10", "1 in 10"])
+    give(team.cy, team.id, ["1 in 1,000", "1 in 10", "1 in 10"])
+    give(di, team.id, ["1 in 10,000"])
+
+    tab = team.chair.open_tab(team.address())
+    tab.click("Close and reveal")
+    expect tab.is_visible("Close for good?") and tab.has_text(css("dialog"), "Not finished: di.")
+    tab.click("Close it")
+    expect tab.texts(css(".figure")) == ["1 in 64.7"]
+    tab.click("All estimates")
+    expect tab.texts(css(".spread")) == [
+      "Median 1 in 182. The highest is 1,000× the lowest.",
+      "Median 1 in 10. Everyone agrees.",
+      "Median 1 in 10. Everyone agrees.",
+    ]
+    expect tab.texts(css(".own-figures tbody tr"))
+      == ["ann 1 in 9.17", "bo 1 in 50.3", "cy 1 in 91", "di Didn't estimate everything"]
   })
 }
 

@@ -7,7 +7,7 @@ import ./panels
 import ./results
 import ./scenes {
   Team, debris, first_estimate, give, invited, joined, machine_room, main_pump, missed_target,
-  signed_in,
+  opened, signed_in,
 }
 import ./spreadsheet
 
@@ -230,6 +230,49 @@ test "a briefing or a wording that's put back gets its median back" {
     third.reword(debris, Wording { name: "Debris" })
     third.open()
     expect answer_with_flood(third.ann, third) == from_first_round
+  })
+}
+
+// The first round closes with Power at 1 in 100, and each pump at 1 in 10.
+fn agreed_on_the_drives() -> Team {
+  team = opened()
+  team.all_give(["1 in 100", "1 in 10", "1 in 10"])
+  team.close()
+  team
+}
+
+test "a full stop that's added to a name leaves nothing to keep, and a gap that can't be filled" {
+  play(() => {
+    team = agreed_on_the_drives().next_draft()
+    team.reword(0, Wording { name: "Power." })
+    team.open()
+    tab = team.ann.open_tab(team.address())
+    expect tab.texts(css(".last-round"))
+      == List.filled(2, "Last round the median was 1 in 10. You said 1 in 10.")
+    for name in ["Power.", "Main pump", "Reserve pump"] {
+      expect tab.is_visible("Keep my estimate of {name}") == (name != "Power.")
+    }
+
+    tab.click("Keep my estimate of Main pump")
+    expect answer_on(tab) == ["A Power."]
+  })
+}
+
+test "an estimate is kept from last round, even where a gap is filled from the one before" {
+  play(() => {
+    second = agreed_on_the_drives().next_round()
+    give(second.ann, second.id, ["1 in 20"])
+    second.close()
+    third = second.next_round()
+    tab = third.ann.open_tab(third.address())
+    expect tab.texts(css(".last-round"))[0]
+      == "Last round this got too few estimates. You said 1 in 20."
+
+    save_on(tab, "Main pump", "1 in 5")
+    expect answer_on(tab) == ["1 in 33.6", "A Power", "C Reserve pump"]
+    tab.click("Keep my estimate of Power")
+    expect third.ann.send(Server.estimates.mine(third.id))[0].estimate?.chance == "1 in 20"
+    expect answer_on(tab) == ["1 in 14.5", "C Reserve pump"]
   })
 }
 
