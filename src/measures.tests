@@ -10,14 +10,18 @@ import ../share/fault_tree { Failure, FaultTree, Name, Wording, a, all_of, b }
 import ../share/measure { Cost }
 import ./assessments
 import ./main { play }
+import ./names { Spelling, plain_names }
 import ./people
 import ./planning
 import ./results
 import ./roles { Role }
 import ./rounds
-import ./scenes { Team, add_four, add_measure, debris, flood, flood_door, id_of, invited, measure_of, measures_tab, missed_target, outlook_of, plan_on, reserve_pump, saved_measures, signed_in, without_figure }
+import ./scenes {
+  Team, add_four, add_measure, debris, flood, flood_door, id_of, invited, measure_of, measures_tab,
+  missed_target, outlook_of, plan_on, reserve_pump, saved_measures, signed_in, without_figure,
+}
 import ./spreadsheet
-import ./tree_edits { Spelling }
+import ./tree_edits
 
 with scenarios
 
@@ -96,10 +100,13 @@ test "a measure's name is taken exactly when another's is a spelling of it" (
   second: Spelling,
 ) {
   others = [SavedMeasure { id: "first", measure: Measure { ..flood_door(), name: first.name() } }]
-  if first.kind == second.kind {
-    expect check_name(second.name(), others) fails e and e.message.contains("already a measure")
-  } else {
-    check_name(second.name(), others)
+  for of in 0..plain_names.size {
+    name = Spelling { ..second, of }.name()
+    if of == first.of {
+      expect check_name(name, others) fails e and e.message.contains("already a measure")
+    } else {
+      check_name(name, others)
+    }
   }
 }
 

@@ -1,4 +1,3 @@
-import unicode
 import ../share/fault_tree { Name }
 
 fn named(name: Name) -> Wording { Wording { name } }
@@ -39,178 +38,6 @@ test "one failure can't be entered as two" {
   expect add_failure(edit tree, 0, named(name)) fails e and e.message.contains("already failure B")
   expect set_wording(edit tree, 0, named(name)) fails e and e.message.contains("already failure B")
   set_wording(edit tree, 1, named(name))
-}
-
-test "a stray space doesn't make it another failure" {
-  var tree = sample()
-  _ = add_failure(edit tree, 0, named("Main pump"))
-  expect add_failure(edit tree, 2, named("Main  pump")) fails e
-    and e.message.contains("already failure C")
-}
-
-test "nor does another hyphen, other quotation marks or a closing full stop" {
-  (first, second): (Name, Name) = each(
-    ("Back-up fails", "Back-up fails."),
-    ("Back-up fails", "Back-up fails . "),
-    ("Seals, valves etc.", "Seals, valves etc.."),
-    ("Pump A''", "Pump A\u{2033}"),
-    ("Back-up fails", "Back\u{2010}up fails"),
-    ("Back-up fails", "Back\u{2011}up fails"),
-    ("Back-up fails", "Back\u{2013}up fails"),
-    ("Back-up fails", "Back\u{2212}up fails"),
-    ("\"Close\" order is lost", "“Close” order is lost"),
-  )
-  var tree = sample()
-  _ = add_failure(edit tree, 0, named(first))
-  expect add_failure(edit tree, 2, named(second)) fails e
-    and e.message.contains("already failure C")
-  expect set_wording(edit tree, 0, named(second)) fails e
-    and e.message.contains("already failure C")
-}
-
-test "any other difference makes another failure" {
-  (first, second): (Name, Name) = each(
-    ("Gap over 1.5 m", "Gap over 15 m"),
-    ("Level at -1 m", "Level at 1 m"),
-    ("Pump A", "Pump A'"),
-    ("Pump A'", "Pump A\""),
-    ("Power is lost", "Loss of power"),
-  )
-  var tree = FaultTree {}
-  for name in [first, second] { _ = add_failure(edit tree, 0, named(name)) }
-  expect tree.failures.size == 2
-}
-
-// Ways to type or paste a name that still reads the same on the page.
-table Disguise    | plain: Str | typed: Str {
-  capital         | "p"        | "P"
-  second_space    | " "        | "  "
-  tab             | " "        | "\t"
-  no_break_space  | " "        | "\u{a0}"
-  thin_space      | " "        | "\u{2009}"
-  zero_width      | "u"        | "u\u{200b}"
-  soft_hyphen     | "l"        | "l\u{ad}"
-  direction_mark  | "t"        | "t\u{200e}"
-  ligature        | "fi"       | "\u{fb01}"
-  separate_accent | "\u{e9}"   | "e\u{301}"
-  curly_quote     | "'"        | "\u{2019}"
-}
-
-const plain_names: List<Text> = [
-  "pump 1 won't fill",
-  "pump 2 won't fill",
-  "pump 1 2 won't fill",
-  "pump 12 won't fill",
-  "d\u{e9}bris in filter",
-]
-
-type NameNumber = Int where 0 <= it < 5
-
-fn disguised(number: NameNumber, disguises: [Disguise]) -> Wording {
-  var name = copy plain_names[number]
-  for it in Set.of(disguises) { name = name.replace(it.plain, it.typed) }
-  named(name)
-}
-
-test "a name is taken exactly when another failure's reads the same" (
-  first: NameNumber,
-  second: NameNumber,
-  first_typing: List<Disguise>,
-  second_typing: List<Disguise>,
-  is_renamed: Bool,
-) {
-  var tree = sample()
-  _ = add_failure(edit tree, 0, disguised(first, first_typing))
-  wording = disguised(second, second_typing)
-  is_taken = {
-    if is_renamed {
-      set_wording(edit tree, 1, wording)
-    } else {
-      _ = add_failure(edit tree, 2, wording)
-    }
-
-    false
-  } catch e {
-    e.message.contains("already failure C")
-  }
-
-  expect is_taken == (first == second)
-}
-
-// These come from Unicode's own lists, and from the names that it gives to look-alikes.
-fn marks_in(property: Str) -> List<Char> {
-  ranges = unicode.property_ranges(property) else panic("Unicode has no such property")
-  var marks = List<Char>()
-  for range in ranges.chunks(2) {
-    for code in range[0]..=range[1] { marks.push(Char.of(code) else panic("not a character")) }
-  }
-
-  marks
-}
-
-const single_quotes = "'‘’‚‛‹›＇"
-const like_apostrophes = "`´ʹʻʼʽʾʿˈˊ\u{02cb}΄՚׳ߴߵ᾽᾿῾′\u{2035}❛❜❟Ꞌꞌ\u{ff40}\u{374}\u{1fef}\u{1ffd}"
-
-const like_double_quotes =
-  "\u{02ba}\u{02dd}\u{02ee}\u{05f4}\u{2033}\u{2036}\u{275d}\u{275e}❠\u{3003}🙶🙷🙸"
-
-const like_dashes = "˗⁃⁒➖"
-
-// The styles of the apostrophe, the double quotation mark and the dash.
-fn styles() -> List<List<Char>> {
-  [
-    single_quotes.chars.list() + like_apostrophes.chars.list(),
-    marks_in("Quotation_Mark").filter(it => not single_quotes.contains("{it}"))
-      + like_double_quotes.chars.list(),
-    marks_in("Dash") + like_dashes.chars.list(),
-  ]
-}
-
-pub data Spelling { kind: Size, style: Int, has_full_stop: Bool } where kind < 3 and style >= 0
-
-// Spellings give the same name exactly when they have the same kind of mark.
-pub fn Spelling.name(self) -> Name {
-  marks = copy styles()[@kind]
-  mark = marks[@style % marks.size]
-  "{mark}s feed{mark}s {mark} 2{mark}{if @has_full_stop { "." } else { "" }}"
-}
-
-test "every style of a mark reads as that mark, and as no other" {
-  for kind, marks in styles() {
-    for style in 0..marks.size {
-      name = Spelling { kind, style, has_full_stop: false }.name()
-      for other in 0..3 {
-        plain = Spelling { kind: other, style: 0, has_full_stop: false }.name()
-        expect (as_read(name) == as_read(plain)) == (kind == other)
-      }
-    }
-  }
-}
-
-test "however it's edited, a tree takes a name exactly when it has no other spelling of it" (
-  edits: List<(Spelling, Slot?)>,
-) {
-  var tree = FaultTree {}, kinds = List<Size>()
-  for (spelling, renamed) in edits {
-    slot = if renamed is some(it) and it < kinds.size { it } else { kinds.size }
-    wording = named(spelling.name())
-    if kinds.find(spelling.kind) is some(taken) and taken != slot {
-      expect put(edit tree, slot, wording) fails e
-        and e.message.contains("already failure {letter(taken)}")
-    } else {
-      put(edit tree, slot, wording)
-      if slot == kinds.size { kinds.push(spelling.kind) } else { kinds[slot] = spelling.kind }
-      expect tree.name_of(slot) == wording.name
-    }
-  }
-}
-
-fn put(edit tree: FaultTree, slot: Slot, wording: Wording) {
-  if slot < tree.failures.size {
-    set_wording(edit tree, slot, wording)
-  } else {
-    _ = add_failure(edit tree, 0, wording)
-  }
 }
 
 test "a node moves to the place that was asked for" {
