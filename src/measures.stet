@@ -6,7 +6,7 @@ import ../share/chance
 import ../share/figures
 import ../share/measure { Measure, max_measures }
 import ./access
-import ./names { as_read }
+import ./names
 import ./results { FailureResult }
 import ./state { SavedMeasure, SavedMeasures, State }
 
@@ -24,7 +24,7 @@ export mutation add(user: User, edit db: State, edit tx: Tx, id: Text, typed: Me
     fail calls.invalid("An assessment can have at most {max_measures} measures.")
   }
 
-  check_name(typed.name, items)
+  check_name(items, typed.name, replacing: none)
   check_effects(typed, failures_of(db, user, id))
   measure_id = tx.new_id()
   items.push(SavedMeasure { id: measure_id, measure: typed })
@@ -46,12 +46,7 @@ export mutation update(
   position = items.find_where(it => it.id == measure_id)
     else fail calls.invalid("That measure has been removed.")
   typed = change.over(items[position].measure)
-
-  // Two older names may now read the same, and those can stay.
-  if typed.name != items[position].measure.name {
-    check_name(typed.name, items.filter(it => it.id != measure_id))
-  }
-
+  check_name(items, typed.name, replacing: position)
   check_effects(typed, failures_of(db, user, id))
   items[position] = SavedMeasure { id: measure_id, measure: typed }
   db.measures.put(id, SavedMeasures { items })
@@ -78,14 +73,16 @@ fn failures_of(db: State, user: User, id: Str) -> List<FailureResult> {
   results.of(user, db, id)?.failures else panic("it has a final figure")
 }
 
-fn check_name(name: Str, others: [SavedMeasure]) {
+fn check_name(items: [SavedMeasure], name: Str, replacing: Int?) {
   if names.is_blank(name) {
     fail calls.invalid("Enter a name that shows.", field: "name")
   }
 
-  if others.first_where(it => as_read(it.measure.name) == as_read(name)) is some(other) {
-    fail calls.invalid("There's already a measure called “{other.measure.name}”.", field: "name")
-  }
+  twin = names.find_twin(name, items.map(it => it.measure.name), replacing) else return
+  fail calls.invalid(
+    "There's already a measure called “{items[twin].measure.name}”.",
+    field: "name",
+  )
 }
 
 fn check_effects(typed: Measure, failures: [FailureResult]) {

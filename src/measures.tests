@@ -103,14 +103,14 @@ test "a measure's name is taken exactly when another's is a spelling of it" (
   for of in 0..plain_names.size {
     name = Spelling { ..second, of }.name()
     if of == first.of {
-      expect check_name(name, others) fails e and e.message.contains("already a measure")
+      expect check_name(others, name, none) fails e and e.message.contains("already a measure")
     } else {
-      check_name(name, others)
+      check_name(others, name, none)
     }
   }
 }
 
-test "a name that's only a full stop still shows" { check_name(".", []) }
+test "a name that's only a full stop still shows" { check_name([], ".", none) }
 
 // No call can save such names now, so this builds the rows that an older release left.
 test "older names that now read the same keep their results, and the rest can still be edited" {

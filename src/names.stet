@@ -14,9 +14,25 @@ const double_quotes = "\"“”„\u{201f}«»\u{2e42}\u{2ba}\u{2dd}\u{2ee}\u{5f
 // The minus signs, and the dashes that Unicode doesn't class as dash punctuation.
 const other_dashes = "\u{2212}\u{2d7}\u{2052}\u{2796}\u{2043}\u{2053}"
 
+// Finds another of the `names` that reads the same as this one, and returns its position. Pass
+// `replacing` if it's to take the place of one of them.
+//
+// A name that isn't being changed has no twin. Two that were saved under an older rule may now read
+// the same, and that mustn't block other edits.
+pub fn find_twin(name: Str, names: [Text], replacing: Int?) -> Int? {
+  if replacing is some(at) and names[at] == name { return none }
+
+  sought = as_read(name)
+  for at, other in names {
+    if at != replacing and as_read(other) == sought { return at }
+  }
+
+  none
+}
+
 // A name without what a reader wouldn't notice: its case, its spacing, characters that don't show,
 // a closing full stop, and the ligatures and styles of mark that come with pasted text.
-pub fn as_read(name: Str) -> Text {
+fn as_read(name: Str) -> Text {
   // NFKC takes some marks apart, such as ´, and brings others out, as in ŉ.
   plain = with_plain_marks(unicode.nfkc(with_plain_marks(shown_part(name))))
   spaced = unicode.words(plain).join(" ")

@@ -46,6 +46,14 @@ test "a difference that a reader would notice makes another failure" {
   expect tree_with([first, second]).failures.size == 2
 }
 
+test "two older names that now read the same can stay, but not be changed to another spelling" {
+  older: List<Text> = ["Pump", "Operator's error", "Operator‘s error"]
+  expect find_twin(older[2], older, replacing: 2) is none
+  expect find_twin("Operator‘s error.", older, replacing: 2) == 1
+  expect find_twin(older[2], older, replacing: each(some(0), none)) == 1
+  expect find_twin("PUMP", older, replacing: 0) is none
+}
+
 // ## Generated spellings
 
 // These come from Unicode's own lists, and from the names that it gives to look-alikes.

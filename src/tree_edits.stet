@@ -4,7 +4,7 @@ import calls
 import ../share/fault_tree {
   Failure, FaultTree, Gate, Heading, Leaf, Node, Slot, Wording, letter, max_failures, max_gates,
 }
-import ./names { as_read }
+import ./names
 
 // Each of these three returns the new node's id.
 pub fn add_gate(edit tree: FaultTree, parent_id: Int, heading: Heading) -> Int {
@@ -19,7 +19,7 @@ pub fn add_gate(edit tree: FaultTree, parent_id: Int, heading: Heading) -> Int {
 
 pub fn add_failure(edit tree: FaultTree, parent_id: Int, wording: Wording) -> Int {
   slot = free_slot(tree) else fail calls.invalid("A tree can have at most ten different failures.")
-  check_name_is_free(tree, slot, wording.name)
+  check_name_is_free(tree.failures, wording.name, replacing: none)
   tree.failures = (tree.failures + [Failure { slot, wording }]).sorted_by(it => it.slot)
   repeat_failure(edit tree, parent_id, slot)
 }
@@ -36,9 +36,8 @@ pub fn set_heading(edit tree: FaultTree, id: Int, heading: Heading) {
 }
 
 pub fn set_wording(edit tree: FaultTree, slot: Slot, wording: Wording) {
-  // An older tree may have two names that now read the same, and those can stay.
-  if wording.name != tree.name_of(slot) { check_name_is_free(tree, slot, wording.name) }
   position = tree.failures.find_where(it => it.slot == slot) else fail gone()
+  check_name_is_free(tree.failures, wording.name, replacing: position)
   tree.failures[position].wording = wording
 }
 
@@ -82,15 +81,12 @@ fn free_slot(tree: FaultTree) -> Slot? {
 
 // If one failure were entered twice, it would count as two independent ones, and an all-of
 // condition would look far safer than it is.
-fn check_name_is_free(tree: FaultTree, slot: Slot, name: Str) {
-  for other in tree.failures {
-    if other.slot != slot and as_read(other.wording.name) == as_read(name) {
-      fail calls.invalid(
-        "That's already failure {letter(other.slot)}. Reuse it, so that it counts as one event.",
-        field: "name",
-      )
-    }
-  }
+fn check_name_is_free(failures: [Failure], name: Str, replacing: Int?) {
+  twin = names.find_twin(name, failures.map(it => it.wording.name), replacing) else return
+  fail calls.invalid(
+    "That's already failure {letter(failures[twin].slot)}. Reuse it, so that it counts as one event.",
+    field: "name",
+  )
 }
 
 fn insert(edit tree: FaultTree, node: Node, parent_id: Int, before_id: Int?) {
