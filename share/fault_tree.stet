@@ -135,6 +135,12 @@ pub fn FaultTree.failure(self, slot: Slot) -> Failure? {
   @failures.first_where(failure => failure.slot == slot)
 }
 
+// Finds a failure of another round in this tree. It's the same one only if its name and note are
+// exactly the same. Its letter doesn't matter, as that may change if it's removed and added again.
+pub fn FaultTree.slot_of_same(self, failure: Failure) -> Slot? {
+  @failures.first_where(it => it.wording == failure.wording)?.slot
+}
+
 pub fn FaultTree.name_of(self, slot: Slot) -> Text { @failure(slot)?.wording.name else "" }
 pub fn FaultTree.note_of(self, slot: Slot) -> Text { @failure(slot)?.wording.note else "" }
 

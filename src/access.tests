@@ -13,7 +13,10 @@ import ./panels
 import ./people
 import ./planning
 import ./rounds
-import ./scenes { Team, first_estimate, fully_estimated, give, invited, joined, measure_of, opened, signed_in, tree_of, with_results }
+import ./scenes {
+  Team, first_estimate, fully_estimated, give, invited, joined, measure_of, opened, signed_in,
+  tree_of, with_results,
+}
 import ./stages
 import ./trees
 

@@ -76,11 +76,8 @@ pub fn progress_of(db: State, id: Str, saved: Assessment) -> Progress {
       == (saved_chances(db, id, saved, failure.slot).size < saved.details.quorum)
   }
 
-  per_failure = saved.tree.failures.map(failure => Tally {
-    slot: failure.slot,
-    count: saved.panel.count(engineer_id => db.estimates.has((id, engineer_id, failure.slot))),
-  })
-
+  per_failure =
+    saved.tree.failures.map(it => Tally { slot: it.slot, count: db.tally(id, saved, it.slot) })
   prove every it in per_failure { it.count == saved_chances(db, id, saved, it.slot).size }
 
   per_engineer = saved.panel.map(it => (it, db.estimate_count(id, it)))

@@ -9,7 +9,10 @@ import ./assessments
 import ./estimates
 import ./main { play }
 import ./measures
-import ./scenes { Team, add_measure, add_named, drafted, flood_door, fully_estimated, give, measures_tab, missed_target, outlook_of, signed_in, tree_of }
+import ./scenes {
+  Team, add_measure, add_named, drafted, flood_door, fully_estimated, give, measures_tab,
+  missed_target, outlook_of, signed_in, tree_of,
+}
 import ./trees
 
 with scenarios, test_tabs

@@ -89,15 +89,8 @@ export query last(user: User, db: State, id: Text) -> LastRound? {
   earlier = access.assessment(db, user, last_id)
   found = try results.of(user, db, last_id)
 
-  // A failure is known by its wording, since one that's removed and added again may change letter.
-  slots = current.tree.failures.filter_map(failure => {
-    (
-      failure.slot,
-      (try earlier.tree.failures.first_where(it => it.wording == failure.wording)).slot,
-    )
-  })
-
-  is_same_briefing = current.details.briefing == earlier.details.briefing
+  slots = current.tree.failures.filter_map(it => (it.slot, try earlier.tree.slot_of_same(it)))
+  is_same_briefing = current.has_same_briefing(earlier)
   LastRound {
     risk: found.figures?.risk,
     failures: slots.map(((slot, last_slot)) => EarlierFailure {

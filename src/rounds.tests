@@ -12,7 +12,10 @@ import ./main { play }
 import ./panels
 import ./people
 import ./results
-import ./scenes { Team, add_named, after_the_surge, change_top, first_estimate, give, invited, make_top_all_of, opened, signed_in, tree_of, with_results }
+import ./scenes {
+  Team, add_named, after_the_surge, change_top, first_estimate, give, invited, make_top_all_of,
+  opened, signed_in, tree_of, with_results,
+}
 import ./stages
 import ./trees
 

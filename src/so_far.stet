@@ -2,7 +2,7 @@
 // each time, and never saved.
 import server/backend { User }
 import ../share/chance { Chance }
-import ../share/fault_tree { Failure, FaultTree, Slot, Wording }
+import ../share/fault_tree { Failure, FaultTree, Slot }
 import ./access
 import ./analysis { Vote }
 import ./called_for {
@@ -97,8 +97,7 @@ pub fn rounds_to_fill_from(db: State, user: User, saved: Assessment) -> List<(Te
     is_revealed(db, user, id, earlier) and earlier.details.briefing == saved.details.briefing
   }
 
-  access.earlier_rounds(db, user, saved)
-    .filter(((_, earlier)) => earlier.details.briefing == saved.details.briefing)
+  access.earlier_rounds(db, user, saved).filter(((_, it)) => it.has_same_briefing(saved))
 }
 
 pub fn fills_for(
@@ -119,18 +118,18 @@ fn latest_median(db: State, user: User, rounds: [(Text, Assessment)], gap: Failu
   claim result == first_median(db, rounds, gap)
 
   for (id, earlier) in rounds {
-    median = median_in(db, user, id, earlier, gap.wording) else continue
+    median = median_in(db, user, id, earlier, gap) else continue
     return Vote { slot: gap.slot, chance: median }
   }
 
   none
 }
 
-fn median_in(db: State, user: User, id: Str, closed: Assessment, wording: Wording) -> Chance? {
+fn median_in(db: State, user: User, id: Str, closed: Assessment, gap: Failure) -> Chance? {
   proved require is_revealed(db, user, id, closed)
-  claim result == median_worded(db, id, closed, wording)
+  claim result == median_worded(db, id, closed, gap.wording)
 
-  slot = (try closed.tree.failures.first_where(it => it.wording == wording)).slot
+  slot = try closed.tree.slot_of_same(gap)
   given = results.votes(results.opinions_on(db, user, id, closed, slot))
   analysis.spread(given, slot, closed.details.quorum)?.median
 }

@@ -2,6 +2,7 @@ import tasks
 import test_tabs { BrowserTab, css }
 import server/scenarios { TestClient, kill, start }
 import ./estimates
+import ../share/fault_tree { Wording }
 import ./main { play }
 import ./panels
 import ./results

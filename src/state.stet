@@ -7,7 +7,7 @@ import server/store
 import ../share/chance
 import ../share/details { Details }
 import ../share/estimate { Estimate }
-import ../share/fault_tree { FaultTree }
+import ../share/fault_tree { FaultTree, Slot }
 import ../share/measure { Measure, max_measures }
 import ./roles { Role }
 
@@ -53,6 +53,11 @@ pub fn Assessment.is_visible_to(self, user_id: Str, rank: Int) -> Bool {
 
 pub fn Assessment.is_ready(self) -> Bool { @tree.is_finished() and @panel.size >= @details.quorum }
 
+// An estimate or a median only carries over between rounds for which this is true.
+pub fn Assessment.has_same_briefing(self, other: Assessment) -> Bool {
+  @details.briefing == other.details.briefing
+}
+
 // The row around an estimate. A field that's added here isn't sent to the page.
 pub data Submission { estimate: Estimate }
 
@@ -86,12 +91,16 @@ pub fn State.estimate_count(self, id: Str, engineer_id: Str) -> Int {
   @estimates.count_under((id, engineer_id))
 }
 
-// This goes by the estimates' keys alone, so it reads nobody's chance.
+// How many of the panel have estimated a failure. This goes by the estimates' keys alone, so it
+// reads nobody's chance.
+pub fn State.tally(self, id: Str, saved: Assessment, slot: Slot) -> Int {
+  saved.panel.count(it => @estimates.has((id, it, slot)))
+}
+
 pub fn State.has_final_figure(self, id: Str) -> Bool {
   saved = @assessments.get(id) else return false
-  saved.stage is :closed and saved.tree.failures.all(failure => {
-    saved.panel.count(it => @estimates.has((id, it, failure.slot))) >= saved.details.quorum
-  })
+  saved.stage is :closed
+    and saved.tree.failures.all(it => @tally(id, saved, it.slot) >= saved.details.quorum)
 }
 
 pub fn State.measures_of(self, id: Str) -> List<SavedMeasure> { @measures.get(id)?.items else [] }
