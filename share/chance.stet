@@ -2,6 +2,7 @@
 // "0.01" and "1 in 100" are exactly equal.
 import calls
 import ./fault_tree { max_failures }
+import ./figures
 
 const certain = 1_000_000_000_000_000
 const one_in_a_billion = 1_000_000
@@ -55,6 +56,9 @@ pub fn probability(chance: Chance) -> F64 {
 
   F64(chance) / F64(certain)
 }
+
+// Gives "1 in 500", however the chance was written.
+pub fn one_in(chance: Chance) -> Text { figures.one_in(probability(chance)) }
 
 // Rounding mustn't make a risk miss a target that it equals. Besides that of floating point, the
 // target and each median may be off by one part of `certain`, and so move the verdict by as much.

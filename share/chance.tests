@@ -9,6 +9,7 @@ expect read("1 in 2.5e4") == read("1 in 25,000")
 expect read("1 in a billion") == one_in_a_billion
 expect read("100%") == certain
 expect probability(of("1 in 4")) == 0.25
+expect one_in(of("0.2%")) == "1 in 500"
 
 test "what isn't a chance is refused" {
   expect read(each("", "often", "0", "0%", "5", "101%", "-0.1", "1 in 0", "3 in 2", "-1 in -5"))

@@ -1,5 +1,5 @@
 // The terms that a chair sets for an assessment. A form shows the message after each `where`.
-import ./chance { WrittenChance }
+import ./chance { Chance, WrittenChance }
 
 pub type Title = Text
   where not it.is_blank() and it.char_count() <= 100, "Enter a title of up to 100 characters."
@@ -18,3 +18,5 @@ pub data Details {
   quorum: Quorum = 3,
   target: WrittenChance? = none,
 }
+
+pub fn Details.target_chance(self) -> Chance? { @target.map(written => chance.of(written)) }

@@ -2,7 +2,6 @@ import ../share/chance { WrittenChance }
 import ../share/fault_tree {
   Step, a, all_of, any_of, b, built_from, leaf, max_failures, tree_under,
 }
-import ../share/figures
 import ./risk { by_listing_outcomes }
 
 // Gives the failures these chances, from A onward.
@@ -19,7 +18,7 @@ test "each chance to reach is lower than the last, and reads back as it's shown"
   expect round_chances.last() == chance.of("1 in a billion")
   for at, it in round_chances {
     expect at == 0 or it < round_chances[at - 1]
-    expect chance.read_typed(figures.one_in(chance.probability(it))) == it
+    expect chance.read_typed(chance.one_in(it)) == it
   }
 }
 

@@ -3,7 +3,6 @@
 import calls { Edit, Seen }
 import server/backend { Tx, User }
 import ../share/chance
-import ../share/figures
 import ../share/measure { Measure, max_measures }
 import ./access
 import ./names
@@ -102,7 +101,7 @@ fn check_effects(typed: Measure, failures: [FailureResult]) {
     )
     chance.check_is_clear(effect.chance, field)
     if after >= median {
-      shown = figures.one_in(chance.probability(median))
+      shown = chance.one_in(median)
       fail calls.invalid("This has to be lower than the median, {shown}.", field: field)
     }
   }

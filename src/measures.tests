@@ -7,6 +7,7 @@ import server/scenarios { TestClient, kill, start, wait }
 import ../share/details { Details }
 import ../share/estimate { Estimate }
 import ../share/fault_tree { Failure, FaultTree, Name, Wording, a, all_of, b }
+import ../share/figures
 import ../share/measure { Cost }
 import ./assessments
 import ./main { play }

@@ -106,7 +106,7 @@ pub fn basis_of(db: State, user: User, id: Str) -> Basis {
   given = results.opinions(db, user, id, saved)
   Basis {
     tree: saved.tree,
-    target: saved.details.target.map(it => chance.of(it)),
+    target: saved.details.target_chance(),
     medians: analysis.medians_of(saved.tree, results.votes(given), saved.details.quorum)
       else panic("it has a final figure"),
 

@@ -9,7 +9,7 @@ import ./opinions { Opinions }
 pub view Disagreements(overview: Overview, answer: Figures, failures: List<FailureResult>) {
   live moving = answer.swings.filter(swing => swing.high > swing.low)
   live still = answer.swings.filter(swing => swing.high <= swing.low)
-  live target = overview.details.target.map(written => chance.of(written))
+  live target = overview.details.target_chance()
 
   // The scale is linear, so that a bar's length is what it's ranked by.
   live end = @moving.map(it => it.high).max_by(it => it.ordered_bits()) else answer.risk

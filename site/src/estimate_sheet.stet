@@ -61,7 +61,7 @@ view Reminder(id: Text, row: SheetRow, last_round: LastRound) {
 
   <p class="last-round">
     if earlier.median is some(median) {
-      "Last round the median was {figures.one_in(chance.probability(median))}."
+      "Last round the median was {chance.one_in(median)}."
     } else {
       "Last round this got too few estimates."
     }

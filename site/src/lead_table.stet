@@ -46,7 +46,7 @@ pub view LeadTable(tree: FaultTree, leads: List<Lead>) {
           </span>
           "share" => if lead.share > 0.0 { {figures.share(lead.share)} } else { "0%" }
           else => if lead.goal is some(:reach(goal)) {
-            {figures.one_in(chance.probability(goal))}
+            {chance.one_in(goal)}
           } else {
             <span class="muted">"Not enough alone"</span>
           }

@@ -2,7 +2,6 @@
 import editing { Draft }
 import ../../share/chance
 import ../../share/fault_tree { FaultTree, Slot }
-import ../../share/figures
 import ../../share/measure { Effect, Measure }
 import ../../src/assessments { Overview }
 import ../../src/measures
@@ -95,7 +94,7 @@ view MeasureFields(tree: FaultTree, failures: List<FailureResult>, edit draft: D
       if position is some(at) and failure.spread is some(spread) {
         <Field
           label="Chance of {name} after the work"
-          hint="Its median is {figures.one_in(chance.probability(spread.median))}."
+          hint="Its median is {chance.one_in(spread.median)}."
           placeholder="1 in N, or a percentage"
           value={edit @draft.effects[at].chance}
           autocomplete="off"

@@ -1,6 +1,5 @@
 // What could be done about a closed assessment's risk.
 import ../../share/chance { Chance }
-import ../../share/figures
 import ../../src/assessments { Overview }
 import ../../src/planning { Plan, Trial }
 import ../../src/results { Results }
@@ -11,7 +10,7 @@ import ./verdict { TrialFigures }
 // This makes its own query, so that the other tabs don't wait for it.
 pub view MeasuresTab(overview: Overview, results: Results) {
   live outlook = Server.planning.of(overview.id)
-  live target = overview.details.target.map(written => chance.of(written))
+  live target = overview.details.target_chance()
 
   if @outlook is some(outlook) {
     if outlook.plan is some(plan) and @target is some(target) {
@@ -32,7 +31,7 @@ pub view MeasuresTab(overview: Overview, results: Results) {
 }
 
 view PlanCard(plan: Plan, target: Chance) {
-  goal = "the target of {figures.one_in(chance.probability(target))}"
+  goal = "the target of {chance.one_in(target)}"
 
   <div class="card stack plan">
     <h2>"The cheapest plan"</h2>

@@ -41,7 +41,7 @@ pub view Opinions(failure: FailureResult) {
     <div class="stack">
       if failure.spread is some(spread) {
         <p class="spread">
-          <strong>"Median {figures.one_in(chance.probability(spread.median))}. "</strong>
+          <strong>"Median {chance.one_in(spread.median)}. "</strong>
           if spread.lowest == spread.highest {
             "Everyone agrees."
           } else {
@@ -56,7 +56,7 @@ pub view Opinions(failure: FailureResult) {
     <ul>
       for opinion in failure.opinions key opinion.engineer_id {
         <li>
-          <strong>{figures.one_in(chance.probability(opinion.chance))}</strong>
+          <strong>{chance.one_in(opinion.chance)}</strong>
           <span>
             {opinion.engineer}
             if not opinion.reasoning.is_blank() { <q class="prose muted">{opinion.reasoning}</q> }

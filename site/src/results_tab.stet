@@ -39,8 +39,7 @@ pub fn captions(tree: FaultTree, found: Results?) -> Map<Int, Text> {
 
   for leaf in tree.top.leaves() {
     spread = closed.failures.first_where(it => it.slot == leaf.slot)?.spread
-    written[leaf.id] =
-      spread.map(it => figures.one_in(chance.probability(it.median))) else "Too few estimates"
+    written[leaf.id] = spread.map(it => chance.one_in(it.median)) else "Too few estimates"
   }
 
   written

@@ -19,12 +19,11 @@ pub view Verdict(overview: Overview, answer: Figures, last_round: LastRound?) {
       </p>
     </div>
     <dl>
-      if overview.details.target is some(written) {
-        target = chance.of(written)
+      if overview.details.target_chance() is some(target) {
         <div>
           <dt>"Target"</dt>
           <dd>
-            {figures.one_in(chance.probability(target))}
+            {chance.one_in(target)}
             <TargetBadge risk={answer.risk} target={target}/>
           </dd>
         </div>
