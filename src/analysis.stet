@@ -6,13 +6,14 @@ import ../share/chance { Chance }
 import ../share/fault_tree { Combination, Failure, FaultTree, Slot, max_failures }
 import ./risk { Probabilities }
 
-// One engineer's estimate of one failure.
-pub data Vote { slot: Slot, chance: Chance }
+// A chance of one failure. It may be an engineer's estimate, a measure's chance after the work, or
+// a median that fills a gap.
+pub data FailureChance { slot: Slot, chance: Chance }
 
 pub data Spread { lowest: Chance, median: Chance, highest: Chance }
 
-// The overall risk with one failure at its lowest estimate and then at its highest, while the
-// others stay at their medians.
+// A disagreement: the overall risk with one failure at its lowest estimate and then at its highest,
+// while the others stay at their medians.
 pub data Swing { key slot: Slot, low: F64, high: F64 }
 
 // Rounding can make one of two equal swings the larger, though by far less than this allows for.
@@ -28,8 +29,8 @@ pub data Answer {
   gate_risks: Map<Int, F64>,
 }
 
-pub spec fn chances_of(votes: [Vote], slot: Int) -> [Chance] {
-  votes.filter(vote => vote.slot == slot).map(vote => vote.chance)
+pub spec fn chances_of(estimates: [FailureChance], slot: Int) -> [Chance] {
+  estimates.filter(it => it.slot == slot).map(it => it.chance)
 }
 
 // Whether these are the lowest, the median and the highest of the chances.
@@ -40,10 +41,14 @@ pub spec fn Spread.describes(self, chances: [Chance]) -> Bool {
     and @median == chance.middle_of(chances)
 }
 
-// Whether each failure has the median of its own votes, and a slot with no failure has 0.
-pub spec fn are_medians(medians: Probabilities, tree: FaultTree, votes: [Vote]) -> Bool {
+// Whether each failure has the median of its own estimates, and a slot with no failure has 0.
+pub spec fn are_medians(
+  medians: Probabilities,
+  tree: FaultTree,
+  estimates: [FailureChance],
+) -> Bool {
   every slot in 0..max_failures {
-    chances = chances_of(votes, slot)
+    chances = chances_of(estimates, slot)
     if tree.failures.any(failure => failure.slot == slot) {
       not chances.is_empty()
         and identical(medians[slot], chance.probability(chance.middle_of(chances)))
@@ -53,12 +58,12 @@ pub spec fn are_medians(medians: Probabilities, tree: FaultTree, votes: [Vote]) 
   }
 }
 
-// Whether each failure has the chance of a vote on it, and a slot with no failure has 0.
-spec fn are_voted(own: Probabilities, failures: [Failure], votes: [Vote]) -> Bool {
+// Whether each failure has a chance that's given for it, and a slot with no failure has 0.
+spec fn are_as_given(own: Probabilities, failures: [Failure], given: [FailureChance]) -> Bool {
   every slot in 0..max_failures {
     if failures.any(failure => failure.slot == slot) {
-      any vote in votes {
-        vote.slot == slot and identical(own[slot], chance.probability(vote.chance))
+      any it in given {
+        it.slot == slot and identical(own[slot], chance.probability(it.chance))
       }
     } else {
       identical(own[slot], 0.0)
@@ -87,43 +92,44 @@ spec fn Swing.may_follow(self, first: Swing) -> Bool {
 }
 
 // Returns none if the failure has too few estimates.
-pub fn spread(votes: [Vote], slot: Slot, quorum: Int) -> Spread? {
+pub fn spread(estimates: [FailureChance], slot: Slot, quorum: Int) -> Spread? {
   require quorum >= 1
-  claim (result is none) == (votes.count(vote => vote.slot == slot) < quorum)
-  claim if result is some(found) { found.describes(chances_of(votes, slot)) }
+  claim (result is none) == (estimates.count(it => it.slot == slot) < quorum)
+  claim if result is some(found) { found.describes(chances_of(estimates, slot)) }
 
-  chances = votes.filter(vote => vote.slot == slot).map(vote => vote.chance)
+  chances = estimates.filter(it => it.slot == slot).map(it => it.chance)
   if chances.size < quorum { return none }
   Spread { lowest: try chances.min(), median: chance.median(chances), highest: try chances.max() }
 }
 
 // Each failure's median. Every overall figure starts from these.
-pub fn medians_of(tree: FaultTree, votes: [Vote], quorum: Int) -> Probabilities? {
+pub fn medians_of(tree: FaultTree, estimates: [FailureChance], quorum: Int) -> Probabilities? {
   require quorum >= 1
   claim (result is not none)
-    == (every failure in tree.failures { votes.count(vote => vote.slot == failure.slot) >= quorum })
+    == (every failure in tree.failures { estimates.count(it => it.slot == failure.slot) >= quorum })
   claim if result is some(medians) {
-    risk.are_probabilities(medians) and are_medians(medians, tree, votes)
+    risk.are_probabilities(medians) and are_medians(medians, tree, estimates)
   }
 
   var medians: Probabilities = [0.0; max_failures]
   for failure in tree.failures {
-    medians[failure.slot] = chance.probability((try spread(votes, failure.slot, quorum)).median)
+    medians[failure.slot] = chance.probability((try spread(estimates, failure.slot, quorum)).median)
   }
 
   medians
 }
 
-pub fn answer(tree: FaultTree, votes: [Vote], quorum: Int) -> Answer? {
+pub fn answer(tree: FaultTree, estimates: [FailureChance], quorum: Int) -> Answer? {
   require quorum >= 1
 
   // There's a final figure exactly when every failure has enough estimates.
   claim (result is not none)
-    == (every failure in tree.failures { votes.count(vote => vote.slot == failure.slot) >= quorum })
+    == (every failure in tree.failures { estimates.count(it => it.slot == failure.slot) >= quorum })
 
   // It comes from each failure's own median.
   claim if result is some(found) {
-    are_medians(found.medians, tree, votes) and risk.is_risk_of(found.risk, tree.top, found.medians)
+    are_medians(found.medians, tree, estimates)
+      and risk.is_risk_of(found.risk, tree.top, found.medians)
   }
 
   // Each failure has one swing, from its lowest estimate to its highest, and the largest is first.
@@ -133,13 +139,15 @@ pub fn answer(tree: FaultTree, votes: [Vote], quorum: Int) -> Answer? {
   }
 
   claim if result is some(found) {
-    every it in found.swings { it.spans(tree, found.medians, chances_of(votes, it.slot)) }
+    every it in found.swings {
+      it.spans(tree, found.medians, chances_of(estimates, it.slot))
+    }
   }
 
-  medians = try medians_of(tree, votes, quorum)
+  medians = try medians_of(tree, estimates, quorum)
   swings = tree.failures.map(failure => {
-    estimates = spread(votes, failure.slot, quorum) else panic("it has a median")
-    swing(tree, medians, failure.slot, estimates)
+    range = spread(estimates, failure.slot, quorum) else panic("it has a median")
+    swing(tree, medians, failure.slot, range)
   })
 
   Answer {
@@ -150,26 +158,31 @@ pub fn answer(tree: FaultTree, votes: [Vote], quorum: Int) -> Answer? {
   }
 }
 
-fn swing(tree: FaultTree, medians: Probabilities, slot: Slot, estimates: Spread) -> Swing {
+fn swing(tree: FaultTree, medians: Probabilities, slot: Slot, range: Spread) -> Swing {
   proved require risk.are_probabilities(medians)
 
   var (at_lowest, at_highest) = (medians, medians)
-  at_lowest[slot] = chance.probability(estimates.lowest)
-  at_highest[slot] = chance.probability(estimates.highest)
+  at_lowest[slot] = chance.probability(range.lowest)
+  at_highest[slot] = chance.probability(range.highest)
   Swing { slot, low: risk.of(tree.top, at_lowest), high: risk.of(tree.top, at_highest) }
 }
 
-// For each failure, the swing from its never happening to its median. They're ranked as
-// disagreements are.
-pub fn savings(tree: FaultTree, medians: Probabilities) -> List<Swing> {
+// The overall risk from the medians, and what it would be if one failure never happened.
+pub data Saving { slot: Slot, risk_with: F64, risk_without: F64 }
+
+// Each failure's saving, with the largest first.
+pub fn savings(tree: FaultTree, medians: Probabilities) -> List<Saving> {
   proved require risk.are_probabilities(medians)
 
+  // They tie as disagreements do, so each is ranked as if it were one between 0 and its median.
   whole = risk.of(tree.top, medians)
-  ranked(tree.failures.map(failure => {
+  in_order = ranked(tree.failures.map(failure => {
     var without = medians
     without[failure.slot] = 0.0
     Swing { slot: failure.slot, low: risk.of(tree.top, without), high: whole }
   }))
+
+  in_order.map(it => Saving { slot: it.slot, risk_with: whole, risk_without: it.low })
 }
 
 // Those that are equal stay in the order of their letters. A sort would leave that to the rounding.
@@ -201,25 +214,25 @@ pub fn Answer.chance_of(self, combination: Combination) -> F64 {
 }
 
 // The overall risk from one engineer's estimates alone, or none if they left a failure out.
-pub fn own_risk(tree: FaultTree, own_votes: [Vote]) -> F64? {
+pub fn own_risk(tree: FaultTree, given: [FailureChance]) -> F64? {
   claim (result is not none) == (every failure in tree.failures {
-    any vote in own_votes { vote.slot == failure.slot }
+    any it in given { it.slot == failure.slot }
   })
 
   claim if result is some(found) {
     any own: Probabilities {
       risk.are_probabilities(own)
         and found == risk.of(tree.top, own)
-        and are_voted(own, tree.failures, own_votes)
+        and are_as_given(own, tree.failures, given)
     }
   }
 
   var probabilities: Probabilities = [0.0; max_failures]
   for at, failure in tree.failures {
-    invariant are_voted(probabilities, tree.failures[..at], own_votes)
+    invariant are_as_given(probabilities, tree.failures[..at], given)
 
-    vote = try own_votes.first_where(it => it.slot == failure.slot)
-    probabilities[failure.slot] = chance.probability(vote.chance)
+    found = try given.first_where(it => it.slot == failure.slot)
+    probabilities[failure.slot] = chance.probability(found.chance)
   }
 
   risk.of(tree.top, probabilities)

@@ -4,28 +4,28 @@ import ../share/fault_tree {
 }
 import ./risk { by_listing_outcomes, is_close }
 
-fn votes_for(slot: Slot, written: [WrittenChance]) -> List<Vote> {
-  written.map(it => Vote { slot, chance: chance.of(it) })
+fn estimates_of(slot: Slot, written: [WrittenChance]) -> List<FailureChance> {
+  written.map(it => FailureChance { slot, chance: chance.of(it) })
 }
 
 // The medians are 2%, 10% and 0.1%. The estimates of C are furthest apart by ratio, and those of B
 // by difference, but A can stop the barrier alone.
-fn sample_votes() -> List<Vote> {
-  votes_for(0, ["4%", "1%", "2%"])
-    + votes_for(1, ["10%", "5%", "50%"])
-    + votes_for(2, ["0.001%", "10%", "0.1%"])
+fn sample_estimates() -> List<FailureChance> {
+  estimates_of(0, ["4%", "1%", "2%"])
+    + estimates_of(1, ["10%", "5%", "50%"])
+    + estimates_of(2, ["0.001%", "10%", "0.1%"])
 }
 
 fn a_or_both() -> FaultTree { tree_under(any_of([a, :gate(all_of([b, c]))])) }
 
 test "the overall risk comes from the medians" {
-  found = answer(a_or_both(), sample_votes(), 3) else panic("blocked")
+  found = answer(a_or_both(), sample_estimates(), 3) else panic("blocked")
   expect is_close(found.risk, 0.02 + 0.98 * 0.1 * 0.001)
   expect is_close(found.chance_of(Combination {}.plus(1).plus(2)), 0.0001)
 }
 
 test "disagreements are ranked by how far they move the answer, and not by how wide they are" {
-  swings = answer(a_or_both(), sample_votes(), 3)?.swings else panic("blocked")
+  swings = answer(a_or_both(), sample_estimates(), 3)?.swings else panic("blocked")
   expect swings.map(it => it.slot) == [0, 2, 1]
   expect is_close(swings[0].low, 0.01 + 0.99 * 0.0001)
   expect is_close(swings[0].high, 0.04 + 0.96 * 0.0001)
@@ -34,36 +34,39 @@ test "disagreements are ranked by how far they move the answer, and not by how w
 
 test "a disagreement about a failure that can't matter moves nothing" {
   absorbed = tree_under(any_of([a, c, :gate(all_of([a, b]))]))
-  swings = answer(absorbed, sample_votes(), 3)?.swings else panic("blocked")
+  swings = answer(absorbed, sample_estimates(), 3)?.swings else panic("blocked")
   expect swings[2].slot == 1 and swings[2].low == swings[2].high
 }
 
 test "a disagreement moves nothing if a certain failure stands in for it" {
   tree = tree_under(all_of([:gate(any_of([a, b])), c]))
-  votes = votes_for(0, ["100%", "100%"]) + votes_for(1, ["1%", "10%"]) + votes_for(2, ["1%", "1%"])
-  swings = answer(tree, votes, 2)?.swings else panic("blocked")
+  given = estimates_of(0, ["100%", "100%"])
+    + estimates_of(1, ["1%", "10%"])
+    + estimates_of(2, ["1%", "1%"])
+  swings = answer(tree, given, 2)?.swings else panic("blocked")
   expect swings.all(it => it.low == 0.01 and it.high == 0.01)
 }
 
 test "disagreements that move the answer equally are listed by letter" {
   pumps = List.filled_by(each(3, 10), slot => leaf(slot))
   tree = tree_under(if each(true, false) { any_of(pumps) } else { all_of(pumps) })
-  votes = tree.failures.flat_map(it => votes_for(it.slot, ["0.1%", "1%", "2%"]))
-  swings = answer(tree, votes, 3)?.swings else panic("blocked")
+  given = tree.failures.flat_map(it => estimates_of(it.slot, ["0.1%", "1%", "2%"]))
+  swings = answer(tree, given, 3)?.swings else panic("blocked")
   expect swings.map(it => it.slot) == tree.failures.map(it => it.slot)
 }
 
 test "a disagreement that's only just larger still comes first" {
-  votes = votes_for(0, ["1%", "2%", "3%"]) + votes_for(1, ["1%", "2%", "3.00000001%"])
-  swings = answer(tree_under(any_of([a, b])), votes, 3)?.swings else panic("blocked")
+  given = estimates_of(0, ["1%", "2%", "3%"]) + estimates_of(1, ["1%", "2%", "3.00000001%"])
+  swings = answer(tree_under(any_of([a, b])), given, 3)?.swings else panic("blocked")
   expect swings.map(it => it.slot) == [1, 0]
 }
 
 test "a disagreement between rare chances is ranked beside a likely failure" {
   tree = tree_under(any_of([a, b, c]))
-  votes =
-    votes_for(0, ["50%", "50%"]) + votes_for(1, ["1e-9", "2e-9"]) + votes_for(2, ["1e-9", "3e-9"])
-  expect answer(tree, votes, 2)?.swings.map(it => it.slot) == some([2, 1, 0])
+  given = estimates_of(0, ["50%", "50%"])
+    + estimates_of(1, ["1e-9", "2e-9"])
+    + estimates_of(2, ["1e-9", "3e-9"])
+  expect answer(tree, given, 2)?.swings.map(it => it.slot) == some([2, 1, 0])
 }
 
 // Chances in whole tenths often tie, and let the model work in whole numbers, with no rounding.
@@ -89,8 +92,8 @@ fn expect_exact_ranking(top: Gate, estimates: [[Tenths; 3]]) {
   tree = tree_under(top)
   in_order = estimates.map(three => three.sorted())
   medians = in_order.map(three => Int(three[1]))
-  votes = tree.failures.flat_map(failure => {
-    votes_for(failure.slot, estimates[failure.slot].map(tenths => "{tenths} in 10"))
+  given = tree.failures.flat_map(failure => {
+    estimates_of(failure.slot, estimates[failure.slot].map(tenths => "{tenths} in 10"))
   })
 
   expected = tree.failures
@@ -102,7 +105,7 @@ fn expect_exact_ranking(top: Gate, estimates: [[Tenths; 3]]) {
     })
     .sorted_by(((slot, low, high)) => (low - high, slot))
 
-  found = answer(tree, votes, 3) else panic("blocked")
+  found = answer(tree, given, 3) else panic("blocked")
   expect is_close(found.risk, F64(exact_risk(top, medians)) / 1e10)
   expect found.swings.map(it => it.slot) == expected.map(it => it.0)
   for i, (_, low, high) in expected {
@@ -136,11 +139,11 @@ test "a target is met by a risk that equals it, and missed by one that's just ov
 ) {
   set_time_limit(2m)
   (tree, scale) = (tree_under(built_from(steps)), each(1, 10_000, 100_000_000))
-  votes = tree.failures.flat_map(failure => {
-    votes_for(failure.slot, estimates[failure.slot].map(it => "1 in {it * scale}"))
+  given = tree.failures.flat_map(failure => {
+    estimates_of(failure.slot, estimates[failure.slot].map(it => "1 in {it * scale}"))
   })
 
-  found = answer(tree, votes, 2) else panic("blocked")
+  found = answer(tree, given, 2) else panic("blocked")
   medians = estimates.map(two => 0.5 / F64(two[0] * scale) + 0.5 / F64(two[1] * scale))
   exact = by_listing_outcomes(tree.top, medians)
 
@@ -152,14 +155,14 @@ test "a target is met by a risk that equals it, and missed by one that's just ov
 }
 
 test "one missing estimate blocks the answer" {
-  var votes = sample_votes()
-  _ = votes.remove(each(0..9))
-  expect answer(a_or_both(), votes, 3) is none
-  expect answer(a_or_both(), votes, 2) is not none
+  var given = sample_estimates()
+  _ = given.remove(each(0..9))
+  expect answer(a_or_both(), given, 3) is none
+  expect answer(a_or_both(), given, 2) is not none
 }
 
 test "an engineer has a figure of their own only if they estimated everything" {
-  own = votes_for(2, ["50%"]) + votes_for(0, ["10%"]) + votes_for(1, ["20%"])
+  own = estimates_of(2, ["50%"]) + estimates_of(0, ["10%"]) + estimates_of(1, ["20%"])
   expect is_close(own_risk(a_or_both(), own) else 0.0, 0.19)
   expect own_risk(a_or_both(), own[1..]) is none
 }

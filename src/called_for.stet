@@ -5,7 +5,7 @@ import ../share/chance { Chance }
 import ../share/fault_tree { Failure, Slot, Wording, max_failures }
 import ./access
 import ./account
-import ./analysis { Vote }
+import ./analysis { FailureChance }
 import ./results { Opinion }
 import ./risk { Probabilities }
 import ./state { Assessment, EstimateKey, State }
@@ -54,10 +54,14 @@ pub spec fn median_worded(db: State, id: Str, saved: Assessment, wording: Wordin
 }
 
 // A failure's median from the first of these rounds that has one for its wording.
-pub spec fn first_median(db: State, rounds: [(Text, Assessment)], failure: Failure) -> Vote? {
+pub spec fn first_median(
+  db: State,
+  rounds: [(Text, Assessment)],
+  failure: Failure,
+) -> FailureChance? {
   (id, saved) =
     try rounds.first_where(((it, its)) => median_worded(db, it, its, failure.wording) is not none)
-  Vote { slot: failure.slot, chance: try median_worded(db, id, saved, failure.wording) }
+  FailureChance { slot: failure.slot, chance: try median_worded(db, id, saved, failure.wording) }
 }
 
 pub spec fn has_enough(db: State, id: Str, saved: Assessment) -> Bool {
@@ -139,34 +143,33 @@ pub spec fn is_own_answer(
 }
 
 // Whether these are an engineer's saved estimates, and all of them.
-pub spec fn are_own_votes(
-  votes: [Vote],
+pub spec fn are_own_chances(
+  chances: [FailureChance],
   db: State,
   id: Str,
   saved: Assessment,
   engineer_id: Str,
 ) -> Bool {
-  (every vote in votes {
-    saved_chance(db, (id, engineer_id, vote.slot)) == vote.chance
-  })
+  (every it in chances { saved_chance(db, (id, engineer_id, it.slot)) == it.chance })
     and every failure in saved.tree.failures {
       db.estimates.has((id, engineer_id, failure.slot))
-        == (any vote in votes { vote.slot == failure.slot })
+        == (any it in chances { it.slot == failure.slot })
     }
 }
 
-// The results and the answer so far gather an engineer's votes differently, and both rest on this.
+// The results and the answer so far gather an engineer's chances differently, and both rest on
+// this.
 pub proof fn gives_own_answer(
-  votes: [Vote],
+  chances: [FailureChance],
   db: State,
   id: Str,
   saved: Assessment,
   engineer_id: Str,
 ) {
-  require are_own_votes(votes, db, id, saved, engineer_id)
-  claim (analysis.own_risk(saved.tree, votes) is not none)
+  require are_own_chances(chances, db, id, saved, engineer_id)
+  claim (analysis.own_risk(saved.tree, chances) is not none)
     == saved_gaps(db, id, saved, engineer_id).is_empty()
-  claim if analysis.own_risk(saved.tree, votes) is some(figure) {
+  claim if analysis.own_risk(saved.tree, chances) is some(figure) {
     is_own_answer(figure, db, id, saved, engineer_id)
   }
 }

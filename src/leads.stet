@@ -17,8 +17,8 @@ pub fn of(tree: FaultTree, medians: Probabilities, target: Chance?) -> List<Lead
 
   analysis.savings(tree, medians).map(saving => Lead {
     slot: saving.slot,
-    share: (saving.high - saving.low) / saving.high,
-    goal: if target is some(limit) and not chance.is_within(saving.high, limit) {
+    share: (saving.risk_with - saving.risk_without) / saving.risk_with,
+    goal: if target is some(limit) and not chance.is_within(saving.risk_with, limit) {
       goal_for(tree.top, medians, saving.slot, limit)
     } else {
       none

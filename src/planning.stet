@@ -4,7 +4,7 @@ import ../share/chance { Chance }
 import ../share/fault_tree { FaultTree, max_failures }
 import ../share/measure { Measure, max_measures }
 import ./access
-import ./analysis { Vote }
+import ./analysis { FailureChance }
 import ./called_for { is_revealed, saved_median }
 import ./leads
 import ./plans { Candidate, Choice }
@@ -107,13 +107,13 @@ pub fn basis_of(db: State, user: User, id: Str) -> Basis {
   Basis {
     tree: saved.tree,
     target: saved.details.target_chance(),
-    medians: analysis.medians_of(saved.tree, results.votes(given), saved.details.quorum)
+    medians: analysis.medians_of(saved.tree, results.chances_in(given), saved.details.quorum)
       else panic("it has a final figure"),
 
     // The median of one estimate is that estimate.
     own: saved.panel.filter_map(engineer_id => {
-      own_votes = results.votes(given.filter(it => it.engineer_id == engineer_id))
-      analysis.medians_of(saved.tree, own_votes, 1)
+      own_chances = results.chances_in(given.filter(it => it.engineer_id == engineer_id))
+      analysis.medians_of(saved.tree, own_chances, 1)
     }),
     measures,
     candidates: measures.map(it => candidate_of(it)),
@@ -121,7 +121,8 @@ pub fn basis_of(db: State, user: User, id: Str) -> Basis {
 }
 
 fn candidate_of(saved: SavedMeasure) -> Candidate {
-  chances = saved.measure.effects.map(it => Vote { slot: it.slot, chance: chance.of(it.chance) })
+  chances =
+    saved.measure.effects.map(it => FailureChance { slot: it.slot, chance: chance.of(it.chance) })
   Candidate { cost: saved.measure.cost, chances }
 }
 

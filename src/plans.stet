@@ -2,11 +2,11 @@
 import ../share/chance { Chance }
 import ../share/fault_tree { Gate, max_failures }
 import ../share/measure { Cost, max_measures }
-import ./analysis { Vote }
+import ./analysis { FailureChance }
 import ./risk { Probabilities }
 
 // A measure, with its chances read.
-pub data Candidate { cost: Cost, chances: List<Vote> }
+pub data Candidate { cost: Cost, chances: List<FailureChance> }
 
 spec fn Candidate.gives(self, slot: Int, probability: F64) -> Bool {
   any it in @chances {

@@ -5,7 +5,7 @@ import ./leads { by_slot }
 fn candidate(cost: Cost, effects: [(Slot, WrittenChance)]) -> Candidate {
   Candidate {
     cost,
-    chances: effects.map(((slot, after)) => Vote { slot, chance: chance.of(after) }),
+    chances: effects.map(((slot, after)) => FailureChance { slot, chance: chance.of(after) }),
   }
 }
 

@@ -5,7 +5,7 @@ import ../share/combinations
 import ../share/fault_tree { Combination, FaultTree, Slot }
 import ./access
 import ./account
-import ./analysis { Answer, Vote }
+import ./analysis { Answer, FailureChance }
 import ./called_for {
   is_final_figure, is_own_answer, is_revealed, saved_chances, saved_gaps, saved_opinions,
   saved_opinions_on,
@@ -103,11 +103,11 @@ export query of(user: User, db: State, id: Text) -> Results? {
   if saved.stage is not :closed { return none }
 
   (given, quorum) = (opinions(db, user, id, saved), saved.details.quorum)
-  answer = analysis.answer(saved.tree, votes(given), quorum)
+  answer = analysis.answer(saved.tree, chances_in(given), quorum)
   Results {
     failures: saved.tree.failures.map(failure => FailureResult {
       slot: failure.slot,
-      spread: analysis.spread(votes(given), failure.slot, quorum),
+      spread: analysis.spread(chances_in(given), failure.slot, quorum),
       opinions: given.filter(it => it.slot == failure.slot).sorted_by(it => it.chance),
     }),
     combinations: listed_combinations(saved.tree, answer),
@@ -126,7 +126,7 @@ pub fn final_figure(db: State, user: User, id: Str, saved: Assessment) -> F64? {
   claim if saved.stage is :closed { is_final_figure(result, db, id, saved) } else { result is none }
 
   if saved.stage is not :closed { return none }
-  given = votes(opinions(db, user, id, saved))
+  given = chances_in(opinions(db, user, id, saved))
   risk.of(saved.tree.top, try analysis.medians_of(saved.tree, given, saved.details.quorum))
 }
 
@@ -140,7 +140,8 @@ pub fn opinions(db: State, user: User, id: Str, saved: Assessment) -> List<Opini
   // So each failure gets just the chances that were saved for it.
   claim if saved.tree.lists_each_once() {
     every failure in saved.tree.failures {
-      analysis.chances_of(votes(result), failure.slot) == saved_chances(db, id, saved, failure.slot)
+      analysis.chances_of(chances_in(result), failure.slot)
+        == saved_chances(db, id, saved, failure.slot)
     }
   }
 
@@ -151,7 +152,7 @@ pub fn opinions(db: State, user: User, id: Str, saved: Assessment) -> List<Opini
     invariant identical(found, done.flat_map(it => saved_opinions_on(db, id, saved, it.slot)))
     invariant every slot: Slot {
       if saved.tree.lists_each_once() {
-        analysis.chances_of(votes(found), slot)
+        analysis.chances_of(chances_in(found), slot)
           == if done.any(it => it.slot == slot) { saved_chances(db, id, saved, slot) } else { [] }
       }
     }
@@ -167,9 +168,14 @@ pub fn opinions(db: State, user: User, id: Str, saved: Assessment) -> List<Opini
 proof fn joins(found: [Opinion], more: [Opinion], slot: Slot) {
   require every it in more { it.slot == slot }
   claim every other: Slot {
-    analysis.chances_of((found + more).map(it => Vote { slot: it.slot, chance: it.chance }), other)
-      == analysis.chances_of(found.map(it => Vote { slot: it.slot, chance: it.chance }), other)
-        + if other == slot { more.map(it => it.chance) } else { [] }
+    analysis.chances_of(
+      (found + more).map(it => FailureChance { slot: it.slot, chance: it.chance }),
+      other,
+    )
+      == analysis.chances_of(
+        found.map(it => FailureChance { slot: it.slot, chance: it.chance }),
+        other,
+      ) + if other == slot { more.map(it => it.chance) } else { [] }
   }
 }
 
@@ -194,8 +200,8 @@ pub fn opinions_on(db: State, user: User, id: Str, saved: Assessment, slot: Slot
   found
 }
 
-pub fn votes(given: [Opinion]) -> List<Vote> {
-  given.map(it => Vote { slot: it.slot, chance: it.chance })
+pub fn chances_in(given: [Opinion]) -> List<FailureChance> {
+  given.map(it => FailureChance { slot: it.slot, chance: it.chance })
 }
 
 // Those with the fewest failures come first, and of those, the likeliest.
@@ -217,8 +223,8 @@ fn own_figures(db: State, id: Str, saved: Assessment, given: [Opinion]) -> List<
   claim are_own_figures(result, db, id, saved)
 
   prove every engineer_id in saved.panel {
-    called_for.are_own_votes(
-      votes(given.filter(it => it.engineer_id == engineer_id)),
+    called_for.are_own_chances(
+      chances_in(given.filter(it => it.engineer_id == engineer_id)),
       db,
       id,
       saved,
@@ -229,6 +235,9 @@ fn own_figures(db: State, id: Str, saved: Assessment, given: [Opinion]) -> List<
   saved.panel.map(engineer_id => OwnFigure {
     engineer_id,
     engineer: account.name_of(db, engineer_id),
-    risk: analysis.own_risk(saved.tree, votes(given.filter(it => it.engineer_id == engineer_id))),
+    risk: analysis.own_risk(
+      saved.tree,
+      chances_in(given.filter(it => it.engineer_id == engineer_id)),
+    ),
   })
 }

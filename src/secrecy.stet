@@ -134,14 +134,17 @@ pub fn hidden_from_so_far(edit db: State, user: User, id: Text, swap: Swap) -> V
   if not swap_sealed(edit db, user, swap) { return proof_only(true) }
 
   if db.assessments.get(id) is some(its) {
-    prove identical(so_far.own_votes(db, user, id, its), so_far.own_votes(earlier, user, id, its))
+    prove identical(
+      so_far.own_chances(db, user, id, its),
+      so_far.own_chances(earlier, user, id, its),
+    )
     rounds = so_far.rounds_to_fill_from(db, user, its)
     proof same_fills(
       db,
       earlier,
       user,
       rounds,
-      so_far.gaps_in(its.tree, so_far.own_votes(db, user, id, its)),
+      so_far.gaps_in(its.tree, so_far.own_chances(db, user, id, its)),
     )
   }
 

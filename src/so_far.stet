@@ -4,7 +4,7 @@ import server/backend { User }
 import ../share/chance { Chance }
 import ../share/fault_tree { Failure, FaultTree, Slot }
 import ./access
-import ./analysis { Vote }
+import ./analysis { FailureChance }
 import ./called_for {
   first_median, is_filed_by_owner, is_own_answer, is_revealed, median_worded, saved_gaps,
 }
@@ -45,7 +45,7 @@ export query of(user: User, db: State, id: Text) -> AnswerSoFar? {
 
   saved = access.assessment(db, user, id)
   if saved.stage is not :open { return none }
-  own = own_votes(db, user, id, saved)
+  own = own_chances(db, user, id, saved)
   if own.is_empty() { return none }
 
   gaps = gaps_in(saved.tree, own)
@@ -57,37 +57,40 @@ export query of(user: User, db: State, id: Text) -> AnswerSoFar? {
   add_up(saved.tree, own, fills_for(db, user, rounds_to_fill_from(db, user, saved), gaps))
 }
 
-fn add_up(tree: FaultTree, own: [Vote], fills: [Vote]) -> AnswerSoFar {
+fn add_up(tree: FaultTree, own: [FailureChance], fills: [FailureChance]) -> AnswerSoFar {
   claim if result is :blocked(unfilled) {
     every slot in unfilled { gaps_in(tree, own).map(it => it.slot).has(slot) }
   }
 
-  votes = own + fills
-  match analysis.own_risk(tree, votes) {
+  chances = own + fills
+  match analysis.own_risk(tree, chances) {
     some(risk) => :found(risk, gaps_in(tree, own).map(it => it.slot))
-    none => :blocked(gaps_in(tree, votes).map(it => it.slot))
+    none => :blocked(gaps_in(tree, chances).map(it => it.slot))
   }
 }
 
-pub fn gaps_in(tree: FaultTree, votes: [Vote]) -> List<Failure> {
-  tree.failures.filter(failure => not votes.any(it => it.slot == failure.slot))
+pub fn gaps_in(tree: FaultTree, chances: [FailureChance]) -> List<Failure> {
+  tree.failures.filter(failure => not chances.any(it => it.slot == failure.slot))
 }
 
-pub fn own_votes(db: State, user: User, id: Str, saved: Assessment) -> List<Vote> {
+pub fn own_chances(db: State, user: User, id: Str, saved: Assessment) -> List<FailureChance> {
   proved require db.assessments.row(id) == saved
-  claim if is_filed_by_owner(db) { called_for.are_own_votes(result, db, id, saved, user.id) }
+  claim if is_filed_by_owner(db) { called_for.are_own_chances(result, db, id, saved, user.id) }
   claim if is_filed_by_owner(db) {
     result.is_empty()
       == (every it in saved.tree.failures { not db.estimates.has((id, user.id, it.slot)) })
   }
 
-  claim identical(result, saved.tree.failures.filter_map(it => own_vote(db, user, id, it.slot)))
+  claim identical(result, saved.tree.failures.filter_map(it => own_chance(db, user, id, it.slot)))
 
-  saved.tree.failures.filter_map(failure => own_vote(db, user, id, failure.slot))
+  saved.tree.failures.filter_map(failure => own_chance(db, user, id, failure.slot))
 }
 
-pub fn own_vote(db: State, user: User, id: Str, slot: Slot) -> Vote? {
-  Vote { slot, chance: chance.of((try access.estimate(db, user, (id, user.id, slot))).chance) }
+pub fn own_chance(db: State, user: User, id: Str, slot: Slot) -> FailureChance? {
+  FailureChance {
+    slot,
+    chance: chance.of((try access.estimate(db, user, (id, user.id, slot))).chance),
+  }
 }
 
 // Only closed rounds will do. An engineer could work the open round's median back out of their
@@ -105,7 +108,7 @@ pub fn fills_for(
   user: User,
   rounds: [(Text, Assessment)],
   gaps: [Failure],
-) -> List<Vote> {
+) -> List<FailureChance> {
   proved require every (id, earlier) in rounds { is_revealed(db, user, id, earlier) }
   claim identical(result, gaps.filter_map(gap => first_median(db, rounds, gap)))
 
@@ -113,13 +116,18 @@ pub fn fills_for(
 }
 
 // `rounds` has the latest first.
-fn latest_median(db: State, user: User, rounds: [(Text, Assessment)], gap: Failure) -> Vote? {
+fn latest_median(
+  db: State,
+  user: User,
+  rounds: [(Text, Assessment)],
+  gap: Failure,
+) -> FailureChance? {
   proved require every (id, earlier) in rounds { is_revealed(db, user, id, earlier) }
   claim result == first_median(db, rounds, gap)
 
   for (id, earlier) in rounds {
     median = median_in(db, user, id, earlier, gap) else continue
-    return Vote { slot: gap.slot, chance: median }
+    return FailureChance { slot: gap.slot, chance: median }
   }
 
   none
@@ -130,6 +138,6 @@ fn median_in(db: State, user: User, id: Str, closed: Assessment, gap: Failure) -
   claim result == median_worded(db, id, closed, gap.wording)
 
   slot = try closed.tree.slot_of_same(gap)
-  given = results.votes(results.opinions_on(db, user, id, closed, slot))
+  given = results.chances_in(results.opinions_on(db, user, id, closed, slot))
   analysis.spread(given, slot, closed.details.quorum)?.median
 }
