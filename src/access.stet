@@ -142,8 +142,9 @@ pub fn estimate(db: State, user: User, key: EstimateKey) -> Estimate? {
   }
 
   stored = try db.estimates.get(key)
-  saved = try db.assessments.get(key.0)
-  is_revealed = saved.stage is :closed and may_see(user, saved)
+
+  // This runs for every estimate, and `get` would copy the assessment's whole tree each time.
+  is_revealed = try db.assessments.read(key.0, it => it.stage is :closed and may_see(user, it))
   stored.read(private_rows.read_as(if is_revealed { stored.owner } else { user.id }))?.estimate
 }
 

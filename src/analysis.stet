@@ -227,6 +227,19 @@ pub fn own_risk(tree: FaultTree, given: [FailureChance]) -> F64? {
     }
   }
 
+  risk.of(tree.top, try own_probabilities(tree, given))
+}
+
+// One engineer's chances by slot, or none if they left a failure out.
+pub fn own_probabilities(tree: FaultTree, given: [FailureChance]) -> Probabilities? {
+  claim (result is not none) == (every failure in tree.failures {
+    any it in given { it.slot == failure.slot }
+  })
+
+  claim if result is some(own) {
+    risk.are_probabilities(own) and are_as_given(own, tree.failures, given)
+  }
+
   var probabilities: Probabilities = [0.0; max_failures]
   for at, failure in tree.failures {
     invariant are_as_given(probabilities, tree.failures[..at], given)
@@ -235,5 +248,5 @@ pub fn own_risk(tree: FaultTree, given: [FailureChance]) -> F64? {
     probabilities[failure.slot] = chance.probability(found.chance)
   }
 
-  risk.of(tree.top, probabilities)
+  probabilities
 }

@@ -35,6 +35,25 @@ pub spec fn saved_chance(db: State, key: EstimateKey) -> Chance? {
   chance.read((try access.saved_estimate(db, key)).chance)
 }
 
+// The chances that one engineer saved, a failure at a time.
+pub spec fn saved_chances_by(
+  db: State,
+  id: Str,
+  saved: Assessment,
+  engineer_id: Str,
+) -> [FailureChance] {
+  saved.tree.failures.filter_map(it => saved_chance_by(db, id, engineer_id, it.slot))
+}
+
+pub spec fn saved_chance_by(db: State, id: Str, engineer_id: Str, slot: Slot) -> FailureChance? {
+  FailureChance { slot, chance: try saved_chance(db, (id, engineer_id, slot)) }
+}
+
+// Those of each engineer on the panel, in its order.
+pub spec fn panel_chances(db: State, id: Str, saved: Assessment) -> [[FailureChance]] {
+  saved.panel.map(it => saved_chances_by(db, id, saved, it))
+}
+
 // The median of a failure's saved chances, or 0 for a slot that has no failure.
 pub spec fn saved_median(db: State, id: Str, saved: Assessment, slot: Int) -> F64 {
   chances = saved_chances(db, id, saved, slot)
@@ -157,8 +176,7 @@ pub spec fn are_own_chances(
     }
 }
 
-// The results and the answer so far gather an engineer's chances differently, and both rest on
-// this.
+// An engineer's saved chances give their own answer, which they have if they left no gap.
 pub proof fn gives_own_answer(
   chances: [FailureChance],
   db: State,

@@ -7,6 +7,7 @@ import ./access
 import ./analysis { FailureChance }
 import ./called_for { is_revealed, saved_median }
 import ./leads
+import ./own_chances
 import ./plans { Candidate, Choice }
 import ./results
 import ./risk { Probabilities }
@@ -109,12 +110,8 @@ pub fn basis_of(db: State, user: User, id: Str) -> Basis {
     target: saved.details.target_chance(),
     medians: analysis.medians_of(saved.tree, results.chances_in(given), saved.details.quorum)
       else panic("it has a final figure"),
-
-    // The median of one estimate is that estimate.
-    own: saved.panel.filter_map(engineer_id => {
-      own_chances = results.chances_in(given.filter(it => it.engineer_id == engineer_id))
-      analysis.medians_of(saved.tree, own_chances, 1)
-    }),
+    own: own_chances.of_panel(db, user, id, saved)
+      .filter_map(it => analysis.own_probabilities(saved.tree, it)),
     measures,
     candidates: measures.map(it => candidate_of(it)),
   }

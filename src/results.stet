@@ -10,6 +10,7 @@ import ./called_for {
   is_final_figure, is_own_answer, is_revealed, saved_chances, saved_gaps, saved_opinions,
   saved_opinions_on,
 }
+import ./own_chances
 import ./risk
 import ./state { Assessment, State }
 
@@ -115,7 +116,7 @@ export query of(user: User, db: State, id: Text) -> Results? {
       risk: found.risk,
       swings: found.swings,
       gate_risks: found.gate_risks,
-      own_figures: own_figures(db, id, saved, given),
+      own_figures: own_figures(db, id, saved, own_chances.of_panel(db, user, id, saved)),
     }),
   }
 }
@@ -218,26 +219,21 @@ fn listed_combinations(tree: FaultTree, answer: Answer?) -> List<ListedCombinati
   listed.sorted_by(it => (it.combination.size(), (-(it.chance else 0.0)).ordered_bits()))
 }
 
-fn own_figures(db: State, id: Str, saved: Assessment, given: [Opinion]) -> List<OwnFigure> {
-  proved require identical(given, saved_opinions(db, id, saved))
+// `own` has each engineer's chances, in the panel's order.
+pub fn own_figures(
+  db: State,
+  id: Str,
+  saved: Assessment,
+  own: [List<FailureChance>],
+) -> List<OwnFigure> {
+  proved require identical(own, called_for.panel_chances(db, id, saved))
   claim are_own_figures(result, db, id, saved)
 
-  prove every engineer_id in saved.panel {
-    called_for.are_own_chances(
-      chances_in(given.filter(it => it.engineer_id == engineer_id)),
-      db,
-      id,
-      saved,
-      engineer_id,
-    )
-  }
+  prove every at, it in saved.panel { called_for.are_own_chances(own[at], db, id, saved, it) }
 
-  saved.panel.map(engineer_id => OwnFigure {
-    engineer_id,
-    engineer: account.name_of(db, engineer_id),
-    risk: analysis.own_risk(
-      saved.tree,
-      chances_in(given.filter(it => it.engineer_id == engineer_id)),
-    ),
+  List.filled_by(saved.panel.size, at => OwnFigure {
+    engineer_id: saved.panel[at],
+    engineer: account.name_of(db, saved.panel[at]),
+    risk: analysis.own_risk(saved.tree, own[at]),
   })
 }

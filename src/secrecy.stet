@@ -8,10 +8,11 @@ import ./access
 import ./account
 import ./assessments
 import ./called_for {
-  first_median, is_revealed, median_worded, saved_chance, saved_chances, saved_opinion,
-  saved_opinions, saved_opinions_on,
+  first_median, is_revealed, median_worded, panel_chances, saved_chance, saved_chance_by,
+  saved_chances_by, saved_chances, saved_opinion, saved_opinions, saved_opinions_on,
 }
 import ./estimates
+import ./own_chances
 import ./planning
 import ./results
 import ./rounds
@@ -46,10 +47,12 @@ fn swap_sealed(edit db: State, user: User, swap: Swap) -> Bool {
   claim every id: Text {
     if db.assessments.row(id) is some(its) and its.stage is :closed {
       identical(saved_opinions(db, id, its), saved_opinions(old db, id, its))
+        and identical(panel_chances(db, id, its), panel_chances(old db, id, its))
     }
   } by {
     if db.assessments.row(id) is some(its) and its.stage is :closed {
       same_opinions(db, old db, id, its)
+      same_panel_chances(db, old db, id, its)
     }
   }
 
@@ -135,8 +138,8 @@ pub fn hidden_from_so_far(edit db: State, user: User, id: Text, swap: Swap) -> V
 
   if db.assessments.get(id) is some(its) {
     prove identical(
-      so_far.own_chances(db, user, id, its),
-      so_far.own_chances(earlier, user, id, its),
+      own_chances.of(db, user, id, its, user.id),
+      own_chances.of(earlier, user, id, its, user.id),
     )
     rounds = so_far.rounds_to_fill_from(db, user, its)
     proof same_fills(
@@ -144,7 +147,7 @@ pub fn hidden_from_so_far(edit db: State, user: User, id: Text, swap: Swap) -> V
       earlier,
       user,
       rounds,
-      so_far.gaps_in(its.tree, so_far.own_chances(db, user, id, its)),
+      so_far.gaps_in(its.tree, own_chances.of(db, user, id, its, user.id)),
     )
   }
 
@@ -175,7 +178,15 @@ pub fn hidden_from_results(edit db: State, user: User, id: Text, swap: Swap) -> 
   claim result
 
   before = outcome(() => results.of(user, db, id))
+  spec earlier = db
   if not swap_sealed(edit db, user, swap) { return proof_only(true) }
+  prove if db.assessments.row(id) is some(its) and is_revealed(db, user, id, its) {
+    identical(
+      results.own_figures(db, id, its, own_chances.of_panel(db, user, id, its)),
+      results.own_figures(earlier, id, its, own_chances.of_panel(earlier, user, id, its)),
+    )
+  }
+
   after = outcome(() => results.of(user, db, id))
   proof_only(identical(before, after))
 }
@@ -246,6 +257,38 @@ proof fn same_opinions(one: State, other: State, id: Str, saved: Assessment) {
 
   prove every slot: Slot {
     identical(saved_opinions_on(one, id, saved, slot), saved_opinions_on(other, id, saved, slot))
+  }
+}
+
+proof fn same_panel_chances(one: State, other: State, id: Str, saved: Assessment) {
+  require every key: EstimateKey {
+    if key.0 == id { identical(one.estimates.row(key), other.estimates.row(key)) }
+  }
+
+  claim identical(panel_chances(one, id, saved), panel_chances(other, id, saved))
+
+  prove every it in saved.panel {
+    identical(saved_chances_by(one, id, saved, it), saved_chances_by(other, id, saved, it))
+  } by {
+    same_chances_by(one, other, id, saved, it)
+  }
+}
+
+proof fn same_chances_by(one: State, other: State, id: Str, saved: Assessment, engineer_id: Str) {
+  require every key: EstimateKey {
+    if key.0 == id { identical(one.estimates.row(key), other.estimates.row(key)) }
+  }
+
+  claim identical(
+    saved_chances_by(one, id, saved, engineer_id),
+    saved_chances_by(other, id, saved, engineer_id),
+  )
+
+  prove every slot: Slot {
+    identical(
+      saved_chance_by(one, id, engineer_id, slot),
+      saved_chance_by(other, id, engineer_id, slot),
+    )
   }
 }
 

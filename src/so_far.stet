@@ -8,6 +8,7 @@ import ./analysis { FailureChance }
 import ./called_for {
   first_median, is_filed_by_owner, is_own_answer, is_revealed, median_worded, saved_gaps,
 }
+import ./own_chances
 import ./results
 import ./state { Assessment, State }
 
@@ -45,7 +46,7 @@ export query of(user: User, db: State, id: Text) -> AnswerSoFar? {
 
   saved = access.assessment(db, user, id)
   if saved.stage is not :open { return none }
-  own = own_chances(db, user, id, saved)
+  own = own_chances.of(db, user, id, saved, user.id)
   if own.is_empty() { return none }
 
   gaps = gaps_in(saved.tree, own)
@@ -71,26 +72,6 @@ fn add_up(tree: FaultTree, own: [FailureChance], fills: [FailureChance]) -> Answ
 
 pub fn gaps_in(tree: FaultTree, chances: [FailureChance]) -> List<Failure> {
   tree.failures.filter(failure => not chances.any(it => it.slot == failure.slot))
-}
-
-pub fn own_chances(db: State, user: User, id: Str, saved: Assessment) -> List<FailureChance> {
-  proved require db.assessments.row(id) == saved
-  claim if is_filed_by_owner(db) { called_for.are_own_chances(result, db, id, saved, user.id) }
-  claim if is_filed_by_owner(db) {
-    result.is_empty()
-      == (every it in saved.tree.failures { not db.estimates.has((id, user.id, it.slot)) })
-  }
-
-  claim identical(result, saved.tree.failures.filter_map(it => own_chance(db, user, id, it.slot)))
-
-  saved.tree.failures.filter_map(failure => own_chance(db, user, id, failure.slot))
-}
-
-pub fn own_chance(db: State, user: User, id: Str, slot: Slot) -> FailureChance? {
-  FailureChance {
-    slot,
-    chance: chance.of((try access.estimate(db, user, (id, user.id, slot))).chance),
-  }
 }
 
 // Only closed rounds will do. An engineer could work the open round's median back out of their
