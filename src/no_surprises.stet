@@ -1,9 +1,9 @@
-// Proves that closing holds no surprise for an engineer who has estimated everything, or for the
-// chair. Nothing calls this code.
+// Proves that closing holds no surprise for an engineer who has estimated everything. Nothing calls
+// this code.
 import calls { Seen }
 import server/backend { Tx, User }
 import ../share/fault_tree { Slot }
-import ./called_for { is_filed_by_owner, saved_chances, saved_gaps }
+import ./called_for { is_filed_by_owner, saved_gaps }
 import ./results
 import ./secrecy { Verdict }
 import ./so_far
@@ -30,16 +30,4 @@ pub fn closing_keeps_answer(
   final = results.of(user, db, id)?.figures else return proof_only(true)
   own = final.own_figures.first_where(it => it.engineer_id == user.id)
   proof_only(filled.is_empty() and own?.risk == risk)
-}
-
-// A round only closes if the call names just the failures that have too few estimates.
-pub fn closing_is_as_warned(edit db: State, edit tx: Tx, id: Text, seen_short: Seen<List<Slot>>) {
-  claim if succeeds {
-    (old db).assessments.row(id) is some(its) and every failure in its.tree.failures {
-      seen_short.value.has(failure.slot)
-        == (saved_chances(old db, id, its, failure.slot).size < its.details.quorum)
-    }
-  }
-
-  stages.close(edit db, edit tx, id, seen_short)
 }

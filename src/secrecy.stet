@@ -200,8 +200,7 @@ pub fn hidden_from_last(edit db: State, user: User, id: Text, swap: Swap) -> Ver
   proof_only(identical(before, after))
 }
 
-pub fn hidden_from_sheet(edit db: State, user: User, id: Text, swap: Swap) -> Verdict
-    fails nothing {
+pub fn hidden_from_csv(edit db: State, user: User, id: Text, swap: Swap) -> Verdict fails nothing {
   claim result
 
   before = outcome(() => spreadsheet.estimates(user, db, id))

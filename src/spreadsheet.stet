@@ -14,14 +14,14 @@ export query estimates(user: User, db: State, id: Text) -> Text {
     fail calls.forbidden("The estimates are sealed until closing.")
   }
 
-  sheet_of(saved.tree, results.opinions(db, user, id, saved))
+  csv_of(saved.tree, results.opinions(db, user, id, saved))
 }
 
-fn sheet_of(tree: FaultTree, opinions: [Opinion]) -> Text {
-  var sheet = csv.Writer.for_people(',', [:words, :words, :words, :general, :words])
-  sheet.write_row(["Letter", "Failure", "Engineer", "Probability", "Reasoning"])
+fn csv_of(tree: FaultTree, opinions: [Opinion]) -> Text {
+  var writer = csv.Writer.for_people(',', [:words, :words, :words, :general, :words])
+  writer.write_row(["Letter", "Failure", "Engineer", "Probability", "Reasoning"])
   for opinion in opinions {
-    sheet.write_row([
+    writer.write_row([
       letter(opinion.slot),
       tree.name_of(opinion.slot),
       opinion.engineer,
@@ -30,5 +30,5 @@ fn sheet_of(tree: FaultTree, opinions: [Opinion]) -> Text {
     ])
   }
 
-  "\u{feff}{sheet.take_text()}"  // Excel needs this mark to read the file as UTF-8.
+  "\u{feff}{writer.take_text()}"  // Excel needs this mark to read the file as UTF-8.
 }

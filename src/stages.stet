@@ -4,6 +4,7 @@ import server/backend { Tx, User }
 import ../share/fault_tree { Slot }
 import ./access
 import ./assessments { Overview }
+import ./called_for { saved_chances }
 import ./estimates
 import ./panels
 import ./state { State }
@@ -38,6 +39,14 @@ export mutation open(user: User, edit db: State, edit tx: Tx, seen: Seen<Overvie
 // `seen_short` has the failures that the chair knew to have too few estimates. So a withdrawal at
 // the last moment can't cost them the final figure without their knowing.
 export mutation close(edit db: State, edit tx: Tx, id: Text, seen_short: Seen<List<Slot>>) {
+  // A round only closes if the call names just the failures that have too few estimates.
+  claim if succeeds {
+    (old db).assessments.row(id) is some(its) and every failure in its.tree.failures {
+      seen_short.value.has(failure.slot)
+        == (saved_chances(old db, id, its, failure.slot).size < its.details.quorum)
+    }
+  }
+
   var saved = access.unclosed(db, tx, id)
   if saved.stage is :draft { fail calls.forbidden("This assessment hasn't opened yet.") }
   seen_short.check_unchanged(estimates.progress_of(db, id, saved).short)

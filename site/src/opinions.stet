@@ -17,8 +17,8 @@ pub view AllEstimates(overview: Overview, results: Results) {
     <button
       class="end"
       on.click={
-        sheet = await Server.spreadsheet.estimates(overview.id)
-        Files.download(File([sheet], "estimates-round-{overview.round}.csv"))
+        csv = await Server.spreadsheet.estimates(overview.id)
+        Files.download(File([csv], "estimates-round-{overview.round}.csv"))
       }
     >
       <Icon name={icons.download}/>
