@@ -3,7 +3,7 @@
 import ../../share/fault_tree { FaultTree, Slot }
 import ../../share/figures
 import ../../src/so_far { AnswerSoFar }
-import ./diagram { Letter }
+import ./failure_letter { Letter }
 
 pub view AnswerCard(tree: FaultTree, answer: AnswerSoFar) {
   <div class="card stack so-far" role="status">

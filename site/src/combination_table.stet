@@ -4,7 +4,7 @@ import extra/data_table
 import ../../share/fault_tree { Combination, FaultTree }
 import ../../share/figures
 import ../../src/results { ListedCombination }
-import ./diagram { Letter }
+import ./failure_letter { Letter }
 
 // `chance` and `share` are none while there's no final figure.
 data Row { bits: u16, size: Int, chance: F64?, share: F64? }

@@ -1,7 +1,7 @@
 // How many estimates each failure has so far.
 import ../../src/assessments { Overview }
 import ../../src/estimates { Progress }
-import ./diagram { Letter }
+import ./failure_letter { Letter }
 
 pub view Coverage(overview: Overview, progress: Progress) {
   quorum = overview.details.quorum

@@ -1,6 +1,7 @@
 // The picture of a fault tree.
 import extra/zoomable { Zoomable }
-import ../../share/fault_tree { Combination, FaultTree, Slot, letter }
+import ../../share/fault_tree { Combination, FaultTree }
+import ./failure_letter { Letter }
 import ./tree_layout {
   PlacedGate, PlacedLeaf, Wire, gate_height, gate_width, leaf_height, leaf_width,
 }
@@ -113,6 +114,3 @@ view LeafBox(tree: FaultTree, placed: PlacedLeaf, caption: Str, on.pick) {
     </button>
   </foreignObject>
 }
-
-// A failure's letter, which looks the same wherever it's shown.
-pub view Letter(slot: Slot) { <span class="letter">{letter(slot)}</span> }

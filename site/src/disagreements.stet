@@ -3,7 +3,7 @@ import ../../share/chance { Chance }
 import ../../share/figures
 import ../../src/assessments { Overview }
 import ../../src/results { FailureResult, Figures, Swing }
-import ./diagram { Letter }
+import ./failure_letter { Letter }
 import ./opinions { Opinions }
 
 pub view Disagreements(overview: Overview, answer: Figures, failures: List<FailureResult>) {

@@ -9,7 +9,7 @@ import ../../src/rounds { LastRound }
 import ../../src/so_far { AnswerSoFar }
 import ./answer_so_far { AnswerCard }
 import ./asking
-import ./diagram { Letter }
+import ./failure_letter { Letter }
 import ./kept_typing { KeepTyping }
 import ./ruler { Ruler }
 

@@ -5,7 +5,7 @@ import ../../share/chance
 import ../../share/fault_tree { FaultTree }
 import ../../share/figures
 import ../../src/planning { Lead }
-import ./diagram { Letter }
+import ./failure_letter { Letter }
 
 data Row { rank: Int, share: F64 }
 

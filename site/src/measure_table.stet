@@ -10,9 +10,9 @@ import ../../share/measure { Effect }
 import ../../src/assessments { Overview }
 import ../../src/planning { ListedMeasure }
 import ../../src/results { FailureResult }
-import ./diagram { Letter }
+import ./failure_letter { Letter }
 import ./measure_forms { EditMeasureDialog, NewMeasureDialog, RemoveButton }
-import ./verdict { TrialFigures }
+import ./trial_figures { TrialFigures }
 
 data Row { id: Text, name: Text, cost: Int, risk: F64 }
 

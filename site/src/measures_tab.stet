@@ -5,7 +5,7 @@ import ../../src/planning { Plan, Trial }
 import ../../src/results { Results }
 import ./lead_table { LeadTable }
 import ./measure_table { MeasureTable }
-import ./verdict { TrialFigures }
+import ./trial_figures { TrialFigures }
 
 // This makes its own query, so that the other tabs don't wait for it.
 pub view MeasuresTab(overview: Overview, results: Results) {

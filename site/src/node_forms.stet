@@ -8,7 +8,7 @@ import ../../share/fault_tree {
 }
 import ../../src/trees
 import ./asking
-import ./diagram { Letter }
+import ./failure_letter { Letter }
 import ./form_dialog { FormDialog }
 import ./layout { Field }
 

@@ -8,7 +8,7 @@ import ../../share/figures
 import ../../src/assessments { Overview }
 import ../../src/results { FailureResult, OwnFigure, Results }
 import ../../src/spreadsheet
-import ./diagram { Letter }
+import ./failure_letter { Letter }
 import ./ruler { Ruler }
 
 pub view AllEstimates(overview: Overview, results: Results) {

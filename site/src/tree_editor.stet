@@ -7,7 +7,8 @@ import extra/viewers/trees as outlines
 import ../../share/combinations
 import ../../share/fault_tree { Combination, Failure, FaultTree, Gate, Node }
 import ../../src/trees
-import ./diagram { Diagram, Letter }
+import ./diagram { Diagram }
+import ./failure_letter { Letter }
 import ./node_forms { FailureForm, GateForm, draft_name }
 
 pub view TreeEditor(id: Text, tree: FaultTree) {

@@ -13,22 +13,8 @@
 
 .headline h2 { font-size: 1.05rem; font-weight: 500 }
 .figure { margin: 0; font-size: clamp(2.25rem, 7vw, 3.75rem); font-weight: 700; letter-spacing: -0.03em; line-height: 1.15 }
-.in-full, dt { color: #cfe3f5 }
+.in-full { color: #cfe3f5 }
 
 dl { display: grid; grid-template-columns: auto; gap: 0.9rem; margin: 0 }
-dl > div { display: grid; gap: 0.1rem }
-dd { display: flex; align-items: center; gap: 0.6rem; margin: 0; font-size: 1.15rem; font-weight: 600 }
-dd .badge { background: var(--background) }
-
-.trial {
-  display: flex;
-  flex-wrap: wrap;
-  gap: 0.75rem 2.5rem;
-  padding: 1rem 1.25rem;
-  border-radius: var(--radius);
-  background: var(--sea);
-  color: white;
-  print-color-adjust: exact;
-}
 
 .blocked .stack { --gap: 0.4rem }
