@@ -2,8 +2,11 @@
 import form_state
 import widgets/dialog
 
-// A click outside or Escape may be a slip, so it asks first if the form with this id has changed.
-pub view FormDialog(label: Str, form_id: Str, on.close, children: view()) {
+// A dialog is modal, so there's only ever one such form.
+const form_id = "dialog-form"
+
+// A click outside or Escape may be a slip, so it asks first if its `DialogForm` has changed.
+pub view FormDialog(label: Str, on.close, children: view()) {
   action dismiss() {
     skip if running
 
@@ -19,4 +22,15 @@ pub view FormDialog(label: Str, form_id: Str, on.close, children: view()) {
   }
 
   <dialog.Dialog aria-label={label} on.close={dismiss()}>children()</dialog.Dialog>
+}
+
+// The form that goes in a `FormDialog`. Its children are its fields.
+pub view DialogForm(submit_label: Str, on.cancel, children: view(), ...form) {
+  <form id={form_id} ...>
+    children()
+    <footer>
+      <button type="button" on.click={on.cancel()}>"Cancel"</button>
+      <button class="primary">{submit_label}</button>
+    </footer>
+  </form>
 }

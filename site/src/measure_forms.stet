@@ -8,16 +8,17 @@ import ../../src/measures
 import ../../src/planning { ListedMeasure }
 import ../../src/results { FailureResult }
 import ./asking
-import ./form_dialog { FormDialog }
+import ./form_dialog { DialogForm, FormDialog }
 import ./layout { Field }
 
 pub view NewMeasureDialog(overview: Overview, failures: List<FailureResult>, on.close) {
   var draft = Draft<Measure>.blank()
 
-  <FormDialog label="New measure" form_id="new-measure" on.close={on.close()}>
+  <FormDialog label="New measure" on.close={on.close()}>
     <h2>"New measure"</h2>
-    <form
-      id="new-measure"
+    <DialogForm
+      submit_label="Add measure"
+      on.cancel={on.close()}
       edits={edit @draft}
       key={overview.id}
       on.submit={
@@ -27,11 +28,7 @@ pub view NewMeasureDialog(overview: Overview, failures: List<FailureResult>, on.
       }
     >
       <MeasureFields tree={overview.tree} failures={failures} draft={edit @draft}/>
-      <footer>
-        <button type="button" on.click={on.close()}>"Cancel"</button>
-        <button class="primary">"Add measure"</button>
-      </footer>
-    </form>
+    </DialogForm>
   </FormDialog>
 }
 
@@ -43,10 +40,11 @@ pub view EditMeasureDialog(
 ) {
   var draft = Draft.of(listed.measure)
 
-  <FormDialog label="Edit the measure" form_id="edited-measure" on.close={on.close()}>
+  <FormDialog label="Edit the measure" on.close={on.close()}>
     <h2>"Edit the measure"</h2>
-    <form
-      id="edited-measure"
+    <DialogForm
+      submit_label="Save changes"
+      on.cancel={on.close()}
       edits={edit @draft}
       key={listed.id}
       on.submit={
@@ -55,11 +53,7 @@ pub view EditMeasureDialog(
       }
     >
       <MeasureFields tree={overview.tree} failures={failures} draft={edit @draft}/>
-      <footer>
-        <button type="button" on.click={on.close()}>"Cancel"</button>
-        <button class="primary">"Save changes"</button>
-      </footer>
-    </form>
+    </DialogForm>
   </FormDialog>
 }
 

@@ -9,7 +9,7 @@ import ../../share/fault_tree {
 import ../../src/trees
 import ./asking
 import ./failure_letter { Letter }
-import ./form_dialog { FormDialog }
+import ./form_dialog { DialogForm, FormDialog }
 import ./layout { Field }
 
 type Adding = nothing | failure | condition
@@ -108,10 +108,11 @@ view RemoveButton(id: Text, tree: FaultTree, node: Node) {
 view NewGateDialog(id: Text, parent: Gate, on.add: Int, on.close) {
   var draft = Draft<Heading>.blank()
 
-  <FormDialog label="Add a condition" form_id="new-condition" on.close={on.close()}>
+  <FormDialog label="Add a condition" on.close={on.close()}>
     <h2>"Add a condition under “{parent.heading.name}”"</h2>
-    <form
-      id="new-condition"
+    <DialogForm
+      submit_label="Add condition"
+      on.cancel={on.close()}
       edits={edit @draft}
       key={parent.id}
       on.submit={
@@ -121,11 +122,7 @@ view NewGateDialog(id: Text, parent: Gate, on.add: Int, on.close) {
       }
     >
       <HeadingFields label="What goes wrong" draft={edit @draft}/>
-      <footer>
-        <button type="button" on.click={on.close()}>"Cancel"</button>
-        <button class="primary">"Add condition"</button>
-      </footer>
-    </form>
+    </DialogForm>
   </FormDialog>
 }
 
@@ -133,11 +130,12 @@ view NewFailureDialog(id: Text, tree: FaultTree, parent: Gate, on.close) {
   var draft = Draft<Wording>.blank()
   live reusable = tree.failures.filter(it => parent.own_leaves().all(leaf => leaf.slot != it.slot))
 
-  <FormDialog label="Add a failure" form_id="new-failure" on.close={on.close()}>
+  <FormDialog label="Add a failure" on.close={on.close()}>
     <h2>"Add a failure under “{parent.heading.name}”"</h2>
     if tree.failures.size < max_failures {
-      <form
-        id="new-failure"
+      <DialogForm
+        submit_label="Add failure"
+        on.cancel={on.close()}
         edits={edit @draft}
         key={parent.id}
         on.submit={
@@ -147,11 +145,7 @@ view NewFailureDialog(id: Text, tree: FaultTree, parent: Gate, on.close) {
         }
       >
         <WordingFields label="What fails" draft={edit @draft}/>
-        <footer>
-          <button type="button" on.click={on.close()}>"Cancel"</button>
-          <button class="primary">"Add failure"</button>
-        </footer>
-      </form>
+      </DialogForm>
     } else {
       <p class="alert">"The tree already has ten different failures, which is the most it can."</p>
       <button on.click={on.close()}>"Cancel"</button>
