@@ -3,27 +3,42 @@ import avatar { Avatar }
 import text_search
 import unicode
 import widgets/combobox
-import ../../src/assessments { Overview }
+import ../../src/assessments { Engineer, Overview }
 import ../../src/estimates { Progress }
 import ../../src/panels
 import ../../src/people { Person }
 
-// Anyone can join under any name, so the chair is shown the address that each person has confirmed.
 pub view Panel(overview: Overview, progress: Progress) {
   if overview.may_chair {
     <ChairsPanel overview={overview} progress={progress}/>
   } else {
-    <PanelCard overview={overview} progress={progress} everyone={[]}/>
+    <PanelCard overview={overview} progress={progress}/>
   }
 }
 
+// Anyone can join under any name, so the chair is shown the address that each person has confirmed.
 view ChairsPanel(overview: Overview, progress: Progress) {
-  live everyone = Server.people.list()
+  live listed = Server.people.list()
+  live everyone = @listed else []
 
-  <PanelCard overview={overview} progress={progress} everyone={@everyone else []}/>
+  <PanelCard overview={overview} progress={progress}>
+    view below_name(engineer) {
+      if @everyone.first_where(it => it.id == engineer.id) is some(person) {
+        <small class="muted">{person.email}</small>
+      }
+    }
+    view footer() {
+      <div><EngineerPicker overview={overview} everyone={@everyone}/></div>
+    }
+  </PanelCard>
 }
 
-view PanelCard(overview: Overview, progress: Progress, everyone: List<Person>) {
+view PanelCard(
+  overview: Overview,
+  progress: Progress,
+  below_name: view(Engineer) = view(_) {},
+  footer: view() = view() {},
+) {
   total = overview.tree.failures.size
 
   <div class="card stack panel">
@@ -36,9 +51,7 @@ view PanelCard(overview: Overview, progress: Progress, everyone: List<Person>) {
           <Avatar name={engineer.name}/>
           <div>
             {engineer.name}
-            if everyone.first_where(it => it.id == engineer.id) is some(person) {
-              <small class="muted">{person.email}</small>
-            }
+            below_name(engineer)
           </div>
           if overview.may_chair and done == 0 {
             <button
@@ -55,9 +68,7 @@ view PanelCard(overview: Overview, progress: Progress, everyone: List<Person>) {
         </li>
       }
     </ul>
-    if overview.may_chair {
-      <div><EngineerPicker overview={overview} everyone={everyone}/></div>
-    }
+    footer()
   </div>
 }
 
