@@ -166,6 +166,20 @@ test "a yes doesn't erase what was saved elsewhere while Withdraw was asking" wi
   })
 }
 
+test "Withdraw stops asking, and keeps the typing, if that's done on another screen"
+    with test_tabs {
+  play(() => {
+    team = opened()
+    give(team.ann, team.id, ["1%"])
+    tab = team.ann.open_tab(team.address())
+    tab.type("Reasoning for Power", "Old cable")
+    tab.click("Withdraw Power")
+    team.ann.send(Server.estimates.withdraw(team.id, 0, Seen.of(some(Estimate { chance: "1%" }))))
+    wait(15s)
+    expect not tab.is_visible("Withdraw it") and tab.value("Reasoning for Power") == "Old cable"
+  })
+}
+
 test "what's typed is still there after a look at the tree" with test_tabs {
   play(() => {
     team = opened()

@@ -201,6 +201,18 @@ test "two browser tabs each get their own typing back, and another assessment ge
   })
 }
 
+test "typing that an earlier release left on the device is put back" {
+  play(() => {
+    team = opened()
+    tab = team.ann.open_tab("/")
+    stored = `{"failure_name":"Power","texts":{"chance":"1 in 100","reasoning":"Old cable"},`
+      + `"over":{"chance":"","reasoning":""}}`
+    tab.store(each(:local, :session), "estimate {team.id} 0", stored)
+    tab.click("Storm season")
+    expect fields(tab) == ("1 in 100", "Old cable")
+  })
+}
+
 test "if the device can't keep the typing, leaving asks first" {
   play(() => {
     team = opened()

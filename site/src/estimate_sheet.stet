@@ -87,6 +87,20 @@ view EstimateForm(id: Text, row: SheetRow) {
   live is_saved = row.estimate is not none and @draft.value() == row.estimate
   name = row.failure.wording.name
 
+  // Asks first, and returns false for a no.
+  fn withdraw() -> Bool {
+    seen = await @decision.confirm(
+      "Withdraw your estimate of “{row.failure.wording.name}”?",
+      detail: "Your chance and your reasoning will be erased.",
+      accept: "Withdraw it",
+      is_destructive: true,
+    ) else return false
+    await Server.estimates.withdraw(id, row.slot, seen)
+    true
+  }
+
+  // `KeepTyping` stores these fields on the device, so `data-never-store` stops Stet from storing a
+  // second copy.
   <form
     edits={edit @draft}
     key={row.slot}
@@ -127,17 +141,7 @@ view EstimateForm(id: Text, row: SheetRow) {
           type="button"
           class="ghost small end"
           aria-label="Withdraw {name}"
-          on.click={
-            if await @decision.confirm(
-              "Withdraw your estimate of “{name}”?",
-              detail: "Your chance and your reasoning will be erased.",
-              accept: "Withdraw it",
-              is_destructive: true,
-            ) is some(seen) {
-              await Server.estimates.withdraw(id, row.slot, seen)
-              form.reset()
-            }
-          }
+          on.click={if await withdraw() { form.reset() }}
         >
           "Withdraw"
         </button>

@@ -59,6 +59,7 @@ pub view MeasureTable(
         <data_table.PageCheckbox table={@table}/>
         "Select all"
       </label>
+      // Ticks aren't meant to last, so `data-never-store` stops Stet from storing them like typing.
       <data_table.Table table={@table} label="The measures" data-never-store="">
         view cell(row, field) {
           shown = listed.first_where(it => it.id == row.id) else return
