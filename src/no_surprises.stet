@@ -3,7 +3,7 @@
 import calls { Seen }
 import server/backend { Tx, User }
 import ../share/fault_tree { Slot }
-import ./called_for { is_filed_by_owner, saved_gaps }
+import ./called_for { is_filed_by_owner, is_own_answer, saved_gaps }
 import ./results
 import ./secrecy { Verdict }
 import ./so_far
@@ -27,6 +27,11 @@ pub fn closing_keeps_answer(
 
   some(:found(risk, filled)) = so_far.of(user, db, id) else return proof_only(false)
   stages.close(edit db, edit tx, id, seen_short)
+  proof if is_filed_by_owner(old db) and has_estimated_all {
+    // Closing leaves the tree and the estimates alone, so it's still their own answer.
+    prove db.assessments.row(id) is some(closed) and is_own_answer(risk, db, id, closed, user.id)
+  }
+
   final = results.of(user, db, id)?.figures else return proof_only(true)
   own = final.own_figures.first_where(it => it.engineer_id == user.id)
   proof_only(filled.is_empty() and own?.risk == risk)
